@@ -1,0 +1,117 @@
+// A company's reporting lines, signing limits and extra reviewers.
+import json { Json }
+
+pub type Money = Decimal(2)
+pub type Limit = Money where it >= 0, "can't be negative"
+pub type Hours = Int where it >= 1
+
+// Ids and categories are compared exactly. One that the company doesn't list is refused, so a
+// second spelling can't pass for a second person, or for a category with no reviewers.
+pub type PersonId = Text where not it.is_empty(), "can't be empty"
+pub type Category = Text where not it.is_empty(), "can't be empty"
+
+pub data Person { id: PersonId, manager: PersonId? = none, limit: Limit = 0 }
+
+// What a company supplies. `Company.new` checks it.
+pub data Policy {
+  people: List<Person>,
+  categories: Map<Category, List<PersonId>>,  // Each category's extra reviewers.
+  timeout_hours: Hours,  // How long a step stays on one desk before it's overdue.
+}
+
+pub Policy is Json
+
+pub type PolicyError =
+  | repeated_person(PersonId)
+  | unknown_manager(person: PersonId, manager: PersonId)
+  | reporting_cycle(PersonId)
+  | unknown_reviewer(category: Category, reviewer: PersonId)
+  | repeated_reviewer(category: Category, reviewer: PersonId)
+
+pub fn PolicyError.message(self) -> Text {
+  match self {
+    :repeated_person(person) => "{person} is listed twice"
+    :unknown_manager(person, manager) => "{person} reports to {manager}, who isn't listed"
+    :reporting_cycle(person) => "the reporting line above {person} leads back to them"
+    :unknown_reviewer(category, reviewer) =>
+      "{category} is reviewed by {reviewer}, who isn't listed"
+    :repeated_reviewer(category, reviewer) => "{category} is reviewed by {reviewer} twice"
+  }
+}
+
+// A policy in which every name is known and every reporting line ends.
+pub type Company {
+  people: Map<PersonId, Person>,
+  categories: Map<Category, List<PersonId>>,
+  pub readonly timeout: Duration,
+}
+
+pub fn Company.new(policy: Policy) -> Company {
+  var people = Map<PersonId, Person>()
+  for person in policy.people {
+    if people.has(person.id) { fail PolicyError.repeated_person(person.id) }
+    people[person.id] = person
+  }
+
+  check_reporting_lines(people)
+  for category, reviewers in policy.categories { check_reviewers(people, category, reviewers) }
+
+  Company { people, categories: policy.categories, timeout: 1h * policy.timeout_hours }
+}
+
+fn check_reporting_lines(people: Map<PersonId, Person>) {
+  // Each walk stops where an earlier one has been, so that everyone is visited once.
+  var checked = Set<PersonId>()
+  for _, first in people {
+    var line = Set<PersonId>(), person = first
+    while not checked.has(person.id) {
+      if not line.add(person.id) { fail PolicyError.reporting_cycle(person.id) }
+      manager = person.manager else break
+      person = people.get(manager) else fail PolicyError.unknown_manager(person.id, manager)
+    }
+
+    checked.add_all(line)
+  }
+}
+
+fn check_reviewers(people: Map<PersonId, Person>, category: Category, reviewers: [PersonId]) {
+  var seen = Set<PersonId>()
+  for reviewer in reviewers {
+    if not people.has(reviewer) { fail PolicyError.unknown_reviewer(category, reviewer) }
+    if not seen.add(reviewer) { fail PolicyError.repeated_reviewer(category, reviewer) }
+  }
+}
+
+pub fn Company.has_person(self, person: PersonId) -> Bool { @people.has(person) }
+
+pub fn Company.has_category(self, category: Category) -> Bool { @categories.has(category) }
+
+// Someone who isn't in the company may sign for nothing.
+pub fn Company.limit_of(self, person: PersonId) -> Limit { @people.get(person)?.limit else 0 }
+
+pub fn Company.manager_of(self, person: PersonId) -> PersonId? { (try @people.get(person)).manager }
+
+pub fn Company.reviewers_of(self, category: Category) -> List<PersonId> {
+  require @has_category(category)
+
+  @categories[category]
+}
+
+// Returns the person's manager, that manager's manager, and so on to the top.
+pub fn Company.managers_above(self, person: PersonId) -> List<PersonId> {
+  claim result.first() == @manager_of(person)
+  claim every index, manager in result { result.get(index + 1) == @manager_of(manager) }
+
+  var managers = List<PersonId>(), next = @manager_of(person)
+  while next is some(manager) {
+    invariant next == @manager_of(managers.last() else person)
+    invariant every index, each in managers {
+      @manager_of(if index == 0 { person } else { managers[index - 1] }) == each
+    }
+
+    managers.push(manager)
+    next = @manager_of(manager)
+  }
+
+  managers
+}

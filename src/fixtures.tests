@@ -1,0 +1,39 @@
+// The company that most tests use, with each person's signing limit:
+//
+//   cleo 1,000,000
+//   ├─ vera 100,000
+//   │  └─ dan 10,000
+//   │     ├─ mia 1,000
+//   │     │  ├─ ravi, who makes the requests
+//   │     │  └─ tess
+//   │     └─ omar 1,000
+//   └─ gil 5,000
+//      ├─ sam
+//      └─ lee
+import ./company { Company, Person, Policy }
+
+pub fn sample_policy() -> Policy {
+  Policy {
+    people: [
+      Person { id: "cleo", limit: 1_000_000 },
+      Person { id: "vera", manager: "cleo", limit: 100_000 },
+      Person { id: "dan", manager: "vera", limit: 10_000 },
+      Person { id: "mia", manager: "dan", limit: 1000 },
+      Person { id: "ravi", manager: "mia" },
+      Person { id: "tess", manager: "mia" },
+      Person { id: "omar", manager: "dan", limit: 1000 },
+      Person { id: "gil", manager: "cleo", limit: 5000 },
+      Person { id: "sam", manager: "gil" },
+      Person { id: "lee", manager: "gil" },
+    ],
+    categories: Map.of_pairs([
+      ("office", []),
+      ("software", ["sam", "lee"]),
+      ("training", ["mia"]),
+      ("tools", ["ravi", "dan"]),
+    ]),
+    timeout_hours: 48,
+  }
+}
+
+pub fn sample_company() -> Company { Company(sample_policy()) }
