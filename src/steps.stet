@@ -1,0 +1,79 @@
+// Works out which approvals a purchase needs.
+import json { Json }
+import ./company { Category, Company, Money, PersonId }
+
+pub type Amount = Money where it > 0, "must be more than 0"
+pub data Purchase { amount: Amount, category: Category }
+pub Purchase is Json
+
+// A step is named after the person that the policy calls for, even if someone else fills it.
+pub type Step =
+  | manager(PersonId)
+  | review(PersonId)
+  | higher_limit  // No manager above the requester may sign for this much, so nobody can fill it.
+
+pub fn Step.person(self) -> PersonId? {
+  match self {
+    :manager(person) | :review(person) => person
+    :higher_limit => none
+  }
+}
+
+pub Step is Shown {
+  fn text(self) -> Text {
+    match self {
+      :manager(person) => "manager:{person}"
+      :review(person) => "review:{person}"
+      :higher_limit => "higher-limit"
+    }
+  }
+}
+
+pub Step is FromText {
+  misfit = "must be a step, such as manager:mia or review:sam"
+
+  fn read(text: Str) -> Step? {
+    match text.cut(':') {
+      ("manager", some(person)) => :manager(try PersonId.of(person))
+      ("review", some(person)) => :review(try PersonId.of(person))
+      ("higher-limit", none) => :higher_limit
+      else => none
+    }
+  }
+}
+
+// Returns the managers' steps in the order that they're signed, and then the reviews.
+pub fn required_steps(company: Company, requester: PersonId, purchase: Purchase) -> List<Step> {
+  require company.has_category(purchase.category)
+
+  spec managers = company.managers_above(requester)
+
+  // Each of the category's reviewers has a step.
+  claim every reviewer in company.reviewers_of(purchase.category) { result.has(:review(reviewer)) }
+
+  // So has each manager, up to the first whose limit covers the amount.
+  claim every index, manager in managers {
+    if managers[..index].all(lower => company.limit_of(lower) < purchase.amount) {
+      result.get(index) == :manager(manager)
+    }
+  }
+
+  // Every purchase has a step that answers for its whole amount.
+  claim any step in result { answers_for(company, step, purchase.amount) }
+
+  reviews = company.reviewers_of(purchase.category).map(reviewer => Step.review(reviewer))
+  manager_steps(company, requester, purchase.amount) + reviews
+}
+
+pub spec fn answers_for(company: Company, step: Step, amount: Amount) -> Bool {
+  step is :higher_limit or (step is :manager(manager) and company.limit_of(manager) >= amount)
+}
+
+fn manager_steps(company: Company, requester: PersonId, amount: Amount) -> List<Step> {
+  managers = company.managers_above(requester)
+  steps = managers.map(manager => Step.manager(manager))
+  match managers.find_where(manager => company.limit_of(manager) >= amount) {
+    some(last) => copy steps[..last + 1]
+    none => steps + [Step.higher_limit]
+  }
+}
