@@ -1,0 +1,127 @@
+// A purchase's required steps, and the signatures on them that still count. Only this module can
+// change those, so the claims on Chain hold whatever the rest of the library does.
+import json { Json }
+import ./company { Company, PersonId }
+import ./steps { Amount, Purchase, Step, answers_for, required_steps }
+
+// Someone acting in their own right, or as the delegate of a person who's away.
+pub data Signer { person: PersonId, on_behalf_of: PersonId? = none }
+
+// The person whose signing limit is used.
+pub fn Signer.principal(self) -> PersonId { @on_behalf_of else @person }
+
+pub fn Signer.involves(self, person: PersonId) -> Bool {
+  claim result == (@person == person or @on_behalf_of == person)
+
+  person == @person or person == @principal()
+}
+
+// `amount` is what the request stood at when it was signed.
+pub data Signature { step: Step, signer: Signer, amount: Amount, at: Moment }
+pub Signature is Json
+
+pub type Chain {
+  pub readonly company: Frozen<Company>,
+  pub readonly requester: PersonId,
+  pub readonly purchase: Purchase,
+  pub readonly steps: List<Step>,
+  pub readonly signatures: List<Signature>,
+}
+  claim @company.has_category(@purchase.category)
+  claim @steps == required_steps(@company.value, @requester, @purchase)
+  claim any step in @steps { answers_for(@company.value, step, @purchase.amount) }
+
+  // Nobody approves their own request, even as a delegate or through one.
+  claim every signature in @signatures { not signature.signer.involves(@requester) }
+
+  // One person never fills two steps.
+  claim are_independent(@signatures)
+
+  // A signature counts only for a required step, and for no more than it was given for.
+  claim every signature in @signatures {
+    @steps.has(signature.step) and @purchase.amount <= signature.amount
+  }
+
+  claim every signature in @signatures {
+    has_authority(@company.value, signature.signer.principal(), signature.step)
+  }
+
+// No two of these signatures share a step or a person.
+pub spec fn are_independent(signatures: [Signature]) -> Bool {
+  every i, first in signatures {
+    every j, second in signatures {
+      i == j
+        or (first.step != second.step
+          and not second.signer.involves(first.signer.person)
+          and not second.signer.involves(first.signer.principal()))
+    }
+  }
+}
+
+// A manager's step needs a limit as high as that manager's, whatever the amount is now. Then any
+// signature on it is still good enough if the amount is lowered, and it becomes the last step.
+pub fn has_authority(company: Company, person: PersonId, step: Step) -> Bool {
+  match step {
+    :manager(manager) => company.limit_of(person) >= company.limit_of(manager)
+    :review(_) => true
+    :higher_limit => false
+  }
+}
+
+pub fn Chain.new(take company: Frozen<Company>, requester: PersonId, purchase: Purchase) -> Chain {
+  require company.has_category(purchase.category)
+  claim result.requester == requester and result.purchase == purchase
+  claim result.signatures.is_empty()
+
+  steps = required_steps(company.value, requester, purchase)
+  Chain { company, requester, purchase, steps, signatures: [] }
+}
+
+pub fn Chain.is_signed(self, step: Step) -> Bool {
+  @signatures.any(signature => signature.step == step)
+}
+
+pub fn Chain.unsigned_steps(self) -> List<Step> { @steps.filter(step => not @is_signed(step)) }
+
+// Returns the steps that can be signed now: the next manager's, and every unsigned review.
+pub fn Chain.open_steps(self) -> List<Step> {
+  unsigned = @unsigned_steps()
+  unsigned.filter(step => step is :review(_) or (step is :manager(_) and step == unsigned[0]))
+}
+
+pub fn Chain.is_complete(self) -> Bool {
+  claim result == every step in @steps {
+    any signature in @signatures { signature.step == step }
+  }
+
+  // Nothing is approved without someone whose limit covers all of it.
+  claim if result {
+    any signature in @signatures {
+      @company.limit_of(signature.signer.principal()) >= @purchase.amount
+    }
+  }
+
+  @steps.all(step => @is_signed(step))
+}
+
+// Returns whether the person is neither the requester nor part of any signature.
+pub fn Chain.is_uninvolved(self, person: PersonId) -> Bool {
+  person != @requester and not @signatures.any(signature => signature.signer.involves(person))
+}
+
+// Returns whether the rules allow this signature. Whose turn it is isn't decided here.
+pub fn Chain.allows(self, signer: Signer, step: Step) -> Bool {
+  @is_uninvolved(signer.person)
+    and @is_uninvolved(signer.principal())
+    and has_authority(@company.value, signer.principal(), step)
+    and @steps.has(step)
+    and not @is_signed(step)
+}
+
+pub fn Chain.sign(edit self, step: Step, signer: Signer, at: Moment) {
+  proved require @allows(signer, step)
+  claim @signatures == old @signatures + [Signature { step, signer, amount: @purchase.amount, at }]
+  claim identical(self, Chain { ..old self, signatures: @signatures })
+
+  @signatures.push(Signature { step, signer, amount: @purchase.amount, at })
+}
