@@ -20,6 +20,15 @@ pub fn Signer.involves(self, person: PersonId) -> Bool {
 pub data Signature { step: Step, signer: Signer, amount: Amount, at: Moment }
 pub Signature is Json
 
+pub table CancelReason | message: Str {
+  category_changed     | "the category was changed"
+  amount_raised        | "the amount was raised"
+  step_dropped         | "the step was no longer required"
+}
+
+pub data Cancellation { signature: Signature, reason: CancelReason, at: Moment }
+pub Cancellation is Json
+
 pub type Chain {
   pub readonly company: Frozen<Company>,
   pub readonly requester: PersonId,
@@ -124,4 +133,45 @@ pub fn Chain.sign(edit self, step: Step, signer: Signer, at: Moment) {
   claim identical(self, Chain { ..old self, signatures: @signatures })
 
   @signatures.push(Signature { step, signer, amount: @purchase.amount, at })
+}
+
+// Changes the purchase, and returns the signatures which that cancels.
+pub fn Chain.revise(edit self, purchase: Purchase, at: Moment) -> List<Cancellation> {
+  require @company.has_category(purchase.category)
+  claim @purchase == purchase and @requester == old @requester
+  claim identical(@company, old @company)
+
+  // No signature is added or altered, so one that was cancelled can't come back.
+  claim every signature in @signatures { (old @signatures).has(signature) }
+
+  // A signature stays exactly if it covers the new purchase, and its step is still required.
+  claim every signature in old @signatures {
+    @signatures.has(signature)
+      == (purchase.category == old @purchase.category
+        and purchase.amount <= signature.amount
+        and @steps.has(signature.step))
+  }
+
+  steps = required_steps(@company.value, @requester, purchase)
+  cancellations = @signatures.filter_map(signature => {
+    reason = try @cancel_reason(signature, purchase, steps)
+    Cancellation { signature, reason, at }
+  })
+
+  @signatures = @signatures.filter(signature => @cancel_reason(signature, purchase, steps) is none)
+  @purchase = purchase
+  @steps = steps
+  cancellations
+}
+
+fn Chain.cancel_reason(
+  self,
+  signature: Signature,
+  revised: Purchase,
+  steps: [Step],
+) -> CancelReason? {
+  if revised.category != @purchase.category { return :category_changed }
+  if revised.amount > signature.amount { return :amount_raised }
+  if not steps.has(signature.step) { return :step_dropped }
+  none
 }

@@ -58,3 +58,51 @@ test "a step can't be signed twice, or if it isn't required, or if it's beyond e
   expect not chain.allows(Signer { person: "dan" }, :manager("dan"))
   expect not chain_for(2_000_000, "office").allows(Signer { person: "cleo" }, :higher_limit)
 }
+
+fn Chain.revise_to(edit self, amount: Amount, category: Category) -> List<(Text, CancelReason)> {
+  cancellations = @revise(Purchase { amount, category }, Moment.epoch())
+  cancellations.map(each => (each.signature.signer.person, each.reason))
+}
+
+fn signed_by_mia_and_dan() -> Chain {
+  var chain = chain_for(5000, "office")
+  chain.sign_as("mia", :manager("mia"))
+  chain.sign_as("dan", :manager("dan"))
+  chain
+}
+
+test "raising the amount by a cent cancels the signatures, and lowering it doesn't restore them" {
+  var chain = signed_by_mia_and_dan()
+  expect chain.revise_to(5000.01, "office") == [("mia", :amount_raised), ("dan", :amount_raised)]
+  expect chain.revise_to(5000, "office").is_empty()
+  expect chain.signatures.is_empty()
+}
+
+test "the amount can go down, and back up to what was signed for" {
+  var chain = signed_by_mia_and_dan()
+  expect chain.revise_to(2000, "office").is_empty()
+  expect chain.revise_to(5000, "office").is_empty()
+  expect chain.is_complete()
+}
+
+test "a raise cancels only the signatures that were given for less" {
+  var chain = chain_for(5000, "office")
+  chain.sign_as("mia", :manager("mia"))
+  _ = chain.revise_to(2000, "office")
+  chain.sign_as("dan", :manager("dan"))
+
+  expect chain.revise_to(3000, "office") == [("dan", :amount_raised)]
+  expect chain.open_steps() == [:manager("dan")]
+}
+
+test "a signature goes with its step" {
+  var chain = signed_by_mia_and_dan()
+  expect chain.revise_to(1000, "office") == [("dan", :step_dropped)]
+  expect chain.is_complete()
+}
+
+test "another category cancels every signature" {
+  var chain = signed_by_mia_and_dan()
+  expect chain.revise_to(5000, "software")
+    == [("mia", :category_changed), ("dan", :category_changed)]
+}
