@@ -1,9 +1,5 @@
 import ./company { Category }
-import ./fixtures { sample_company }
-
-fn chain_for(amount: Amount, category: Category) -> Chain {
-  Chain(Frozen.of(sample_company()), "ravi", Purchase { amount, category })
-}
+import ./fixtures { chain_for }
 
 fn Chain.sign_as(edit self, person: PersonId, step: Step) {
   expect @allows(Signer { person }, step)

@@ -10,7 +10,9 @@
 //   └─ gil 5,000
 //      ├─ sam
 //      └─ lee
-import ./company { Company, Person, Policy }
+import ./chain { Chain }
+import ./company { Category, Company, Person, Policy }
+import ./steps { Amount, Purchase }
 
 pub fn sample_policy() -> Policy {
   Policy {
@@ -37,3 +39,7 @@ pub fn sample_policy() -> Policy {
 }
 
 pub fn sample_company() -> Company { Company(sample_policy()) }
+
+pub fn chain_for(amount: Amount, category: Category) -> Chain {
+  Chain(Frozen.of(sample_company()), "ravi", Purchase { amount, category })
+}

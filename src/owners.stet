@@ -1,0 +1,49 @@
+// Sets aside a different person for each unsigned step. An owner signs no other step, so a stand-in
+// can never use up the only person who could have filled one.
+import ./chain { Chain, Signer }
+import ./company { PersonId }
+import ./steps { Step }
+
+// A step belongs to the person that it names. If that's the requester, or someone who's needed for
+// another step, it belongs to the nearest free manager above them. With none, it has no owner.
+pub fn assign_owners(chain: Chain) -> Map<Step, PersonId> {
+  claim are_valid_owners(chain, result)
+
+  var owners = Map<Step, PersonId>()
+  unsigned = chain.unsigned_steps()
+
+  // Named people go first, so that nobody loses their own step to one that's been moved.
+  for step in unsigned {
+    invariant are_valid_owners(chain, owners)
+
+    named = step.person() else continue
+    if can_own(chain, owners, named, step) { owners[step] = named }
+  }
+
+  for step in unsigned {
+    invariant are_valid_owners(chain, owners)
+
+    if owners.has(step) { continue }
+    managers = chain.company.managers_above(step.person() else continue)
+    owner = managers.first_where(manager => can_own(chain, owners, manager, step)) else continue
+    owners[step] = owner
+  }
+
+  owners
+}
+
+fn can_own(chain: Chain, owners: Map<Step, PersonId>, person: PersonId, step: Step) -> Bool {
+  not owns_another_step(owners, person, step) and chain.allows(Signer { person }, step)
+}
+
+pub fn owns_another_step(owners: Map<Step, PersonId>, person: PersonId, step: Step) -> Bool {
+  owners.any((other, owner) => owner == person and other != step)
+}
+
+// Each owner may sign their step, and has only that one.
+spec fn are_valid_owners(chain: Chain, owners: Map<Step, PersonId>) -> Bool {
+  every step, person in owners {
+    chain.allows(Signer { person }, step)
+      and every other, owner in owners { other == step or owner != person }
+  }
+}
