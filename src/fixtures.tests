@@ -12,6 +12,7 @@
 //      └─ lee
 import ./chain { Chain }
 import ./company { Category, Company, Person, Policy }
+import ./request { Request }
 import ./steps { Amount, Purchase }
 
 pub fn sample_policy() -> Policy {
@@ -42,4 +43,13 @@ pub fn sample_company() -> Company { Company(sample_policy()) }
 
 pub fn chain_for(amount: Amount, category: Category) -> Chain {
   Chain(Frozen.of(sample_company()), "ravi", Purchase { amount, category })
+}
+
+pub fn hour(count: Int) -> Moment { Moment.epoch() + 1h * count }
+
+// Returns a request that ravi submitted at hour 0.
+pub fn submitted(amount: Amount, category: Category) -> Request {
+  var request = Request(Frozen.of(sample_company()), "ravi", hour(0))
+  request.apply("ravi", :submit(Purchase { amount, category }), hour(0))
+  request
 }

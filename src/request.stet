@@ -1,0 +1,159 @@
+// One purchase request, which takes what people do, one action at a time.
+import ./chain { Cancellation, Chain, Signature }
+import ./company { Category, Company, PersonId }
+import ./desks { Desks, Turn, Waiting }
+import ./steps { Amount, Purchase, Step }
+
+pub type Action = submit(Purchase) | amend(Amendment) | approve(Decision)
+
+// What's left out stays as it is.
+pub data Amendment { amount: Amount? = none, category: Category? = none }
+
+pub data Decision {
+  step: Step? = none,     // Only someone with several steps to decide has to name one.
+  saw: Purchase? = none,  // What the person was shown, in case an edit has overtaken it.
+}
+
+pub table Refusal   | message: Str {
+  out_of_order      | "it's dated before an earlier event"
+  unknown_person    | "it names someone who isn't in the company"
+  unknown_category  | "the company has no such category"
+  not_requester     | "only the requester can do that"
+  already_submitted | "the request has already been submitted"
+  not_active        | "the request is unsubmitted, rejected or withdrawn"
+  own_request       | "nobody decides their own request"
+  already_signed    | "they've already filled a step"
+  not_their_turn    | "that isn't theirs to decide now"
+  step_needed       | "they have several steps to decide, and didn't say which"
+  purchase_changed  | "the request has changed since they saw it"
+}
+
+pub type Status = draft | pending | blocked | approved
+
+type Stage = draft | active(Chain)
+
+pub type Request {
+  company: Frozen<Company>,
+  pub readonly requester: PersonId,
+  stage: Stage = :draft,
+  desks: Desks,
+  pub readonly cancellations: List<Cancellation> = [],
+}
+  claim if @stage is :active(chain) {
+    chain.requester == @requester and identical(chain.company, @company)
+  }
+
+// Starts a request that hasn't been submitted yet. Many requests can share one company.
+pub fn Request.new(take company: Frozen<Company>, requester: PersonId, now: Moment) -> Request {
+  if not company.has_person(requester) { fail Refusal.unknown_person }
+  Request { company, requester, desks: Desks(now) }
+}
+
+// Lets time pass with nobody acting.
+pub fn Request.advance_to(edit self, time: Moment) {
+  if time < @desks.now { fail Refusal.out_of_order }
+  @desks.advance_to(time)
+}
+
+// Lets time pass until `at`, and then takes the action, or fails with a Refusal.
+pub fn Request.apply(edit self, by: PersonId, action: Action, at: Moment) {
+  claim if fails { identical(@stage, old @stage) }
+
+  // The only way to get someone's signature is for them to approve, and it's for the amount that
+  // the request has then.
+  claim every signature in @signatures() {
+    (old self).signatures().has(signature)
+      or (action is :approve(_)
+        and signature.signer.person == by
+        and signature.amount == @purchase()?.amount)
+  }
+
+  // An edit takes effect, and no signature that was given for less survives it.
+  claim if succeeds and action is :amend(amendment) and amendment.amount is some(amount) {
+    @purchase()?.amount == amount and @signatures().all(signature => signature.amount >= amount)
+  }
+
+  @advance_to(at)
+  if not @company.has_person(by) { fail Refusal.unknown_person }
+
+  match action {
+    :submit(purchase) => @submit(by, purchase)
+    :amend(amendment) => @amend(by, amendment)
+    :approve(decision) => @approve(by, decision)
+  }
+}
+
+fn Request.submit(edit self, by: PersonId, purchase: Purchase) {
+  if by != @requester { fail Refusal.not_requester }
+  if @stage is :active(_) { fail Refusal.already_submitted }
+  if not @company.has_category(purchase.category) { fail Refusal.unknown_category }
+
+  chain = Chain(@company, @requester, purchase)
+  @desks.reassign(chain)
+  @stage = :active(chain)
+}
+
+fn Request.amend(edit self, by: PersonId, amendment: Amendment) {
+  if by != @requester { fail Refusal.not_requester }
+  :active(chain) = edit @stage else fail Refusal.not_active
+  purchase = Purchase {
+    amount: amendment.amount else chain.purchase.amount,
+    category: amendment.category else chain.purchase.category,
+  }
+
+  if not chain.company.has_category(purchase.category) { fail Refusal.unknown_category }
+
+  @cancellations.append(chain.revise(purchase, @desks.now))
+  @desks.reassign(chain)
+}
+
+fn Request.approve(edit self, by: PersonId, decision: Decision) {
+  :active(chain) = edit @stage else fail Refusal.not_active
+  turn = turn_to_decide(chain, @desks, by, decision)
+
+  chain.sign(turn.step, turn.signer, @desks.now)
+  @desks.close_step(chain, turn.step)
+}
+
+fn turn_to_decide(chain: Chain, desks: Desks, by: PersonId, decision: Decision) -> Turn {
+  claim if succeeds {
+    result.signer.person == by and chain.allows(result.signer, result.step)
+  }
+
+  if by == chain.requester { fail Refusal.own_request }
+  if not chain.is_uninvolved(by) { fail Refusal.already_signed }
+  if decision.saw is some(seen) and seen != chain.purchase { fail Refusal.purchase_changed }
+
+  turns = desks.turns(chain).filter(turn => {
+    turn.signer.person == by and (decision.step is none or decision.step == turn.step)
+  })
+
+  if turns.size > 1 { fail Refusal.step_needed }
+  turns.first() else fail Refusal.not_their_turn
+}
+
+pub fn Request.status(self) -> Status {
+  match @stage {
+    :draft => :draft
+    :active(chain) if chain.is_complete() => :approved
+    :active(_) => if @unfillable_steps().is_empty() { :pending } else { :blocked }
+  }
+}
+
+pub fn Request.purchase(self) -> Purchase? {
+  match @stage {
+    :draft => none
+    :active(chain) => chain.purchase
+  }
+}
+
+// Returns the signatures that still count, oldest first.
+pub fn Request.signatures(self) -> List<Signature> {
+  if @stage is :active(chain) { chain.signatures } else { [] }
+}
+
+pub fn Request.unfillable_steps(self) -> List<Step> {
+  if @stage is :active(chain) { @desks.unfillable_steps(chain) } else { [] }
+}
+
+pub fn Request.waiting(self) -> List<Waiting> { @desks.waiting() }

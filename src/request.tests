@@ -1,0 +1,89 @@
+import ./fixtures { hour, sample_company, submitted }
+
+fn Request.waits_on(self) -> List<Text> { @waiting().map(waiting => waiting.approver.person) }
+
+fn Request.signers(self) -> List<Text> { @signatures().map(signature => signature.signer.person) }
+
+fn Request.approve_now(edit self, by: PersonId) { @apply(by, :approve(Decision {}), @desks.now) }
+
+fn amount_to(amount: Amount) -> Action { :amend(Amendment { amount }) }
+
+test "a request is approved once the managers and the reviewers have all signed" {
+  var request = submitted(5000, "software")
+  expect request.waits_on() == ["mia", "sam", "lee"]
+
+  for person in ["sam", "mia", "lee"] { request.approve_now(person) }
+  expect request.status() == :pending and request.waits_on() == ["dan"]
+
+  request.approve_now("dan")
+  expect request.status() == :approved and request.waits_on().is_empty()
+  expect request.signers() == ["sam", "mia", "lee", "dan"]
+}
+
+test "an approval is refused from anyone whose turn it isn't" {
+  var request = submitted(5000, "office")
+  expect request.approve_now("ravi") fails :own_request
+  expect request.approve_now("dan") fails :not_their_turn
+  expect request.approve_now("cleo") fails :not_their_turn
+  expect request.approve_now("Mia") fails :unknown_person
+  expect request.apply(
+    "mia",
+    :approve(Decision { step: :manager("dan") }),
+    hour(0),
+  ) fails :not_their_turn
+
+  request.approve_now("mia")
+  expect request.approve_now("mia") fails :already_signed
+}
+
+test "raising an approved request reopens it, with a longer chain" {
+  var request = submitted(900, "office")
+  request.approve_now("mia")
+  request.apply("ravi", amount_to(1100), hour(1))
+  expect request.status() == :pending and request.signers().is_empty()
+  expect request.cancellations.map(each => (each.reason, each.at)) == [(:amount_raised, hour(1))]
+
+  request.approve_now("mia")
+  expect request.waits_on() == ["dan"]
+}
+
+test "an approval that crosses with an edit is refused" {
+  var request = submitted(5, "office")
+  request.apply("ravi", amount_to(900), hour(1))
+
+  saw = Purchase { amount: 5, category: "office" }
+  expect request.apply("mia", :approve(Decision { saw }), hour(1)) fails :purchase_changed
+  request.apply("mia", :approve(Decision { saw: Purchase { ..saw, amount: 900 } }), hour(1))
+}
+
+test "a request that nobody can finish is blocked, until it's lowered" {
+  var request = submitted(2_000_000, "office")
+  for person in ["mia", "dan", "vera", "cleo"] { request.approve_now(person) }
+  expect request.status() == :blocked and request.unfillable_steps() == [:higher_limit]
+
+  request.apply("ravi", amount_to(1_000_000), hour(1))
+  expect request.status() == :approved
+}
+
+test "only the requester submits and edits, and only with a known category" {
+  company = Frozen.of(sample_company())
+  expect Request(company, "nobody", hour(0)) fails :unknown_person
+
+  var request = Request(company, "ravi", hour(0))
+  purchase = Purchase { amount: 5, category: "office" }
+  misspelled = Purchase { amount: 5, category: "sofware" }
+  expect request.approve_now("mia") fails :not_active
+  expect request.apply("ravi", amount_to(6), hour(0)) fails :not_active
+  expect request.apply("mia", :submit(purchase), hour(0)) fails :not_requester
+  expect request.apply("ravi", :submit(misspelled), hour(0)) fails :unknown_category
+
+  request.apply("ravi", :submit(purchase), hour(1))
+  expect request.apply("ravi", :submit(purchase), hour(1)) fails :already_submitted
+  expect request.apply("mia", amount_to(6), hour(1)) fails :not_requester
+  expect request.apply(
+    "ravi",
+    :amend(Amendment { category: "art" }),
+    hour(1),
+  ) fails :unknown_category
+  expect request.apply("ravi", amount_to(6), hour(0)) fails :out_of_order
+}
