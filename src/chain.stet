@@ -24,6 +24,8 @@ pub table CancelReason | message: Str {
   category_changed     | "the category was changed"
   amount_raised        | "the amount was raised"
   step_dropped         | "the step was no longer required"
+  rejected             | "the request was rejected"
+  withdrawn            | "the request was withdrawn"
 }
 
 pub data Cancellation { signature: Signature, reason: CancelReason, at: Moment }

@@ -1,10 +1,15 @@
 // One purchase request, which takes what people do, one action at a time.
-import ./chain { Cancellation, Chain, Signature }
+import ./chain { CancelReason, Cancellation, Chain, Signature, Signer }
 import ./company { Category, Company, PersonId }
 import ./desks { Desks, Turn, Waiting }
 import ./steps { Amount, Purchase, Step }
 
-pub type Action = submit(Purchase) | amend(Amendment) | approve(Decision)
+pub type Action =
+  | submit(Purchase)
+  | amend(Amendment)
+  | approve(Decision)
+  | reject(Decision)
+  | withdraw
 
 // What's left out stays as it is.
 pub data Amendment { amount: Amount? = none, category: Category? = none }
@@ -28,9 +33,12 @@ pub table Refusal   | message: Str {
   purchase_changed  | "the request has changed since they saw it"
 }
 
-pub type Status = draft | pending | blocked | approved
+pub type Status = draft | pending | blocked | approved | rejected | withdrawn
 
-type Stage = draft | active(Chain)
+pub data Rejection { step: Step, signer: Signer, at: Moment }
+
+// An approved request stays active, since an edit can reopen it.
+type Stage = draft | active(Chain) | rejected(Purchase, Rejection) | withdrawn(Purchase)
 
 pub type Request {
   company: Frozen<Company>,
@@ -80,6 +88,8 @@ pub fn Request.apply(edit self, by: PersonId, action: Action, at: Moment) {
     :submit(purchase) => @submit(by, purchase)
     :amend(amendment) => @amend(by, amendment)
     :approve(decision) => @approve(by, decision)
+    :reject(decision) => @reject(by, decision)
+    :withdraw => @withdraw(by)
   }
 }
 
@@ -115,6 +125,32 @@ fn Request.approve(edit self, by: PersonId, decision: Decision) {
   @desks.close_step(chain, turn.step)
 }
 
+fn Request.reject(edit self, by: PersonId, decision: Decision) {
+  :active(chain) = @stage else fail Refusal.not_active
+  turn = turn_to_decide(chain, @desks, by, decision)
+
+  rejection = Rejection { step: turn.step, signer: turn.signer, at: @desks.now }
+  @close(:rejected(chain.purchase, rejection), :rejected)
+}
+
+fn Request.withdraw(edit self, by: PersonId) {
+  if by != @requester { fail Refusal.not_requester }
+  :active(chain) = @stage else fail Refusal.not_active
+
+  @close(:withdrawn(chain.purchase), :withdrawn)
+}
+
+fn Request.close(edit self, take stage: Stage, reason: CancelReason) {
+  proved require stage is not :active(_)
+
+  for signature in @signatures() {
+    @cancellations.push(Cancellation { signature, reason, at: @desks.now })
+  }
+
+  @desks.clear()
+  @stage = stage
+}
+
 fn turn_to_decide(chain: Chain, desks: Desks, by: PersonId, decision: Decision) -> Turn {
   claim if succeeds {
     result.signer.person == by and chain.allows(result.signer, result.step)
@@ -137,6 +173,8 @@ pub fn Request.status(self) -> Status {
     :draft => :draft
     :active(chain) if chain.is_complete() => :approved
     :active(_) => if @unfillable_steps().is_empty() { :pending } else { :blocked }
+    :rejected(_, _) => :rejected
+    :withdrawn(_) => :withdrawn
   }
 }
 
@@ -144,7 +182,12 @@ pub fn Request.purchase(self) -> Purchase? {
   match @stage {
     :draft => none
     :active(chain) => chain.purchase
+    :rejected(purchase, _) | :withdrawn(purchase) => purchase
   }
+}
+
+pub fn Request.rejection(self) -> Rejection? {
+  if @stage is :rejected(_, rejection) { rejection } else { none }
 }
 
 // Returns the signatures that still count, oldest first.

@@ -87,3 +87,29 @@ test "only the requester submits and edits, and only with a known category" {
   ) fails :unknown_category
   expect request.apply("ravi", amount_to(6), hour(0)) fails :out_of_order
 }
+
+test "one rejection ends the request, and a new submission starts with no signatures" {
+  var request = submitted(5000, "software")
+  request.approve_now("mia")
+  expect request.apply("vera", :reject(Decision {}), hour(1)) fails :not_their_turn
+
+  request.apply("sam", :reject(Decision {}), hour(1))
+  expect request.status() == :rejected and request.rejection()?.step == :review("sam")
+  expect request.signers().is_empty() and request.waits_on().is_empty()
+  expect request.cancellations.map(each => each.reason) == [:rejected]
+  expect request.approve_now("lee") fails :not_active
+
+  request.apply("ravi", :submit(Purchase { amount: 5000, category: "software" }), hour(2))
+  expect request.waits_on() == ["mia", "sam", "lee"] and request.rejection() is none
+}
+
+test "the requester can withdraw, even after approval" {
+  var request = submitted(5, "office")
+  request.approve_now("mia")
+  expect request.apply("mia", :withdraw, hour(1)) fails :not_requester
+
+  request.apply("ravi", :withdraw, hour(1))
+  expect request.status() == :withdrawn and request.signers().is_empty()
+  expect request.cancellations.map(each => each.reason) == [:withdrawn]
+  expect request.apply("ravi", :withdraw, hour(1)) fails :not_active
+}
