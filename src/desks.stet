@@ -3,16 +3,30 @@
 import json { Json }
 import ./chain { Chain, Signer }
 import ./company { PersonId }
-import ./owners { assign_owners }
+import ./owners { assign_owners, owns_another_step }
 import ./steps { Step }
 
-pub data Desk { person: PersonId, since: Moment }
+// Why a step came to a desk.
+pub type Arrival =
+  | opened
+  | overdue     // It was too long on the desk before.
+  | unattended  // Nobody could act on it at the desk before.
 
-// The desks that an open step has been on, starting with its owner's.
+pub data Desk { person: PersonId, since: Moment, reason: Arrival }
+
+// The desks that an open step has been on, starting with its owner's. A step only moves up.
 type Trail = List<Desk> where it.size > 0
 
 // An open step, and who has to act on it now.
-pub data Waiting { step: Step, approver: Signer, since: Moment }
+pub data Waiting {
+  step: Step,
+  approver: Signer,
+  since: Moment,
+  due: Moment,
+  is_overdue: Bool,  // It stays here only because nobody above can take it.
+  trail: List<Desk>,
+}
+
 pub Waiting is Json
 
 pub type Desks {
@@ -23,10 +37,51 @@ pub type Desks {
 
 pub fn Desks.new(now: Moment) -> Desks { Desks { now } }
 
-pub fn Desks.advance_to(edit self, time: Moment) {
+// Stops at each moment when a step might move, so that the result doesn't depend on how often this
+// is called. With no chain, there's only the time to keep.
+pub fn Desks.advance_to(edit self, chain: read Chain?, time: Moment) {
   require time >= @now
 
+  while chain is some(active) and @next_change(active) is some(next) and next <= time {
+    @now = next
+    @pass_up(active)
+  }
+
   @now = time
+}
+
+fn Desks.next_change(self, chain: Chain) -> Moment? {
+  deadlines = @trails.map((_, trail) => due(chain, top(trail)))
+  deadlines.filter(deadline => deadline > @now).min()
+}
+
+fn top(trail: Trail) -> read Desk { trail[trail.size - 1] }
+
+fn due(chain: Chain, desk: Desk) -> Moment { desk.since + chain.company.timeout }
+
+// Moves each step that's overdue or unattended to the nearest desk above where it will be attended.
+fn Desks.pass_up(edit self, chain: Chain) {
+  moves = @trails.filter_map((step, trail) => (step, try @next_desk(chain, step, top(trail))))
+  for (step, desk) in moves { @trails[step].push(desk) }
+}
+
+fn Desks.next_desk(self, chain: Chain, step: Step, desk: Desk) -> Desk? {
+  is_attended = @attendant(chain, step, desk.person) is not none
+  if is_attended and @now < due(chain, desk) { return none }
+
+  managers = chain.company.managers_above(desk.person)
+  person = try managers.first_where(manager => @attendant(chain, step, manager) is not none)
+  Desk { person, since: @now, reason: if is_attended { :overdue } else { :unattended } }
+}
+
+// Returns who would deal with the step if it were on this person's desk.
+fn Desks.attendant(self, chain: Chain, step: Step, person: PersonId) -> Signer? {
+  signer = Signer { person }
+  if @is_eligible(chain, step, signer) { signer } else { none }
+}
+
+fn Desks.is_eligible(self, chain: Chain, step: Step, signer: Signer) -> Bool {
+  not owns_another_step(@owners, signer.person, step) and chain.allows(signer, step)
 }
 
 // Call this when the chain's purchase is new or has changed.
@@ -53,11 +108,12 @@ fn Desks.refresh(edit self, chain: Chain) {
     owner = @owners.get(step) else continue
     trails[step] = match @trails.get(step) {
       some(trail) if trail[0].person == owner => trail
-      else => [Desk { person: owner, since: @now }]
+      else => [Desk { person: owner, since: @now, reason: :opened }]
     }
   }
 
   @trails = trails
+  @pass_up(chain)
 }
 
 // Returns the required steps that there's nobody to fill.
@@ -65,18 +121,36 @@ pub fn Desks.unfillable_steps(self, chain: Chain) -> List<Step> {
   chain.unsigned_steps().filter(step => not @owners.has(step))
 }
 
-pub fn Desks.waiting(self) -> List<Waiting> {
-  @trails.map((step, trail) => {
-    Waiting { step, approver: Signer { person: trail[0].person }, since: trail[0].since }
-  })
+pub fn Desks.waiting(self, chain: Chain) -> List<Waiting> {
+  @trails.map((step, trail) => @waiting_on(chain, step, trail))
+}
+
+// If the top desk is unattended, nobody above could take the step, so it falls back to a lower one.
+fn Desks.waiting_on(self, chain: Chain, step: Step, trail: Trail) -> Waiting {
+  desk = trail.last_where(each => @attendant(chain, step, each.person) is not none) else trail[0]
+  Waiting {
+    step,
+    approver: Signer { person: desk.person },
+    since: desk.since,
+    due: due(chain, desk),
+    is_overdue: @now >= due(chain, desk),
+    trail,
+  }
 }
 
 // A step that someone may approve or reject now, and in what capacity.
 pub data Turn { step: Step, signer: Signer }
 
+// Passing a step up doesn't take it from anyone who had it, so a late signature still counts.
 pub fn Desks.turns(self, chain: Chain) -> List<Turn> {
   claim every turn in result { chain.allows(turn.signer, turn.step) }
 
-  turns = @trails.map((step, trail) => Turn { step, signer: Signer { person: trail[0].person } })
-  turns.filter(turn => chain.allows(turn.signer, turn.step))
+  var turns = List<Turn>()
+  for step, trail in @trails {
+    for desk in trail {
+      turns.push(Turn { step, signer: Signer { person: desk.person } })
+    }
+  }
+
+  turns.filter(turn => @is_eligible(chain, turn.step, turn.signer))
 }

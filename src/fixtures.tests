@@ -53,3 +53,7 @@ pub fn submitted(amount: Amount, category: Category) -> Request {
   request.apply("ravi", :submit(Purchase { amount, category }), hour(0))
   request
 }
+
+pub fn waits_on(request: Request) -> List<Text> {
+  request.waiting().map(waiting => waiting.approver.person)
+}

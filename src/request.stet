@@ -60,7 +60,7 @@ pub fn Request.new(take company: Frozen<Company>, requester: PersonId, now: Mome
 // Lets time pass with nobody acting.
 pub fn Request.advance_to(edit self, time: Moment) {
   if time < @desks.now { fail Refusal.out_of_order }
-  @desks.advance_to(time)
+  @desks.advance_to(if @stage is :active(chain) { chain } else { none }, time)
 }
 
 // Lets time pass until `at`, and then takes the action, or fails with a Refusal.
@@ -199,4 +199,6 @@ pub fn Request.unfillable_steps(self) -> List<Step> {
   if @stage is :active(chain) { @desks.unfillable_steps(chain) } else { [] }
 }
 
-pub fn Request.waiting(self) -> List<Waiting> { @desks.waiting() }
+pub fn Request.waiting(self) -> List<Waiting> {
+  if @stage is :active(chain) { @desks.waiting(chain) } else { [] }
+}

@@ -1,6 +1,4 @@
-import ./fixtures { hour, sample_company, submitted }
-
-fn Request.waits_on(self) -> List<Text> { @waiting().map(waiting => waiting.approver.person) }
+import ./fixtures { hour, sample_company, submitted, waits_on }
 
 fn Request.signers(self) -> List<Text> { @signatures().map(signature => signature.signer.person) }
 
@@ -10,13 +8,13 @@ fn amount_to(amount: Amount) -> Action { :amend(Amendment { amount }) }
 
 test "a request is approved once the managers and the reviewers have all signed" {
   var request = submitted(5000, "software")
-  expect request.waits_on() == ["mia", "sam", "lee"]
+  expect waits_on(request) == ["mia", "sam", "lee"]
 
   for person in ["sam", "mia", "lee"] { request.approve_now(person) }
-  expect request.status() == :pending and request.waits_on() == ["dan"]
+  expect request.status() == :pending and waits_on(request) == ["dan"]
 
   request.approve_now("dan")
-  expect request.status() == :approved and request.waits_on().is_empty()
+  expect request.status() == :approved and waits_on(request).is_empty()
   expect request.signers() == ["sam", "mia", "lee", "dan"]
 }
 
@@ -44,7 +42,7 @@ test "raising an approved request reopens it, with a longer chain" {
   expect request.cancellations.map(each => (each.reason, each.at)) == [(:amount_raised, hour(1))]
 
   request.approve_now("mia")
-  expect request.waits_on() == ["dan"]
+  expect waits_on(request) == ["dan"]
 }
 
 test "an approval that crosses with an edit is refused" {
@@ -95,12 +93,12 @@ test "one rejection ends the request, and a new submission starts with no signat
 
   request.apply("sam", :reject(Decision {}), hour(1))
   expect request.status() == :rejected and request.rejection()?.step == :review("sam")
-  expect request.signers().is_empty() and request.waits_on().is_empty()
+  expect request.signers().is_empty() and waits_on(request).is_empty()
   expect request.cancellations.map(each => each.reason) == [:rejected]
   expect request.approve_now("lee") fails :not_active
 
   request.apply("ravi", :submit(Purchase { amount: 5000, category: "software" }), hour(2))
-  expect request.waits_on() == ["mia", "sam", "lee"] and request.rejection() is none
+  expect waits_on(request) == ["mia", "sam", "lee"] and request.rejection() is none
 }
 
 test "the requester can withdraw, even after approval" {
