@@ -1,6 +1,7 @@
 // Tracks whose desk each open step is on. This only proposes signers: the chain decides whether a
 // signature is allowed.
 import json { Json }
+import ./absences { Absence, Absences }
 import ./chain { Chain, Signer }
 import ./company { PersonId }
 import ./owners { assign_owners, owns_another_step }
@@ -24,6 +25,7 @@ pub data Waiting {
   since: Moment,
   due: Moment,
   is_overdue: Bool,  // It stays here only because nobody above can take it.
+  is_away: Bool,     // Nobody can stand in for the approver.
   trail: List<Desk>,
 }
 
@@ -33,9 +35,10 @@ pub type Desks {
   pub readonly now: Moment,
   owners: Map<Step, PersonId> = Map(),
   trails: Map<Step, Trail> = Map(),
+  absences: Absences,
 }
 
-pub fn Desks.new(now: Moment) -> Desks { Desks { now } }
+pub fn Desks.new(now: Moment) -> Desks { Desks { now, absences: Absences() } }
 
 // Stops at each moment when a step might move, so that the result doesn't depend on how often this
 // is called. With no chain, there's only the time to keep.
@@ -50,9 +53,18 @@ pub fn Desks.advance_to(edit self, chain: read Chain?, time: Moment) {
   @now = time
 }
 
+// A step can move at its deadline, or if it couldn't then, when someone above it comes back.
 fn Desks.next_change(self, chain: Chain) -> Moment? {
-  deadlines = @trails.map((_, trail) => due(chain, top(trail)))
-  deadlines.filter(deadline => deadline > @now).min()
+  var times = List<Moment>()
+  for _, trail in @trails {
+    desk = top(trail)
+    times.push(due(chain, desk))
+    for manager in chain.company.managers_above(desk.person) {
+      times.append(@absences.return_times(manager, @now))
+    }
+  }
+
+  times.filter(time => time > @now).min()
 }
 
 fn top(trail: Trail) -> read Desk { trail[trail.size - 1] }
@@ -76,12 +88,21 @@ fn Desks.next_desk(self, chain: Chain, step: Step, desk: Desk) -> Desk? {
 
 // Returns who would deal with the step if it were on this person's desk.
 fn Desks.attendant(self, chain: Chain, step: Step, person: PersonId) -> Signer? {
-  signer = Signer { person }
-  if @is_eligible(chain, step, signer) { signer } else { none }
+  @signers_at(person).first_where(signer => {
+    not @absences.is_away(signer.person, @now) and @is_eligible(chain, step, signer)
+  })
+}
+
+// Someone who's away isn't waited for, but may still sign.
+fn Desks.signers_at(self, person: PersonId) -> List<Signer> {
+  delegate = @absences.delegate_of(person, @now) else return [Signer { person }]
+  [Signer { person }, Signer { person: delegate, on_behalf_of: person }]
 }
 
 fn Desks.is_eligible(self, chain: Chain, step: Step, signer: Signer) -> Bool {
-  not owns_another_step(@owners, signer.person, step) and chain.allows(signer, step)
+  not owns_another_step(@owners, signer.person, step)
+    and not owns_another_step(@owners, signer.principal(), step)
+    and chain.allows(signer, step)
 }
 
 // Call this when the chain's purchase is new or has changed.
@@ -94,6 +115,11 @@ pub fn Desks.reassign(edit self, chain: Chain) {
 pub fn Desks.close_step(edit self, chain: Chain, step: Step) {
   _ = @owners.swap_remove(step)
   @refresh(chain)
+}
+
+pub fn Desks.set_absence(edit self, chain: read Chain?, person: PersonId, absence: Absence?) {
+  @absences.set(person, absence)
+  if chain is some(active) { @pass_up(active) }
 }
 
 pub fn Desks.clear(edit self) {
@@ -128,12 +154,14 @@ pub fn Desks.waiting(self, chain: Chain) -> List<Waiting> {
 // If the top desk is unattended, nobody above could take the step, so it falls back to a lower one.
 fn Desks.waiting_on(self, chain: Chain, step: Step, trail: Trail) -> Waiting {
   desk = trail.last_where(each => @attendant(chain, step, each.person) is not none) else trail[0]
+  attendant = @attendant(chain, step, desk.person)
   Waiting {
     step,
-    approver: Signer { person: desk.person },
+    approver: attendant else Signer { person: desk.person },
     since: desk.since,
     due: due(chain, desk),
     is_overdue: @now >= due(chain, desk),
+    is_away: attendant is none,
     trail,
   }
 }
@@ -147,10 +175,14 @@ pub fn Desks.turns(self, chain: Chain) -> List<Turn> {
 
   var turns = List<Turn>()
   for step, trail in @trails {
-    for desk in trail {
-      turns.push(Turn { step, signer: Signer { person: desk.person } })
+    // Someone who could sign at several desks signs at the highest.
+    var listed = Set<PersonId>()
+    for signer in trail.reversed().flat_map(desk => @signers_at(desk.person)) {
+      if @is_eligible(chain, step, signer) and listed.add(signer.person) {
+        turns.push(Turn { step, signer })
+      }
     }
   }
 
-  turns.filter(turn => @is_eligible(chain, turn.step, turn.signer))
+  turns
 }

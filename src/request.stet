@@ -1,4 +1,5 @@
 // One purchase request, which takes what people do, one action at a time.
+import ./absences { Absence }
 import ./chain { CancelReason, Cancellation, Chain, Signature, Signer }
 import ./company { Category, Company, PersonId }
 import ./desks { Desks, Turn, Waiting }
@@ -10,6 +11,8 @@ pub type Action =
   | approve(Decision)
   | reject(Decision)
   | withdraw
+  | away(Absence)
+  | back
 
 // What's left out stays as it is.
 pub data Amendment { amount: Amount? = none, category: Category? = none }
@@ -31,6 +34,8 @@ pub table Refusal   | message: Str {
   not_their_turn    | "that isn't theirs to decide now"
   step_needed       | "they have several steps to decide, and didn't say which"
   purchase_changed  | "the request has changed since they saw it"
+  own_delegate      | "nobody can be their own delegate"
+  absence_over      | "the absence has to end after it begins"
 }
 
 pub type Status = draft | pending | blocked | approved | rejected | withdrawn
@@ -39,6 +44,10 @@ pub data Rejection { step: Step, signer: Signer, at: Moment }
 
 // An approved request stays active, since an edit can reopen it.
 type Stage = draft | active(Chain) | rejected(Purchase, Rejection) | withdrawn(Purchase)
+
+fn Stage.chain(self) -> read Chain? {
+  if self is :active(chain) { chain } else { none }
+}
 
 pub type Request {
   company: Frozen<Company>,
@@ -60,7 +69,7 @@ pub fn Request.new(take company: Frozen<Company>, requester: PersonId, now: Mome
 // Lets time pass with nobody acting.
 pub fn Request.advance_to(edit self, time: Moment) {
   if time < @desks.now { fail Refusal.out_of_order }
-  @desks.advance_to(if @stage is :active(chain) { chain } else { none }, time)
+  @desks.advance_to(@stage.chain(), time)
 }
 
 // Lets time pass until `at`, and then takes the action, or fails with a Refusal.
@@ -90,6 +99,8 @@ pub fn Request.apply(edit self, by: PersonId, action: Action, at: Moment) {
     :approve(decision) => @approve(by, decision)
     :reject(decision) => @reject(by, decision)
     :withdraw => @withdraw(by)
+    :away(absence) => @go_away(by, absence)
+    :back => @desks.set_absence(@stage.chain(), by, none)
   }
 }
 
@@ -149,6 +160,19 @@ fn Request.close(edit self, take stage: Stage, reason: CancelReason) {
 
   @desks.clear()
   @stage = stage
+}
+
+// An absence covers all of a person's work, so it's accepted even if the delegate can't act on this
+// request.
+fn Request.go_away(edit self, by: PersonId, absence: Absence) {
+  if absence.delegate is some(delegate) {
+    if not @company.has_person(delegate) { fail Refusal.unknown_person }
+    if delegate == by { fail Refusal.own_delegate }
+  }
+
+  if absence.until is some(end) and end <= @desks.now { fail Refusal.absence_over }
+
+  @desks.set_absence(@stage.chain(), by, absence)
 }
 
 fn turn_to_decide(chain: Chain, desks: Desks, by: PersonId, decision: Decision) -> Turn {
