@@ -142,9 +142,28 @@ fn Desks.refresh(edit self, chain: Chain) {
   @pass_up(chain)
 }
 
-// Returns the required steps that there's nobody to fill.
-pub fn Desks.unfillable_steps(self, chain: Chain) -> List<Step> {
-  chain.unsigned_steps().filter(step => not @owners.has(step))
+pub type StepState =
+  | signed
+  | open
+  | queued  // A manager lower in the line has to sign first.
+  | unfillable
+
+// `owner` is the person who's set aside for an unsigned step.
+pub data Progress { step: Step, state: StepState, owner: PersonId? }
+pub Progress is Json
+
+pub fn Desks.progress(self, chain: Chain) -> List<Progress> {
+  chain.steps.map(step => Progress {
+    step,
+    state: @state_of(chain, step),
+    owner: @owners.get(step),
+  })
+}
+
+fn Desks.state_of(self, chain: Chain, step: Step) -> StepState {
+  if @trails.has(step) { return :open }
+  if @owners.has(step) { return :queued }
+  if chain.is_signed(step) { :signed } else { :unfillable }
 }
 
 pub fn Desks.waiting(self, chain: Chain) -> List<Waiting> {

@@ -1,8 +1,9 @@
 // One purchase request, which takes what people do, one action at a time.
+import json { Json }
 import ./absences { Absence }
 import ./chain { CancelReason, Cancellation, Chain, Signature, Signer }
 import ./company { Category, Company, PersonId }
-import ./desks { Desks, Turn, Waiting }
+import ./desks { Desks, Progress, Turn, Waiting }
 import ./steps { Amount, Purchase, Step }
 
 pub type Action =
@@ -196,7 +197,8 @@ pub fn Request.status(self) -> Status {
   match @stage {
     :draft => :draft
     :active(chain) if chain.is_complete() => :approved
-    :active(_) => if @unfillable_steps().is_empty() { :pending } else { :blocked }
+    :active(_) if @progress().any(each => each.state == :unfillable) => :blocked
+    :active(_) => :pending
     :rejected(_, _) => :rejected
     :withdrawn(_) => :withdrawn
   }
@@ -219,10 +221,42 @@ pub fn Request.signatures(self) -> List<Signature> {
   if @stage is :active(chain) { chain.signatures } else { [] }
 }
 
-pub fn Request.unfillable_steps(self) -> List<Step> {
-  if @stage is :active(chain) { @desks.unfillable_steps(chain) } else { [] }
+// Returns every required step, and how far it has come.
+pub fn Request.progress(self) -> List<Progress> {
+  if @stage is :active(chain) { @desks.progress(chain) } else { [] }
 }
 
 pub fn Request.waiting(self) -> List<Waiting> {
   if @stage is :active(chain) { @desks.waiting(chain) } else { [] }
+}
+
+pub type Verb = submit | amend | withdraw | approve | reject
+pub Verb is Json { amend as "edit" }
+
+// Something that a person may do to the request now.
+pub data OpenAction {
+  person: PersonId,
+  action: Verb,
+  step: Step? = none,
+  on_behalf_of: PersonId? = none,
+}
+
+pub OpenAction is Json
+
+// Going away and coming back aren't listed, since anyone may do those at any time.
+pub fn Request.open_actions(self) -> List<OpenAction> {
+  :active(chain) = @stage else return [OpenAction { person: @requester, action: :submit }]
+
+  var actions: List<OpenAction> = [
+    OpenAction { person: @requester, action: :amend },
+    OpenAction { person: @requester, action: :withdraw },
+  ]
+  for turn in @desks.turns(chain) {
+    Signer { person, on_behalf_of } = turn.signer
+    for action in [Verb.approve, Verb.reject] {
+      actions.push(OpenAction { person, action, step: turn.step, on_behalf_of })
+    }
+  }
+
+  actions
 }

@@ -57,7 +57,9 @@ test "an approval that crosses with an edit is refused" {
 test "a request that nobody can finish is blocked, until it's lowered" {
   var request = submitted(2_000_000, "office")
   for person in ["mia", "dan", "vera", "cleo"] { request.approve_now(person) }
-  expect request.status() == :blocked and request.unfillable_steps() == [:higher_limit]
+  expect request.status() == :blocked and request.progress().last()?.step == :higher_limit
+  expect request.progress().map(each => each.state)
+    == [:signed, :signed, :signed, :signed, :unfillable]
 
   request.apply("ravi", amount_to(1_000_000), hour(1))
   expect request.status() == :approved
@@ -110,4 +112,33 @@ test "the requester can withdraw, even after approval" {
   expect request.status() == :withdrawn and request.signers().is_empty()
   expect request.cancellations.map(each => each.reason) == [:withdrawn]
   expect request.apply("ravi", :withdraw, hour(1)) fails :not_active
+}
+
+test "each step is signed, open or queued" {
+  var request = submitted(50_000, "training")
+  request.approve_now("mia")
+  expect request.progress() == [
+    Progress { step: :manager("mia"), state: :signed, owner: none },
+    Progress { step: :manager("dan"), state: :open, owner: "dan" },
+    Progress { step: :manager("vera"), state: :queued, owner: "vera" },
+    Progress { step: :review("mia"), state: :open, owner: "cleo" },
+  ]
+}
+
+test "the requester can edit or withdraw, and those who have a step can decide it" {
+  var request = submitted(5000, "office")
+  request.apply("mia", :away(Absence { delegate: "tess" }), hour(1))
+
+  step = Step.manager("mia")
+  expect request.open_actions() == [
+    OpenAction { person: "ravi", action: :amend },
+    OpenAction { person: "ravi", action: :withdraw },
+    OpenAction { person: "mia", action: :approve, step },
+    OpenAction { person: "mia", action: :reject, step },
+    OpenAction { person: "tess", action: :approve, step, on_behalf_of: "mia" },
+    OpenAction { person: "tess", action: :reject, step, on_behalf_of: "mia" },
+  ]
+
+  request.apply("tess", :reject(Decision {}), hour(2))
+  expect request.open_actions() == [OpenAction { person: "ravi", action: :submit }]
 }
