@@ -15,6 +15,11 @@ pub type Action =
   | away(Absence)
   | back
 
+pub Action is Json {
+  tag = :member("type")
+  amend as "edit"
+}
+
 // What's left out stays as it is.
 pub data Amendment { amount: Amount? = none, category: Category? = none }
 

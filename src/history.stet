@@ -1,0 +1,126 @@
+// Replays a request's history, and reports where it stands.
+import format
+import json { Json }
+import ./chain { Cancellation, Signature, are_independent }
+import ./company { Company, PersonId }
+import ./desks { Progress, Waiting }
+import ./request { Action, OpenAction, Refusal, Rejection, Request, Status }
+import ./steps { Purchase, Step, required_steps }
+
+// In JSON, the action's fields sit beside `at` and `by`.
+pub data Event { at: Moment, by: PersonId, action: format.Flat<Action> }
+
+pub fn Event.new(at: Moment, by: PersonId, action: Action) -> Event {
+  Event { at, by, action: format.Flat(action) }
+}
+
+// Events are listed in the order that they happened, which also settles ties.
+pub data History { requester: PersonId, events: List<Event> }
+pub History is Json
+
+// Events are numbered from 1.
+pub type HistoryError = unknown_requester(PersonId) | out_of_order(event: Int)
+
+pub fn HistoryError.message(self) -> Text {
+  match self {
+    :unknown_requester(person) => "the requester, {person}, isn't in the company"
+    :out_of_order(event) => "event {event} is dated before the one above it"
+  }
+}
+
+// An event that had no effect, as the rules didn't allow it.
+pub data RefusedEvent { event: Int, at: Moment, by: PersonId, reason: Refusal }
+
+pub data Report {
+  as_of: Moment,
+  requester: PersonId,
+  status: Status,
+  purchase: Purchase?,
+  steps: List<Progress>,
+  waiting: List<Waiting>,
+  signatures: List<Signature>,
+  cancellations: List<Cancellation>,
+  rejection: Rejection?,
+  actions: List<OpenAction>,
+  refused: List<RefusedEvent>,
+  later_events: Int,  // How many events weren't replayed, as they come after `as_of`.
+}
+
+pub Report is Json
+
+pub fn replay(company: Frozen<Company>, history: History, as_of: Moment) -> Report {
+  // Nobody approves their own request, even as a delegate or through one.
+  claim if succeeds {
+    every signature in result.signatures { not signature.signer.involves(history.requester) }
+  }
+
+  // One person never fills two steps.
+  claim if succeeds { are_independent(result.signatures) }
+
+  // No signature counts for more than it was given for.
+  claim if succeeds {
+    every signature in result.signatures {
+      result.purchase is some(purchase) and purchase.amount <= signature.amount
+    }
+  }
+
+  // A request is approved only when every required step is signed, and it waits no longer.
+  claim if succeeds and result.status is :approved | :pending | :blocked {
+    result.purchase is some(purchase)
+      and company.has_category(purchase.category)
+      and (result.status == :approved) == is_signed_in_full(
+        required_steps(company.value, history.requester, purchase),
+        result.signatures,
+      )
+  }
+
+  // Nothing is approved without someone whose limit covers all of it.
+  claim if succeeds and result.status == :approved {
+    result.purchase is some(purchase) and any signature in result.signatures {
+      company.limit_of(signature.signer.principal()) >= purchase.amount
+    }
+  }
+
+  check_order(history.events)
+  events = history.events.filter(event => event.at <= as_of)
+  var request = Request(company, history.requester, events.first()?.at else as_of) catch _ {
+    fail HistoryError.unknown_requester(history.requester)
+  }
+
+  var refused = List<RefusedEvent>()
+  for index, event in events {
+    request.apply(event.by, event.action.value, event.at) catch reason {
+      refused.push(RefusedEvent { event: index + 1, at: event.at, by: event.by, reason })
+    }
+  }
+
+  request.advance_to(as_of) catch _ { panic("no event after as_of was replayed") }
+  Report {
+    as_of,
+    requester: request.requester,
+    status: request.status(),
+    purchase: request.purchase(),
+    steps: request.progress(),
+    waiting: request.waiting(),
+    signatures: request.signatures(),
+    cancellations: request.cancellations,
+    rejection: request.rejection(),
+    actions: request.open_actions(),
+    refused,
+    later_events: history.events.size - events.size,
+  }
+}
+
+spec fn is_signed_in_full(steps: [Step], signatures: [Signature]) -> Bool {
+  every step in steps {
+    any signature in signatures { signature.step == step }
+  }
+}
+
+// A misdated event fails the whole replay. Skipping it, or sorting it into place, could count a
+// signature that a raise had cancelled.
+fn check_order(events: [Event]) {
+  for index in 1..events.size {
+    if events[index].at < events[index - 1].at { fail HistoryError.out_of_order(index + 1) }
+  }
+}
