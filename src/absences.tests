@@ -97,3 +97,21 @@ test "an absence needs a real delegate, and an end that's still to come" {
   expect request.apply("mia", away("nobody"), hour(1)) fails :unknown_person
   expect request.apply("mia", away(until: hour(1)), hour(1)) fails :absence_over
 }
+
+test "an overdue step doesn't come back to the same person as their manager's delegate" {
+  var request = submitted(5, "office")
+  request.apply("dan", away("mia"), hour(1))
+  request.advance_to(hour(48))
+  expect waits_on(request) == ["vera"]
+}
+
+test "someone who has had the step signs in their own right, even if they're also a delegate" {
+  var request = submitted(5, "software")
+  request.apply("cleo", away(), hour(0))
+  request.apply("sam", away(), hour(1))
+  request.apply("gil", away("sam"), hour(2))
+  expect request.waiting()[1].approver == Signer { person: "sam" }
+
+  request.apply("sam", approve, hour(3))
+  expect request.signatures()[0].signer == Signer { person: "sam" }
+}

@@ -73,30 +73,36 @@ fn due(chain: Chain, desk: Desk) -> Moment { desk.since + chain.company.timeout 
 
 // Moves each step that's overdue or unattended to the nearest desk above where it will be attended.
 fn Desks.pass_up(edit self, chain: Chain) {
-  moves = @trails.filter_map((step, trail) => (step, try @next_desk(chain, step, top(trail))))
+  moves = @trails.filter_map((step, trail) => (step, try @next_desk(chain, step, trail)))
   for (step, desk) in moves { @trails[step].push(desk) }
 }
 
-fn Desks.next_desk(self, chain: Chain, step: Step, desk: Desk) -> Desk? {
-  is_attended = @attendant(chain, step, desk.person) is not none
+fn Desks.next_desk(self, chain: Chain, step: Step, trail: Trail) -> Desk? {
+  desk = top(trail)
+  is_attended = @attendant(chain, step, trail, desk.person) is not none
   if is_attended and @now < due(chain, desk) { return none }
 
   managers = chain.company.managers_above(desk.person)
-  person = try managers.first_where(manager => @attendant(chain, step, manager) is not none)
+  person = try managers.first_where(manager => @attendant(chain, step, trail, manager) is not none)
   Desk { person, since: @now, reason: if is_attended { :overdue } else { :unattended } }
 }
 
 // Returns who would deal with the step if it were on this person's desk.
-fn Desks.attendant(self, chain: Chain, step: Step, person: PersonId) -> Signer? {
-  @signers_at(person).first_where(signer => {
+fn Desks.attendant(self, chain: Chain, step: Step, trail: Trail, person: PersonId) -> Signer? {
+  @signers_at(trail, person).first_where(signer => {
     not @absences.is_away(signer.person, @now) and @is_eligible(chain, step, signer)
   })
 }
 
-// Someone who's away isn't waited for, but may still sign.
-fn Desks.signers_at(self, person: PersonId) -> List<Signer> {
-  delegate = @absences.delegate_of(person, @now) else return [Signer { person }]
-  [Signer { person }, Signer { person: delegate, on_behalf_of: person }]
+// Someone who's away isn't waited for, but may still sign. Someone who has had the step on their
+// own desk isn't a delegate for it, or passing it up could hand it straight back to them.
+fn Desks.signers_at(self, trail: Trail, person: PersonId) -> List<Signer> {
+  match @absences.delegate_of(person, @now) {
+    some(delegate) if not trail.any(desk => desk.person == delegate) => {
+      [Signer { person }, Signer { person: delegate, on_behalf_of: person }]
+    }
+    else => [Signer { person }]
+  }
 }
 
 fn Desks.is_eligible(self, chain: Chain, step: Step, signer: Signer) -> Bool {
@@ -172,8 +178,9 @@ pub fn Desks.waiting(self, chain: Chain) -> List<Waiting> {
 
 // If the top desk is unattended, nobody above could take the step, so it falls back to a lower one.
 fn Desks.waiting_on(self, chain: Chain, step: Step, trail: Trail) -> Waiting {
-  desk = trail.last_where(each => @attendant(chain, step, each.person) is not none) else trail[0]
-  attendant = @attendant(chain, step, desk.person)
+  desk =
+    trail.last_where(each => @attendant(chain, step, trail, each.person) is not none) else trail[0]
+  attendant = @attendant(chain, step, trail, desk.person)
   Waiting {
     step,
     approver: attendant else Signer { person: desk.person },
@@ -194,9 +201,9 @@ pub fn Desks.turns(self, chain: Chain) -> List<Turn> {
 
   var turns = List<Turn>()
   for step, trail in @trails {
-    // Someone who could sign at several desks signs at the highest.
+    // A delegate for several desks signs for the highest.
     var listed = Set<PersonId>()
-    for signer in trail.reversed().flat_map(desk => @signers_at(desk.person)) {
+    for signer in trail.reversed().flat_map(desk => @signers_at(trail, desk.person)) {
       if @is_eligible(chain, step, signer) and listed.add(signer.person) {
         turns.push(Turn { step, signer })
       }
