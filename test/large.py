@@ -1,0 +1,64 @@
+#!/usr/bin/env python3
+"""Runs the built program on inputs far larger than a real request's."""
+import json
+import os
+import subprocess
+import time
+from datetime import datetime, timedelta, timezone
+
+START = datetime(2026, 1, 1, tzinfo=timezone.utc)
+
+
+def event(minute, by, kind, **fields):
+    return {"at": (START + timedelta(minutes=minute)).isoformat(), "by": by, "type": kind, **fields}
+
+
+def replay(name, people, reviewers, events):
+    with open("company.json", "w") as file:
+        json.dump({"people": people, "categories": {"it": reviewers}, "timeout_hours": 48}, file)
+    history = json.dumps({"requester": people[-1]["id"], "events": events})
+    command = [os.environ["PROGRAM"], "company.json", "-", "--json", "--at", "2099-01-01T00:00:00Z"]
+
+    began = time.monotonic()
+    run = subprocess.run(command, input=history, text=True, stdout=subprocess.PIPE, check=True)
+    print(f"{name}: {time.monotonic() - began:.1f} s")
+    return json.loads(run.stdout)
+
+
+def company(size, span):
+    """Each manager has `span` reports, and only p0, at the top, has a limit."""
+    staff = [{"id": f"p{n}", "manager": f"p{(n - 1) // span}"} for n in range(1, size)]
+    return [{"id": "p0", "limit": 1_000_000}] + staff
+
+
+def long_history():
+    events = [event(0, "p99999", "submit", amount=1, category="it")]
+    for n in range(1, 33_334):
+        events.append(event(n, "p24999", "approve"))
+        events.append(event(n, "p99999", "edit", amount=n + 1))
+        events.append(event(n, f"p{n + 50_000}", "away", delegate=f"p{n + 50_001}"))
+
+    reviewers = [f"p{n}" for n in range(30_000, 30_010)]
+    report = replay("100,000 people and events", company(100_000, 4), reviewers, events)
+    assert report["status"] == "pending" and report["signatures"] == []
+    assert len(report["cancellations"]) == 33_333 and len(report["waiting"]) == 11
+
+
+def deep_line():
+    events = [event(0, "p500", "submit", amount=1, category="it")]
+    events += [event(n * 3000, f"p{500 - n}", "approve") for n in range(1, 501)]
+    report = replay("500 managers, each signing late", company(501, 1), [], events)
+    assert report["status"] == "approved" and len(report["signatures"]) == 500
+
+
+def many_reviews():
+    reviewers = [f"p{n}" for n in range(5000, 5200)]
+    events = [event(0, "p9999", "submit", amount=1, category="it")]
+    events += [event(n * 60, reviewer, "approve") for n, reviewer in enumerate(reviewers)]
+    report = replay("200 reviews side by side", company(10_000, 4), reviewers, events)
+    assert len(report["signatures"]) == 200 and len(report["waiting"]) == 1
+
+
+long_history()
+deep_line()
+many_reviews()
