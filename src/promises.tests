@@ -2,7 +2,9 @@
 import random
 import ./company { Company, PersonId }
 import ./fixtures { hour }
-import ./random_cases { everyone, random_event, random_policy, random_requester, random_wait }
+import ./random_cases {
+  amounts, everyone, random_event, random_policy, random_requester, random_wait,
+}
 import ./request { Action, Amendment, Decision, Request, Verb }
 import ./steps { Purchase, Step }
 
@@ -83,5 +85,19 @@ test "waiting changes no signature, and it doesn't matter how often anyone looks
 
     expect at_once.waiting() == in_steps.waiting()
     expect at_once.signatures() == request.signatures() and at_once.status() == request.status()
+  })
+}
+
+test "asking for less never blocks a request, or undoes its approval" (seed: u64) {
+  after_each_event(seed, (request, now) => {
+    if request.status() is not :pending | :approved { return }
+
+    for amount in amounts.filter(
+      each => request.purchase() is some(asked) and each <= asked.amount
+    ) {
+      var lowered = copy request
+      lowered.apply(request.requester, :amend(Amendment { amount }), now)
+      expect lowered.status() == request.status() or lowered.status() == :approved
+    }
   })
 }
