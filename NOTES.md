@@ -21,3 +21,28 @@ SPEC.md is a short brief. Each of these has an answer for now, which the owner m
 5. Nothing is approved without the signature of someone whose limit covers it, or their delegate's.
 6. A pending request is always on someone's desk, and they can sign it.
 7. The actions that a person is offered are exactly the ones that they may take.
+
+## Other rules
+- Amounts have at most two decimal places, in one currency. A limit covers an amount that equals it.
+- The requester's own limit doesn't count, so at least their manager signs.
+- Ids and categories are compared exactly. Every category has to be listed, even with no reviewers.
+- An unknown JSON field, an unknown requester or an event out of time order fails the whole replay.
+  An event that the rules don't allow is listed as refused, and the replay goes on.
+- Events at the same time happen in the order listed, after any deadline or return at that time.
+- Events after the report's time are counted, and not replayed.
+- The timeout runs through nights and weekends, from when a step reaches a desk. A delegation
+  doesn't restart it. Nor does an edit, unless it reopens the step or gives it to someone else.
+- Who a step is given to is settled at each submission and edit. That person signs no other step,
+  in person, as a delegate or through one.
+- A manager's step goes up only to someone whose limit is at least that manager's. A review needs
+  no limit.
+- A step that has gone up stays there when an absent person returns. If nobody at or above its
+  highest desk can act, it waits on the highest earlier desk where someone can, or else on the
+  person it was given to, who's marked as away.
+- Someone who's away isn't waited for, but may still sign.
+- A delegate can't pass the delegation on. Someone who has had a step on their own desk isn't a
+  delegate for it. A delegate for several of a step's desks signs for the highest.
+- A delegate's signature stays valid after the absence ends.
+- Rejecting or withdrawing cancels every signature.
+- Going away and coming back are open to everyone at any time, so they aren't listed as actions.
+- A deadline after the year 9999 is printed as the end of that year.

@@ -64,7 +64,7 @@ pub fn replay(company: Frozen<Company>, history: History, as_of: Moment) -> Repo
     }
   }
 
-  // A request is approved only when every required step is signed, and it waits no longer.
+  // A submitted request is approved exactly when every required step is signed.
   claim if succeeds and result.status is :approved | :pending | :blocked {
     result.purchase is some(purchase)
       and company.has_category(purchase.category)
