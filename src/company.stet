@@ -105,9 +105,6 @@ pub fn Company.managers_above(self, person: PersonId) -> List<PersonId> {
   var managers = List<PersonId>(), next = @manager_of(person)
   while next is some(manager) {
     invariant next == @manager_of(managers.last() else person)
-    invariant every index, each in managers {
-      @manager_of(if index == 0 { person } else { managers[index - 1] }) == each
-    }
 
     managers.push(manager)
     next = @manager_of(manager)

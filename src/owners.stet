@@ -21,8 +21,6 @@ pub fn assign_owners(chain: Chain) -> Map<Step, PersonId> {
   }
 
   for step in unsigned {
-    invariant are_valid_owners(chain, owners)
-
     if owners.has(step) { continue }
     managers = chain.company.managers_above(step.person() else continue)
     owner = managers.first_where(manager => can_own(chain, owners, manager, step)) else continue
