@@ -85,9 +85,9 @@ Proved, of every report that `replay` returns:
 - No valid signature is the requester's, in person, as a delegate or through one.
 - No two valid signatures share a person, counting both a delegate and whoever they stood for.
 - No valid signature was given for less than the current amount.
-- A request that hasn't been rejected or withdrawn is approved exactly when every required step is
-  signed. Those steps include each of the category's reviewers, and each manager up to the first
-  whose limit covers the amount.
+- A request is called approved only when every required step is signed, and pending or blocked only
+  when one isn't. Those steps include each of the category's reviewers, and each manager up to the
+  first whose limit covers the amount.
 - An approved request is signed by or for someone whose limit covers it.
 
 Proved, of each action on a `Request`:
@@ -101,7 +101,7 @@ Only tested:
 - Whose turn it is: delegation, deadlines, passing upward and the open actions. These are compared
   with a separate model on random histories, which also check that a pending request can always be
   finished, and that an action is offered exactly when it would be accepted.
-- That the chain has no more steps than it needs.
+- That a fair approval is accepted, and that the chain has no more steps than it needs.
 - Reading and checking the company and the history, feeding the events to the request, and printing
   the report.
 
