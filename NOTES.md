@@ -28,6 +28,11 @@ SPEC.md is a short brief. Each of these has an answer for now, which the owner m
 - Ids and categories are compared exactly. Every category has to be listed, even with no reviewers.
 - An unknown JSON field, an unknown requester or an event out of time order fails the whole replay.
   An event that the rules don't allow is listed as refused, and the replay goes on.
+- A refused event gives the first reason that applies. That's an unknown sender, and then:
+  - for a submission, an edit or a withdrawal: not the requester, the request's status, the category;
+  - for an approval or a rejection: the request's status, their own request, a step that they've
+    already filled, a changed purchase, whose turn it is;
+  - for an absence: the delegate, its end.
 - Events at the same time happen in the order listed, after any deadline or return at that time.
 - Events after the report's time are counted, and not replayed.
 - The timeout runs through nights and weekends, from when a step reaches a desk. A delegation
@@ -39,10 +44,12 @@ SPEC.md is a short brief. Each of these has an answer for now, which the owner m
 - A step that has gone up stays there when an absent person returns. If nobody at or above its
   highest desk can act, it waits on the highest earlier desk where someone can, or else on the
   person it was given to, who's marked as away.
+- A step that's both overdue and unattended is shown as having left that desk unattended.
 - Someone who's away isn't waited for, but may still sign.
 - A delegate can't pass the delegation on. Someone who has had a step on their own desk isn't a
   delegate for it. A delegate for several of a step's desks signs for the highest.
 - A delegate's signature stays valid after the absence ends.
 - Rejecting or withdrawing cancels every signature.
+- An edit of both the amount and the category gives the category as why signatures were cancelled.
 - Going away and coming back are open to everyone at any time, so they aren't listed as actions.
 - A deadline after the year 9999 is printed as the end of that year.

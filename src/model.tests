@@ -2,21 +2,16 @@
 // library. It keeps one record for each step, and lets time pass an hour at a time.
 import random
 import ./absences { Absence }
-import ./chain { Signature, Signer }
+import ./chain { CancelReason, Cancellation, Signature, Signer }
 import ./company { Company, PersonId, Policy }
+import ./desks { Desk, Progress, Waiting }
 import ./fixtures { hour }
-import ./history { Event, History, Report, replay }
+import ./history { Event, History, RefusedEvent, Report, replay }
 import ./random_cases { everyone, random_event, random_policy, random_requester, random_wait }
-import ./request { Decision, Request, Status }
+import ./request { Amendment, Decision, OpenAction, Refusal, Rejection, Request, Status, Verb }
 import ./steps { Purchase, Step }
 
-data Slot {
-  step: Step,
-  named: PersonId?,
-  owner: PersonId? = none,
-  signature: Signature? = none,
-  desks: List<(PersonId, Int)> = [],  // Who has had the step, and from which hour.
-}
+data Slot { step: Step, named: PersonId?, owner: PersonId? = none, desks: List<Desk> = [] }
 
 data Model {
   policy: Policy,
@@ -25,6 +20,9 @@ data Model {
   purchase: Purchase? = none,
   inactive: Status? = :draft,
   slots: List<Slot> = [],
+  signatures: List<Signature> = [],
+  cancellations: List<Cancellation> = [],
+  rejection: Rejection? = none,
   away: Map<PersonId, Absence> = Map(),
 }
 
@@ -39,11 +37,20 @@ fn Model.cents(self, id: PersonId) -> Int {
   @policy.people.filter(person => person.id == id)[0].limit.units
 }
 
+fn Model.knows(self, id: PersonId) -> Bool { @policy.people.any(person => person.id == id) }
+
+fn Model.has_signed(self, id: PersonId) -> Bool {
+  @signatures.any(each => each.signer.person == id or each.signer.on_behalf_of == id)
+}
+
+fn Model.is_filled(self, slot: Slot) -> Bool { @signatures.any(each => each.step == slot.step) }
+
+fn Model.due(self, desk: Desk) -> Moment { desk.since + 1h * @policy.timeout_hours }
+
 fn Model.is_free(self, id: PersonId, step: Step) -> Bool {
-  id != @requester and @slots.all(slot => match slot.signature {
-    some(signature) => signature.signer.person != id and signature.signer.on_behalf_of != id
-    none => slot.step == step or slot.owner != id
-  })
+  id != @requester
+    and not @has_signed(id)
+    and @slots.all(slot => slot.step == step or slot.owner != id)
 }
 
 fn Model.may_hold(self, id: PersonId, step: Step) -> Bool {
@@ -53,7 +60,7 @@ fn Model.may_hold(self, id: PersonId, step: Step) -> Bool {
 fn Model.delegate_at(self, id: PersonId, slot: Slot) -> Signer? {
   delegate = try @away.get(id)?.delegate
   if not @may_hold(id, slot.step) or not @is_free(delegate, slot.step) { return none }
-  if slot.desks.any(desk => desk.0 == delegate) { return none }
+  if slot.desks.any(desk => desk.person == delegate) { return none }
   Signer { person: delegate, on_behalf_of: id }
 }
 
@@ -64,26 +71,34 @@ fn Model.present_at(self, id: PersonId, slot: Slot) -> Signer? {
 }
 
 fn Model.capacity(self, id: PersonId, slot: Slot) -> Signer? {
-  if slot.desks.any(desk => desk.0 == id) and @may_hold(id, slot.step) {
+  if slot.desks.any(desk => desk.person == id) and @may_hold(id, slot.step) {
     return Signer { person: id }
   }
 
   slot.desks
-    .filter_map(desk => @delegate_at(desk.0, slot))
+    .filter_map(desk => @delegate_at(desk.person, slot))
     .last_where(signer => signer.person == id)
 }
 
 // Opens the steps whose turn has come, and passes up those that have to move.
 fn Model.settle(edit self) {
+  since = hour(@now)
   for index in 0..@slots.size {
     var slot = @slots[index]
-    has_turn = slot.step is :review(_) or @slots[..index].all(each => each.signature is not none)
-    if has_turn and slot.signature is none and slot.owner is some(owner) {
-      if slot.desks.is_empty() { slot.desks.push((owner, @now)) }
-      (holder, since) = slot.desks[slot.desks.size - 1]
-      must_move = @now - since >= @policy.timeout_hours or @present_at(holder, slot) is none
-      takers = @above(holder).filter(id => @present_at(id, slot) is not none)
-      if must_move and takers.size > 0 { slot.desks.push((takers[0], @now)) }
+    has_turn = slot.step is :review(_) or @slots[..index].all(each => @is_filled(each))
+    if has_turn and slot.owner is some(owner) {
+      if slot.desks.is_empty() {
+        slot.desks.push(Desk { person: owner, since, reason: :opened })
+      }
+
+      desk = slot.desks[slot.desks.size - 1]
+      if @above(desk.person).first_where(id => @present_at(id, slot) is not none) is some(person) {
+        if @present_at(desk.person, slot) is none {
+          slot.desks.push(Desk { person, since, reason: :unattended })
+        } else if since >= @due(desk) {
+          slot.desks.push(Desk { person, since, reason: :overdue })
+        }
+      }
     } else {
       slot.desks.clear()
     }
@@ -116,20 +131,30 @@ fn Model.empty_slots(self, purchase: Purchase) -> List<Slot> {
   slots
 }
 
+fn Model.cancel(edit self, signature: Signature, reason: CancelReason) {
+  @signatures.retain(each => each != signature)
+  @cancellations.push(Cancellation { signature, reason, at: hour(@now) })
+}
+
 fn Model.set_purchase(edit self, purchase: Purchase) {
+  if not @policy.categories.has(purchase.category) { fail Refusal.unknown_category }
+
   before = copy @slots
   @slots = @empty_slots(purchase)
-  for edit slot in @slots {
-    signature = before.first_where(each => each.step == slot.step)?.signature else continue
-    if @purchase?.category == purchase.category and purchase.amount <= signature.amount {
-      slot.signature = signature
+  for signature in copy @signatures {
+    if @purchase?.category != purchase.category {
+      @cancel(signature, :category_changed)
+    } else if signature.amount < purchase.amount {
+      @cancel(signature, :amount_raised)
+    } else if @slots.all(slot => slot.step != signature.step) {
+      @cancel(signature, :step_dropped)
     }
   }
 
   for is_second_choice in [false, true] {
     for index in 0..@slots.size {
       slot = @slots[index]
-      if slot.signature is not none or slot.owner is not none { continue }
+      if @is_filled(slot) or slot.owner is not none { continue }
       named = slot.named else continue
       choices: List<PersonId> = if is_second_choice { @above(named) } else { [named] }
       @slots[index].owner = choices.first_where(id => @may_hold(id, slot.step))
@@ -144,11 +169,27 @@ fn Model.set_purchase(edit self, purchase: Purchase) {
 
   @purchase = purchase
   @inactive = none
+  @rejection = none
 }
 
-fn Model.decide(edit self, by: PersonId, decision: Decision, is_approval: Bool) -> Bool {
-  purchase = @purchase else return false
-  if (decision.saw else purchase) != purchase { return false }
+fn Model.active_purchase(self) -> Purchase {
+  if @inactive is not none { fail Refusal.not_active }
+  @purchase else panic("an active request has been submitted")
+}
+
+fn Model.amend(edit self, change: Amendment) {
+  was = @active_purchase()
+  @set_purchase(Purchase {
+    amount: change.amount else was.amount,
+    category: change.category else was.category,
+  })
+}
+
+fn Model.decide(edit self, by: PersonId, decision: Decision, is_approval: Bool) {
+  purchase = @active_purchase()
+  if by == @requester { fail Refusal.own_request }
+  if @has_signed(by) { fail Refusal.already_signed }
+  if (decision.saw else purchase) != purchase { fail Refusal.purchase_changed }
 
   var choices = List<(Int, Signer)>()
   for index, slot in @slots {
@@ -156,73 +197,123 @@ fn Model.decide(edit self, by: PersonId, decision: Decision, is_approval: Bool) 
     choices.push((index, @capacity(by, slot) else continue))
   }
 
-  [(index, signer)] = choices else return false
+  if choices.is_empty() { fail Refusal.not_their_turn }
+  [(index, signer)] = choices else fail Refusal.step_needed
   step = @slots[index].step
-  @slots[index].signature = Signature { step, signer, amount: purchase.amount, at: hour(@now) }
-  if not is_approval { @end(:rejected) }
-  true
+  if is_approval {
+    @signatures.push(Signature { step, signer, amount: purchase.amount, at: hour(@now) })
+    @slots[index].owner = none
+  } else {
+    @end(:rejected, :rejected)
+    @rejection = Rejection { step, signer, at: hour(@now) }
+  }
 }
 
-fn Model.end(edit self, status: Status) {
+fn Model.end(edit self, status: Status, reason: CancelReason) {
+  for signature in copy @signatures { @cancel(signature, reason) }
   @inactive = status
   @slots.clear()
 }
 
-// Returns whether the event is accepted.
-fn Model.act(edit self, event: Event) -> Bool {
-  may_change = event.by == @requester and @inactive is none
+// Takes the event, or fails with the reason that it's refused.
+fn Model.act(edit self, event: Event) {
+  if not @knows(event.by) { fail Refusal.unknown_person }
   match event.action.value {
-    :submit(purchase) if event.by == @requester and not may_change => @set_purchase(purchase)
-    :amend(change) if may_change and @purchase is some(was) => @set_purchase(Purchase {
-      amount: change.amount else was.amount,
-      category: change.category else was.category,
-    })
-    :withdraw if may_change => @end(:withdrawn)
-    :approve(decision) => if not @decide(event.by, decision, true) { return false }
-    :reject(decision) => if not @decide(event.by, decision, false) { return false }
-    :away(absence) if absence.delegate != event.by and absence.until != event.at => {
-      @away[event.by] = absence
-    }
+    :submit(_) | :amend(_) | :withdraw if event.by != @requester => fail Refusal.not_requester
+    :submit(_) if @inactive is none => fail Refusal.already_submitted
+    :submit(purchase) => @set_purchase(purchase)
+    :amend(change) => @amend(change)
+    :withdraw if @inactive is not none => fail Refusal.not_active
+    :withdraw => @end(:withdrawn, :withdrawn)
+    :approve(decision) => @decide(event.by, decision, true)
+    :reject(decision) => @decide(event.by, decision, false)
+    :away(absence) if not @knows(absence.delegate else event.by) => fail Refusal.unknown_person
+    :away(absence) if absence.delegate == event.by => fail Refusal.own_delegate
+    :away(absence) if absence.until is some(end) and end <= event.at => fail Refusal.absence_over
+    :away(absence) => @away[event.by] = absence
     :back => _ = @away.swap_remove(event.by)
-    else => return false
   }
 
   @settle()
-  true
 }
 
 fn Model.status(self) -> Status {
-  unsigned = @slots.filter(slot => slot.signature is none)
+  unsigned = @slots.filter(slot => not @is_filled(slot))
   if @inactive is some(status) { return status }
   if unsigned.is_empty() { return :approved }
   if unsigned.any(slot => slot.owner is none) { :blocked } else { :pending }
 }
 
-fn Model.expect_report(self, report: Report) {
-  expect report.status == @status() and report.purchase == @purchase
-  expect report.steps.map(each => each.step) == @slots.map(slot => slot.step)
-  signatures = @slots.filter_map(slot => slot.signature)
-  expect report.signatures.size == signatures.size
-    and signatures.all(each => report.signatures.has(each))
-
-  open = @slots.filter(slot => slot.desks.size > 0)
-  expect report.waiting.map(each => each.step) == open.map(slot => slot.step)
-  for index, slot in open {
-    waiting = report.waiting[index]
-    (id, since) =
-      slot.desks.last_where(desk => @present_at(desk.0, slot) is not none) else slot.desks[0]
-    expect waiting.approver == (@present_at(id, slot) else Signer { person: id })
-    expect waiting.due == hour(since + @policy.timeout_hours)
-    expect waiting.is_overdue == (@now - since >= @policy.timeout_hours)
-    expect waiting.is_away == @away.has(waiting.approver.person)
-    expect waiting.trail.map(desk => (desk.person, desk.since))
-      == slot.desks.map(desk => (desk.0, hour(desk.1)))
-
-    offers = report.actions.filter(each => each.action == :approve and each.step == slot.step)
-    signers = offers.map(each => Signer { person: each.person, on_behalf_of: each.on_behalf_of })
-    expect signers.sorted_by(signer => signer.person)
-      == everyone.filter_map(each => @capacity(each, slot))
+fn Model.progress(self, slot: Slot) -> Progress {
+  Progress {
+    step: slot.step,
+    owner: slot.owner,
+    state: match slot.owner {
+      _ if @is_filled(slot) => :signed
+      none => :unfillable
+      some(_) if slot.desks.is_empty() => :queued
+      some(_) => :open
+    },
   }
+}
+
+fn Model.waiting(self, slot: Slot) -> Waiting? {
+  first = try slot.desks.first()
+  desk = slot.desks.last_where(each => @present_at(each.person, slot) is not none) else first
+  approver = @present_at(desk.person, slot) else Signer { person: desk.person }
+  Waiting {
+    step: slot.step,
+    approver,
+    since: desk.since,
+    due: @due(desk),
+    is_overdue: hour(@now) >= @due(desk),
+    is_away: @away.has(approver.person),
+    trail: slot.desks,
+  }
+}
+
+fn Model.actions_of(self, person: PersonId) -> List<OpenAction> {
+  if person == @requester {
+    verbs: List<Verb> = if @inactive is none { [:amend, :withdraw] } else { [:submit] }
+    return verbs.map(action => OpenAction { person, action })
+  }
+
+  var actions = List<OpenAction>()
+  for slot in @slots {
+    signer = @capacity(person, slot) else continue
+    for action in [Verb.approve, Verb.reject] {
+      actions.push(OpenAction {
+        person,
+        action,
+        step: slot.step,
+        on_behalf_of: signer.on_behalf_of,
+      })
+    }
+  }
+
+  actions
+}
+
+fn Model.report(self, refused: List<RefusedEvent>, later_events: Int) -> Report {
+  Report {
+    as_of: hour(@now),
+    requester: @requester,
+    status: @status(),
+    purchase: @purchase,
+    steps: @slots.map(slot => @progress(slot)),
+    waiting: @slots.filter_map(slot => @waiting(slot)),
+    signatures: @signatures,
+    cancellations: @cancellations,
+    rejection: @rejection,
+    actions: everyone.flat_map(person => @actions_of(person)),
+    refused,
+    later_events,
+  }
+}
+
+// No rule says whose actions are listed first.
+fn in_order_of_person(report: Report) -> Report {
+  Report { ..report, actions: report.actions.sorted_by(action => action.person) }
 }
 
 test "a replay agrees with the model, after each event and each wait" (seed: u64) {
@@ -232,24 +323,28 @@ test "a replay agrees with the model, after each event and each wait" (seed: u64
   var history = History { requester: random_requester(edit rng), events: [] }
   var model = Model { policy, requester: history.requester }
   var request = Request(company, history.requester, hour(0))  // This only guides the generator.
-  var refused = List<Int>(), approvals = 0
+  var refused = List<RefusedEvent>(), approvals = 0
 
   for number in 1..=40 {
     event = random_event(edit rng, request, model.now)
     request.apply(event.by, event.action.value, event.at) catch _ {}
-    history.events.push(event)
-    if not model.act(event) {
-      refused.push(number)
-    } else if event.action.value is :approve(_) {
-      approvals += 1
+
+    // An event that's still to come changes nothing but the count of those.
+    history.events.push(Event { ..event, at: event.at + 1us })
+    expect in_order_of_person(replay(company, history, event.at)) == model.report(refused, 1)
+    history.events[number - 1] = event
+
+    model.act(event) catch reason {
+      refused.push(RefusedEvent { event: number, at: event.at, by: event.by, reason })
     }
 
-    for hours in [0, random_wait(edit rng)] {
-      model.wait(hours)
-      report = replay(company, history, hour(model.now))
-      model.expect_report(report)
-      expect report.refused.map(each => each.event) == refused
-      expect report.signatures.size + report.cancellations.size == approvals
-    }
+    if refused.last()?.event != number and event.action.value is :approve(_) { approvals += 1 }
+
+    report = replay(company, history, event.at)
+    expect in_order_of_person(report) == model.report(refused, 0)
+    expect report.signatures.size + report.cancellations.size == approvals
+    model.wait(random_wait(edit rng))
   }
+
+  expect in_order_of_person(replay(company, history, hour(model.now))) == model.report(refused, 0)
 }
