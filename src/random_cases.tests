@@ -2,11 +2,13 @@
 // happens on the hour.
 import random { Rng }
 import ./absences { Absence }
-import ./company { Category, Person, PersonId, Policy }
+import ./chain { CancelReason }
+import ./company { Category, Company, Person, PersonId, Policy }
+import ./desks { Arrival, StepState }
 import ./fixtures { hour }
-import ./history { Event }
-import ./request { Action, Amendment, Decision, Request }
-import ./steps { Amount, Purchase }
+import ./history { Event, History, Report, replay }
+import ./request { Action, Amendment, Decision, Refusal, Request, Status }
+import ./steps { Amount, Purchase, Step }
 
 pub const everyone: List<PersonId> = ["a", "b", "c", "d", "e", "f", "g", "h"]
 const categories: List<Category> = ["plain", "checked", "audited"]
@@ -14,14 +16,24 @@ pub const amounts: List<Amount> = [5, 10, 10.01, 20, 25, 30, 40.01]
 
 fn pick<T: Copy + Owned>(edit rng: Rng, choices: [T]) -> T { choices[rng.below(choices.size)] }
 
-// Limits mostly grow toward the top, but not always.
+// Now and then it's someone who isn't in the company.
+fn random_name(edit rng: Rng) -> PersonId {
+  if rng.below(12) == 0 { "A" } else { pick(edit rng, everyone) }
+}
+
+// Limits mostly grow toward the top, but not always. A third of the companies may have several
+// heads, and people are listed in any order.
 pub fn random_policy(edit rng: Rng) -> Policy {
   var people: List<Person> = [Person { id: everyone[0], limit: 40 }]
+  is_divided = rng.below(3) == 0
   for index in 1..everyone.size {
-    manager = everyone[max(index - 1 - rng.below(3), 0)]
+    is_head = is_divided and rng.below(index + 1) == 0
+    manager: PersonId? = if is_head { none } else { everyone[max(index - 1 - rng.below(3), 0)] }
     tens = if rng.below(4) == 0 { rng.below(5) } else { (everyone.size - index) / 2 }
     people.push(Person { id: everyone[index], manager, limit: Amount.units(1000) * tens })
   }
+
+  rng.shuffle(edit people)
 
   var reviewers = Map<Category, List<PersonId>>()
   for count, category in categories {
@@ -39,24 +51,32 @@ pub fn random_requester(edit rng: Rng) -> PersonId {
 
 // Leans toward what the request offers, so that histories get far.
 pub fn random_event(edit rng: Rng, request: Request, now: Int) -> Event {
-  anyone = pick(edit rng, everyone)
+  anyone = random_name(edit rng)
   offered = pick(edit rng, request.open_actions())
-  purchase = Purchase { amount: pick(edit rng, amounts), category: pick(edit rng, categories) }
-  delegate: PersonId? = if rng.below(3) == 0 { none } else { pick(edit rng, everyone) }
-  until: Moment? = if rng.below(3) == 0 { none } else { hour(now + rng.below(12)) }
+  category: Category = if rng.below(10) == 0 { "Plain" } else { pick(edit rng, categories) }
+  purchase = Purchase { amount: pick(edit rng, amounts), category }
+  delegate: PersonId? = if rng.below(3) == 0 { none } else { random_name(edit rng) }
+  until: Moment? = if rng.below(3) == 0 { none } else { hour(now - 1 + rng.below(13)) }
   decision = Decision { step: offered.step }
+  named = random_name(edit rng)
+  step = pick(edit rng, [Step.manager(named), :review(named), :higher_limit])
+  saw = pick(edit rng, [purchase, request.purchase() else purchase])
 
-  (by, action): (PersonId, Action) = match rng.below(24) {
+  (by, action): (PersonId, Action) = match rng.below(28) {
     _ if offered.action == :submit and rng.below(2) == 0 => (offered.person, :submit(purchase))
     0..=5 => (offered.person, :approve(decision))
     6..=8 => (anyone, :approve(Decision {}))
-    9 => (offered.person, :approve(Decision { saw: purchase }))
+    9 => (offered.person, :approve(Decision { saw }))
     10..=12 => (request.requester, :amend(Amendment { amount: purchase.amount }))
-    13 => (offered.person, :amend(Amendment { category: purchase.category }))
+    13 => (offered.person, :amend(Amendment { category }))
     14 => (offered.person, if rng.below(2) == 0 { :reject(decision) } else { :withdraw })
     15..=17 => (offered.person, :away(Absence { delegate, until }))
     18..=20 => (anyone, :away(Absence { delegate, until }))
     21 => (offered.person, :submit(purchase))
+    22 => (request.requester, :amend(Amendment { amount: purchase.amount, category }))
+    23 => (offered.person, :approve(Decision { step }))
+    24 => (offered.person, pick(edit rng, [Action.approve(Decision {}), :amend(Amendment {})]))
+    25 => (anyone, :reject(pick(edit rng, [Decision { step }, Decision { saw }])))
     else => (anyone, :back)
   }
 
@@ -65,3 +85,60 @@ pub fn random_event(edit rng: Rng, request: Request, now: Int) -> Event {
 
 // How many hours pass before the next event.
 pub fn random_wait(edit rng: Rng) -> Int { pick(edit rng, [0, 0, 0, 0, 1, 1, 2, 9]) }
+
+// Returns the report after each event of a random history.
+fn random_reports(seed: u64) -> List<Report> {
+  var rng = random.new(seed), now = 0, reports = List<Report>()
+  company = Frozen.of(Company(random_policy(edit rng)))
+  var history = History { requester: random_requester(edit rng), events: [] }
+  var request = Request(company, history.requester, hour(0))
+  for _ in 0..40 {
+    now += random_wait(edit rng)
+    event = random_event(edit rng, request, now)
+    request.apply(event.by, event.action.value, event.at) catch _ {}
+    history.events.push(event)
+    reports.push(replay(company, history, event.at))
+  }
+
+  reports
+}
+
+// The tests that use these histories would still pass if they never got anywhere.
+test "random histories reach every outcome that a report can show" {
+  reports = List.filled_by(60, seed => random_reports(u64(seed))).join([])
+  waiting = reports.flat_map(report => report.waiting)
+
+  for status in Status.all { expect reports.any(report => report.status == status) }
+  for state in StepState.all {
+    expect reports.any(report => report.steps.any(each => each.state == state))
+  }
+
+  for reason in CancelReason.all {
+    expect reports.any(report => report.cancellations.any(each => each.reason == reason))
+  }
+
+  // An event that's out of order fails the whole replay.
+  for reason in Refusal.all.filter(each => each != :out_of_order) {
+    expect reports.any(report => report.refused.any(each => each.reason == reason))
+  }
+
+  for reason in Arrival.all {
+    expect waiting.any(each => each.trail.any(desk => desk.reason == reason))
+  }
+
+  expect waiting.any(each => each.is_overdue) and waiting.any(each => each.is_away)
+  expect reports.any(report => report.rejection?.signer.on_behalf_of is not none)
+  expect reports.any(report => {
+    report.status == :approved
+      and report.signatures.any(each => each.signer.on_behalf_of is not none)
+  })
+}
+
+test "some random companies have several heads" {
+  heads = List.filled_by(20, seed => {
+    var rng = random.new(u64(seed))
+    random_policy(edit rng).people.count(person => person.manager is none)
+  })
+
+  expect heads.has(1) and heads.any(count => count > 1)
+}
