@@ -47,8 +47,45 @@ pub type Company {
 }
 
 pub fn Company.new(policy: Policy) -> Company {
+  // The company has the policy's people, with their limits and managers, and nobody else.
+  claim if succeeds {
+    every person in policy.people {
+      result.has_person(person.id)
+        and result.limit_of(person.id) == person.limit
+        and result.manager_of(person.id) == person.manager
+    }
+  }
+
+  claim if succeeds {
+    every id: PersonId {
+      policy.people.any(person => person.id == id)
+        or (not result.has_person(id)
+          and result.limit_of(id) == 0
+          and result.manager_of(id) is none)
+    }
+  }
+
+  // It has the policy's categories and no others, each with its reviewers, who are all listed.
+  claim if succeeds {
+    every category: Category {
+      result.has_category(category) == policy.categories.has(category)
+    }
+  }
+
+  claim if succeeds {
+    every category, reviewers in policy.categories {
+      result.reviewers_of(category) == reviewers
+        and every reviewer in reviewers { result.has_person(reviewer) }
+    }
+  }
+
+  claim if succeeds { result.timeout == 1h * policy.timeout_hours }
+
   var people = Map<PersonId, Person>()
-  for person in policy.people {
+  for index, person in policy.people {
+    invariant every listed in policy.people[..index] { people.get(listed.id) == listed }
+    invariant every id, listed in people { listed.id == id and policy.people.has(listed) }
+
     if people.has(person.id) { fail PolicyError.repeated_person(person.id) }
     people[person.id] = person
   }
@@ -75,6 +112,10 @@ fn check_reporting_lines(people: Map<PersonId, Person>) {
 }
 
 fn check_reviewers(people: Map<PersonId, Person>, category: Category, reviewers: [PersonId]) {
+  claim if succeeds {
+    every reviewer in reviewers { people.has(reviewer) }
+  }
+
   var seen = Set<PersonId>()
   for reviewer in reviewers {
     if not people.has(reviewer) { fail PolicyError.unknown_reviewer(category, reviewer) }

@@ -45,3 +45,43 @@ test "a policy is read from JSON, and its numbers are checked" {
   (good, bad) = each(("10.50", "-1"), ("10.50", "10.505"), (":2", ":0"), ("limit", "limits"))
   expect json.decode_strict<Policy>(text.replace(good, bad)) fails json.Error { .. }
 }
+
+fn has_mistake(policy: Policy, mistake: PolicyError) -> Bool {
+  ids = policy.people.map(person => person.id)
+  match mistake {
+    :repeated_person(id) => ids.count(each => each == id) > 1
+    :unknown_manager(id, manager) =>
+      not ids.has(manager) and policy.people.any(each => each.id == id and each.manager == manager)
+    :reporting_cycle(id) => reports_to(policy, id, id, ids.size)
+    :unknown_reviewer(category, id) => policy.categories[category].has(id) and not ids.has(id)
+    :repeated_reviewer(category, id) => policy.categories[category].count(each => each == id) > 1
+  }
+}
+
+fn reports_to(policy: Policy, id: PersonId, upper: PersonId, levels: Int) -> Bool {
+  manager = policy.people.first_where(person => person.id == id)?.manager else return false
+  levels > 0 and (manager == upper or reports_to(policy, manager, upper, levels - 1))
+}
+
+// This tries every way for three people to report to each other, or to someone who isn't listed.
+test "a policy is refused exactly when it has a mistake, and for one that it has" {
+  ids: List<PersonId> = ["a", "b", "c", "d"]
+  listed: List<PersonId> = ["a", "b", each("c", "a")]
+  people = listed.map(id => Person { id, manager: ids.get(each(0..5)) })
+  reviewers: List<PersonId> = ["a", each("a", "b", "d")]
+  categories = Map<Category, List<PersonId>>.of_pairs([("office", []), ("art", reviewers)])
+  policy = Policy { people, categories, timeout_hours: 1 }
+
+  _ = Company(policy) catch mistake {
+    expect has_mistake(policy, mistake)
+    return
+  }
+
+  for id in ids {
+    expect not has_mistake(policy, :repeated_person(id))
+    expect not has_mistake(policy, :reporting_cycle(id))
+    expect not has_mistake(policy, :unknown_reviewer("art", id))
+    expect not has_mistake(policy, :repeated_reviewer("art", id))
+    expect not ids.any(manager => has_mistake(policy, :unknown_manager(id, manager)))
+  }
+}
