@@ -44,6 +44,17 @@ pub type Company {
   people: Map<PersonId, Person>,
   categories: Map<Category, List<PersonId>>,
   pub readonly timeout: Duration,
+  seniority: ProofOnly<List<PersonId>>,
+}
+  // Everyone can be listed after their manager, so no reporting line goes in a circle.
+  claim is_top_down(@people, @seniority)
+  claim every id, _ in @people { @seniority.has(id) }
+
+spec fn is_top_down(people: Map<PersonId, Person>, order: [PersonId]) -> Bool {
+  every index, id in order {
+    people.get(id) is some(person)
+      and (person.manager is not some(manager) or order[..index].has(manager))
+  }
 }
 
 pub fn Company.new(policy: Policy) -> Company {
@@ -90,25 +101,50 @@ pub fn Company.new(policy: Policy) -> Company {
     people[person.id] = person
   }
 
-  check_reporting_lines(people)
+  seniority = check_reporting_lines(people)
   for category, reviewers in policy.categories { check_reviewers(people, category, reviewers) }
 
-  Company { people, categories: policy.categories, timeout: 1h * policy.timeout_hours }
+  Company { people, categories: policy.categories, timeout: 1h * policy.timeout_hours, seniority }
 }
 
-fn check_reporting_lines(people: Map<PersonId, Person>) {
+// Returns an order in which everyone comes after their manager.
+fn check_reporting_lines(people: Map<PersonId, Person>) -> ProofOnly<List<PersonId>> {
+  proved require every id, person in people { person.id == id }
+  claim if succeeds {
+    is_top_down(people, result) and every id, _ in people { result.has(id) }
+  }
+
+  spec var order: [PersonId] = []
+
   // Each walk stops where an earlier one has been, so that everyone is visited once.
   var checked = Set<PersonId>()
   for _, first in people {
+    invariant is_top_down(people, order)
+    invariant every id in checked { order.has(id) }
+    invariant every id, _ in people { _rest.has(id) or order.has(id) }
+
     var line = Set<PersonId>(), person = first
+    spec var walked: [PersonId] = []
     while not checked.has(person.id) {
+      invariant people.get(person.id) == person
+      invariant every id in line { walked.has(id) }
+      invariant (walked.last() else person.id) == first.id
+      invariant every index, id in walked {
+        people.get(id) is some(lower)
+          and lower.manager == if index == 0 { person.id } else { walked[index - 1] }
+      }
+
       if not line.add(person.id) { fail PolicyError.reporting_cycle(person.id) }
+      spec walked = [person.id] + walked
       manager = person.manager else break
       person = people.get(manager) else fail PolicyError.unknown_manager(person.id, manager)
     }
 
     checked.add_all(line)
+    spec order = order + walked
   }
+
+  proof_only(order)
 }
 
 fn check_reviewers(people: Map<PersonId, Person>, category: Category, reviewers: [PersonId]) {
@@ -138,14 +174,27 @@ pub fn Company.reviewers_of(self, category: Category) -> List<PersonId> {
   @categories[category]
 }
 
-// Returns the person's manager, that manager's manager, and so on to the top.
+// The person's manager, that manager's manager, and so on to the top.
+pub spec fn Company.line_above(self, person: PersonId) -> [PersonId] {
+  decreases @rank(person)
+
+  manager = @manager_of(person) else return []
+  [manager] + @line_above(manager)
+}
+
+spec fn Company.rank(self, person: PersonId) -> Int { @seniority.find(person) else 0 }
+
 pub fn Company.managers_above(self, person: PersonId) -> List<PersonId> {
+  claim terminates
+  claim result == @line_above(person)
   claim result.first() == @manager_of(person)
   claim every index, manager in result { result.get(index + 1) == @manager_of(manager) }
 
   var managers = List<PersonId>(), next = @manager_of(person)
   while next is some(manager) {
     invariant next == @manager_of(managers.last() else person)
+    invariant managers + @line_above(managers.last() else person) == @line_above(person)
+    decreases @rank(managers.last() else person)
 
     managers.push(manager)
     next = @manager_of(manager)
