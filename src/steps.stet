@@ -46,7 +46,7 @@ pub Step is FromText {
 pub fn required_steps(company: Company, requester: PersonId, purchase: Purchase) -> List<Step> {
   require company.has_category(purchase.category)
 
-  spec managers = company.managers_above(requester)
+  spec managers = company.line_above(requester)
 
   // Each of the category's reviewers has a step.
   claim every reviewer in company.reviewers_of(purchase.category) { result.has(:review(reviewer)) }
@@ -55,6 +55,18 @@ pub fn required_steps(company: Company, requester: PersonId, purchase: Purchase)
   claim every index, manager in managers {
     if managers[..index].all(lower => company.limit_of(lower) < purchase.amount) {
       result.get(index) == :manager(manager)
+    }
+  }
+
+  // There are no others, except for one that nobody can fill, if no manager's limit is enough.
+  claim every step in result {
+    match step {
+      :review(reviewer) => company.reviewers_of(purchase.category).has(reviewer)
+      :manager(manager) => any index, each in managers {
+        each == manager
+          and managers[..index].all(lower => company.limit_of(lower) < purchase.amount)
+      }
+      :higher_limit => managers.all(manager => company.limit_of(manager) < purchase.amount)
     }
   }
 
