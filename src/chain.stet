@@ -2,7 +2,7 @@
 // change those, so the claims on Chain hold whatever the rest of the library does.
 import json { Json }
 import ./company { Company, PersonId }
-import ./steps { Amount, Purchase, Step, answers_for, required_steps }
+import ./steps { Amount, Purchase, Step, answers_for, is_in_line, required_steps }
 
 // Someone acting in their own right, or as the delegate of a person who's away.
 pub data Signer { person: PersonId, on_behalf_of: PersonId? = none }
@@ -55,6 +55,11 @@ pub type Chain {
 
   claim every signature in @signatures {
     has_authority(@company.value, signature.signer.principal(), signature.step)
+  }
+
+  // A step is signed by or for the person that it's named after, or a manager above them.
+  claim every signature in @signatures {
+    is_in_line(@company.value, signature.signer.principal(), signature.step)
   }
 
 // No two of these signatures share a step or a person.
@@ -131,6 +136,7 @@ pub fn Chain.allows(self, signer: Signer, step: Step) -> Bool {
 
 pub fn Chain.sign(edit self, step: Step, signer: Signer, at: Moment) {
   proved require @allows(signer, step)
+  proved require is_in_line(@company.value, signer.principal(), step)
   claim @signatures == old @signatures + [Signature { step, signer, amount: @purchase.amount, at }]
   claim identical(self, Chain { ..old self, signatures: @signatures })
 

@@ -182,7 +182,12 @@ pub spec fn Company.line_above(self, person: PersonId) -> [PersonId] {
   [manager] + @line_above(manager)
 }
 
-spec fn Company.rank(self, person: PersonId) -> Int { @seniority.find(person) else 0 }
+spec fn Company.rank(self, person: PersonId) -> Int {
+  claim result >= 0
+  claim if @manager_of(person) is some(manager) { (@seniority.find(manager) else 0) < result }
+
+  @seniority.find(person) else 0
+}
 
 pub fn Company.managers_above(self, person: PersonId) -> List<PersonId> {
   claim terminates
@@ -201,4 +206,20 @@ pub fn Company.managers_above(self, person: PersonId) -> List<PersonId> {
   }
 
   managers
+}
+
+pub proof fn line_is_transitive(
+  company: Company,
+  lower: PersonId,
+  middle: PersonId,
+  upper: PersonId,
+) {
+  decreases company.rank(lower)
+  claim if company.line_above(lower).has(middle) and company.line_above(middle).has(upper) {
+    company.line_above(lower).has(upper)
+  }
+
+  if company.manager_of(lower) is some(manager) {
+    line_is_transitive(company, manager, middle, upper)
+  }
 }

@@ -3,9 +3,9 @@
 import json { Json }
 import ./absences { Absence, Absences }
 import ./chain { Chain, Signer }
-import ./company { PersonId }
-import ./owners { assign_owners, owns_another_step }
-import ./steps { Step }
+import ./company { Company, PersonId }
+import ./owners { are_valid_owners, assign_owners, is_valid_owner, owns_another_step }
+import ./steps { Step, is_in_line, stays_in_line }
 
 // Why a step came to a desk.
 pub type Arrival =
@@ -38,14 +38,33 @@ pub type Desks {
   absences: Absences,
 }
 
+// What holds between the desks and their chain after every action. With no chain, they're empty.
+pub spec fn Desks.fits(self, chain: read Chain?) -> Bool {
+  match chain {
+    some(active) => are_valid_owners(active, @owners) and are_in_line(active.company.value, @trails)
+    none => @owners.is_empty() and @trails.is_empty()
+  }
+}
+
+// No step has been on a desk outside the line of the person that it's named after.
+spec fn are_in_line(company: Company, trails: Map<Step, Trail>) -> Bool {
+  every step, trail in trails {
+    every desk in trail { is_in_line(company, desk.person, step) }
+  }
+}
+
 pub fn Desks.new(now: Moment) -> Desks { Desks { now, absences: Absences() } }
 
 // Stops at each moment when a step might move, so that the result doesn't depend on how often this
 // is called. With no chain, there's only the time to keep.
 pub fn Desks.advance_to(edit self, chain: read Chain?, time: Moment) {
   require time >= @now
+  proved require @fits(chain)
+  claim @fits(chain)
 
   while chain is some(active) and @next_change(active) is some(next) and next <= time {
+    invariant @fits(chain)
+
     @now = next
     @pass_up(active)
   }
@@ -73,17 +92,34 @@ fn due(chain: Chain, desk: Desk) -> Moment { desk.since + chain.company.timeout 
 
 // Moves each step that's overdue or unattended to the nearest desk above where it will be attended.
 fn Desks.pass_up(edit self, chain: Chain) {
+  proved require @fits(chain)
+  claim @fits(chain)
+  claim identical(self, Desks { ..old self, trails: @trails })
+
   moves = @trails.filter_map((step, trail) => (step, try @next_desk(chain, step, trail)))
-  for (step, desk) in moves { @trails[step].push(desk) }
+  prove every move in moves { is_in_line(chain.company.value, move.1.person, move.0) }
+  for (step, desk) in moves {
+    invariant @fits(chain)
+
+    @trails[step].push(desk)
+  }
 }
 
 fn Desks.next_desk(self, chain: Chain, step: Step, trail: Trail) -> Desk? {
+  claim if result is some(next) and is_in_line(chain.company.value, top(trail).person, step) {
+    is_in_line(chain.company.value, next.person, step)
+  }
+
   desk = top(trail)
   is_attended = @attendant(chain, step, trail, desk.person) is not none
   if is_attended and @now < due(chain, desk) { return none }
 
   managers = chain.company.managers_above(desk.person)
   person = try managers.first_where(manager => @attendant(chain, step, trail, manager) is not none)
+  proof if is_in_line(chain.company.value, desk.person, step) {
+    stays_in_line(chain.company.value, desk.person, person, step)
+  }
+
   Desk { person, since: @now, reason: if is_attended { :overdue } else { :unattended } }
 }
 
@@ -113,17 +149,34 @@ fn Desks.is_eligible(self, chain: Chain, step: Step, signer: Signer) -> Bool {
 
 // Call this when the chain's purchase is new or has changed.
 pub fn Desks.reassign(edit self, chain: Chain) {
+  proved require are_in_line(chain.company.value, @trails)
+  claim @fits(chain)
+
   @owners = assign_owners(chain)
   @refresh(chain)
 }
 
 // Call this when the step has been signed.
 pub fn Desks.close_step(edit self, chain: Chain, step: Step) {
+  proved require are_in_line(chain.company.value, @trails)
+  proved require @keeps_owners_without(chain, step)
+  claim @fits(chain)
+
   _ = @owners.swap_remove(step)
   @refresh(chain)
 }
 
+// Every other step's owner may still sign it.
+spec fn Desks.keeps_owners_without(self, chain: Chain, signed: Step) -> Bool {
+  every step, person in @owners {
+    step == signed or is_valid_owner(chain, @owners, person, step)
+  }
+}
+
 pub fn Desks.set_absence(edit self, chain: read Chain?, person: PersonId, absence: Absence?) {
+  proved require @fits(chain)
+  claim @fits(chain)
+
   @absences.set(person, absence)
   if chain is some(active) { @pass_up(active) }
 }
@@ -135,8 +188,13 @@ pub fn Desks.clear(edit self) {
 
 // A step that's still open with the same owner keeps its trail, so an edit doesn't restart it.
 fn Desks.refresh(edit self, chain: Chain) {
+  proved require are_valid_owners(chain, @owners) and are_in_line(chain.company.value, @trails)
+  claim @fits(chain)
+
   var trails = Map<Step, Trail>()
   for step in chain.open_steps() {
+    invariant are_in_line(chain.company.value, trails)
+
     owner = @owners.get(step) else continue
     trails[step] = match @trails.get(step) {
       some(trail) if trail[0].person == owner => trail
@@ -195,15 +253,26 @@ fn Desks.waiting_on(self, chain: Chain, step: Step, trail: Trail) -> Waiting {
 // A step that someone may approve or reject now, and in what capacity.
 pub data Turn { step: Step, signer: Signer }
 
+// The step has been on the desk of the person that it would be signed for.
+pub spec fn Desks.offers(self, chain: Chain, turn: Turn) -> Bool {
+  @trails.get(turn.step) is some(trail)
+    and trail.any(desk => desk.person == turn.signer.principal())
+    and @is_eligible(chain, turn.step, turn.signer)
+}
+
 // Passing a step up doesn't take it from anyone who had it, so a late signature still counts.
 pub fn Desks.turns(self, chain: Chain) -> List<Turn> {
   claim every turn in result { chain.allows(turn.signer, turn.step) }
+  claim every turn in result { @offers(chain, turn) }
 
   var turns = List<Turn>()
   for step, trail in @trails {
-    // A delegate for several desks signs for the highest.
+    invariant every turn in turns { @offers(chain, turn) }
+
     var listed = Set<PersonId>()
-    for signer in trail.reversed().flat_map(desk => @signers_at(trail, desk.person)) {
+    for signer in @candidates(trail) {
+      invariant every turn in turns { @offers(chain, turn) }
+
       if @is_eligible(chain, step, signer) and listed.add(signer.person) {
         turns.push(Turn { step, signer })
       }
@@ -211,4 +280,11 @@ pub fn Desks.turns(self, chain: Chain) -> List<Turn> {
   }
 
   turns
+}
+
+// The highest desk comes first, so that a delegate for several desks signs for that one.
+fn Desks.candidates(self, trail: Trail) -> List<Signer> {
+  claim every signer in result { trail.any(desk => desk.person == signer.principal()) }
+
+  trail.reversed().flat_map(desk => @signers_at(trail, desk.person))
 }

@@ -5,7 +5,7 @@ import ./chain { Cancellation, Signature, are_independent }
 import ./company { Company, PersonId }
 import ./desks { Progress, Waiting }
 import ./request { Action, OpenAction, Refusal, Rejection, Request, Status }
-import ./steps { Purchase, Step, required_steps }
+import ./steps { Purchase, Step, is_in_line, required_steps }
 
 // In JSON, the action's fields sit beside `at` and `by`.
 pub data Event { at: Moment, by: PersonId, action: format.Flat<Action> }
@@ -56,6 +56,13 @@ pub fn replay(company: Frozen<Company>, history: History, as_of: Moment) -> Repo
 
   // One person never fills two steps.
   claim if succeeds { are_independent(result.signatures) }
+
+  // A step is signed by or for the person that it's named after, or a manager above them.
+  claim if succeeds {
+    every signature in result.signatures {
+      is_in_line(company.value, signature.signer.principal(), signature.step)
+    }
+  }
 
   // No signature counts for more than it was given for.
   claim if succeeds {

@@ -2,7 +2,7 @@
 // can never use up the only person who could have filled one.
 import ./chain { Chain, Signer }
 import ./company { PersonId }
-import ./steps { Step }
+import ./steps { Step, is_in_line }
 
 // A step belongs to the person that it names. If that's the requester, or someone who's needed for
 // another step, it belongs to the nearest free manager above them. With none, it has no owner.
@@ -38,10 +38,18 @@ pub fn owns_another_step(owners: Map<Step, PersonId>, person: PersonId, step: St
   owners.any((other, owner) => owner == person and other != step)
 }
 
-// Each owner may sign their step, and has only that one.
-spec fn are_valid_owners(chain: Chain, owners: Map<Step, PersonId>) -> Bool {
-  every step, person in owners {
-    chain.allows(Signer { person }, step)
-      and every other, owner in owners { other == step or owner != person }
-  }
+pub spec fn are_valid_owners(chain: Chain, owners: Map<Step, PersonId>) -> Bool {
+  every step, person in owners { is_valid_owner(chain, owners, person, step) }
+}
+
+// An owner is in their step's line, may sign it, and has only that one.
+pub spec fn is_valid_owner(
+  chain: Chain,
+  owners: Map<Step, PersonId>,
+  person: PersonId,
+  step: Step,
+) -> Bool {
+  is_in_line(chain.company.value, person, step)
+    and chain.allows(Signer { person }, step)
+    and every other, owner in owners { other == step or owner != person }
 }

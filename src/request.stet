@@ -66,6 +66,8 @@ pub type Request {
     chain.requester == @requester and identical(chain.company, @company)
   }
 
+  claim @desks.fits(@stage.chain())
+
 // Starts a request that hasn't been submitted yet. Many requests can share one company.
 pub fn Request.new(take company: Frozen<Company>, requester: PersonId, now: Moment) -> Request {
   if not company.has_person(requester) { fail Refusal.unknown_person }
@@ -183,7 +185,9 @@ fn Request.go_away(edit self, by: PersonId, absence: Absence) {
 
 fn turn_to_decide(chain: Chain, desks: Desks, by: PersonId, decision: Decision) -> Turn {
   claim if succeeds {
-    result.signer.person == by and chain.allows(result.signer, result.step)
+    result.signer.person == by
+      and chain.allows(result.signer, result.step)
+      and desks.offers(chain, result)
   }
 
   if by == chain.requester { fail Refusal.own_request }

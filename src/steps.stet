@@ -1,6 +1,6 @@
 // Works out which approvals a purchase needs.
 import json { Json }
-import ./company { Category, Company, Money, PersonId }
+import ./company { Category, Company, Money, PersonId, line_is_transitive }
 
 pub type Amount = Money where it > 0, "must be more than 0"
 pub data Purchase { amount: Amount, category: Category }
@@ -17,6 +17,21 @@ pub fn Step.person(self) -> PersonId? {
     :manager(person) | :review(person) => person
     :higher_limit => none
   }
+}
+
+// Whether this is the person that the step is named after, or a manager above them.
+pub spec fn is_in_line(company: Company, person: PersonId, step: Step) -> Bool {
+  match step {
+    :manager(named) | :review(named) => person == named or company.line_above(named).has(person)
+    :higher_limit => false
+  }
+}
+
+pub proof fn stays_in_line(company: Company, lower: PersonId, upper: PersonId, step: Step) {
+  require is_in_line(company, lower, step) and company.line_above(lower).has(upper)
+  claim is_in_line(company, upper, step)
+
+  if step.person() is some(named) { line_is_transitive(company, named, lower, upper) }
 }
 
 pub Step is Shown {
