@@ -2,7 +2,9 @@
 // change those, so the claims on Chain hold whatever the rest of the library does.
 import json { Json }
 import ./company { Company, PersonId }
-import ./steps { Amount, Purchase, Step, answers_for, is_in_line, required_steps }
+import ./steps {
+  Amount, Purchase, Step, answers_for, is_in_line, is_in_order, required_steps, signs_before,
+}
 
 // Someone acting in their own right, or as the delegate of a person who's away.
 pub data Signer { person: PersonId, on_behalf_of: PersonId? = none }
@@ -40,6 +42,7 @@ pub type Chain {
 }
   claim @company.has_category(@purchase.category)
   claim @steps == required_steps(@company.value, @requester, @purchase)
+  claim is_in_order(@company.value, @requester, @steps)
   claim any step in @steps { answers_for(@company.value, step, @purchase.amount) }
 
   // Nobody approves their own request, even as a delegate or through one.
@@ -61,6 +64,21 @@ pub type Chain {
   claim every signature in @signatures {
     is_in_line(@company.value, signature.signer.principal(), signature.step)
   }
+
+  claim are_in_turn(@company.value, @requester, @signatures)
+
+// A manager's step is signed only while those below it are, and for no more than they are.
+pub spec fn are_in_turn(company: Company, requester: PersonId, signatures: [Signature]) -> Bool {
+  every later in signatures {
+    every lower in company.line_above(requester) {
+      if signs_before(company, requester, lower, later.step) {
+        any earlier in signatures {
+          earlier.step == :manager(lower) and earlier.amount >= later.amount
+        }
+      }
+    }
+  }
+}
 
 // No two of these signatures share a step or a person.
 pub spec fn are_independent(signatures: [Signature]) -> Bool {
@@ -99,9 +117,23 @@ pub fn Chain.is_signed(self, step: Step) -> Bool {
 
 pub fn Chain.unsigned_steps(self) -> List<Step> { @steps.filter(step => not @is_signed(step)) }
 
+// Whether every manager who has to sign before this step has done so.
+pub spec fn Chain.has_turn(self, step: Step) -> Bool {
+  every lower in @company.line_above(@requester) {
+    if signs_before(@company.value, @requester, lower, step) { @is_signed(:manager(lower)) }
+  }
+}
+
 // Returns the steps that can be signed now: the next manager's, and every unsigned review.
 pub fn Chain.open_steps(self) -> List<Step> {
+  claim every step in result { @has_turn(step) }
+
   unsigned = @unsigned_steps()
+  proof if @steps.find_where(step => not @is_signed(step)) is some(first) {
+    prove unsigned.first() == @steps[first]
+    prove @has_turn(@steps[first])
+  }
+
   unsigned.filter(step => step is :review(_) or (step is :manager(_) and step == unsigned[0]))
 }
 
@@ -136,7 +168,7 @@ pub fn Chain.allows(self, signer: Signer, step: Step) -> Bool {
 
 pub fn Chain.sign(edit self, step: Step, signer: Signer, at: Moment) {
   proved require @allows(signer, step)
-  proved require is_in_line(@company.value, signer.principal(), step)
+  proved require is_in_line(@company.value, signer.principal(), step) and @has_turn(step)
   claim @signatures == old @signatures + [Signature { step, signer, amount: @purchase.amount, at }]
   claim identical(self, Chain { ..old self, signatures: @signatures })
 

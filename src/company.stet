@@ -223,3 +223,34 @@ pub proof fn line_is_transitive(
     line_is_transitive(company, manager, middle, upper)
   }
 }
+
+// Of two managers in a line, only the later one can be above the other.
+pub proof fn line_goes_up(company: Company, person: PersonId) {
+  spec line = company.line_above(person)
+
+  claim every i, lower in line {
+    every j, upper in line {
+      if company.line_above(lower).has(upper) { i < j }
+    }
+  }
+
+  ranks_fall(company, person)
+  prove every lower in line {
+    every upper in company.line_above(lower) { company.rank(upper) < company.rank(lower) }
+  } by {
+    ranks_fall(company, lower)
+  }
+}
+
+proof fn ranks_fall(company: Company, person: PersonId) {
+  decreases company.rank(person)
+
+  spec line = company.line_above(person)
+
+  claim every manager in line { company.rank(manager) < company.rank(person) }
+  claim every j in 0..line.size {
+    every i in 0..j { company.rank(line[j]) < company.rank(line[i]) }
+  }
+
+  if company.manager_of(person) is some(manager) { ranks_fall(company, manager) }
+}

@@ -41,7 +41,9 @@ pub type Desks {
 // What holds between the desks and their chain after every action. With no chain, they're empty.
 pub spec fn Desks.fits(self, chain: read Chain?) -> Bool {
   match chain {
-    some(active) => are_valid_owners(active, @owners) and are_in_line(active.company.value, @trails)
+    some(active) => are_valid_owners(active, @owners)
+      and are_in_line(active.company.value, @trails)
+      and every step, _ in @trails { active.has_turn(step) }
     none => @owners.is_empty() and @trails.is_empty()
   }
 }
@@ -194,6 +196,7 @@ fn Desks.refresh(edit self, chain: Chain) {
   var trails = Map<Step, Trail>()
   for step in chain.open_steps() {
     invariant are_in_line(chain.company.value, trails)
+    invariant every opened, _ in trails { chain.has_turn(opened) }
 
     owner = @owners.get(step) else continue
     trails[step] = match @trails.get(step) {

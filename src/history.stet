@@ -1,7 +1,7 @@
 // Replays a request's history, and reports where it stands.
 import format
 import json { Json }
-import ./chain { Cancellation, Signature, are_independent }
+import ./chain { Cancellation, Signature, are_in_turn, are_independent }
 import ./company { Company, PersonId }
 import ./desks { Progress, Waiting }
 import ./request { Action, OpenAction, Refusal, Rejection, Request, Status }
@@ -62,6 +62,11 @@ pub fn replay(company: Frozen<Company>, history: History, as_of: Moment) -> Repo
     every signature in result.signatures {
       is_in_line(company.value, signature.signer.principal(), signature.step)
     }
+  }
+
+  // Managers sign in turn, from the lowest.
+  claim if succeeds {
+    are_in_turn(company.value, history.requester, result.signatures)
   }
 
   // No signature counts for more than it was given for.

@@ -1,6 +1,6 @@
 // Works out which approvals a purchase needs.
 import json { Json }
-import ./company { Category, Company, Money, PersonId, line_is_transitive }
+import ./company { Category, Company, Money, PersonId, line_goes_up, line_is_transitive }
 
 pub type Amount = Money where it > 0, "must be more than 0"
 pub data Purchase { amount: Amount, category: Category }
@@ -85,11 +85,35 @@ pub fn required_steps(company: Company, requester: PersonId, purchase: Purchase)
     }
   }
 
+  // A manager's step comes after those of the managers below them.
+  claim is_in_order(company, requester, result)
+
   // Every purchase has a step that answers for its whole amount.
   claim any step in result { answers_for(company, step, purchase.amount) }
 
+  proof line_goes_up(company, requester)
   reviews = company.reviewers_of(purchase.category).map(reviewer => Step.review(reviewer))
   manager_steps(company, requester, purchase.amount) + reviews
+}
+
+// Whether this is one of the requester's managers who has to sign before the step can be.
+pub spec fn signs_before(
+  company: Company,
+  requester: PersonId,
+  lower: PersonId,
+  step: Step,
+) -> Bool {
+  step is :manager(upper)
+    and company.line_above(requester).has(lower)
+    and company.line_above(lower).has(upper)
+}
+
+pub spec fn is_in_order(company: Company, requester: PersonId, steps: [Step]) -> Bool {
+  every index, step in steps {
+    every lower in company.line_above(requester) {
+      if signs_before(company, requester, lower, step) { steps[..index].has(:manager(lower)) }
+    }
+  }
 }
 
 pub spec fn answers_for(company: Company, step: Step, amount: Amount) -> Bool {
