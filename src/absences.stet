@@ -4,12 +4,27 @@ import ./company { PersonId }
 // An absence lasts until `until`, or if that's none, until the person says that they're back.
 pub data Absence { delegate: PersonId? = none, until: Moment? = none }
 
+// Whether the absence is still going on at that time, and names this delegate.
+pub spec fn delegates_to(absence: Absence?, delegate: PersonId, at: Moment) -> Bool {
+  absence is some(given)
+    and given.delegate == delegate
+    and (given.until is not some(end) or at < end)
+}
+
 pub type Absences { latest: Map<PersonId, Absence> = Map() }
 
 pub fn Absences.new() -> Absences { Absences {} }
 
+// The absence that the person last gave, unless they've said that they're back. It may have run
+// out.
+pub spec fn Absences.latest_of(self, person: PersonId) -> Absence? { @latest.get(person) }
+
 // Replaces the person's absence, or with none, ends it.
 pub fn Absences.set(edit self, person: PersonId, absence: Absence?) {
+  claim every other: PersonId {
+    @latest_of(other) == if other == person { absence } else { (old self).latest_of(other) }
+  }
+
   match absence {
     some(given) => @latest[person] = given
     none => _ = @latest.swap_remove(person)

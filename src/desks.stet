@@ -1,7 +1,7 @@
 // Tracks whose desk each open step is on. This only proposes signers: the chain decides whether a
 // signature is allowed.
 import json { Json }
-import ./absences { Absence, Absences }
+import ./absences { Absence, Absences, delegates_to }
 import ./chain { Chain, Signer }
 import ./company { Company, PersonId }
 import ./owners { are_valid_owners, assign_owners, is_valid_owner, owns_another_step }
@@ -35,8 +35,10 @@ pub type Desks {
   pub readonly now: Moment,
   owners: Map<Step, PersonId> = Map(),
   trails: Map<Step, Trail> = Map(),
-  absences: Absences,
+  pub readonly absences: Absences,
 }
+  claim every method except [set_absence] { identical(@absences, old @absences) }
+  claim every method except [advance_to] { @now == old @now }
 
 // What holds between the desks and their chain after every action. With no chain, they're empty.
 pub spec fn Desks.fits(self, chain: read Chain?) -> Bool {
@@ -62,7 +64,7 @@ pub fn Desks.new(now: Moment) -> Desks { Desks { now, absences: Absences() } }
 pub fn Desks.advance_to(edit self, chain: read Chain?, time: Moment) {
   require time >= @now
   proved require @fits(chain)
-  claim @fits(chain)
+  claim @fits(chain) and @now == time
 
   while chain is some(active) and @next_change(active) is some(next) and next <= time {
     invariant @fits(chain)
@@ -96,7 +98,7 @@ fn due(chain: Chain, desk: Desk) -> Moment { desk.since + chain.company.timeout 
 fn Desks.pass_up(edit self, chain: Chain) {
   proved require @fits(chain)
   claim @fits(chain)
-  claim identical(self, Desks { ..old self, trails: @trails })
+  claim identical(@owners, old @owners)
 
   moves = @trails.filter_map((step, trail) => (step, try @next_desk(chain, step, trail)))
   prove every move in moves { is_in_line(chain.company.value, move.1.person, move.0) }
@@ -256,10 +258,17 @@ fn Desks.waiting_on(self, chain: Chain, step: Step, trail: Trail) -> Waiting {
 // A step that someone may approve or reject now, and in what capacity.
 pub data Turn { step: Step, signer: Signer }
 
+// A delegate acts only for someone who's away now, and who named them.
+spec fn Desks.is_empowered(self, signer: Signer) -> Bool {
+  signer.on_behalf_of is not some(absent)
+    or delegates_to(@absences.latest_of(absent), signer.person, @now)
+}
+
 // The step has been on the desk of the person that it would be signed for.
 pub spec fn Desks.offers(self, chain: Chain, turn: Turn) -> Bool {
   @trails.get(turn.step) is some(trail)
     and trail.any(desk => desk.person == turn.signer.principal())
+    and @is_empowered(turn.signer)
     and @is_eligible(chain, turn.step, turn.signer)
 }
 
@@ -287,7 +296,9 @@ pub fn Desks.turns(self, chain: Chain) -> List<Turn> {
 
 // The highest desk comes first, so that a delegate for several desks signs for that one.
 fn Desks.candidates(self, trail: Trail) -> List<Signer> {
-  claim every signer in result { trail.any(desk => desk.person == signer.principal()) }
+  claim every signer in result {
+    @is_empowered(signer) and trail.any(desk => desk.person == signer.principal())
+  }
 
   trail.reversed().flat_map(desk => @signers_at(trail, desk.person))
 }

@@ -1,6 +1,6 @@
 // One purchase request, which takes what people do, one action at a time.
 import json { Json }
-import ./absences { Absence }
+import ./absences { Absence, delegates_to }
 import ./chain { CancelReason, Cancellation, Chain, Signature, Signer }
 import ./company { Category, Company, PersonId }
 import ./desks { Desks, Progress, Turn, Waiting }
@@ -74,6 +74,18 @@ pub fn Request.new(take company: Frozen<Company>, requester: PersonId, now: Mome
   Request { company, requester, desks: Desks(now) }
 }
 
+pub spec fn Request.absence_of(self, person: PersonId) -> Absence? {
+  @desks.absences.latest_of(person)
+}
+
+pub spec fn absence_after(before: Absence?, action: Action) -> Absence? {
+  match action {
+    :away(absence) => absence
+    :back => none
+    else => before
+  }
+}
+
 // Lets time pass with nobody acting.
 pub fn Request.advance_to(edit self, time: Moment) {
   if time < @desks.now { fail Refusal.out_of_order }
@@ -91,6 +103,21 @@ pub fn Request.apply(edit self, by: PersonId, action: Action, at: Moment) {
       or (action is :approve(_)
         and signature.signer.person == by
         and signature.amount == @purchase()?.amount)
+  }
+
+  // A delegate signs only for someone who's away then, and who named them.
+  claim every signature in @signatures() {
+    if not (old self).signatures().has(signature)
+        and signature.signer.on_behalf_of is some(absent) {
+      delegates_to((old self).absence_of(absent), by, at)
+    }
+  }
+
+  // Only a person themselves can begin or end their absence, or name their delegate.
+  claim every person: PersonId {
+    before = (old self).absence_of(person)
+    @absence_of(person)
+      == if succeeds and person == by { absence_after(before, action) } else { before }
   }
 
   // An edit takes effect, and no signature that was given for less survives it.
