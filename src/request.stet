@@ -1,9 +1,12 @@
 // One purchase request, which takes what people do, one action at a time.
 import json { Json }
-import ./absences { Absence, delegates_to }
+import ./absences { Absence }
 import ./chain { CancelReason, Cancellation, Chain, Signature, Signer }
 import ./company { Category, Company, PersonId }
 import ./desks { Desks, Progress, Turn, Waiting }
+import ./effects {
+  absence_after, cancels, gives, is_active_after, is_allowed, needs_turn, purchase_after,
+}
 import ./steps { Amount, Purchase, Step }
 
 pub type Action =
@@ -56,7 +59,7 @@ fn Stage.chain(self) -> read Chain? {
 }
 
 pub type Request {
-  company: Frozen<Company>,
+  pub readonly company: Frozen<Company>,
   pub readonly requester: PersonId,
   stage: Stage = :draft,
   desks: Desks,
@@ -67,6 +70,9 @@ pub type Request {
   }
 
   claim @desks.fits(@stage.chain())
+  claim every method {
+    @requester == old @requester and identical(@company, old @company)
+  }
 
 // Starts a request that hasn't been submitted yet. Many requests can share one company.
 pub fn Request.new(take company: Frozen<Company>, requester: PersonId, now: Moment) -> Request {
@@ -78,13 +84,13 @@ pub spec fn Request.absence_of(self, person: PersonId) -> Absence? {
   @desks.absences.latest_of(person)
 }
 
-pub spec fn absence_after(before: Absence?, action: Action) -> Absence? {
-  match action {
-    :away(absence) => absence
-    :back => none
-    else => before
-  }
+pub spec fn Request.is_active(self) -> Bool { @stage is :active(_) }
+
+pub spec fn Request.needs(self, step: Step) -> Bool {
+  @stage is :active(chain) and chain.steps.has(step)
 }
+
+pub spec fn Request.now(self) -> Moment { @desks.now }
 
 // Lets time pass with nobody acting.
 pub fn Request.advance_to(edit self, time: Moment) {
@@ -94,28 +100,44 @@ pub fn Request.advance_to(edit self, time: Moment) {
 
 // Lets time pass until `at`, and then takes the action, or fails with a Refusal.
 pub fn Request.apply(edit self, by: PersonId, action: Action, at: Moment) {
-  claim if fails { identical(@stage, old @stage) }
+  spec was = old self
+  spec may_act = at >= was.now()
+    and is_allowed(was.company.value, was.requester, was.is_active(), by, action, at)
 
-  // The only way to get someone's signature is for them to approve, and it's for the amount that
-  // the request has then.
-  claim every signature in @signatures() {
-    (old self).signatures().has(signature)
-      or (action is :approve(_)
-        and signature.signer.person == by
-        and signature.amount == @purchase()?.amount)
+  // Nothing is accepted against the rules, or refused without a reason.
+  claim if succeeds { may_act } else { not may_act or needs_turn(action) }
+  claim if fails {
+    identical(@stage, old @stage) and @cancellations == was.cancellations
   }
 
-  // A delegate signs only for someone who's away then, and who named them.
-  claim every signature in @signatures() {
-    if not (old self).signatures().has(signature)
-        and signature.signer.on_behalf_of is some(absent) {
-      delegates_to((old self).absence_of(absent), by, at)
+  claim @now() == if at >= was.now() { at } else { was.now() }
+
+  // An accepted action takes effect.
+  claim if succeeds {
+    @purchase() == purchase_after(was.purchase(), action)
+      and @is_active() == is_active_after(was.is_active(), action)
+  }
+
+  claim if succeeds and action is :approve(_) { @signatures().size == was.signatures().size + 1 }
+
+  // A signature stays exactly if the action doesn't cancel it, and its step is still required.
+  claim if succeeds {
+    every signature in was.signatures() {
+      @signatures().has(signature)
+        == (not cancels(action, was.purchase(), signature) and @needs(signature.step))
     }
+  }
+
+  // The only way to get someone's signature is for them to approve, and it's for the amount that
+  // the request has then. A delegate signs only for someone who's away then, and who named them.
+  claim every signature in @signatures() {
+    absence = was.absence_of(signature.signer.principal())
+    was.signatures().has(signature) or gives(by, action, at, was.purchase(), absence, signature)
   }
 
   // Only a person themselves can begin or end their absence, or name their delegate.
   claim every person: PersonId {
-    before = (old self).absence_of(person)
+    before = was.absence_of(person)
     @absence_of(person)
       == if succeeds and person == by { absence_after(before, action) } else { before }
   }
@@ -215,6 +237,11 @@ fn turn_to_decide(chain: Chain, desks: Desks, by: PersonId, decision: Decision) 
     result.signer.person == by
       and chain.allows(result.signer, result.step)
       and desks.offers(chain, result)
+  }
+
+  claim if succeeds {
+    (decision.step is none or decision.step == result.step)
+      and (decision.saw is none or decision.saw == chain.purchase)
   }
 
   if by == chain.requester { fail Refusal.own_request }
