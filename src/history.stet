@@ -4,6 +4,9 @@ import json { Json }
 import ./chain { Cancellation, Signature, are_in_turn, are_independent }
 import ./company { Company, PersonId }
 import ./desks { Progress, Waiting }
+import ./record {
+  accepted, are_judged_fairly, ends_active, later_refusal, latest_absence, latest_purchase, stands,
+}
 import ./request { Action, OpenAction, Refusal, Rejection, Request, Status }
 import ./steps { Purchase, Step, is_in_line, required_steps }
 
@@ -49,6 +52,29 @@ pub data Report {
 pub Report is Json
 
 pub fn replay(company: Frozen<Company>, history: History, as_of: Moment) -> Report {
+  spec replayed = history.events.filter(event => event.at <= as_of)
+
+  claim succeeds == (company.has_person(history.requester) and is_in_time_order(history.events))
+
+  // No event up to the report's time is skipped, unless it's listed as refused, and for a reason.
+  claim if succeeds {
+    are_judged_fairly(company.value, history.requester, replayed, result.refused)
+      and result.later_events == history.events.size - replayed.size
+  }
+
+  // The report is about what the requester last asked for, and says if that has been ended.
+  claim if succeeds {
+    taken = accepted(replayed, result.refused)
+    result.purchase == latest_purchase(taken)
+      and (result.status is :approved | :pending | :blocked) == ends_active(taken)
+  }
+
+  // Each valid signature was given by an approval in the history, and nothing since has cancelled
+  // it. If it's a delegate's, the person that it's for was away then, and had named them.
+  claim if succeeds {
+    every signature in result.signatures { stands(accepted(replayed, result.refused), signature) }
+  }
+
   // Nobody approves their own request, even as a delegate or through one.
   claim if succeeds {
     every signature in result.signatures { not signature.signer.involves(history.requester) }
@@ -101,8 +127,16 @@ pub fn replay(company: Frozen<Company>, history: History, as_of: Moment) -> Repo
 
   var refused = List<RefusedEvent>()
   for index, event in events {
+    invariant request.requester == history.requester and identical(request.company, company)
+    invariant request.now() <= (events.get(index)?.at else as_of)
+    invariant every each in refused { each.event <= index }
+    invariant are_judged_fairly(company.value, history.requester, events[..index], refused)
+    invariant follows(request, accepted(events[..index], refused))
+
     request.apply(event.by, event.action.value, event.at) catch reason {
-      refused.push(RefusedEvent { event: index + 1, at: event.at, by: event.by, reason })
+      refusal = RefusedEvent { event: index + 1, at: event.at, by: event.by, reason }
+      proof later_refusal(company.value, history.requester, events[..index], refused, refusal)
+      refused.push(refusal)
     }
   }
 
@@ -123,6 +157,20 @@ pub fn replay(company: Frozen<Company>, history: History, as_of: Moment) -> Repo
   }
 }
 
+// Whether the request stands where these accepted events leave it.
+spec fn follows(request: Request, events: [Event]) -> Bool {
+  request.purchase() == latest_purchase(events)
+    and request.is_active() == ends_active(events)
+    and (every person: PersonId { request.absence_of(person) == latest_absence(events, person) })
+    and every signature in request.signatures() { stands(events, signature) }
+}
+
+spec fn is_in_time_order(events: [Event]) -> Bool {
+  every later in 0..events.size {
+    every earlier in 0..later { events[earlier].at <= events[later].at }
+  }
+}
+
 spec fn is_signed_in_full(steps: [Step], signatures: [Signature]) -> Bool {
   every step in steps {
     any signature in signatures { signature.step == step }
@@ -132,7 +180,11 @@ spec fn is_signed_in_full(steps: [Step], signatures: [Signature]) -> Bool {
 // A misdated event fails the whole replay. Skipping it, or sorting it into place, could count a
 // signature that a raise had cancelled.
 fn check_order(events: [Event]) {
+  claim succeeds == is_in_time_order(events)
+
   for index in 1..events.size {
+    invariant is_in_time_order(events.first_items(index))
+
     if events[index].at < events[index - 1].at { fail HistoryError.out_of_order(index + 1) }
   }
 }
