@@ -5,7 +5,8 @@ import ./chain { Cancellation, Signature, are_in_turn, are_independent }
 import ./company { Company, PersonId }
 import ./desks { Progress, Waiting }
 import ./record {
-  accepted, are_judged_fairly, ends_active, later_refusal, latest_absence, latest_purchase, stands,
+  accepted, are_judged_fairly, ends_active, is_not_overtaken, later_refusal, latest_absence,
+  latest_purchase, stands,
 }
 import ./request { Action, OpenAction, Refusal, Rejection, Request, Status }
 import ./steps { Purchase, Step, is_in_line, required_steps }
@@ -75,6 +76,13 @@ pub fn replay(company: Frozen<Company>, history: History, as_of: Moment) -> Repo
     every signature in result.signatures { stands(accepted(replayed, result.refused), signature) }
   }
 
+  // Whatever was refused, nobody's signature is left on a request that was raised past it.
+  claim if succeeds {
+    every signature in result.signatures {
+      is_not_overtaken(company.value, history.requester, replayed, signature)
+    }
+  }
+
   // Nobody approves their own request, even as a delegate or through one.
   claim if succeeds {
     every signature in result.signatures { not signature.signer.involves(history.requester) }
@@ -132,6 +140,9 @@ pub fn replay(company: Frozen<Company>, history: History, as_of: Moment) -> Repo
     invariant every each in refused { each.event <= index }
     invariant are_judged_fairly(company.value, history.requester, events[..index], refused)
     invariant follows(request, accepted(events[..index], refused))
+    invariant every signature in request.signatures() {
+      is_not_overtaken(company.value, history.requester, events[..index], signature)
+    }
 
     request.apply(event.by, event.action.value, event.at) catch reason {
       refusal = RefusedEvent { event: index + 1, at: event.at, by: event.by, reason }

@@ -42,6 +42,25 @@ pub spec fn are_judged_fairly(
     and if is_refused(refused, earlier.size) { not may_act or needs_turn(action) } else { may_act }
 }
 
+// Whether the signer approved, and the requester hasn't asked for more since. This shares nothing
+// with the rules in effects.stet, so that it would catch a mistake in those.
+pub spec fn is_not_overtaken(
+  company: Company,
+  requester: PersonId,
+  events: [Event],
+  signature: Signature,
+) -> Bool {
+  last = events.last() else return false
+  match last.action.value {
+    :approve(_) if last.by == signature.signer.person and last.at == signature.at => true
+    :amend(change)
+      if last.by == requester
+        and (change.amount else signature.amount) > signature.amount
+        and (change.category is not some(category) or company.has_category(category)) => false
+    else => is_not_overtaken(company, requester, events[..events.size - 1], signature)
+  }
+}
+
 // The rest take events that were accepted.
 
 pub spec fn ends_active(events: [Event]) -> Bool {

@@ -69,6 +69,7 @@ pub type Request {
     chain.requester == @requester and identical(chain.company, @company)
   }
 
+  claim @company.has_person(@requester)
   claim @desks.fits(@stage.chain())
   claim every method {
     @requester == old @requester and identical(@company, old @company)
