@@ -43,6 +43,9 @@ pub type Chain {
   claim @company.has_category(@purchase.category)
   claim @steps == required_steps(@company.value, @requester, @purchase)
   claim is_in_order(@company.value, @requester, @steps)
+  claim every step in @steps {
+    step.person() is not some(named) or @company.has_person(named)
+  }
   claim any step in @steps { answers_for(@company.value, step, @purchase.amount) }
 
   // Nobody approves their own request, even as a delegate or through one.

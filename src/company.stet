@@ -49,6 +49,9 @@ pub type Company {
   // Everyone can be listed after their manager, so no reporting line goes in a circle.
   claim is_top_down(@people, @seniority)
   claim every id, _ in @people { @seniority.has(id) }
+  claim every _, reviewers in @categories {
+    every reviewer in reviewers { @people.has(reviewer) }
+  }
 
 spec fn is_top_down(people: Map<PersonId, Person>, order: [PersonId]) -> Bool {
   every index, id in order {
@@ -177,6 +180,7 @@ pub fn Company.reviewers_of(self, category: Category) -> List<PersonId> {
 // The person's manager, that manager's manager, and so on to the top.
 pub spec fn Company.line_above(self, person: PersonId) -> [PersonId] {
   decreases @rank(person)
+  claim every manager in result { @has_person(manager) }
 
   manager = @manager_of(person) else return []
   [manager] + @line_above(manager)

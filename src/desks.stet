@@ -65,9 +65,11 @@ pub fn Desks.advance_to(edit self, chain: read Chain?, time: Moment) {
   require time >= @now
   proved require @fits(chain)
   claim @fits(chain) and @now == time
+  claim if time == old @now { identical(self, old self) }
 
   while chain is some(active) and @next_change(active) is some(next) and next <= time {
     invariant @fits(chain)
+    invariant if time == old @now { identical(self, old self) }
 
     @now = next
     @pass_up(active)
@@ -78,6 +80,8 @@ pub fn Desks.advance_to(edit self, chain: read Chain?, time: Moment) {
 
 // A step can move at its deadline, or if it couldn't then, when someone above it comes back.
 fn Desks.next_change(self, chain: Chain) -> Moment? {
+  claim if result is some(next) { next > @now }
+
   var times = List<Moment>()
   for _, trail in @trails {
     desk = top(trail)
@@ -258,36 +262,87 @@ fn Desks.waiting_on(self, chain: Chain, step: Step, trail: Trail) -> Waiting {
 // A step that someone may approve or reject now, and in what capacity.
 pub data Turn { step: Step, signer: Signer }
 
-// A delegate acts only for someone who's away now, and who named them.
-spec fn Desks.is_empowered(self, signer: Signer) -> Bool {
-  signer.on_behalf_of is not some(absent)
-    or delegates_to(@absences.latest_of(absent), signer.person, @now)
+// The step has been on the desk of the person that it would be signed for. If that's by a delegate,
+// the person is away now and named them, and the delegate hasn't had the step themselves.
+spec fn Desks.is_candidate(self, trail: Trail, signer: Signer) -> Bool {
+  trail.any(desk => desk.person == signer.principal())
+    and (signer.on_behalf_of is not some(absent)
+      or (delegates_to(@absences.latest_of(absent), signer.person, @now)
+        and trail.all(desk => desk.person != signer.person)))
 }
 
-// The step has been on the desk of the person that it would be signed for.
 pub spec fn Desks.offers(self, chain: Chain, turn: Turn) -> Bool {
   @trails.get(turn.step) is some(trail)
-    and trail.any(desk => desk.person == turn.signer.principal())
-    and @is_empowered(turn.signer)
+    and @is_candidate(trail, turn.signer)
     and @is_eligible(chain, turn.step, turn.signer)
+}
+
+// Whether the person may approve or reject the step now, in their own right or as a delegate.
+pub spec fn Desks.may_decide(self, chain: Chain, person: PersonId, step: Step) -> Bool {
+  any signer: Signer {
+    signer.person == person and @offers(chain, Turn { step, signer })
+  }
+}
+
+// Nobody has two turns at one step.
+pub spec fn are_distinct(turns: [Turn]) -> Bool {
+  every i, first in turns {
+    every j, second in turns {
+      i == j or first.step != second.step or first.signer.person != second.signer.person
+    }
+  }
 }
 
 // Passing a step up doesn't take it from anyone who had it, so a late signature still counts.
 pub fn Desks.turns(self, chain: Chain) -> List<Turn> {
   claim every turn in result { chain.allows(turn.signer, turn.step) }
   claim every turn in result { @offers(chain, turn) }
+  claim are_distinct(result)
+  claim every person: PersonId {
+    every step: Step {
+      result.any(turn => turn.step == step and turn.signer.person == person)
+        == @may_decide(chain, person, step)
+    }
+  }
 
   var turns = List<Turn>()
   for step, trail in @trails {
-    invariant every turn in turns { @offers(chain, turn) }
-
-    var listed = Set<PersonId>()
-    for signer in @candidates(trail) {
-      invariant every turn in turns { @offers(chain, turn) }
-
-      if @is_eligible(chain, step, signer) and listed.add(signer.person) {
-        turns.push(Turn { step, signer })
+    invariant every turn in turns { @offers(chain, turn) and not _rest.has(turn.step) }
+    invariant are_distinct(turns)
+    invariant every person: PersonId {
+      every done: Step {
+        turns.any(turn => turn.step == done and turn.signer.person == person)
+          == (not _rest.has(done) and @may_decide(chain, person, done))
       }
+    }
+
+    turns.append(@turns_at(chain, step, trail))
+  }
+
+  turns
+}
+
+fn Desks.turns_at(self, chain: Chain, step: Step, trail: Trail) -> List<Turn> {
+  proved require @trails.get(step) == trail
+  claim every turn in result { turn.step == step and @offers(chain, turn) }
+  claim are_distinct(result)
+  claim every person: PersonId {
+    result.any(turn => turn.signer.person == person) == @may_decide(chain, person, step)
+  }
+
+  var turns = List<Turn>(), listed = Set<PersonId>()
+  signers = @candidates(trail)
+  for index, signer in signers {
+    invariant every turn in turns { turn.step == step and @offers(chain, turn) }
+    invariant every turn in turns { listed.has(turn.signer.person) }
+    invariant are_distinct(turns)
+    invariant every person in listed { turns.any(turn => turn.signer.person == person) }
+    invariant every done in signers[..index] {
+      if @is_eligible(chain, step, done) { listed.has(done.person) }
+    }
+
+    if @is_eligible(chain, step, signer) and listed.add(signer.person) {
+      turns.push(Turn { step, signer })
     }
   }
 
@@ -296,9 +351,7 @@ pub fn Desks.turns(self, chain: Chain) -> List<Turn> {
 
 // The highest desk comes first, so that a delegate for several desks signs for that one.
 fn Desks.candidates(self, trail: Trail) -> List<Signer> {
-  claim every signer in result {
-    @is_empowered(signer) and trail.any(desk => desk.person == signer.principal())
-  }
+  claim every signer: Signer { result.has(signer) == @is_candidate(trail, signer) }
 
   trail.reversed().flat_map(desk => @signers_at(trail, desk.person))
 }

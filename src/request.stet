@@ -3,7 +3,7 @@ import json { Json }
 import ./absences { Absence }
 import ./chain { CancelReason, Cancellation, Chain, Signature, Signer }
 import ./company { Category, Company, PersonId }
-import ./desks { Desks, Progress, Turn, Waiting }
+import ./desks { Desks, Progress, Turn, Waiting, are_distinct }
 import ./effects {
   absence_after, cancels, gives, is_active_after, is_allowed, needs_turn, purchase_after,
 }
@@ -70,6 +70,10 @@ pub type Request {
   }
 
   claim @company.has_person(@requester)
+  claim every person: PersonId {
+    @absence_of(person)?.delegate is not some(delegate) or @company.has_person(delegate)
+  }
+
   claim @desks.fits(@stage.chain())
   claim every method {
     @requester == old @requester and identical(@company, old @company)
@@ -89,6 +93,10 @@ pub spec fn Request.is_active(self) -> Bool { @stage is :active(_) }
 
 pub spec fn Request.needs(self, step: Step) -> Bool {
   @stage is :active(chain) and chain.steps.has(step)
+}
+
+pub spec fn Request.may_decide(self, person: PersonId, step: Step) -> Bool {
+  @stage is :active(chain) and @desks.may_decide(chain, person, step)
 }
 
 pub spec fn Request.now(self) -> Moment { @desks.now }
@@ -112,6 +120,18 @@ pub fn Request.apply(edit self, by: PersonId, action: Action, at: Moment) {
   }
 
   claim @now() == if at >= was.now() { at } else { was.now() }
+
+  // With no time passing, a decision is accepted exactly if it's open to that person. One that
+  // names no step may also be refused for being open at several.
+  claim if at == was.now() and action is :approve(decision) | :reject(decision) {
+    if decision.saw is some(seen) and seen != was.purchase() {
+      fails
+    } else if decision.step is some(step) {
+      succeeds == was.may_decide(by, step)
+    } else {
+      fails or any step: Step { was.may_decide(by, step) }
+    }
+  }
 
   // An accepted action takes effect.
   claim if succeeds {
@@ -245,6 +265,11 @@ fn turn_to_decide(chain: Chain, desks: Desks, by: PersonId, decision: Decision) 
       and (decision.saw is none or decision.saw == chain.purchase)
   }
 
+  claim if decision.step is some(step)
+      and (decision.saw is none or decision.saw == chain.purchase) {
+    succeeds == desks.may_decide(chain, by, step)
+  }
+
   if by == chain.requester { fail Refusal.own_request }
   if not chain.is_uninvolved(by) { fail Refusal.already_signed }
   if decision.saw is some(seen) and seen != chain.purchase { fail Refusal.purchase_changed }
@@ -253,6 +278,8 @@ fn turn_to_decide(chain: Chain, desks: Desks, by: PersonId, decision: Decision) 
     turn.signer.person == by and (decision.step is none or decision.step == turn.step)
   })
 
+  prove are_distinct(turns)
+  prove if turns.size > 1 { turns[0].step != turns[1].step }
   if turns.size > 1 { fail Refusal.step_needed }
   turns.first() else fail Refusal.not_their_turn
 }
@@ -307,20 +334,50 @@ pub data OpenAction {
 
 pub OpenAction is Json
 
+// The claims on `apply` say that these are the actions which it accepts.
+pub spec fn Request.is_open(self, person: PersonId, verb: Verb, step: Step?) -> Bool {
+  match verb {
+    :submit => person == @requester and step is none and not @is_active()
+    :amend | :withdraw => person == @requester and step is none and @is_active()
+    :approve | :reject => step is some(named) and @may_decide(person, named)
+  }
+}
+
 // Going away and coming back aren't listed, since anyone may do those at any time.
 pub fn Request.open_actions(self) -> List<OpenAction> {
+  claim every open in result { @is_open(open.person, open.action, open.step) }
+  claim every person: PersonId {
+    every verb: Verb {
+      every step: Step? {
+        if @is_open(person, verb, step) { is_listed(result, person, verb, step) }
+      }
+    }
+  }
+
   :active(chain) = @stage else return [OpenAction { person: @requester, action: :submit }]
 
   var actions: List<OpenAction> = [
     OpenAction { person: @requester, action: :amend },
     OpenAction { person: @requester, action: :withdraw },
   ]
-  for turn in @desks.turns(chain) {
-    Signer { person, on_behalf_of } = turn.signer
-    for action in [Verb.approve, Verb.reject] {
-      actions.push(OpenAction { person, action, step: turn.step, on_behalf_of })
+  turns = @desks.turns(chain)
+  for index, turn in turns {
+    invariant every open in actions { @is_open(open.person, open.action, open.step) }
+    invariant is_listed(actions, @requester, :amend, none)
+      and is_listed(actions, @requester, :withdraw, none)
+    invariant every done in turns[..index] {
+      is_listed(actions, done.signer.person, :approve, done.step)
+        and is_listed(actions, done.signer.person, :reject, done.step)
     }
+
+    Signer { person, on_behalf_of } = turn.signer
+    actions.push(OpenAction { person, action: :approve, step: turn.step, on_behalf_of })
+    actions.push(OpenAction { person, action: :reject, step: turn.step, on_behalf_of })
   }
 
   actions
+}
+
+spec fn is_listed(actions: [OpenAction], person: PersonId, verb: Verb, step: Step?) -> Bool {
+  actions.any(open => open.person == person and open.action == verb and open.step == step)
 }
