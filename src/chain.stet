@@ -127,9 +127,17 @@ pub spec fn Chain.has_turn(self, step: Step) -> Bool {
   }
 }
 
-// Returns the steps that can be signed now: the next manager's, and every unsigned review.
+// The steps that can be signed now are the next manager's, and every unsigned review.
+pub spec fn Chain.is_open(self, step: Step) -> Bool {
+  @steps.has(step)
+    and not @is_signed(step)
+    and (step is :review(_)
+      or (step is :manager(_) and @steps.first_where(each => not @is_signed(each)) == step))
+}
+
 pub fn Chain.open_steps(self) -> List<Step> {
   claim every step in result { @has_turn(step) }
+  claim every step: Step { result.has(step) == @is_open(step) }
 
   unsigned = @unsigned_steps()
   proof if @steps.find_where(step => not @is_signed(step)) is some(first) {

@@ -45,7 +45,12 @@ pub spec fn Desks.fits(self, chain: read Chain?) -> Bool {
   match chain {
     some(active) => are_valid_owners(active, @owners)
       and are_in_line(active.company.value, @trails)
-      and every step, _ in @trails { active.has_turn(step) }
+      and (every step, trail in @trails {
+        active.has_turn(step) and @owners.get(step) == trail[0].person
+      })
+      and every step, _ in @owners {
+        if active.is_open(step) { @trails.has(step) }
+      }
     none => @owners.is_empty() and @trails.is_empty()
   }
 }
@@ -200,9 +205,16 @@ fn Desks.refresh(edit self, chain: Chain) {
   claim @fits(chain)
 
   var trails = Map<Step, Trail>()
-  for step in chain.open_steps() {
+  steps = chain.open_steps()
+  for index, step in steps {
     invariant are_in_line(chain.company.value, trails)
-    invariant every opened, _ in trails { chain.has_turn(opened) }
+    invariant every opened, trail in trails {
+      chain.has_turn(opened) and @owners.get(opened) == trail[0].person
+    }
+
+    invariant every done in steps[..index] {
+      if @owners.has(done) { trails.has(done) }
+    }
 
     owner = @owners.get(step) else continue
     trails[step] = match @trails.get(step) {
@@ -226,6 +238,16 @@ pub data Progress { step: Step, state: StepState, owner: PersonId? }
 pub Progress is Json
 
 pub fn Desks.progress(self, chain: Chain) -> List<Progress> {
+  claim if @fits(chain)
+      and not chain.is_complete()
+      and result.all(each => each.state != :unfillable) {
+    @open_count() > 0
+  }
+
+  proof if chain.unsigned_steps().first() is some(next) {
+    prove if @fits(chain) and @state_of(chain, next) != :unfillable { @trails.has(next) }
+  }
+
   chain.steps.map(step => Progress {
     step,
     state: @state_of(chain, step),
@@ -239,12 +261,25 @@ fn Desks.state_of(self, chain: Chain, step: Step) -> StepState {
   if chain.is_signed(step) { :signed } else { :unfillable }
 }
 
+pub spec fn Desks.open_count(self) -> Int { @trails.size }
+
 pub fn Desks.waiting(self, chain: Chain) -> List<Waiting> {
+  proved require @fits(chain)
+  claim every waiting in result {
+    @offers(chain, Turn { step: waiting.step, signer: waiting.approver })
+  }
+
+  claim result.size == @open_count()
+
   @trails.map((step, trail) => @waiting_on(chain, step, trail))
 }
 
 // If the top desk is unattended, nobody above could take the step, so it falls back to a lower one.
 fn Desks.waiting_on(self, chain: Chain, step: Step, trail: Trail) -> Waiting {
+  claim if @fits(chain) and @trails.get(step) == trail {
+    result.step == step and @offers(chain, Turn { step, signer: result.approver })
+  }
+
   desk =
     trail.last_where(each => @attendant(chain, step, trail, each.person) is not none) else trail[0]
   attendant = @attendant(chain, step, trail, desk.person)

@@ -8,7 +8,7 @@ import ./record {
   accepted, are_judged_fairly, ends_active, is_not_overtaken, later_refusal, latest_absence,
   latest_purchase, stands,
 }
-import ./request { Action, OpenAction, Refusal, Rejection, Request, Status }
+import ./request { Action, OpenAction, Refusal, Rejection, Request, Status, is_listed }
 import ./steps { Purchase, Step, is_in_line, required_steps }
 
 // In JSON, the action's fields sit beside `at` and `by`.
@@ -124,6 +124,14 @@ pub fn replay(company: Frozen<Company>, history: History, as_of: Moment) -> Repo
   claim if succeeds and result.status == :approved {
     result.purchase is some(purchase) and any signature in result.signatures {
       company.limit_of(signature.signer.principal()) >= purchase.amount
+    }
+  }
+
+  // A pending request waits on someone, and whoever it waits on is offered their step to approve.
+  claim if succeeds and result.status == :pending { result.waiting.size > 0 }
+  claim if succeeds {
+    every waiting in result.waiting {
+      is_listed(result.actions, waiting.approver.person, :approve, waiting.step)
     }
   }
 

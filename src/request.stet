@@ -318,6 +318,10 @@ pub fn Request.progress(self) -> List<Progress> {
 }
 
 pub fn Request.waiting(self) -> List<Waiting> {
+  // A pending request is always on someone's desk, and they can sign it.
+  claim if @status() == :pending { result.size > 0 }
+  claim every waiting in result { @may_decide(waiting.approver.person, waiting.step) }
+
   if @stage is :active(chain) { @desks.waiting(chain) } else { [] }
 }
 
@@ -378,6 +382,6 @@ pub fn Request.open_actions(self) -> List<OpenAction> {
   actions
 }
 
-spec fn is_listed(actions: [OpenAction], person: PersonId, verb: Verb, step: Step?) -> Bool {
+pub spec fn is_listed(actions: [OpenAction], person: PersonId, verb: Verb, step: Step?) -> Bool {
   actions.any(open => open.person == person and open.action == verb and open.step == step)
 }
