@@ -103,22 +103,38 @@ fn top(trail: Trail) -> read Desk { trail[trail.size - 1] }
 
 fn due(chain: Chain, desk: Desk) -> Moment { desk.since + chain.company.timeout }
 
+spec fn Desks.is_in_hand(self, chain: Chain, step: Step, desk: Desk) -> Bool {
+  @now < desk.since + chain.company.timeout
+    and @is_eligible(chain, step, Signer { person: desk.person })
+    and (@absences.latest_of(desk.person) is not some(absence)
+      or (absence.until is some(end) and end <= @now))
+}
+
 // Moves each step that's overdue or unattended to the nearest desk above where it will be attended.
 fn Desks.pass_up(edit self, chain: Chain) {
   proved require @fits(chain)
   claim @fits(chain)
   claim identical(@owners, old @owners)
 
+  // A step isn't taken from someone who's there to sign it, until their time is up.
+  claim every step, trail in old @trails {
+    if (old self).is_in_hand(chain, step, top(trail)) { @trails.get(step) == trail }
+  }
+
   moves = @trails.filter_map((step, trail) => (step, try @next_desk(chain, step, trail)))
   prove every move in moves { is_in_line(chain.company.value, move.1.person, move.0) }
   for (step, desk) in moves {
     invariant @fits(chain)
+    invariant every kept, trail in old @trails {
+      moves.any(move => move.0 == kept) or @trails.get(kept) == trail
+    }
 
     @trails[step].push(desk)
   }
 }
 
 fn Desks.next_desk(self, chain: Chain, step: Step, trail: Trail) -> Desk? {
+  claim if @is_in_hand(chain, step, top(trail)) { result is none }
   claim if result is some(next) and is_in_line(chain.company.value, top(trail).person, step) {
     is_in_line(chain.company.value, next.person, step)
   }

@@ -8,19 +8,24 @@ import ./steps { Step, is_in_line }
 // another step, it belongs to the nearest free manager above them. With none, it has no owner.
 pub fn assign_owners(chain: Chain) -> Map<Step, PersonId> {
   claim are_valid_owners(chain, result)
+  claim every step in chain.unsigned_steps() { is_kept_if_free(chain, result, step) }
 
   var owners = Map<Step, PersonId>()
   unsigned = chain.unsigned_steps()
 
   // Named people go first, so that nobody loses their own step to one that's been moved.
-  for step in unsigned {
+  for index, step in unsigned {
     invariant are_valid_owners(chain, owners)
+    invariant every given, owner in owners { owner == given.person() }
+    invariant every done in unsigned[..index] { is_kept_if_free(chain, owners, done) }
 
     named = step.person() else continue
     if can_own(chain, owners, named, step) { owners[step] = named }
   }
 
   for step in unsigned {
+    invariant every each in unsigned { is_kept_if_free(chain, owners, each) }
+
     if owners.has(step) { continue }
     managers = chain.company.managers_above(step.person() else continue)
     owner = managers.first_where(manager => can_own(chain, owners, manager, step)) else continue
@@ -52,4 +57,12 @@ pub spec fn is_valid_owner(
   is_in_line(chain.company.value, person, step)
     and chain.allows(Signer { person }, step)
     and every other, owner in owners { other == step or owner != person }
+}
+
+// A step is only taken from the person that it names if they're the requester, or have another.
+spec fn is_kept_if_free(chain: Chain, owners: Map<Step, PersonId>, step: Step) -> Bool {
+  named = step.person() else return true
+  owners.get(step) == named
+    or not chain.is_uninvolved(named)
+    or any other, owner in owners { owner == named and other != step }
 }
