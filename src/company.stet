@@ -122,9 +122,9 @@ fn check_reporting_lines(people: Map<PersonId, Person>) -> ProofOnly<List<Person
   // Each walk stops where an earlier one has been, so that everyone is visited once.
   var checked = Set<PersonId>()
   for _, first in people {
+    // A walk ends at a head or at someone who's in the order already, so it's added in reverse.
     invariant is_top_down(people, order)
     invariant every id in checked { order.has(id) }
-    invariant every id, _ in people { _rest.has(id) or order.has(id) }
 
     var line = Set<PersonId>(), person = first
     spec var walked: [PersonId] = []
@@ -238,7 +238,6 @@ pub proof fn line_goes_up(company: Company, person: PersonId) {
     }
   }
 
-  ranks_fall(company, person)
   prove every lower in line {
     every upper in company.line_above(lower) { company.rank(upper) < company.rank(lower) }
   } by {

@@ -73,7 +73,6 @@ pub fn Desks.advance_to(edit self, chain: read Chain?, time: Moment) {
   claim if time == old @now { identical(self, old self) }
 
   while chain is some(active) and @next_change(active) is some(next) and next <= time {
-    invariant @fits(chain)
     invariant if time == old @now { identical(self, old self) }
 
     @now = next

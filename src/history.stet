@@ -202,8 +202,6 @@ fn check_order(events: [Event]) {
   claim succeeds == is_in_time_order(events)
 
   for index in 1..events.size {
-    invariant is_in_time_order(events.first_items(index))
-
     if events[index].at < events[index - 1].at { fail HistoryError.out_of_order(index + 1) }
   }
 }

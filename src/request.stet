@@ -278,7 +278,6 @@ fn turn_to_decide(chain: Chain, desks: Desks, by: PersonId, decision: Decision) 
     turn.signer.person == by and (decision.step is none or decision.step == turn.step)
   })
 
-  prove are_distinct(turns)
   prove if turns.size > 1 { turns[0].step != turns[1].step }
   if turns.size > 1 { fail Refusal.step_needed }
   turns.first() else fail Refusal.not_their_turn
@@ -366,9 +365,6 @@ pub fn Request.open_actions(self) -> List<OpenAction> {
   ]
   turns = @desks.turns(chain)
   for index, turn in turns {
-    invariant every open in actions { @is_open(open.person, open.action, open.step) }
-    invariant is_listed(actions, @requester, :amend, none)
-      and is_listed(actions, @requester, :withdraw, none)
     invariant every done in turns[..index] {
       is_listed(actions, done.signer.person, :approve, done.step)
         and is_listed(actions, done.signer.person, :reject, done.step)
