@@ -74,6 +74,7 @@ pub fn Desks.advance_to(edit self, chain: read Chain?, time: Moment) {
 
   while chain is some(active) and @next_change(active) is some(next) and next <= time {
     invariant if time == old @now { identical(self, old self) }
+    decreases time.micros() - @now.micros()
 
     @now = next
     @pass_up(active)

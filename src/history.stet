@@ -55,6 +55,7 @@ pub Report is Json
 pub fn replay(company: Frozen<Company>, history: History, as_of: Moment) -> Report {
   spec replayed = history.events.filter(event => event.at <= as_of)
 
+  claim terminates
   claim succeeds == (company.has_person(history.requester) and is_in_time_order(history.events))
 
   // No event up to the report's time is skipped, unless it's listed as refused, and for a reason.

@@ -103,6 +103,8 @@ pub spec fn Request.now(self) -> Moment { @desks.now }
 
 // Lets time pass with nobody acting.
 pub fn Request.advance_to(edit self, time: Moment) {
+  claim identical(@stage, old @stage) and @cancellations == old @cancellations
+
   if time < @desks.now { fail Refusal.out_of_order }
   @desks.advance_to(@stage.chain(), time)
 }
@@ -113,7 +115,7 @@ pub fn Request.apply(edit self, by: PersonId, action: Action, at: Moment) {
   spec may_act = at >= was.now()
     and is_allowed(was.company.value, was.requester, was.is_active(), by, action, at)
 
-  // Nothing is accepted against the rules, or refused without a reason.
+  // Nothing is accepted against the rules, and only a decision is refused for any other reason.
   claim if succeeds { may_act } else { not may_act or needs_turn(action) }
   claim if fails {
     identical(@stage, old @stage) and @cancellations == was.cancellations
