@@ -1,7 +1,7 @@
 // These tests drive absences through a request. The sample company's timeout is 48 hours.
 import ./chain { Signer }
 import ./fixtures { hour, submitted, waits_on }
-import ./request { Action, Decision }
+import ./request { Action, Decision, Rejection }
 
 const approve: Action = :approve(Decision {})
 
@@ -18,6 +18,15 @@ test "a delegate signs on behalf of the person who's away, by the same deadline"
   request.apply("mia", :back, hour(12))
   expect request.status() == :approved
   expect request.signatures()[0].signer == Signer { person: "tess", on_behalf_of: "mia" }
+}
+
+test "a delegate's rejection names them and the person they stood for" {
+  var request = submitted(900, "office")
+  request.apply("mia", away("tess"), hour(10))
+  request.apply("tess", :reject(Decision {}), hour(11))
+
+  signer = Signer { person: "tess", on_behalf_of: "mia" }
+  expect request.rejection() == Rejection { step: :manager("mia"), signer, at: hour(11) }
 }
 
 test "a delegation ends with the absence" {
