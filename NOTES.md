@@ -29,7 +29,7 @@ SPEC.md is a short brief. Each of these has an answer for now, which the owner m
 - An unknown JSON field, an unknown requester or an event out of time order fails the whole replay.
   An event that the rules don't allow is listed as refused, and the replay goes on.
 - A refused event gives the first reason that applies. That's an unknown sender, and then:
-  - for a submission, an edit or a withdrawal: not the requester, the request's status, the category;
+  - for a submission, an edit or a withdrawal: not the requester, its status, the category;
   - for an approval or a rejection: the request's status, their own request, a step that they've
     already filled, a changed purchase, whose turn it is;
   - for an absence: the delegate, its end.

@@ -80,30 +80,69 @@ fn main() {
 
 ## What's proved, and what's tested
 
+Proved, of every `Company`:
+
+- It has exactly its policy's people, limits, managers, categories, reviewers and timeout.
+- Every manager and reviewer is listed, and every reporting line ends.
+
 Proved, of every report that `replay` returns:
 
 - No valid signature is the requester's, in person, as a delegate or through one.
 - No two valid signatures share a person, counting both a delegate and whoever they stood for.
-- No valid signature was given for less than the current amount.
+- Each valid signature comes from an approval in the history, by that person, at that time and for
+  the amount asked then. No raise above it, change of category, rejection or withdrawal has taken
+  effect since. No valid signature was given for less than the current amount.
+- A delegate's signature is for someone who was away then, and whose latest absence named them.
+- A step is signed only by or for the person that it's named after, or a manager above them. A
+  manager's step is signed only while the steps of the managers below them are.
 - A request is called approved only when every required step is signed, and pending or blocked only
-  when one isn't. Those steps include each of the category's reviewers, and each manager up to the
-  first whose limit covers the amount.
+  when one isn't. Those steps are each of the category's reviewers, each manager up to the first
+  whose limit covers the amount, and no others, but for one that nobody can fill if no limit does.
 - An approved request is signed by or for someone whose limit covers it.
+- The purchase is what the accepted submissions and edits make it. Every event up to the report's
+  time is accepted or listed as refused, and a submission, edit, withdrawal, absence or return is
+  refused exactly when the rules don't allow it.
+- A pending request waits on someone, and everyone that a request waits on is offered their step.
+
+`replay` is also proved to end, and to fail only for an unknown requester or events out of order.
 
 Proved, of each action on a `Request`:
 
-- A signature appears only when that person approves, so a cancelled one never comes back.
+- A signature appears only when that person approves, so a cancelled one never comes back. An
+  accepted approval adds one, which stays until an action cancels it or its step isn't required.
 - An accepted edit of the amount takes effect, and no signature for less survives it.
-- A refused action changes neither the purchase nor the signatures.
+- Neither a refused action nor waiting changes the purchase or the signatures.
+- Apart from going away and coming back, the actions that are offered are exactly those that would
+  be accepted then, given a known category, the step's name, and a `saw` that's current or left out.
 
-Only tested:
+Where the proofs stop:
 
-- Whose turn it is: delegation, deadlines, passing upward and the open actions. These are compared
-  with a separate model on random histories, which also check that a pending request can always be
-  finished, and that an action is offered exactly when it would be accepted.
-- That a fair approval is accepted, and that the chain has no more steps than it needs.
-- Reading and checking the company and the history, feeding the events to the request, and printing
-  the report.
+- **When a higher manager's turn comes.** The rules above would still hold if a step went up its own
+  line too early, too late or too far. Two parts are proved by themselves: a step is given to the
+  person it names unless they're the requester or have another step, and passing steps up leaves one
+  with someone who's there, free to sign it and within their time. The rest is only tested.
+- **Approvals in a replay.** The claims on a report don't say which approvals and rejections have to
+  be accepted, or that no signature is missing. That's proved for one action on a `Request`.
+- **Panics.** The claims are about calls that return or fail. Indexes, sizes and `require` lines
+  that the compiler can't prove are checked at run time, as are the ranges of amounts and limits.
+
+The claims' words for what an event means are in [src/effects.stet](src/effects.stet) and
+[src/record.stet](src/record.stet).
+
+Only tested, by comparing whole reports with a separate model on random histories of 40 events in
+companies of eight people:
+
+- Deadlines, which manager a step is given or passed to and why, which of several people it waits
+  on, who else is offered it, and whom an offer says that a delegate stands for.
+- Each step's state and owner, and whether an unfinished request is pending or blocked.
+- The reason that's given for a refusal, the list of cancelled signatures, whether an ended request
+  was rejected or withdrawn, and who rejected it.
+
+Also only tested:
+
+- That a pending request can always be finished, and that lowering the amount never sets it back.
+- That a policy is refused only for a mistake that it has.
+- Reading the JSON, printing the report, and the command's exit codes.
 
 The library takes each event's `by` and `at` on trust, so the caller has to sign people in. A history
 of 100,000 events in a company of 100,000 people replays in about two seconds.
