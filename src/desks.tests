@@ -70,3 +70,26 @@ test "an edit doesn't restart the clock, unless it reopens the step" {
   request.apply("ravi", :amend(Amendment { amount: 6 }), hour(40))
   expect request.waiting().map(waiting => waiting.due) == [hour(48), hour(88), hour(48)]
 }
+
+test "an overdue step goes to a manager that it went past, if those above can't take it" {
+  var request = submitted(5, "software")
+  request.apply("mia", approve, hour(1))
+  request.apply("gil", :away(Absence { until: hour(60) }), hour(1))
+  request.apply("cleo", :approve(Decision { step: :review("lee") }), hour(50))
+  expect waits_on(request) == ["sam"] and request.waiting()[0].is_overdue
+
+  request.advance_to(hour(100))
+  expect waits_on(request) == ["gil"] and request.waiting()[0].due == hour(108)
+
+  request.apply("gil", approve, hour(100))
+  expect request.status() == :approved
+}
+
+test "a step doesn't wait on someone who's away, once a manager that it went past is back" {
+  var request = submitted(5, "office")
+  for person in ["dan", "vera", "mia", "cleo"] { request.apply(person, :away(Absence {}), hour(1)) }
+  expect waits_on(request) == ["mia"] and request.waiting()[0].is_away
+
+  request.apply("dan", :back, hour(2))
+  expect waits_on(request) == ["dan"] and request.waiting()[0].since == hour(2)
+}
