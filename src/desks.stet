@@ -103,11 +103,26 @@ fn top(trail: Trail) -> read Desk { trail[trail.size - 1] }
 
 fn due(chain: Chain, desk: Desk) -> Moment { desk.since + chain.company.timeout }
 
+spec fn Desks.is_there(self, person: PersonId) -> Bool {
+  @absences.latest_of(person) is not some(absence) or (absence.until is some(end) and end <= @now)
+}
+
+spec fn Desks.can_take(self, chain: Chain, step: Step, person: PersonId) -> Bool {
+  @is_there(person) and @is_eligible(chain, step, Signer { person })
+}
+
 spec fn Desks.is_in_hand(self, chain: Chain, step: Step, desk: Desk) -> Bool {
-  @now < desk.since + chain.company.timeout
-    and @is_eligible(chain, step, Signer { person: desk.person })
-    and (@absences.latest_of(desk.person) is not some(absence)
-      or (absence.until is some(end) and end <= @now))
+  @now < desk.since + chain.company.timeout and @can_take(chain, step, desk.person)
+}
+
+// Whether the step waits on someone who's late or away, though a manager above could take it. A
+// step that has only just arrived isn't late, even at the last Moment, where deadlines are clamped.
+pub spec fn Desks.is_neglected(self, chain: Chain, waiting: Waiting) -> Bool {
+  is_late = @now >= waiting.since + chain.company.timeout and @now != waiting.since
+  (is_late or not @is_there(waiting.approver.person))
+    and any manager in chain.company.line_above(waiting.approver.principal()) {
+      @can_take(chain, waiting.step, manager)
+    }
 }
 
 // Moves each step that's overdue or unattended to the nearest desk above where it will be attended.

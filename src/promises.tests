@@ -1,9 +1,11 @@
 // Checks, after each event of a random history, what the library promises beyond its claims.
 import random
+import ./absences { Absence }
 import ./company { Company, PersonId }
 import ./fixtures { hour }
+import ./history { History, Report, replay }
 import ./random_cases {
-  amounts, everyone, random_event, random_policy, random_requester, random_wait,
+  amounts, everyone, random_event, random_policy, random_requester, random_trip, random_wait,
 }
 import ./request { Action, Amendment, Decision, Request, Verb }
 import ./steps { Purchase, Step }
@@ -100,4 +102,48 @@ test "asking for less never blocks a request, or undoes its approval" (seed: u64
       expect lowered.status() == request.status() or lowered.status() == :approved
     }
   })
+}
+
+// Whether the report shows that the person has no other part in the request, and the limit for
+// this.
+fn is_free(company: Company, report: Report, person: PersonId, step: Step) -> Bool {
+  person != report.requester
+    and report.signatures.all(each => not each.signer.involves(person))
+    and report.steps.all(each => each.step == step or each.owner != person)
+    and (step is not :manager(named) or company.limit_of(person) >= company.limit_of(named))
+}
+
+fn expect_none_neglected(company: Company, report: Report, absences: Map<PersonId, Absence>) {
+  away = absences.filter((_, absence) => absence.until is not some(end) or report.as_of < end)
+  for waiting in report.waiting {
+    if report.as_of < waiting.due and not away.has(waiting.approver.person) { continue }
+    for manager in company.managers_above(waiting.approver.principal()) {
+      expect away.has(manager) or not is_free(company, report, manager, waiting.step)
+    }
+  }
+}
+
+// Steps only go past people when many are away, so every other event here is a coming or a going.
+test "no step waits on someone who's late or away, if a manager above is free" (seed: u64) {
+  var rng = random.new(seed), now = 0, absences = Map<PersonId, Absence>()
+  company = Frozen.of(Company(random_policy(edit rng)))
+  var history = History { requester: random_requester(edit rng), events: [] }
+  var request = Request(company, history.requester, hour(0))
+  for count in 0..60 {
+    event = if count % 2 == 0 {
+      random_event(edit rng, request, now)
+    } else {
+      random_trip(edit rng, now)
+    }
+
+    request.apply(event.by, event.action.value, event.at) catch _ { continue }
+    history.events.push(event)
+    if event.action.value is :away(absence) { absences[event.by] = absence }
+    if event.action.value is :back { _ = absences.swap_remove(event.by) }
+
+    now += random_wait(edit rng)
+    for as_of in [event.at, hour(now)] {
+      expect_none_neglected(company.value, replay(company, history, as_of), absences)
+    }
+  }
 }

@@ -83,6 +83,13 @@ pub fn random_event(edit rng: Rng, request: Request, now: Int) -> Event {
   Event(hour(now), by, action)
 }
 
+// Someone goes away with no delegate, or comes back.
+pub fn random_trip(edit rng: Rng, now: Int) -> Event {
+  until = hour(now + 1 + rng.below(12))
+  action = pick(edit rng, [Action.back, :away(Absence {}), :away(Absence { until })])
+  Event(hour(now), pick(edit rng, everyone), action)
+}
+
 // How many hours pass before the next event.
 pub fn random_wait(edit rng: Rng) -> Int { pick(edit rng, [0, 0, 0, 0, 1, 1, 2, 9]) }
 

@@ -323,6 +323,11 @@ pub fn Request.waiting(self) -> List<Waiting> {
   claim if @status() == :pending { result.size > 0 }
   claim every waiting in result { @may_decide(waiting.approver.person, waiting.step) }
 
+  // It never waits on someone who's late or away, if a manager above is there and free to take it.
+  claim every waiting in result {
+    @stage is :active(chain) and not @desks.is_neglected(chain, waiting)
+  }
+
   if @stage is :active(chain) { @desks.waiting(chain) } else { [] }
 }
 
