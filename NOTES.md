@@ -21,6 +21,7 @@ SPEC.md is a short brief. Each of these has an answer for now, which the owner m
 5. Nothing is approved without the signature of someone whose limit covers it, or their delegate's.
 6. A pending request is always on someone's desk, and they can sign it.
 7. The actions that a person is offered are exactly the ones that they may take.
+8. No step waits on someone who's late or away, if a manager above them is there and free to take it.
 
 ## Other rules
 - Amounts have at most two decimal places, in one currency. A limit covers an amount that equals it.
@@ -42,12 +43,14 @@ SPEC.md is a short brief. Each of these has an answer for now, which the owner m
 - A manager's step goes up only to someone whose limit is at least that manager's. A review needs
   no limit.
 - A step that has gone up stays there when an absent person returns. If nobody at or above its
-  highest desk can act, it waits on the highest earlier desk where someone can, or else on the
-  person it was given to, who's marked as away.
+  latest desk can act, it waits on the most recent earlier desk where someone can, or else on the
+  person it was given to, who's marked as away. If it's overdue or unattended there, it goes up
+  from there, so it can reach a manager that it went past.
+- A step that comes to a desk for a second time gets the full timeout again.
 - A step that's both overdue and unattended is shown as having left that desk unattended.
 - Someone who's away isn't waited for, but may still sign.
 - A delegate can't pass the delegation on. Someone who has had a step on their own desk isn't a
-  delegate for it. A delegate for several of a step's desks signs for the highest.
+  delegate for it. A delegate for several of a step's desks signs for the latest.
 - A delegate's signature stays valid after the absence ends.
 - Rejecting or withdrawing cancels every signature.
 - An edit of both the amount and the category gives the category as why signatures were cancelled.

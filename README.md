@@ -114,11 +114,14 @@ Proved, of each action on a `Request`:
 - Neither a refused action nor waiting changes the purchase or the signatures.
 - Apart from going away and coming back, the actions that are offered are exactly those that would
   be accepted then, given a known category, the step's name, and a `saw` that's current or left out.
+- No step waits on someone who's past their deadline or away, if a manager above them is there and
+  free to sign it. That also holds after any wait.
 
 Where the proofs stop:
 
 - **When a higher manager's turn comes.** The rules above would still hold if a step went up its own
-  line too early, too late or too far. Two parts are proved by themselves: a step is given to the
+  line too early or too far, or passed over a manager's delegate. They take who's free to sign, and
+  when a step reached a desk, from the code. Two parts are proved by themselves: a step is given to the
   person it names unless they're the requester or have another step, and passing steps up leaves one
   with someone who's there, free to sign it and within their time. The rest is only tested.
 - **Approvals in a replay.** The claims on a report don't say which approvals and rejections have to

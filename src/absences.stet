@@ -45,8 +45,20 @@ pub fn Absences.delegate_of(self, person: PersonId, now: Moment) -> PersonId? {
   (try @current(person, now)).delegate
 }
 
+// Whether the same people are there for this person at both times.
+pub spec fn Absences.is_steady(self, person: PersonId, now: Moment, later: Moment) -> Bool {
+  @is_away(person, now) == @is_away(person, later)
+    and @delegate_of(person, now) == @delegate_of(person, later)
+    and (@delegate_of(person, now) is not some(delegate)
+      or @is_away(delegate, now) == @is_away(delegate, later))
+}
+
 // Returns when an absent person's absence runs out, and when their delegate's does.
 pub fn Absences.return_times(self, person: PersonId, now: Moment) -> List<Moment> {
+  claim every later: Moment {
+    later < now or @is_steady(person, now, later) or result.any(time => now < time <= later)
+  }
+
   absence = @current(person, now) else return []
   var times = List<Moment>()
   if absence.until is some(end) { times.push(end) }

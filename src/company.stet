@@ -46,6 +46,8 @@ pub type Company {
   pub readonly timeout: Duration,
   seniority: ProofOnly<List<PersonId>>,
 }
+  claim @timeout > 0s
+
   // Everyone can be listed after their manager, so no reporting line goes in a circle.
   claim is_top_down(@people, @seniority)
   claim every id, _ in @people { @seniority.has(id) }

@@ -15,7 +15,7 @@ pub type Arrival =
 
 pub data Desk { person: PersonId, since: Moment, reason: Arrival }
 
-// The desks that an open step has been on, starting with its owner's. A step only moves up.
+// The desks that an open step has been on, in the order that it reached them, from its owner's.
 type Trail = List<Desk> where it.size > 0
 
 // An open step, and who has to act on it now.
@@ -62,44 +62,130 @@ spec fn are_in_line(company: Company, trails: Map<Step, Trail>) -> Bool {
   }
 }
 
+// No step that has to move is still where it was.
+pub spec fn Desks.is_settled(self, chain: read Chain?) -> Bool {
+  chain is not some(active) or every step, trail in @trails { not @is_stalled(active, step, trail) }
+}
+
+spec fn Desks.is_stalled(self, chain: Chain, step: Step, trail: Trail) -> Bool {
+  desk = @current_desk(chain, step, trail)
+  (@is_late(chain, desk.since) or @attendant(chain, step, trail, desk.person) is none)
+    and any manager in chain.company.line_above(desk.person) {
+      @attendant(chain, step, trail, manager) is not none
+    }
+}
+
+// A step that has only just arrived isn't late, even at the last Moment, where deadlines are
+// clamped.
+spec fn Desks.is_late(self, chain: Chain, since: Moment) -> Bool {
+  @now >= since + chain.company.timeout and @now != since
+}
+
 pub fn Desks.new(now: Moment) -> Desks { Desks { now, absences: Absences() } }
 
 // Stops at each moment when a step might move, so that the result doesn't depend on how often this
 // is called. With no chain, there's only the time to keep.
 pub fn Desks.advance_to(edit self, chain: read Chain?, time: Moment) {
   require time >= @now
-  proved require @fits(chain)
-  claim @fits(chain) and @now == time
+  proved require @fits(chain) and @is_settled(chain)
+  claim @fits(chain) and @is_settled(chain) and @now == time
   claim if time == old @now { identical(self, old self) }
 
   while chain is some(active) and @next_change(active) is some(next) and next <= time {
     invariant if time == old @now { identical(self, old self) }
+    invariant @is_settled(chain)
     decreases time.micros() - @now.micros()
 
     @now = next
     @pass_up(active)
   }
 
+  spec before = self
   @now = time
+  proof if chain is some(active) {
+    prove every step, trail in @trails { not @is_stalled(active, step, trail) } by {
+      stays_settled(before, self, active, step, trail)
+    }
+  }
 }
 
-// A step can move at its deadline, or if it couldn't then, when someone above it comes back.
+// Whether the time comes with no deadline or return that bears on the step.
+spec fn Desks.is_quiet(self, chain: Chain, step: Step, trail: Trail, time: Moment) -> Bool {
+  desk = @current_desk(chain, step, trail)
+  not (@now < due(chain, desk) <= time)
+    and (every each in trail { @absences.is_steady(each.person, @now, time) })
+    and every manager in chain.company.line_above(desk.person) {
+      @absences.is_steady(manager, @now, time)
+    }
+}
+
+proof fn stays_settled(before: Desks, after: Desks, chain: Chain, step: Step, trail: Trail) {
+  require identical(after, Desks { ..before, now: after.now }) and before.now <= after.now
+  require before.is_quiet(chain, step, trail, after.now)
+    and not before.is_stalled(chain, step, trail)
+  claim not after.is_stalled(chain, step, trail)
+
+  prove every person: PersonId {
+    if before.absences.is_steady(person, before.now, after.now) {
+      after.attendant(chain, step, trail, person) == before.attendant(chain, step, trail, person)
+    }
+  }
+
+  prove after.current_desk(chain, step, trail) == before.current_desk(chain, step, trail)
+}
+
+// A step can move at its deadline, or when someone comes back who has had it or is above it.
 fn Desks.next_change(self, chain: Chain) -> Moment? {
   claim if result is some(next) { next > @now }
+  claim every time: Moment {
+    if @now <= time and (result is not some(next) or time < next) {
+      every step, trail in @trails { @is_quiet(chain, step, trail, time) }
+    }
+  }
 
   var times = List<Moment>()
-  for _, trail in @trails {
-    desk = top(trail)
-    times.push(due(chain, desk))
-    for manager in chain.company.managers_above(desk.person) {
-      times.append(@absences.return_times(manager, @now))
-    }
+  for step, trail in @trails {
+    invariant every done, kept in @trails { _rest.has(done) or @foresees(times, chain, done, kept) }
+
+    times.append(@change_times(chain, step, trail))
   }
 
   times.filter(time => time > @now).min()
 }
 
-fn top(trail: Trail) -> read Desk { trail[trail.size - 1] }
+// Whether nothing bears on the step until the first of these times that's still to come.
+spec fn Desks.foresees(self, times: [Moment], chain: Chain, step: Step, trail: Trail) -> Bool {
+  every later: Moment {
+    later < @now or @is_quiet(chain, step, trail, later) or times.any(time => @now < time <= later)
+  }
+}
+
+fn Desks.change_times(self, chain: Chain, step: Step, trail: Trail) -> List<Moment> {
+  claim @foresees(result, chain, step, trail)
+
+  desk = @current_desk(chain, step, trail)
+  var times: List<Moment> = [due(chain, desk)]
+  people = trail.map(each => each.person) + chain.company.managers_above(desk.person)
+  for index, person in people {
+    invariant times.has(due(chain, desk))
+    invariant every later: Moment {
+      later < @now
+        or times.any(time => @now < time <= later)
+        or every done in people[..index] { @absences.is_steady(done, @now, later) }
+    }
+
+    times.append(@absences.return_times(person, @now))
+  }
+
+  times
+}
+
+fn latest(trail: Trail) -> read Desk { trail[trail.size - 1] }
+
+// If nobody attends a step's latest desk, it falls back to an earlier one.
+fn Desks.current_desk(self, chain: Chain, step: Step, trail: Trail) -> Desk {
+  trail.last_where(desk => @attendant(chain, step, trail, desk.person) is not none) else trail[0]
+}
 
 fn due(chain: Chain, desk: Desk) -> Moment { desk.since + chain.company.timeout }
 
@@ -115,11 +201,9 @@ spec fn Desks.is_in_hand(self, chain: Chain, step: Step, desk: Desk) -> Bool {
   @now < desk.since + chain.company.timeout and @can_take(chain, step, desk.person)
 }
 
-// Whether the step waits on someone who's late or away, though a manager above could take it. A
-// step that has only just arrived isn't late, even at the last Moment, where deadlines are clamped.
+// Whether the step waits on someone who's late or away, though a manager above could take it.
 pub spec fn Desks.is_neglected(self, chain: Chain, waiting: Waiting) -> Bool {
-  is_late = @now >= waiting.since + chain.company.timeout and @now != waiting.since
-  (is_late or not @is_there(waiting.approver.person))
+  (@is_late(chain, waiting.since) or not @is_there(waiting.approver.person))
     and any manager in chain.company.line_above(waiting.approver.principal()) {
       @can_take(chain, waiting.step, manager)
     }
@@ -128,33 +212,72 @@ pub spec fn Desks.is_neglected(self, chain: Chain, waiting: Waiting) -> Bool {
 // Moves each step that's overdue or unattended to the nearest desk above where it will be attended.
 fn Desks.pass_up(edit self, chain: Chain) {
   proved require @fits(chain)
-  claim @fits(chain)
+  claim @fits(chain) and @is_settled(chain)
   claim identical(@owners, old @owners)
 
   // A step isn't taken from someone who's there to sign it, until their time is up.
   claim every step, trail in old @trails {
-    if (old self).is_in_hand(chain, step, top(trail)) { @trails.get(step) == trail }
+    if (old self).is_in_hand(chain, step, latest(trail)) { @trails.get(step) == trail }
   }
 
-  moves = @trails.filter_map((step, trail) => (step, try @next_desk(chain, step, trail)))
-  prove every move in moves { is_in_line(chain.company.value, move.1.person, move.0) }
-  for (step, desk) in moves {
+  moves = @trails.filter_map((step, trail) => (step, try @moved(chain, step, trail)))
+  for index, (step, trail) in moves {
     invariant @fits(chain)
-    invariant every kept, trail in old @trails {
-      moves.any(move => move.0 == kept) or @trails.get(kept) == trail
+    invariant every kept, before in old @trails {
+      moves.any(move => move.0 == kept) or @trails.get(kept) == before
     }
 
-    @trails[step].push(desk)
+    invariant every each, current in @trails {
+      moves[index..].any(move => move.0 == each) or not (old self).is_stalled(chain, each, current)
+    }
+
+    @trails[step] = trail
   }
 }
 
+// Returns the step's trail with its next desk added, if it has to move.
+fn Desks.moved(self, chain: Chain, step: Step, trail: Trail) -> Trail? {
+  claim if @is_in_hand(chain, step, latest(trail)) { result is none }
+  claim not @is_stalled(chain, step, result else trail)
+  claim if result is some(longer) {
+    longer[0] == trail[0]
+      and if trail.all(desk => is_in_line(chain.company.value, desk.person, step)) {
+        longer.all(desk => is_in_line(chain.company.value, desk.person, step))
+      }
+  }
+
+  trail + [try @next_desk(chain, step, trail)]
+}
+
+// A step that has fallen back goes up from there too, so it can reach a manager that it went past.
 fn Desks.next_desk(self, chain: Chain, step: Step, trail: Trail) -> Desk? {
-  claim if @is_in_hand(chain, step, top(trail)) { result is none }
-  claim if result is some(next) and is_in_line(chain.company.value, top(trail).person, step) {
+  claim if @is_in_hand(chain, step, latest(trail)) { result is none }
+  claim match result {
+    some(next) => next.since == @now and @attendant(chain, step, trail, next.person) is not none
+    none => not @is_stalled(chain, step, trail)
+  }
+
+  claim if result is some(next)
+      and trail.all(desk => is_in_line(chain.company.value, desk.person, step)) {
     is_in_line(chain.company.value, next.person, step)
   }
 
-  desk = top(trail)
+  desk = latest(trail)
+  if @attendant(chain, step, trail, desk.person) is not none {
+    return Desk { person: try @taker(chain, step, trail, desk), since: @now, reason: :overdue }
+  }
+
+  fallback = @current_desk(chain, step, trail)
+  person = try (@taker(chain, step, trail, desk) else @taker(chain, step, trail, fallback))
+  Desk { person, since: @now, reason: :unattended }
+}
+
+// If the step is overdue or unattended at this desk, returns the nearest manager who can take it.
+fn Desks.taker(self, chain: Chain, step: Step, trail: Trail, desk: Desk) -> PersonId? {
+  claim if result is some(person) and is_in_line(chain.company.value, desk.person, step) {
+    is_in_line(chain.company.value, person, step)
+  }
+
   is_attended = @attendant(chain, step, trail, desk.person) is not none
   if is_attended and @now < due(chain, desk) { return none }
 
@@ -164,7 +287,7 @@ fn Desks.next_desk(self, chain: Chain, step: Step, trail: Trail) -> Desk? {
     stays_in_line(chain.company.value, desk.person, person, step)
   }
 
-  Desk { person, since: @now, reason: if is_attended { :overdue } else { :unattended } }
+  person
 }
 
 // Returns who would deal with the step if it were on this person's desk.
@@ -194,7 +317,7 @@ fn Desks.is_eligible(self, chain: Chain, step: Step, signer: Signer) -> Bool {
 // Call this when the chain's purchase is new or has changed.
 pub fn Desks.reassign(edit self, chain: Chain) {
   proved require are_in_line(chain.company.value, @trails)
-  claim @fits(chain)
+  claim @fits(chain) and @is_settled(chain)
 
   @owners = assign_owners(chain)
   @refresh(chain)
@@ -204,7 +327,7 @@ pub fn Desks.reassign(edit self, chain: Chain) {
 pub fn Desks.close_step(edit self, chain: Chain, step: Step) {
   proved require are_in_line(chain.company.value, @trails)
   proved require @keeps_owners_without(chain, step)
-  claim @fits(chain)
+  claim @fits(chain) and @is_settled(chain)
 
   _ = @owners.swap_remove(step)
   @refresh(chain)
@@ -219,7 +342,7 @@ spec fn Desks.keeps_owners_without(self, chain: Chain, signed: Step) -> Bool {
 
 pub fn Desks.set_absence(edit self, chain: read Chain?, person: PersonId, absence: Absence?) {
   proved require @fits(chain)
-  claim @fits(chain)
+  claim @fits(chain) and @is_settled(chain)
 
   @absences.set(person, absence)
   if chain is some(active) { @pass_up(active) }
@@ -233,7 +356,7 @@ pub fn Desks.clear(edit self) {
 // A step that's still open with the same owner keeps its trail, so an edit doesn't restart it.
 fn Desks.refresh(edit self, chain: Chain) {
   proved require are_valid_owners(chain, @owners) and are_in_line(chain.company.value, @trails)
-  claim @fits(chain)
+  claim @fits(chain) and @is_settled(chain)
 
   var trails = Map<Step, Trail>()
   steps = chain.open_steps()
@@ -301,18 +424,23 @@ pub fn Desks.waiting(self, chain: Chain) -> List<Waiting> {
   }
 
   claim result.size == @open_count()
+  claim if @is_settled(chain) {
+    every waiting in result { not @is_neglected(chain, waiting) }
+  }
 
   @trails.map((step, trail) => @waiting_on(chain, step, trail))
 }
 
-// If the top desk is unattended, nobody above could take the step, so it falls back to a lower one.
 fn Desks.waiting_on(self, chain: Chain, step: Step, trail: Trail) -> Waiting {
   claim if @fits(chain) and @trails.get(step) == trail {
     result.step == step and @offers(chain, Turn { step, signer: result.approver })
   }
 
-  desk =
-    trail.last_where(each => @attendant(chain, step, trail, each.person) is not none) else trail[0]
+  claim if @fits(chain) and @trails.get(step) == trail and @is_neglected(chain, result) {
+    @is_stalled(chain, step, trail)
+  }
+
+  desk = @current_desk(chain, step, trail)
   attendant = @attendant(chain, step, trail, desk.person)
   Waiting {
     step,
@@ -415,7 +543,7 @@ fn Desks.turns_at(self, chain: Chain, step: Step, trail: Trail) -> List<Turn> {
   turns
 }
 
-// The highest desk comes first, so that a delegate for several desks signs for that one.
+// The latest desk comes first, so that a delegate for several desks signs for that one.
 fn Desks.candidates(self, trail: Trail) -> List<Signer> {
   claim every signer: Signer { result.has(signer) == @is_candidate(trail, signer) }
 

@@ -7,7 +7,9 @@ import ./company { Company, PersonId, Policy }
 import ./desks { Desk, Progress, Waiting }
 import ./fixtures { hour }
 import ./history { Event, History, RefusedEvent, Report, replay }
-import ./random_cases { everyone, random_event, random_policy, random_requester, random_wait }
+import ./random_cases {
+  everyone, random_event, random_policy, random_requester, random_trip, random_wait,
+}
 import ./request { Amendment, Decision, OpenAction, Refusal, Rejection, Request, Status, Verb }
 import ./steps { Purchase, Step }
 
@@ -91,13 +93,20 @@ fn Model.settle(edit self) {
         slot.desks.push(Desk { person: owner, since, reason: :opened })
       }
 
-      desk = slot.desks[slot.desks.size - 1]
-      if @above(desk.person).first_where(id => @present_at(id, slot) is not none) is some(person) {
-        if @present_at(desk.person, slot) is none {
-          slot.desks.push(Desk { person, since, reason: :unattended })
-        } else if since >= @due(desk) {
-          slot.desks.push(Desk { person, since, reason: :overdue })
-        }
+      last = slot.desks[slot.desks.size - 1]
+      var choices = List<PersonId>()
+      is_attended = @present_at(last.person, slot) is not none
+      if not is_attended { choices.append(@above(last.person)) }
+      if @waiting(slot) is some(waiting) and (waiting.is_overdue or waiting.is_away) {
+        choices.append(@above(waiting.approver.on_behalf_of else waiting.approver.person))
+      }
+
+      if choices.first_where(id => @present_at(id, slot) is not none) is some(person) {
+        slot.desks.push(Desk {
+          person,
+          since,
+          reason: if is_attended { :overdue } else { :unattended },
+        })
       }
     } else {
       slot.desks.clear()
@@ -316,7 +325,8 @@ fn in_order_of_person(report: Report) -> Report {
   Report { ..report, actions: report.actions.sorted_by(action => action.person) }
 }
 
-test "a replay agrees with the model, after each event and each wait" (seed: u64) {
+// With `has_trips`, every other event is someone going away or coming back.
+fn expect_agreement(seed: u64, has_trips: Bool) {
   var rng = random.new(seed)
   policy = random_policy(edit rng)
   company = Frozen.of(Company(policy))
@@ -326,7 +336,12 @@ test "a replay agrees with the model, after each event and each wait" (seed: u64
   var refused = List<RefusedEvent>(), approvals = 0
 
   for number in 1..=40 {
-    event = random_event(edit rng, request, model.now)
+    event = if has_trips and number % 2 == 0 {
+      random_trip(edit rng, model.now)
+    } else {
+      random_event(edit rng, request, model.now)
+    }
+
     request.apply(event.by, event.action.value, event.at) catch _ {}
 
     // An event that's still to come changes nothing but the count of those.
@@ -348,3 +363,9 @@ test "a replay agrees with the model, after each event and each wait" (seed: u64
 
   expect in_order_of_person(replay(company, history, hour(model.now))) == model.report(refused, 0)
 }
+
+test "a replay agrees with the model, after each event and each wait" (seed: u64) {
+  expect_agreement(seed, false)
+}
+
+test "it also agrees when many people come and go" (seed: u64) { expect_agreement(seed, true) }

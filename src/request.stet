@@ -75,6 +75,7 @@ pub type Request {
   }
 
   claim @desks.fits(@stage.chain())
+  claim @desks.is_settled(@stage.chain())
   claim every method {
     @requester == old @requester and identical(@company, old @company)
   }
