@@ -87,6 +87,15 @@ test "the longest timeout never runs out" with scenarios {
   })
 }
 
+test "in JSON too, a deadline after the year 9999 is the end of that year" with scenarios {
+  hours = each(100_000_000, Int.max_value())
+  with_tool(() => {
+    scenarios.write_file("company", company_json.replace("48", "{hours}"))
+    result = run_command("company history --json {at}")
+    expect result.stdout.count(`"due": "9999-12-31T23:59:59.999999Z"`) == 2
+  })
+}
+
 // Changes one byte of the example's history, or cuts it off there.
 test "a damaged history is reported on or turned away" (position: u16, new_byte: u8?) {
   var source = copy history_json.bytes
