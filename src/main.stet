@@ -8,7 +8,7 @@ import system
 import time
 import ./company { Company, Policy }
 import ./history { History, Report, replay }
-import ./report_text { report_text }
+import ./report_text { report_json, report_text }
 
 // Replays a purchase request's history, to say whose approval counts and who has to act.
 data Options {
@@ -59,7 +59,7 @@ fn main() -> u8 {
   options = cli.read<Options>("approvals") catch e { return cli.report(e) }
   report = make_report(options) catch e { return report_error(:bad_input, e.message) }
 
-  output = if options.json { json.pretty(json.encode(report)) + "\n" } else { report_text(report) }
+  output = if options.json { report_json(report) } else { report_text(report) }
   io.with_stdout(add => add(output)) catch e {
     return report_error(:lost_output, "the output is incomplete: {e.text()}")
   }

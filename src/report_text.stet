@@ -1,4 +1,5 @@
-// Writes a report for people to read.
+// Writes a report for people to read, or as JSON.
+import json
 import printf
 import time
 import unicode
@@ -8,6 +9,13 @@ import ./history { RefusedEvent, Report }
 import ./request { OpenAction, Rejection }
 
 type Row = List<Text>
+
+// RFC 3339 has no year after 9999, so a later deadline is clamped, as it is in the text.
+pub fn report_json(report: Report) -> Text {
+  waiting =
+    report.waiting.map(each => Waiting { ..each, due: time.Timestamp.of(each.due).moment() })
+  json.pretty(json.encode(Report { ..report, waiting })) + "\n"
+}
 
 pub fn report_text(report: Report) -> Text {
   var text = printf.replace_control_chars(headline(report)) + "\n"
