@@ -12,3 +12,34 @@ stet add "$project" acme/approvals
 sed -n '/^```stet$/,/^```$/p' "$project/README.md" | grep -v '^```' > src/main.stet
 stet run > out
 echo mia | diff - out
+
+# Everything else that README.md offers can be reached too, and a replay gives the command's report.
+cp "$project/examples/company.json" "$project/examples/licenses.json" src
+cat > src/main.stet <<'STET'
+import json
+import time
+import acme/approvals { Company, Decision, History, Policy, Refusal, Request, replay }
+
+const company_json: Str = embed "company.json"
+const history_json: Str = embed "licenses.json"
+
+fn main() {
+  company = Frozen.of(Company(json.decode_strict<Policy>(company_json)))
+  history = json.decode_strict<History>(history_json)
+  as_of = time.Timestamp.parse("2026-03-05T09:00:00Z").moment()
+  report = replay(company, history, as_of)
+
+  var request = Request(company, history.requester, history.events[0].at)
+  for event in history.events { request.apply(event.by, event.action.value, event.at) }
+  request.advance_to(as_of)
+  request.apply("ravi", :approve(Decision {}), as_of) catch Refusal.own_request {
+    is_same = request.status() == report.status
+      and request.waiting() == report.waiting
+      and request.signatures() == report.signatures
+      and request.open_actions() == report.actions
+    if is_same { Console.print(json.pretty(json.encode(report))) }
+  }
+}
+STET
+stet run > out
+"$PROGRAM" src/company.json src/licenses.json --json --at 2026-03-05T09:00:00Z | diff - out
