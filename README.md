@@ -54,13 +54,14 @@ It exits with 0, or 1 if the report lists refused events, 2 for bad input and 3 
 
 ## The library
 
-`history.replay(company, history, as_of)` returns the report as a value. To take events as they
-happen, keep a `Request`. Neither reads files or the clock. Saved in src/, this prints `mia`:
+Add this folder to your project with `stet add FOLDER acme/approvals`, where `acme` is a scope of your
+choice. [approvals.stet](approvals.stet) lists what you can import.
+
+`replay(company, history, as_of)` returns the report as a value. To take events as they happen, keep
+a `Request`. Neither reads files or the clock. This prints `mia`:
 
 ```stet
-import ./company { Company, Person, Policy }
-import ./request { Request }
-import ./steps { Purchase }
+import acme/approvals { Company, Person, Policy, Purchase, Request }
 
 fn main() {
   company = Company(Policy {

@@ -62,7 +62,7 @@ spec fn is_top_down(people: Map<PersonId, Person>, order: [PersonId]) -> Bool {
   }
 }
 
-pub fn Company.new(policy: Policy) -> Company {
+pub fn Company.new(policy: Policy) -> Company fails PolicyError {
   // The company has the policy's people, with their limits and managers, and nobody else.
   claim if succeeds {
     every person in policy.people {

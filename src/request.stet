@@ -81,7 +81,8 @@ pub type Request {
   }
 
 // Starts a request that hasn't been submitted yet. Many requests can share one company.
-pub fn Request.new(take company: Frozen<Company>, requester: PersonId, now: Moment) -> Request {
+pub fn Request.new(take company: Frozen<Company>, requester: PersonId, now: Moment) -> Request
+    fails Refusal {
   if not company.has_person(requester) { fail Refusal.unknown_person }
   Request { company, requester, desks: Desks(now) }
 }
@@ -103,7 +104,7 @@ pub spec fn Request.may_decide(self, person: PersonId, step: Step) -> Bool {
 pub spec fn Request.now(self) -> Moment { @desks.now }
 
 // Lets time pass with nobody acting.
-pub fn Request.advance_to(edit self, time: Moment) {
+pub fn Request.advance_to(edit self, time: Moment) fails Refusal {
   claim identical(@stage, old @stage) and @cancellations == old @cancellations
 
   if time < @desks.now { fail Refusal.out_of_order }
@@ -111,7 +112,7 @@ pub fn Request.advance_to(edit self, time: Moment) {
 }
 
 // Lets time pass until `at`, and then takes the action, or fails with a Refusal.
-pub fn Request.apply(edit self, by: PersonId, action: Action, at: Moment) {
+pub fn Request.apply(edit self, by: PersonId, action: Action, at: Moment) fails Refusal {
   spec was = old self
   spec may_act = at >= was.now()
     and is_allowed(was.company.value, was.requester, was.is_active(), by, action, at)
