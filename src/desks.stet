@@ -93,7 +93,6 @@ pub fn Desks.advance_to(edit self, chain: read Chain?, time: Moment) {
 
   while chain is some(active) and @next_change(active) is some(next) and next <= time {
     invariant if time == old @now { identical(self, old self) }
-    invariant @is_settled(chain)
     decreases time.micros() - @now.micros()
 
     @now = next
