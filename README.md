@@ -114,19 +114,22 @@ Proved, of each action on a `Request`:
 - An accepted edit of the amount takes effect, and no signature for less survives it.
 - Neither a refused action nor waiting changes the purchase or the signatures.
 - Apart from going away and coming back, the actions that are offered are exactly those that would
-  be accepted then, given a known category, the step's name, and a `saw` that's current or left out.
+  be accepted with no time passing, given a known category, the step's name, and a `saw` that's
+  current or left out.
 - No step waits on someone who's past their deadline or away, if a manager above them is there and
   free to sign it. That also holds after any wait.
 
 Where the proofs stop:
 
 - **When a higher manager's turn comes.** The rules above would still hold if a step went up its own
-  line too early or too far, or passed over a manager's delegate. They take who's free to sign, and
-  when a step reached a desk, from the code. Two parts are proved by themselves: a step is given to the
-  person it names unless they're the requester or have another step, and passing steps up leaves one
-  with someone who's there, free to sign it and within their time. The rest is only tested.
+  line too early or too far, or passed over a manager's delegate. They take the code's word for who's
+  free to sign a step, and for when it reached a desk. Two parts are proved by themselves: a step is
+  given to the person it names unless they're the requester or have another step, and passing steps
+  up leaves one with someone who's there, free to sign it and within their time. The rest is only
+  tested.
 - **Approvals in a replay.** The claims on a report don't say which approvals and rejections have to
-  be accepted, or that no signature is missing. That's proved for one action on a `Request`.
+  be accepted, or that no signature is missing. That's proved for one action on a `Request`, with no
+  time passing. It's only tested that a rejection after a wait is from someone whose turn it is.
 - **Panics.** The claims are about calls that return or fail. Indexes, sizes and `require` lines
   that the compiler can't prove are checked at run time, as are the ranges of amounts and limits.
 

@@ -105,6 +105,8 @@ pub spec fn Request.now(self) -> Moment { @desks.now }
 
 // Lets time pass with nobody acting.
 pub fn Request.advance_to(edit self, time: Moment) fails Refusal {
+  claim fails == (time < (old self).now())
+  claim @now() == if succeeds { time } else { (old self).now() }
   claim identical(@stage, old @stage) and @cancellations == old @cancellations
 
   if time < @desks.now { fail Refusal.out_of_order }
