@@ -3,15 +3,29 @@
 ## Open questions about the spec
 SPEC.md is a short brief. Each of these has an answer for now, which the owner may want to change.
 
+- **Does a stand-in's review still count once the reviewer is free?** Yes. If dan is both the
+  reviewer and a manager needed for 5,000, his manager reviews instead. Lowering the amount then
+  drops dan's step and keeps that review, so a requester can get approval without dan ever signing.
+  The alternative is to cancel the review and give it back to him.
 - **Whose limit does a delegate sign under?** The absent person's. So a junior delegate can approve
   a large amount, if someone with that limit chose them.
 - **Does an overdue step go to a manager who has a step of their own?** No, it goes past them, as
   they couldn't fill both. So if everyone above is already in the chain, it stays, marked overdue.
+- **Does it go to a manager with a lower limit?** No, even if that limit covers the amount. So it
+  can stay overdue with a free manager above. The alternative is to ask only that it's covered.
+- **May an overdue step stay with the same person?** Yes, if they had it as a delegate, and are the
+  next manager up or that manager's delegate. They get a new timeout. The alternative is to go past.
 - **What if there's nobody to fill a step,** as when the amount is over every limit, or the head of
   the company asks? The request is blocked, and the step is never waived. A company can add a board
   above its head.
 - **Does a change of category cancel signatures?** Yes, all of them, as it's another purchase.
 - **Do reviews wait for the managers?** No, they all start when the request is submitted.
+- **Which company is a history judged by?** The one that's supplied, throughout. So if a signer
+  leaves or a limit changes, an approved request can replay as pending. The alternative is a company
+  with dates. Until then, keep a copy of the company with each request.
+- **Does a refused action move a `Request`'s clock?** Yes, time passes first. So one that's misdated
+  far ahead makes every action before that date fail as out of order. The alternative is for a
+  refusal to change nothing.
 
 ## Rules that must always hold
 1. Nobody approves their own request, even as a delegate or through one.
@@ -34,6 +48,7 @@ SPEC.md is a short brief. Each of these has an answer for now, which the owner m
   - for an approval or a rejection: the request's status, their own request, a step that they've
     already filled, a changed purchase, whose turn it is;
   - for an absence: the delegate, its end.
+- Times are kept to the microsecond, and anything finer is dropped.
 - Events at the same time happen in the order listed, after any deadline or return at that time.
 - Events after the report's time are counted, and not replayed.
 - The timeout runs through nights and weekends, from when a step reaches a desk. A delegation

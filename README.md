@@ -152,4 +152,5 @@ Also only tested:
 - Reading the JSON, printing the report, and the command's exit codes.
 
 The library takes each event's `by` and `at` on trust, so the caller has to sign people in. A history
-of 100,000 events in a company of 100,000 people replays in about two seconds.
+of 100,000 events in a company of 100,000 people replays in a few seconds. But the time grows with the
+cube of one request's steps: 400 reviews take about a second, and 800 about ten.
