@@ -1,0 +1,123 @@
+// Whole histories from March 2026, in a company where limits don't always grow toward the top:
+//
+//   cleo 1,000,000
+//   └─ dan 10,000, who reviews events
+//      ├─ mia 1,000
+//      │  ├─ ravi
+//      │  └─ tess
+//      └─ pat 50,000
+//         └─ bo
+import ./company { Category, Company, Person, PersonId, Policy }
+import ./history { Event, History, Report, replay }
+import ./report_text { report_json, report_text }
+import ./request { Action, Amendment, Decision }
+import ./steps { Amount, Purchase, Step }
+
+fn policy() -> Policy {
+  Policy {
+    people: [
+      Person { id: "cleo", limit: 1_000_000 },
+      Person { id: "dan", manager: "cleo", limit: 10_000 },
+      Person { id: "mia", manager: "dan", limit: 1000 },
+      Person { id: "pat", manager: "dan", limit: 50_000 },
+      Person { id: "ravi", manager: "mia" },
+      Person { id: "tess", manager: "mia" },
+      Person { id: "bo", manager: "pat" },
+    ],
+    categories: Map.of_pairs([("office", []), ("events", ["dan"])]),
+    timeout_hours: 48,
+  }
+}
+
+const first_of_march = Moment.from_seconds(1_772_323_200)
+
+fn at(hour: Int, day: Int = 2) -> Moment { first_of_march + 24h * (day - 1) + 1h * hour }
+
+const approve: Action = :approve(Decision {})
+
+fn submit(amount: Amount, category: Category) -> Action { :submit(Purchase { amount, category }) }
+
+fn amount_to(amount: Amount) -> Action { :amend(Amendment { amount }) }
+
+// Replays a history in which no event is refused.
+fn report_of(
+  requester: PersonId,
+  take events: List<Event>,
+  as_of: Moment,
+  company: Policy = policy(),
+) -> Report {
+  report = replay(Frozen.of(Company(company)), History { requester, events }, as_of)
+  expect report.refused.is_empty() and report.later_events == 0
+  report
+}
+
+fn signers(report: Report) -> List<Text> { report.signatures.map(each => each.signer.person) }
+
+fn cancelled(report: Report) -> List<(Text, Text, Moment)> {
+  report.cancellations.map(each => (each.signature.signer.person, "{each.reason.name}", each.at))
+}
+
+// Each open step, with who it waits on and when it's due.
+fn waits(report: Report) -> List<(Step, Text, Moment)> {
+  report.waiting.map(each => (each.step, each.approver.person, each.due))
+}
+
+// Who may approve something, in alphabetical order.
+fn offered(report: Report) -> List<Text> {
+  report.actions
+    .filter(open => open.action == :approve)
+    .map(open => match open.on_behalf_of {
+      some(principal) => "{open.person} for {principal}"
+      none => "{open.person}"
+    })
+    .sorted()
+}
+
+// dan is needed as a manager, so cleo has his review.
+fn reviewed_by_cleo() -> List<Event> {
+  [
+    Event(at(9), "ravi", submit(5000, "events")),
+    Event(at(10), "cleo", approve),
+    Event(at(11), "mia", approve),
+  ]
+}
+
+test "a review goes back to the reviewer, when an edit drops their unsigned step as a manager" {
+  events = reviewed_by_cleo() + [Event(at(13), "ravi", amount_to(900))]
+  report = report_of("ravi", events, at(9, day: 3))
+  expect report.status == :pending
+  expect waits(report) == [(:review("dan"), "dan", at(13, day: 4))]
+  expect signers(report) == ["mia"] and offered(report) == ["dan"]
+  expect cancelled(report) == [("cleo", "reviewer_free", at(13))]
+  expect report_json(report).contains(`"reason": "reviewer_free"`)
+  expect report_text(report).contains("the reviewer was free to review it at 2026-03-02T13:00:00Z")
+}
+
+test "a stand-in's review stays if the dropped step was signed, through later edits too" {
+  events = reviewed_by_cleo() + [
+    Event(at(12), "dan", approve),
+    Event(at(13), "ravi", amount_to(900)),
+    Event(at(14), "ravi", amount_to(800)),
+  ]
+  report = report_of("ravi", events, at(9, day: 3))
+  expect report.status == :approved and signers(report) == ["cleo", "mia"]
+  expect cancelled(report) == [("dan", "step_dropped", at(13))]
+}
+
+test "a stand-in's review stays while the reviewer is still needed as a manager" {
+  events = reviewed_by_cleo() + [Event(at(13), "ravi", amount_to(1000.01))]
+  report = report_of("ravi", events, at(9, day: 3))
+  expect cancelled(report).is_empty()
+  expect waits(report) == [(:manager("dan"), "dan", at(11, day: 4))]
+}
+
+test "a review that went up for being overdue survives a lower amount" {
+  events = [
+    Event(at(9), "ravi", submit(900, "events")),
+    Event(at(11), "mia", approve),
+    Event(at(10, day: 4), "cleo", approve),
+    Event(at(11, day: 4), "ravi", amount_to(800)),
+  ]
+  report = report_of("ravi", events, at(9, day: 5))
+  expect report.status == :approved and cancelled(report).is_empty()
+}
