@@ -5,7 +5,8 @@ import ./company { Company, PersonId }
 import ./fixtures { hour }
 import ./history { History, Report, replay }
 import ./random_cases {
-  amounts, everyone, random_event, random_policy, random_requester, random_trip, random_wait,
+  amounts, everyone, random_event, random_haggle, random_policy, random_requester, random_trip,
+  random_wait,
 }
 import ./request { Action, Amendment, Decision, Request, Verb }
 import ./steps { Purchase, Step }
@@ -102,6 +103,29 @@ test "asking for less never blocks a request, or undoes its approval" (seed: u64
       expect lowered.status() == request.status() or lowered.status() == :approved
     }
   })
+}
+
+// Nobody is away here, so whoever had a step on their desk either signed it or let it run out.
+test "nothing is approved until each reviewer has signed something, or let it go" (seed: u64) {
+  var rng = random.new(seed), now = 0, had_a_say = Set<PersonId>()
+  company = Frozen.of(Company(random_policy(edit rng)))
+  var request = Request(company, random_requester(edit rng), hour(0))
+  for _ in 0..40 {
+    now += random_wait(edit rng)
+    request.advance_to(hour(now))
+    event = random_haggle(edit rng, request, now)
+    for waiting in request.waiting() {
+      if event.action.value == :approve(Decision { step: waiting.step }) {
+        had_a_say.extend(waiting.trail.map(desk => desk.person))
+      }
+    }
+
+    request.apply(event.by, event.action.value, event.at)
+    if request.status() != :approved { continue }
+    for reviewer in company.reviewers_of("audited") {
+      expect reviewer == request.requester or had_a_say.has(reviewer)
+    }
+  }
 }
 
 // Whether the report shows that the person has no other part in the request, and the limit for

@@ -90,6 +90,19 @@ pub fn random_trip(edit rng: Rng, now: Int) -> Event {
   Event(hour(now), pick(edit rng, everyone), action)
 }
 
+// The requester changes the amount, or someone approves, so that signed steps come and go.
+pub fn random_haggle(edit rng: Rng, request: Request, now: Int) -> Event {
+  offered = pick(edit rng, request.open_actions())
+  amount = pick(edit rng, amounts)
+  action: Action = match offered.action {
+    :submit => :submit(Purchase { amount, category: "audited" })
+    :amend | :withdraw => :amend(Amendment { amount })
+    :approve | :reject => :approve(Decision { step: offered.step })
+  }
+
+  Event(hour(now), offered.person, action)
+}
+
 // How many hours pass before the next event.
 pub fn random_wait(edit rng: Rng) -> Int { pick(edit rng, [0, 0, 0, 0, 1, 1, 2, 9]) }
 

@@ -174,6 +174,17 @@ pub fn Request.apply(edit self, by: PersonId, action: Action, at: Moment) fails 
     @purchase()?.amount == amount and @signatures().all(signature => signature.amount >= amount)
   }
 
+  // Nobody gets around a reviewer by asking for more and then less. When they stop being needed as a
+  // manager, their review stays signed only if that step was, or if they're part of a signature.
+  claim every review in @signatures() {
+    if review.step is :review(reviewer)
+        and was.needs(:manager(reviewer))
+        and not @needs(:manager(reviewer)) {
+      was.signatures().any(signature => signature.step == :manager(reviewer))
+        or @signatures().any(signature => signature.signer.involves(reviewer))
+    }
+  }
+
   @advance_to(at)
   if not @company.has_person(by) { fail Refusal.unknown_person }
 
