@@ -3,10 +3,6 @@
 ## Open questions about the spec
 SPEC.md is a short brief. Each of these has an answer for now, which the owner may want to change.
 
-- **Does a stand-in's review still count once the reviewer is free?** Yes. If dan is both the
-  reviewer and a manager needed for 5,000, his manager reviews instead. Lowering the amount then
-  drops dan's step and keeps that review, so a requester can get approval without dan ever signing.
-  The alternative is to cancel the review and give it back to him.
 - **Whose limit does a delegate sign under?** The absent person's. So a junior delegate can approve
   a large amount, if someone with that limit chose them.
 - **Does an overdue step go to a manager who has a step of their own?** No, it goes past them, as
@@ -36,6 +32,8 @@ SPEC.md is a short brief. Each of these has an answer for now, which the owner m
 6. A pending request is always on someone's desk, and they can sign it.
 7. The actions that a person is offered are exactly the ones that they may take.
 8. No step waits on someone who's late or away, if a manager above them is there and free to take it.
+9. A requester can't get around a reviewer by asking for more and then lowering it.
+10. Lowering the amount of an approved request leaves it approved.
 
 ## Other rules
 - Amounts have at most two decimal places, in one currency. A limit covers an amount that equals it.
@@ -68,6 +66,9 @@ SPEC.md is a short brief. Each of these has an answer for now, which the owner m
   delegate for it. A delegate for several of a step's desks signs for the latest.
 - A delegate's signature stays valid after the absence ends.
 - Rejecting or withdrawing cancels every signature.
-- An edit of both the amount and the category gives the category as why signatures were cancelled.
+- An edit gives the first reason that applies for cancelling a signature: the category, a raise, a
+  dropped step, a free reviewer. Its cancellations are listed in the order that they were signed.
+- A signature that an edit cancels doesn't keep a reviewer from being free. So if a stand-in's review
+  is cancelled, the same edit can give them back a review of their own.
 - Going away and coming back are open to everyone at any time, so they aren't listed as actions.
 - A deadline after the year 9999 is printed as the end of that year.

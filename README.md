@@ -46,6 +46,9 @@ It exits with 0, or 1 if the report lists refused events, 2 for bad input and 3 
   `blocked`.
 - **Edits.** A signature is cancelled if the amount goes above what it was given for, if the
   category changes, or if its step is no longer required.
+- **A freed reviewer.** If an edit drops a manager's unsigned step, and leaves no valid signature by
+  or for them, a signature on their review is cancelled as `reviewer_free`. The review is given out
+  again, with a full timeout. If anyone had signed the dropped step, the review's signature stays.
 - **Absences.** A delegate signs on behalf of the person who's away, and under that person's limit.
 - **Passing upward.** A step that's overdue, or that nobody is there to act on, goes to the nearest
   manager above who can take it. Those who had it before can still sign.

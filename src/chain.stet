@@ -26,6 +26,7 @@ pub table CancelReason | message: Str {
   category_changed     | "the category was changed"
   amount_raised        | "the amount was raised"
   step_dropped         | "the step was no longer required"
+  reviewer_free        | "the reviewer was free to review it"
   rejected             | "the request was rejected"
   withdrawn            | "the request was withdrawn"
 }
@@ -195,34 +196,63 @@ pub fn Chain.revise(edit self, purchase: Purchase, at: Moment) -> List<Cancellat
   // No signature is added or altered, so one that was cancelled can't come back.
   claim every signature in @signatures { (old @signatures).has(signature) }
 
-  // A signature stays exactly if it covers the new purchase, and its step is still required.
+  // A signature stays exactly if it covers the new purchase, its step is still required, and it
+  // doesn't stand in for a reviewer who's now free.
   claim every signature in old @signatures {
     @signatures.has(signature)
       == (purchase.category == old @purchase.category
         and purchase.amount <= signature.amount
-        and @steps.has(signature.step))
+        and @steps.has(signature.step)
+        and not @frees_reviewer(old self, signature))
   }
 
   steps = required_steps(@company.value, @requester, purchase)
+
+  // Cancelling a stand-in's signature can leave them free for a review of their own.
+  var kept = @signatures
+  while kept.any(signature => @cancel_reason(signature, purchase, steps, kept) is not none) {
+    decreases kept.size
+
+    kept = kept.filter(signature => @cancel_reason(signature, purchase, steps, kept) is none)
+  }
+
   cancellations = @signatures.filter_map(signature => {
-    reason = try @cancel_reason(signature, purchase, steps)
+    reason = try @cancel_reason(signature, purchase, steps, kept)
     Cancellation { signature, reason, at }
   })
 
-  @signatures = @signatures.filter(signature => @cancel_reason(signature, purchase, steps) is none)
+  @signatures = kept
   @purchase = purchase
   @steps = steps
   cancellations
 }
 
+// Whether the signature stands in for a reviewer who had an unsigned step as a manager before, and
+// who now has neither that step nor a part in any signature.
+pub spec fn Chain.frees_reviewer(self, before: Chain, signature: Signature) -> Bool {
+  signature.step is :review(reviewer)
+    and not signature.signer.involves(reviewer)
+    and before.steps.has(:manager(reviewer))
+    and not before.is_signed(:manager(reviewer))
+    and not @steps.has(:manager(reviewer))
+    and every other in @signatures { not other.signer.involves(reviewer) }
+}
+
+// `steps` are the revised purchase's, and `kept` are the signatures that haven't been cancelled.
 fn Chain.cancel_reason(
   self,
   signature: Signature,
   revised: Purchase,
   steps: [Step],
+  kept: [Signature],
 ) -> CancelReason? {
   if revised.category != @purchase.category { return :category_changed }
   if revised.amount > signature.amount { return :amount_raised }
   if not steps.has(signature.step) { return :step_dropped }
+
+  :review(reviewer) = signature.step else return none
+  as_manager = Step.manager(reviewer)
+  is_released = @steps.has(as_manager) and not steps.has(as_manager) and not @is_signed(as_manager)
+  if is_released and not kept.any(each => each.signer.involves(reviewer)) { return :reviewer_free }
   none
 }

@@ -1,5 +1,5 @@
 import ./company { Category }
-import ./fixtures { chain_for }
+import ./fixtures { chain_for, sample_policy }
 
 fn Chain.sign_as(edit self, person: PersonId, step: Step) {
   expect @allows(Signer { person }, step)
@@ -101,4 +101,40 @@ test "another category cancels every signature" {
   var chain = signed_by_mia_and_dan()
   expect chain.revise_to(5000, "software")
     == [("mia", :category_changed), ("dan", :category_changed)]
+}
+
+test "a change of category comes before a reviewer's being free, as a reason" {
+  var chain = chain_for(5000, "tools")
+  chain.sign_as("vera", :review("dan"))
+  expect chain.revise_to(900, "office") == [("vera", :category_changed)]
+}
+
+test "a stand-in's review stays if someone else signed the reviewer's dropped step" {
+  var chain = chain_for(5000, "tools")
+  chain.sign_as("vera", :review("dan"))
+  chain.sign_as("mia", :manager("mia"))
+  chain.sign_as("cleo", :manager("dan"))
+  expect chain.revise_to(900, "tools") == [("cleo", :step_dropped)]
+}
+
+test "a review stays if the reviewer is part of a signature that's still valid" {
+  var chain = chain_for(5000, "tools")
+  signer = each(
+    Signer { person: "dan" },
+    Signer { person: "dan", on_behalf_of: "cleo" },
+    Signer { person: "tess", on_behalf_of: "dan" },
+  )
+  chain.sign(each(Step.review("ravi"), :review("dan")), signer, Moment.epoch())
+  if not chain.is_signed(:review("dan")) { chain.sign_as("vera", :review("dan")) }
+  expect chain.revise_to(900, "tools").is_empty()
+}
+
+test "a stand-in whose signature is cancelled gets their own review back too" {
+  var policy = sample_policy()
+  policy.categories["travel"] = ["dan", "vera"]
+  purchase = Purchase { amount: 50_000, category: "travel" }
+  var chain = Chain(Frozen.of(Company(policy)), "ravi", purchase)
+  chain.sign_as("cleo", :review("vera"))
+  chain.sign_as("vera", :review("dan"))
+  expect chain.revise_to(900, "travel") == [("cleo", :reviewer_free), ("vera", :reviewer_free)]
 }

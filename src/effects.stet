@@ -81,7 +81,8 @@ pub spec fn gives(
     and (signature.signer.on_behalf_of is none or delegates_to(absence, by, at))
 }
 
-// Whether the action cancels the signature. It also lapses if its step is no longer required.
+// Whether the action cancels the signature. It also lapses if its step is no longer required, or
+// if it stands in for a reviewer who's now free.
 pub spec fn cancels(action: Action, asked: Purchase?, signature: Signature) -> Bool {
   match action {
     :submit(_) | :reject(_) | :withdraw => true

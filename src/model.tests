@@ -8,7 +8,7 @@ import ./desks { Desk, Progress, Waiting }
 import ./fixtures { hour }
 import ./history { Event, History, RefusedEvent, Report, replay }
 import ./random_cases {
-  everyone, random_event, random_policy, random_requester, random_trip, random_wait,
+  everyone, random_event, random_haggle, random_policy, random_requester, random_trip, random_wait,
 }
 import ./request { Amendment, Decision, OpenAction, Refusal, Rejection, Request, Status, Verb }
 import ./steps { Purchase, Step }
@@ -145,11 +145,34 @@ fn Model.cancel(edit self, signature: Signature, reason: CancelReason) {
   @cancellations.push(Cancellation { signature, reason, at: hour(@now) })
 }
 
+// The managers whose steps were among these, unsigned, and have now been dropped, and who are left
+// with no valid signature by or for them.
+fn Model.freed(self, before: [Slot], purchase: Purchase) -> List<PersonId> {
+  var freed = List<PersonId>()
+  for _ in before {
+    for slot in before {
+      :manager(id) = slot.step else continue
+      if @is_filled(slot) or @slots.any(each => each.step == slot.step) { continue }
+      is_busy = @signatures.any(each => {
+        (each.signer.person == id or each.signer.on_behalf_of == id)
+          and each.amount >= purchase.amount
+          and @slots.any(other => other.step == each.step)
+          and freed.all(other => each.step != :review(other))
+      })
+
+      if not is_busy { freed.push(id) }
+    }
+  }
+
+  freed
+}
+
 fn Model.set_purchase(edit self, purchase: Purchase) {
   if not @policy.categories.has(purchase.category) { fail Refusal.unknown_category }
 
   before = copy @slots
   @slots = @empty_slots(purchase)
+  freed = @freed(before, purchase)
   for signature in copy @signatures {
     if @purchase?.category != purchase.category {
       @cancel(signature, :category_changed)
@@ -157,6 +180,8 @@ fn Model.set_purchase(edit self, purchase: Purchase) {
       @cancel(signature, :amount_raised)
     } else if @slots.all(slot => slot.step != signature.step) {
       @cancel(signature, :step_dropped)
+    } else if freed.any(id => signature.step == :review(id)) {
+      @cancel(signature, :reviewer_free)
     }
   }
 
@@ -325,8 +350,10 @@ fn in_order_of_person(report: Report) -> Report {
   Report { ..report, actions: report.actions.sorted_by(action => action.person) }
 }
 
-// With `has_trips`, every other event is someone going away or coming back.
-fn expect_agreement(seed: u64, has_trips: Bool) {
+// What a history has most of.
+type Theme = anything | trips | haggling
+
+fn expect_agreement(seed: u64, theme: Theme) {
   var rng = random.new(seed)
   policy = random_policy(edit rng)
   company = Frozen.of(Company(policy))
@@ -336,10 +363,10 @@ fn expect_agreement(seed: u64, has_trips: Bool) {
   var refused = List<RefusedEvent>(), approvals = 0
 
   for number in 1..=40 {
-    event = if has_trips and number % 2 == 0 {
-      random_trip(edit rng, model.now)
-    } else {
-      random_event(edit rng, request, model.now)
+    event = match theme {
+      :trips if number % 2 == 0 => random_trip(edit rng, model.now)
+      :haggling if number % 8 != 0 => random_haggle(edit rng, request, model.now)
+      else => random_event(edit rng, request, model.now)
     }
 
     request.apply(event.by, event.action.value, event.at) catch _ {}
@@ -365,7 +392,11 @@ fn expect_agreement(seed: u64, has_trips: Bool) {
 }
 
 test "a replay agrees with the model, after each event and each wait" (seed: u64) {
-  expect_agreement(seed, false)
+  expect_agreement(seed, :anything)
 }
 
-test "it also agrees when many people come and go" (seed: u64) { expect_agreement(seed, true) }
+test "it also agrees when many people come and go" (seed: u64) { expect_agreement(seed, :trips) }
+
+test "it also agrees when the amount keeps changing" (seed: u64) {
+  expect_agreement(seed, :haggling)
+}

@@ -97,6 +97,12 @@ pub spec fn Request.needs(self, step: Step) -> Bool {
   @stage is :active(chain) and chain.steps.has(step)
 }
 
+pub spec fn Request.frees_reviewer(self, was: Request, signature: Signature) -> Bool {
+  was.stage is :active(before)
+    and @stage is :active(chain)
+    and chain.frees_reviewer(before, signature)
+}
+
 pub spec fn Request.may_decide(self, person: PersonId, step: Step) -> Bool {
   @stage is :active(chain) and @desks.may_decide(chain, person, step)
 }
@@ -147,11 +153,14 @@ pub fn Request.apply(edit self, by: PersonId, action: Action, at: Moment) fails 
 
   claim if succeeds and action is :approve(_) { @signatures().size == was.signatures().size + 1 }
 
-  // A signature stays exactly if the action doesn't cancel it, and its step is still required.
+  // A signature stays exactly if the action doesn't cancel it, its step is still required, and it
+  // doesn't stand in for a reviewer who's now free.
   claim if succeeds {
     every signature in was.signatures() {
       @signatures().has(signature)
-        == (not cancels(action, was.purchase(), signature) and @needs(signature.step))
+        == (not cancels(action, was.purchase(), signature)
+          and @needs(signature.step)
+          and not @frees_reviewer(was, signature))
     }
   }
 
@@ -174,8 +183,8 @@ pub fn Request.apply(edit self, by: PersonId, action: Action, at: Moment) fails 
     @purchase()?.amount == amount and @signatures().all(signature => signature.amount >= amount)
   }
 
-  // Nobody gets around a reviewer by asking for more and then less. When they stop being needed as a
-  // manager, their review stays signed only if that step was, or if they're part of a signature.
+  // Nobody gets around a reviewer by asking for more and then less. When they stop being needed as
+  // a manager, their review stays signed only if that step was, or if they're part of a signature.
   claim every review in @signatures() {
     if review.step is :review(reviewer)
         and was.needs(:manager(reviewer))

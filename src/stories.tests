@@ -7,6 +7,7 @@
 //      │  └─ tess
 //      └─ pat 50,000
 //         └─ bo
+import ./chain { CancelReason }
 import ./company { Category, Company, Person, PersonId, Policy }
 import ./history { Event, History, Report, replay }
 import ./report_text { report_json, report_text }
@@ -53,8 +54,8 @@ fn report_of(
 
 fn signers(report: Report) -> List<Text> { report.signatures.map(each => each.signer.person) }
 
-fn cancelled(report: Report) -> List<(Text, Text, Moment)> {
-  report.cancellations.map(each => (each.signature.signer.person, "{each.reason.name}", each.at))
+fn cancelled(report: Report) -> List<(Text, CancelReason, Moment)> {
+  report.cancellations.map(each => (each.signature.signer.person, each.reason, each.at))
 }
 
 // Each open step, with who it waits on and when it's due.
@@ -88,7 +89,7 @@ test "a review goes back to the reviewer, when an edit drops their unsigned step
   expect report.status == :pending
   expect waits(report) == [(:review("dan"), "dan", at(13, day: 4))]
   expect signers(report) == ["mia"] and offered(report) == ["dan"]
-  expect cancelled(report) == [("cleo", "reviewer_free", at(13))]
+  expect cancelled(report) == [("cleo", :reviewer_free, at(13))]
   expect report_json(report).contains(`"reason": "reviewer_free"`)
   expect report_text(report).contains("the reviewer was free to review it at 2026-03-02T13:00:00Z")
 }
@@ -101,7 +102,7 @@ test "a stand-in's review stays if the dropped step was signed, through later ed
   ]
   report = report_of("ravi", events, at(9, day: 3))
   expect report.status == :approved and signers(report) == ["cleo", "mia"]
-  expect cancelled(report) == [("dan", "step_dropped", at(13))]
+  expect cancelled(report) == [("dan", :step_dropped, at(13))]
 }
 
 test "a stand-in's review stays while the reviewer is still needed as a manager" {
