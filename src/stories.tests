@@ -7,6 +7,7 @@
 //      │  └─ tess
 //      └─ pat 50,000
 //         └─ bo
+import ./absences { Absence }
 import ./chain { CancelReason }
 import ./company { Category, Company, Person, PersonId, Policy }
 import ./history { Event, History, Report, replay }
@@ -40,6 +41,8 @@ fn submit(amount: Amount, category: Category) -> Action { :submit(Purchase { amo
 
 fn amount_to(amount: Amount) -> Action { :amend(Amendment { amount }) }
 
+fn away(delegate: PersonId? = none) -> Action { :away(Absence { delegate }) }
+
 // Replays a history in which no event is refused.
 fn report_of(
   requester: PersonId,
@@ -62,6 +65,9 @@ fn cancelled(report: Report) -> List<(Text, CancelReason, Moment)> {
 fn waits(report: Report) -> List<(Step, Text, Moment)> {
   report.waiting.map(each => (each.step, each.approver.person, each.due))
 }
+
+// The desks that the first open step has been on.
+fn trail(report: Report) -> List<Text> { report.waiting[0].trail.map(desk => desk.person) }
 
 // Who may approve something, in alphabetical order.
 fn offered(report: Report) -> List<Text> {
@@ -121,4 +127,42 @@ test "a review that went up for being overdue survives a lower amount" {
   ]
   report = report_of("ravi", events, at(9, day: 5))
   expect report.status == :approved and cancelled(report).is_empty()
+}
+
+// dan's limit is lower than pat's, and just covers the amount.
+fn left_with_pat() -> List<Event> {
+  [Event(at(8), "cleo", away()), Event(at(9), "bo", submit(10_000, "office"))]
+}
+
+test "an overdue step goes to a manager with a lower limit, if that covers the amount" {
+  report = report_of("bo", left_with_pat(), at(9, day: 5))
+  expect waits(report) == [(:manager("pat"), "dan", at(9, day: 6))]
+  expect trail(report) == ["pat", "dan"] and report.waiting[0].trail[1].reason == :overdue
+  expect offered(report) == ["dan", "pat"]
+}
+
+test "a limit that covers the amount is enough to sign with, in person or through a delegate" {
+  signer: PersonId = each("dan", "tess")
+  events =
+    left_with_pat() + [Event(at(10), "dan", away("tess")), Event(at(10, day: 4), signer, approve)]
+  report = report_of("bo", events, at(9, day: 5))
+  expect report.status == :approved and signers(report) == [signer]
+}
+
+test "a step falls back when a raise goes past the limit of the manager who has it" {
+  events = left_with_pat() + [Event(at(10, day: 4), "bo", amount_to(10_000.01))]
+  report = report_of("bo", events, at(9, day: 5))
+  expect waits(report) == [(:manager("pat"), "pat", at(9, day: 4))] and report.waiting[0].is_overdue
+  expect trail(report) == ["pat", "dan"] and offered(report) == ["pat"]
+}
+
+test "after such a raise the step goes up if it can, and the manager's delegate can't act on it" {
+  events = left_with_pat() + [
+    Event(at(10), "dan", away("tess")),
+    Event(at(10), "cleo", :back),
+    Event(at(10, day: 4), "bo", amount_to(10_000.01)),
+  ]
+  report = report_of("bo", events, at(9, day: 5))
+  expect waits(report) == [(:manager("pat"), "cleo", at(10, day: 6))]
+  expect trail(report) == ["pat", "dan", "cleo"] and offered(report) == ["cleo", "pat"]
 }
