@@ -200,11 +200,20 @@ spec fn Desks.is_in_hand(self, chain: Chain, step: Step, desk: Desk) -> Bool {
   @now < desk.since + chain.company.timeout and @can_take(chain, step, desk.person)
 }
 
+// Whether the person is there, has no other part in the request, and may sign for all of it. This
+// doesn't ask the chain whose limit is enough, so that it would catch a mistake there.
+spec fn Desks.could_cover(self, chain: Chain, step: Step, person: PersonId) -> Bool {
+  @is_there(person)
+    and chain.is_uninvolved(person)
+    and not owns_another_step(@owners, person, step)
+    and chain.company.limit_of(person) >= chain.purchase.amount
+}
+
 // Whether the step waits on someone who's late or away, though a manager above could take it.
 pub spec fn Desks.is_neglected(self, chain: Chain, waiting: Waiting) -> Bool {
   (@is_late(chain, waiting.since) or not @is_there(waiting.approver.person))
     and any manager in chain.company.line_above(waiting.approver.principal()) {
-      @can_take(chain, waiting.step, manager)
+      @can_take(chain, waiting.step, manager) or @could_cover(chain, waiting.step, manager)
     }
 }
 

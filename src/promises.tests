@@ -134,7 +134,9 @@ fn is_free(company: Company, report: Report, person: PersonId, step: Step) -> Bo
   person != report.requester
     and report.signatures.all(each => not each.signer.involves(person))
     and report.steps.all(each => each.step == step or each.owner != person)
-    and (step is not :manager(named) or company.limit_of(person) >= company.limit_of(named))
+    and (step is not :manager(named)
+      or company.limit_of(person) >= company.limit_of(named)
+      or (report.purchase is some(asked) and company.limit_of(person) >= asked.amount))
 }
 
 fn expect_none_neglected(company: Company, report: Report, absences: Map<PersonId, Absence>) {
