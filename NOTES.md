@@ -7,8 +7,6 @@ SPEC.md is a short brief. Each of these has an answer for now, which the owner m
   a large amount, if someone with that limit chose them.
 - **Does an overdue step go to a manager who has a step of their own?** No, it goes past them, as
   they couldn't fill both. So if everyone above is already in the chain, it stays, marked overdue.
-- **Does it go to a manager with a lower limit?** No, even if that limit covers the amount. So it
-  can stay overdue with a free manager above. The alternative is to ask only that it's covered.
 - **May an overdue step stay with the same person?** Yes, if they had it as a delegate, and are the
   next manager up or that manager's delegate. They get a new timeout. The alternative is to go past.
 - **What if there's nobody to fill a step,** as when the amount is over every limit, or the head of
@@ -53,8 +51,8 @@ SPEC.md is a short brief. Each of these has an answer for now, which the owner m
   doesn't restart it. Nor does an edit, unless it reopens the step or gives it to someone else.
 - Who a step is given to is settled at each submission and edit. That person signs no other step,
   in person, as a delegate or through one.
-- A manager's step goes up only to someone whose limit is at least that manager's. A review needs
-  no limit.
+- If a raise leaves someone's limit no longer enough for a step, nobody at their desk can act on it,
+  and it goes up or falls back like any unattended step.
 - A step that has gone up stays there when an absent person returns. If nobody at or above its
   latest desk can act, it waits on the most recent earlier desk where someone can, or else on the
   person it was given to, who's marked as away. If it's overdue or unattended there, it goes up

@@ -44,6 +44,8 @@ It exits with 0, or 1 if the report lists refused events, 2 for bad input and 3 
 - **One person for each step.** If a reviewer is the requester, or is needed for another step, the
   review is given to the nearest free manager above them. If a step has nobody, the request is
   `blocked`.
+- **Limits.** To be given a manager's step, be passed it or sign it, someone needs a limit that's at
+  least that manager's, or that covers the current amount. A review needs no limit.
 - **Edits.** A signature is cancelled if the amount goes above what it was given for, if the
   category changes, or if its step is no longer required.
 - **A freed reviewer.** If an edit drops a manager's unsigned step, and leaves no valid signature by

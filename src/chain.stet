@@ -61,7 +61,7 @@ pub type Chain {
   }
 
   claim every signature in @signatures {
-    has_authority(@company.value, signature.signer.principal(), signature.step)
+    has_authority(@company.value, signature.signer.principal(), signature.step, signature.amount)
   }
 
   // A step is signed by or for the person that it's named after, or a manager above them.
@@ -96,11 +96,13 @@ pub spec fn are_independent(signatures: [Signature]) -> Bool {
   }
 }
 
-// A manager's step needs a limit as high as that manager's, whatever the amount is now. Then any
-// signature on it is still good enough if the amount is lowered, and it becomes the last step.
-pub fn has_authority(company: Company, person: PersonId, step: Step) -> Bool {
+// A manager's step needs a limit that's as high as that manager's, or that covers the amount.
+// Either way, a signature on it is still good enough if the amount is lowered, and it becomes the
+// last step.
+pub fn has_authority(company: Company, person: PersonId, step: Step, amount: Amount) -> Bool {
   match step {
-    :manager(manager) => company.limit_of(person) >= company.limit_of(manager)
+    :manager(manager) =>
+      company.limit_of(person) >= company.limit_of(manager) or company.limit_of(person) >= amount
     :review(_) => true
     :higher_limit => false
   }
@@ -173,7 +175,7 @@ pub fn Chain.is_uninvolved(self, person: PersonId) -> Bool {
 pub fn Chain.allows(self, signer: Signer, step: Step) -> Bool {
   @is_uninvolved(signer.person)
     and @is_uninvolved(signer.principal())
-    and has_authority(@company.value, signer.principal(), step)
+    and has_authority(@company.value, signer.principal(), step, @purchase.amount)
     and @steps.has(step)
     and not @is_signed(step)
 }

@@ -40,9 +40,13 @@ test "a delegate's signature uses up both them and the person they stand for" {
   expect chain.allows(Signer { person: "omar", on_behalf_of: "lee" }, :review("lee"))
 }
 
-test "a manager's step needs that manager's limit, which a delegate borrows" {
-  chain = chain_for(5000, "office")
-  expect not chain.allows(Signer { person: "gil" }, :manager("dan"))
+test "a manager's step needs their limit or one that covers the amount, which a delegate borrows" {
+  for_gil = each(Signer { person: "gil" }, Signer { person: "cleo", on_behalf_of: "gil" })
+  expect chain_for(5000, "office").allows(for_gil, :manager("dan"))
+
+  chain = chain_for(5000.01, "office")
+  expect not chain.allows(for_gil, :manager("dan"))
+  expect chain.allows(Signer { person: "omar" }, :manager("mia"))
   expect chain.allows(Signer { person: "vera" }, :manager("dan"))
   expect chain.allows(Signer { person: "tess", on_behalf_of: "dan" }, :manager("dan"))
 }

@@ -56,7 +56,8 @@ fn Model.is_free(self, id: PersonId, step: Step) -> Bool {
 }
 
 fn Model.may_hold(self, id: PersonId, step: Step) -> Bool {
-  @is_free(id, step) and (step is not :manager(named) or @cents(id) >= @cents(named))
+  covers = @purchase is some(asked) and @cents(id) >= asked.amount.units
+  @is_free(id, step) and (covers or step is not :manager(named) or @cents(id) >= @cents(named))
 }
 
 fn Model.delegate_at(self, id: PersonId, slot: Slot) -> Signer? {

@@ -1,4 +1,6 @@
-import ./fixtures { chain_for }
+import ./company { Company }
+import ./fixtures { chain_for, sample_policy }
+import ./steps { Amount, Purchase }
 
 fn owners_of(chain: Chain) -> Text {
   owners = assign_owners(chain)
@@ -27,4 +29,16 @@ test "someone who has signed isn't given another step" {
   var chain = chain_for(5, "training")
   chain.sign(:manager("mia"), Signer { person: "dan", on_behalf_of: "mia" }, Moment.epoch())
   expect owners_of(chain) == "review:mia=vera"
+}
+
+test "a manager's step can be given to someone with a lower limit, if that covers the amount" {
+  var policy = sample_policy()
+  for edit person in policy.people {
+    if person.id == "mia" { person.limit = 50_000 }
+  }
+
+  (amount, owner): (Amount, Str) = each((10_000, "dan"), (10_000.01, "vera"))
+  var chain = Chain(Frozen.of(Company(policy)), "ravi", Purchase { amount, category: "training" })
+  chain.sign(:review("mia"), Signer { person: "mia" }, Moment.epoch())
+  expect owners_of(chain) == "manager:mia={owner}"
 }

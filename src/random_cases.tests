@@ -125,7 +125,7 @@ fn random_reports(seed: u64) -> List<Report> {
 
 // The tests that use these histories would still pass if they never got anywhere.
 test "random histories reach every outcome that a report can show" {
-  reports = List.filled_by(60, seed => random_reports(u64(seed))).join([])
+  reports = List.filled_by(210, seed => random_reports(u64(seed))).join([])
   waiting = reports.flat_map(report => report.waiting)
 
   for status in Status.all { expect reports.any(report => report.status == status) }
