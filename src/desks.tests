@@ -93,3 +93,11 @@ test "a step doesn't wait on someone who's away, once a manager that it went pas
   request.apply("dan", :back, hour(2))
   expect waits_on(request) == ["dan"] and request.waiting()[0].since == hour(2)
 }
+
+test "a step that comes to a desk again gets the full time, though it ran out there before" {
+  var request = submitted(5, "office")
+  for person in ["dan", "vera", "mia", "cleo"] { request.apply(person, :away(Absence {}), hour(1)) }
+  for person in ["dan", "cleo"] { request.apply(person, :back, hour(60)) }
+  request.apply("dan", :away(Absence {}), hour(61))
+  expect waits_on(request) == ["cleo"] and request.waiting()[0].due == hour(109)
+}

@@ -8,7 +8,7 @@
 //      └─ pat 50,000
 //         └─ bo
 import ./absences { Absence }
-import ./chain { CancelReason }
+import ./chain { CancelReason, Signer }
 import ./company { Category, Company, Person, PersonId, Policy }
 import ./history { Event, History, Report, replay }
 import ./report_text { report_json, report_text }
@@ -165,4 +165,49 @@ test "after such a raise the step goes up if it can, and the manager's delegate 
   report = report_of("bo", events, at(9, day: 5))
   expect waits(report) == [(:manager("pat"), "cleo", at(10, day: 6))]
   expect trail(report) == ["pat", "dan", "cleo"] and offered(report) == ["cleo", "pat"]
+}
+
+fn left_with(delegate: PersonId) -> List<Event> {
+  [Event(at(8), "mia", away(delegate)), Event(at(9), "ravi", submit(900, "office"))]
+}
+
+test "an overdue step passes over the manager who sat on it as a delegate" {
+  report = report_of("ravi", left_with("dan"), at(9, day: 5))
+  expect waits(report) == [(:manager("mia"), "cleo", at(9, day: 6))]
+  expect trail(report) == ["mia", "cleo"] and offered(report) == ["cleo", "dan for mia", "mia"]
+}
+
+test "with nobody else above, it stays with that delegate, marked overdue" {
+  events = [Event(at(8), "cleo", away())] + left_with("dan")
+  report = report_of("ravi", events, at(9, day: 5))
+  expect waits(report) == [(:manager("mia"), "dan", at(9, day: 4))] and report.waiting[0].is_overdue
+  expect report.waiting[0].approver == Signer { person: "dan", on_behalf_of: "mia" }
+  expect trail(report) == ["mia"]
+}
+
+test "an overdue step passes over a manager who has the same delegate" {
+  events = [Event(at(8), "dan", away("tess"))] + left_with("tess")
+  report = report_of("ravi", events, at(9, day: 5))
+  expect waits(report) == [(:manager("mia"), "cleo", at(9, day: 6))]
+  expect offered(report) == ["cleo", "mia", "tess for mia"]
+}
+
+test "an overdue step that has fallen back to someone isn't handed to them afresh" {
+  events = left_with("tess") + [
+    Event(at(10, day: 4), "cleo", away()),
+    Event(at(11, day: 4), "dan", away()),
+    Event(at(12, day: 4), "cleo", away("tess")),
+  ]
+  report = report_of("ravi", events, at(9, day: 5))
+  expect waits(report) == [(:manager("mia"), "tess", at(9, day: 4))]
+    and report.waiting[0].is_overdue
+  expect trail(report) == ["mia", "dan"]
+}
+
+test "a step that's left unattended in good time can go to someone who had it earlier" {
+  events = left_with("tess")
+    + [Event(at(10, day: 4), "cleo", away("tess")), Event(at(11, day: 4), "dan", away())]
+  report = report_of("ravi", events, at(9, day: 5))
+  expect waits(report) == [(:manager("mia"), "tess", at(11, day: 6))]
+  expect trail(report) == ["mia", "dan", "cleo"]
 }
