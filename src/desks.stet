@@ -217,6 +217,17 @@ pub spec fn Desks.is_neglected(self, chain: Chain, waiting: Waiting) -> Bool {
     }
 }
 
+// Whether a step that's overdue at its latest desk waits on the same person afterward, with a new
+// deadline.
+spec fn Desks.is_handed_back(self, chain: Chain, step: Step, from: Trail, to: Trail) -> Bool {
+  before = @waiting_on(chain, step, from)
+  after = @waiting_on(chain, step, to)
+  before.is_overdue
+    and before.approver.principal() == latest(from).person
+    and after.approver.person == before.approver.person
+    and after.due != before.due
+}
+
 // Moves each step that's overdue or unattended to the nearest desk above where it will be attended.
 fn Desks.pass_up(edit self, chain: Chain) {
   proved require @fits(chain)
@@ -226,6 +237,11 @@ fn Desks.pass_up(edit self, chain: Chain) {
   // A step isn't taken from someone who's there to sign it, until their time is up.
   claim every step, trail in old @trails {
     if (old self).is_in_hand(chain, step, latest(trail)) { @trails.get(step) == trail }
+  }
+
+  // Nor is it given afresh to the person who let it run out.
+  claim every step, trail in old @trails {
+    @trails.get(step) is some(after) and not (old self).is_handed_back(chain, step, trail, after)
   }
 
   moves = @trails.filter_map((step, trail) => (step, try @moved(chain, step, trail)))

@@ -2,13 +2,14 @@
 import random
 import ./absences { Absence }
 import ./company { Company, PersonId }
+import ./desks { Waiting }
 import ./fixtures { hour }
 import ./history { History, Report, replay }
 import ./random_cases {
-  amounts, everyone, random_event, random_haggle, random_policy, random_requester, random_trip,
-  random_wait,
+  amounts, everyone, random_event, random_haggle, random_handover, random_policy, random_requester,
+  random_trip, random_wait,
 }
-import ./request { Action, Amendment, Decision, Request, Verb }
+import ./request { Action, Amendment, Decision, Refusal, Request, Verb }
 import ./steps { Purchase, Step }
 
 fn after_each_event(seed: u64, inspect: fn(Request, Moment)) {
@@ -171,5 +172,32 @@ test "no step waits on someone who's late or away, if a manager above is free" (
     for as_of in [event.at, hour(now)] {
       expect_none_neglected(company.value, replay(company, history, as_of), absences)
     }
+  }
+}
+
+fn expect_same_deadlines(before: [Waiting], after: [Waiting]) {
+  for earlier in before {
+    for later in after.filter(each => each.step == earlier.step) {
+      expect later.approver.person != earlier.approver.person or later.due == earlier.due
+    }
+  }
+}
+
+test "nobody gets more time for a step by sitting on it, or by standing in higher up" (seed: u64) {
+  var rng = random.new(seed)
+  company = Frozen.of(Company(random_policy(edit rng)))
+  var request = Request(company, random_requester(edit rng), hour(0))
+  purchase = Purchase { amount: 5, category: "checked" }
+  request.apply(request.requester, :submit(purchase), hour(0))
+  for now in 1..=30 {
+    before = request.waiting()
+    request.advance_to(hour(now))
+    expect_same_deadlines(before, request.waiting())
+
+    // A change at a desk that has had the step can bring that desk's own deadline into force.
+    event = random_handover(edit rng, now)
+    others = request.waiting().filter(each => each.trail.all(desk => desk.person != event.by))
+    request.apply(event.by, event.action.value, event.at) catch Refusal.own_delegate {}
+    expect_same_deadlines(others, request.waiting())
   }
 }

@@ -90,6 +90,12 @@ pub fn random_trip(edit rng: Rng, now: Int) -> Event {
   Event(hour(now), pick(edit rng, everyone), action)
 }
 
+// Someone goes away for good. Few people are named as delegates, so one often attends several desks.
+pub fn random_handover(edit rng: Rng, now: Int) -> Event {
+  delegate: PersonId? = if rng.below(4) == 0 { none } else { pick(edit rng, everyone[2..4]) }
+  Event(hour(now), pick(edit rng, everyone), :away(Absence { delegate }))
+}
+
 // The requester changes the amount, or someone approves, so that signed steps come and go.
 pub fn random_haggle(edit rng: Rng, request: Request, now: Int) -> Event {
   offered = pick(edit rng, request.open_actions())
