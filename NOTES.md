@@ -7,8 +7,6 @@ SPEC.md is a short brief. Each of these has an answer for now, which the owner m
   a large amount, if someone with that limit chose them.
 - **Does an overdue step go to a manager who has a step of their own?** No, it goes past them, as
   they couldn't fill both. So if everyone above is already in the chain, it stays, marked overdue.
-- **May an overdue step stay with the same person?** Yes, if they had it as a delegate, and are the
-  next manager up or that manager's delegate. They get a new timeout. The alternative is to go past.
 - **What if there's nobody to fill a step,** as when the amount is over every limit, or the head of
   the company asks? The request is blocked, and the step is never waived. A company can add a board
   above its head.
@@ -30,6 +28,7 @@ SPEC.md is a short brief. Each of these has an answer for now, which the owner m
 6. A pending request is always on someone's desk, and they can sign it.
 7. The actions that a person is offered are exactly the ones that they may take.
 8. No step waits on someone who's late or away, if a manager above them is there and free to take it.
+   The one exception is a manager who is that late person, standing in for someone below them.
 9. A requester can't get around a reviewer by asking for more and then lowering it.
 10. Lowering the amount of an approved request leaves it approved.
 
@@ -57,6 +56,8 @@ SPEC.md is a short brief. Each of these has an answer for now, which the owner m
   latest desk can act, it waits on the most recent earlier desk where someone can, or else on the
   person it was given to, who's marked as away. If it's overdue or unattended there, it goes up
   from there, so it can reach a manager that it went past.
+- An overdue step that has fallen back to someone passes over them too. A step that's left unattended
+  passes over nobody for having had it earlier, so it can come to them again at a higher desk.
 - A step that comes to a desk for a second time gets the full timeout again.
 - A step that's both overdue and unattended is shown as having left that desk unattended.
 - Someone who's away isn't waited for, but may still sign.

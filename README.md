@@ -53,7 +53,9 @@ It exits with 0, or 1 if the report lists refused events, 2 for bad input and 3 
   again, with a full timeout. If anyone had signed the dropped step, the review's signature stays.
 - **Absences.** A delegate signs on behalf of the person who's away, and under that person's limit.
 - **Passing upward.** A step that's overdue, or that nobody is there to act on, goes to the nearest
-  manager above who can take it. Those who had it before can still sign.
+  manager above who can take it. Those who had it before can still sign. An overdue step passes over
+  any desk where it would wait on the person that it's waiting on now, as that manager or as their
+  delegate. If nobody else above can take it, it stays, marked overdue.
 
 [NOTES.md](NOTES.md) has the finer rules, and the questions that the spec left open.
 

@@ -24,7 +24,7 @@ pub data Waiting {
   approver: Signer,
   since: Moment,
   due: Moment,
-  is_overdue: Bool,  // It stays here only because nobody above can take it.
+  is_overdue: Bool,  // It stays here only because nobody else above can take it.
   is_away: Bool,     // Nobody can stand in for the approver.
   trail: List<Desk>,
 }
@@ -35,6 +35,7 @@ pub type Desks {
   pub readonly now: Moment,
   owners: Map<Step, PersonId> = Map(),
   trails: Map<Step, Trail> = Map(),
+  sitters: Map<Step, PersonId> = Map(),  // Who each overdue step was last left waiting on.
   pub readonly absences: Absences,
 }
   claim every method except [set_absence] { identical(@absences, old @absences) }
@@ -69,9 +70,10 @@ pub spec fn Desks.is_settled(self, chain: read Chain?) -> Bool {
 
 spec fn Desks.is_stalled(self, chain: Chain, step: Step, trail: Trail) -> Bool {
   desk = @current_desk(chain, step, trail)
-  (@is_late(chain, desk.since) or @attendant(chain, step, trail, desk.person) is none)
+  attendant = @attendant(chain, step, trail, desk.person)
+  (@is_late(chain, desk.since) or attendant is none)
     and any manager in chain.company.line_above(desk.person) {
-      @attendant(chain, step, trail, manager) is not none
+      @attendant(chain, step, trail, manager) is some(next) and next.person != attendant?.person
     }
 }
 
@@ -164,7 +166,11 @@ fn Desks.change_times(self, chain: Chain, step: Step, trail: Trail) -> List<Mome
 
   desk = @current_desk(chain, step, trail)
   var times: List<Moment> = [due(chain, desk)]
-  people = trail.map(each => each.person) + chain.company.managers_above(desk.person)
+  var people = trail.map(each => each.person) + chain.company.managers_above(desk.person)
+  if desk != latest(trail) {
+    people.append(chain.company.managers_above(latest(trail).person))
+  }
+
   for index, person in people {
     invariant times.has(due(chain, desk))
     invariant every later: Moment {
@@ -209,11 +215,13 @@ spec fn Desks.could_cover(self, chain: Chain, step: Step, person: PersonId) -> B
     and chain.company.limit_of(person) >= chain.purchase.amount
 }
 
-// Whether the step waits on someone who's late or away, though a manager above could take it.
+// Whether the step waits on someone who's late or away, though a manager above could take it. A
+// late delegate may be one of those managers, and doesn't count.
 pub spec fn Desks.is_neglected(self, chain: Chain, waiting: Waiting) -> Bool {
   (@is_late(chain, waiting.since) or not @is_there(waiting.approver.person))
     and any manager in chain.company.line_above(waiting.approver.principal()) {
-      @can_take(chain, waiting.step, manager) or @could_cover(chain, waiting.step, manager)
+      manager != waiting.approver.person
+        and (@can_take(chain, waiting.step, manager) or @could_cover(chain, waiting.step, manager))
     }
 }
 
@@ -257,6 +265,9 @@ fn Desks.pass_up(edit self, chain: Chain) {
 
     @trails[step] = trail
   }
+
+  sitters = @trails.filter_map((step, trail) => (step, try @sitter(chain, step, trail)))
+  @sitters = Map.of_pairs(sitters)
 }
 
 // Returns the step's trail with its next desk added, if it has to move.
@@ -287,26 +298,51 @@ fn Desks.next_desk(self, chain: Chain, step: Step, trail: Trail) -> Desk? {
   }
 
   desk = latest(trail)
-  if @attendant(chain, step, trail, desk.person) is not none {
-    return Desk { person: try @taker(chain, step, trail, desk), since: @now, reason: :overdue }
+  if @attendant(chain, step, trail, desk.person) is some(attendant) {
+    person = try @taker(chain, step, trail, desk, attendant.person)
+    return Desk { person, since: @now, reason: :overdue }
   }
 
+  // A step falls back only if it can't go up. So on the way up from its latest desk, it passes over
+  // the person at the earlier one only if it was already waiting on them.
   fallback = @current_desk(chain, step, trail)
-  person = try (@taker(chain, step, trail, desk) else @taker(chain, step, trail, fallback))
+  sitter = @sitter(chain, step, trail)
+  waited_on = if @sitters.get(step) == sitter { sitter } else { none }
+  person = try (@taker(chain, step, trail, desk, waited_on)
+    else @taker(chain, step, trail, fallback, sitter))
   Desk { person, since: @now, reason: :unattended }
 }
 
-// If the step is overdue or unattended at this desk, returns the nearest manager who can take it.
-fn Desks.taker(self, chain: Chain, step: Step, trail: Trail, desk: Desk) -> PersonId? {
+// If the step is overdue, returns the person who's there to deal with it.
+fn Desks.sitter(self, chain: Chain, step: Step, trail: Trail) -> PersonId? {
+  desk = @current_desk(chain, step, trail)
+  if @now < due(chain, desk) { return none }
+  @attendant(chain, step, trail, desk.person)?.person
+}
+
+// If the step is overdue or unattended at this desk, returns the nearest manager at whose desk
+// someone other than `sitter` would take it.
+fn Desks.taker(
+  self,
+  chain: Chain,
+  step: Step,
+  trail: Trail,
+  desk: Desk,
+  sitter: PersonId?,
+) -> PersonId? {
   claim if result is some(person) and is_in_line(chain.company.value, desk.person, step) {
     is_in_line(chain.company.value, person, step)
   }
 
-  is_attended = @attendant(chain, step, trail, desk.person) is not none
-  if is_attended and @now < due(chain, desk) { return none }
+  if @now < due(chain, desk) and @attendant(chain, step, trail, desk.person) is not none {
+    return none
+  }
 
   managers = chain.company.managers_above(desk.person)
-  person = try managers.first_where(manager => @attendant(chain, step, trail, manager) is not none)
+  person = try managers.first_where(manager => {
+    @attendant(chain, step, trail, manager) is some(next) and next.person != sitter
+  })
+
   proof if is_in_line(chain.company.value, desk.person, step) {
     stays_in_line(chain.company.value, desk.person, person, step)
   }
@@ -375,6 +411,7 @@ pub fn Desks.set_absence(edit self, chain: read Chain?, person: PersonId, absenc
 pub fn Desks.clear(edit self) {
   @owners.clear()
   @trails.clear()
+  @sitters.clear()
 }
 
 // A step that's still open with the same owner keeps its trail, so an edit doesn't restart it.

@@ -101,3 +101,19 @@ test "a step that comes to a desk again gets the full time, though it ran out th
   request.apply("dan", :away(Absence {}), hour(61))
   expect waits_on(request) == ["cleo"] and request.waiting()[0].due == hour(109)
 }
+
+test "a step that has fallen back to a higher desk moves as soon as someone between returns" {
+  var request = submitted(5, "office")
+  request.apply("vera", :away(Absence { until: hour(200) }), hour(1))
+  for person in ["dan", "mia", "cleo"] { request.apply(person, :away(Absence {}), hour(1)) }
+  for person in ["dan", "cleo"] {
+    request.apply(person, :away(Absence { delegate: "tess" }), hour(2))
+  }
+
+  request.apply("dan", :away(Absence {}), hour(60))
+  expect request.waiting()[0].trail.map(desk => desk.person) == ["mia", "cleo", "dan"]
+  expect waits_on(request) == ["tess"] and request.waiting()[0].is_overdue
+
+  request.advance_to(hour(210))
+  expect waits_on(request) == ["vera"] and request.waiting()[0].since == hour(200)
+}

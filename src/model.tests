@@ -8,12 +8,19 @@ import ./desks { Desk, Progress, Waiting }
 import ./fixtures { hour }
 import ./history { Event, History, RefusedEvent, Report, replay }
 import ./random_cases {
-  everyone, random_event, random_haggle, random_policy, random_requester, random_trip, random_wait,
+  everyone, random_event, random_haggle, random_handover, random_policy, random_requester,
+  random_trip, random_wait,
 }
 import ./request { Amendment, Decision, OpenAction, Refusal, Rejection, Request, Status, Verb }
 import ./steps { Purchase, Step }
 
-data Slot { step: Step, named: PersonId?, owner: PersonId? = none, desks: List<Desk> = [] }
+data Slot {
+  step: Step,
+  named: PersonId?,
+  owner: PersonId? = none,
+  desks: List<Desk> = [],
+  shown: Waiting? = none,
+}
 
 data Model {
   policy: Policy,
@@ -73,6 +80,10 @@ fn Model.present_at(self, id: PersonId, slot: Slot) -> Signer? {
   if @away.has(signer.person) { none } else { signer }
 }
 
+fn Model.present_above(self, id: PersonId, slot: Slot) -> List<Signer> {
+  @above(id).filter_map(manager => @present_at(manager, slot))
+}
+
 fn Model.capacity(self, id: PersonId, slot: Slot) -> Signer? {
   if slot.desks.any(desk => desk.person == id) and @may_hold(id, slot.step) {
     return Signer { person: id }
@@ -95,16 +106,25 @@ fn Model.settle(edit self) {
       }
 
       last = slot.desks[slot.desks.size - 1]
-      var choices = List<PersonId>()
+      var choices = List<Signer>()
       is_attended = @present_at(last.person, slot) is not none
-      if not is_attended { choices.append(@above(last.person)) }
+      if not is_attended { choices.append(@present_above(last.person, slot)) }
       if @waiting(slot) is some(waiting) and (waiting.is_overdue or waiting.is_away) {
-        choices.append(@above(waiting.approver.on_behalf_of else waiting.approver.person))
+        late = waiting.approver.person
+        if slot.shown is some(shown)
+            and shown.is_overdue
+            and not shown.is_away
+            and shown.approver.person == late {
+          choices.retain(signer => signer.person != late)
+        }
+
+        above = @present_above(waiting.approver.on_behalf_of else late, slot)
+        choices.append(above.filter(signer => signer.person != late))
       }
 
-      if choices.first_where(id => @present_at(id, slot) is not none) is some(person) {
+      if choices.first() is some(signer) {
         slot.desks.push(Desk {
-          person,
+          person: signer.on_behalf_of else signer.person,
           since,
           reason: if is_attended { :overdue } else { :unattended },
         })
@@ -113,6 +133,7 @@ fn Model.settle(edit self) {
       slot.desks.clear()
     }
 
+    slot.shown = @waiting(slot)
     @slots[index] = slot
   }
 }
@@ -199,7 +220,7 @@ fn Model.set_purchase(edit self, purchase: Purchase) {
   for edit slot in @slots {
     same =
       before.first_where(each => each.step == slot.step and each.owner == slot.owner) else continue
-    slot.desks = same.desks
+    slot = same
   }
 
   @purchase = purchase
@@ -352,7 +373,7 @@ fn in_order_of_person(report: Report) -> Report {
 }
 
 // What a history has most of.
-type Theme = anything | trips | haggling
+type Theme = anything | trips | haggling | handovers
 
 fn expect_agreement(seed: u64, theme: Theme) {
   var rng = random.new(seed)
@@ -367,6 +388,7 @@ fn expect_agreement(seed: u64, theme: Theme) {
     event = match theme {
       :trips if number % 2 == 0 => random_trip(edit rng, model.now)
       :haggling if number % 8 != 0 => random_haggle(edit rng, request, model.now)
+      :handovers if number % 2 == 0 => random_handover(edit rng, model.now)
       else => random_event(edit rng, request, model.now)
     }
 
@@ -400,4 +422,8 @@ test "it also agrees when many people come and go" (seed: u64) { expect_agreemen
 
 test "it also agrees when the amount keeps changing" (seed: u64) {
   expect_agreement(seed, :haggling)
+}
+
+test "it also agrees when many people share a delegate" (seed: u64) {
+  expect_agreement(seed, :handovers)
 }

@@ -145,6 +145,7 @@ fn expect_none_neglected(company: Company, report: Report, absences: Map<PersonI
   for waiting in report.waiting {
     if report.as_of < waiting.due and not away.has(waiting.approver.person) { continue }
     for manager in company.managers_above(waiting.approver.principal()) {
+      if manager == waiting.approver.person { continue }
       expect away.has(manager) or not is_free(company, report, manager, waiting.step)
     }
   }

@@ -90,7 +90,8 @@ pub fn random_trip(edit rng: Rng, now: Int) -> Event {
   Event(hour(now), pick(edit rng, everyone), action)
 }
 
-// Someone goes away for good. Few people are named as delegates, so one often attends several desks.
+// Someone goes away for good. Few people are named as delegates, so one often attends several
+// desks.
 pub fn random_handover(edit rng: Rng, now: Int) -> Event {
   delegate: PersonId? = if rng.below(4) == 0 { none } else { pick(edit rng, everyone[2..4]) }
   Event(hour(now), pick(edit rng, everyone), :away(Absence { delegate }))

@@ -347,7 +347,7 @@ pub fn Request.waiting(self) -> List<Waiting> {
   claim if @status() == :pending { result.size > 0 }
   claim every waiting in result { @may_decide(waiting.approver.person, waiting.step) }
 
-  // It never waits on someone who's late or away, if a manager above is there and free to take it.
+  // It never waits on someone who's late or away, if another manager above is there and free.
   claim every waiting in result {
     @stage is :active(chain) and not @desks.is_neglected(chain, waiting)
   }
