@@ -205,7 +205,7 @@ pub fn Chain.revise(edit self, purchase: Purchase, at: Moment) -> List<Cancellat
       == (purchase.category == old @purchase.category
         and purchase.amount <= signature.amount
         and @steps.has(signature.step)
-        and not @frees_reviewer(old self, signature))
+        and not (old self).frees_reviewer(signature, @steps, @signatures))
   }
 
   steps = required_steps(@company.value, @requester, purchase)
@@ -213,6 +213,16 @@ pub fn Chain.revise(edit self, purchase: Purchase, at: Moment) -> List<Cancellat
   // Cancelling a stand-in's signature can leave them free for a review of their own.
   var kept = @signatures
   while kept.any(signature => @cancel_reason(signature, purchase, steps, kept) is not none) {
+    invariant are_independent(kept)
+    invariant every signature in kept { @signatures.has(signature) }
+    invariant every signature in @signatures {
+      kept.has(signature)
+        or purchase.category != @purchase.category
+        or purchase.amount > signature.amount
+        or not steps.has(signature.step)
+        or @frees_reviewer(signature, steps, kept)
+    }
+
     decreases kept.size
 
     kept = kept.filter(signature => @cancel_reason(signature, purchase, steps, kept) is none)
@@ -229,15 +239,20 @@ pub fn Chain.revise(edit self, purchase: Purchase, at: Moment) -> List<Cancellat
   cancellations
 }
 
-// Whether the signature stands in for a reviewer who had an unsigned step as a manager before, and
-// who now has neither that step nor a part in any signature.
-pub spec fn Chain.frees_reviewer(self, before: Chain, signature: Signature) -> Bool {
+// Whether the signature stands in for a reviewer who has an unsigned step as a manager, and whom an
+// edit leaves with neither that step nor a part in any signature.
+pub spec fn Chain.frees_reviewer(
+  self,
+  signature: Signature,
+  steps: [Step],
+  kept: [Signature],
+) -> Bool {
   signature.step is :review(reviewer)
     and not signature.signer.involves(reviewer)
-    and before.steps.has(:manager(reviewer))
-    and not before.is_signed(:manager(reviewer))
-    and not @steps.has(:manager(reviewer))
-    and every other in @signatures { not other.signer.involves(reviewer) }
+    and @steps.has(:manager(reviewer))
+    and not @is_signed(:manager(reviewer))
+    and not steps.has(:manager(reviewer))
+    and every other in kept { not other.signer.involves(reviewer) }
 }
 
 // `steps` are the revised purchase's, and `kept` are the signatures that haven't been cancelled.

@@ -225,13 +225,14 @@ pub spec fn Desks.is_neglected(self, chain: Chain, waiting: Waiting) -> Bool {
     }
 }
 
-// Whether a step that's overdue at its latest desk waits on the same person afterward, with a new
-// deadline.
+// Whether an overdue step waits on the same person afterward, with a new deadline. It may be at its
+// latest desk, or have been left with them at an earlier one.
 spec fn Desks.is_handed_back(self, chain: Chain, step: Step, from: Trail, to: Trail) -> Bool {
   before = @waiting_on(chain, step, from)
   after = @waiting_on(chain, step, to)
   before.is_overdue
-    and before.approver.principal() == latest(from).person
+    and (before.approver.principal() == latest(from).person
+      or @sitters.get(step) == before.approver.person)
     and after.approver.person == before.approver.person
     and after.due != before.due
 }
@@ -263,6 +264,10 @@ fn Desks.pass_up(edit self, chain: Chain) {
       moves[index..].any(move => move.0 == each) or not (old self).is_stalled(chain, each, current)
     }
 
+    invariant every each, before in old @trails {
+      @trails.get(each) is some(after) and not (old self).is_handed_back(chain, each, before, after)
+    }
+
     @trails[step] = trail
   }
 
@@ -274,6 +279,7 @@ fn Desks.pass_up(edit self, chain: Chain) {
 fn Desks.moved(self, chain: Chain, step: Step, trail: Trail) -> Trail? {
   claim if @is_in_hand(chain, step, latest(trail)) { result is none }
   claim not @is_stalled(chain, step, result else trail)
+  claim not @is_handed_back(chain, step, trail, result else trail)
   claim if result is some(longer) {
     longer[0] == trail[0]
       and if trail.all(desk => is_in_line(chain.company.value, desk.person, step)) {
@@ -281,7 +287,11 @@ fn Desks.moved(self, chain: Chain, step: Step, trail: Trail) -> Trail? {
       }
   }
 
-  trail + [try @next_desk(chain, step, trail)]
+  longer: Trail = trail + [try @next_desk(chain, step, trail)]
+  spec next = latest(longer)
+  prove @attendant(chain, step, longer, next.person) == @attendant(chain, step, trail, next.person)
+  prove @current_desk(chain, step, longer) == next
+  longer
 }
 
 // A step that has fallen back goes up from there too, so it can reach a manager that it went past.
@@ -290,6 +300,12 @@ fn Desks.next_desk(self, chain: Chain, step: Step, trail: Trail) -> Desk? {
   claim match result {
     some(next) => next.since == @now and @attendant(chain, step, trail, next.person) is not none
     none => not @is_stalled(chain, step, trail)
+  }
+
+  claim if result is some(next)
+      and @sitter(chain, step, trail) is some(late)
+      and (@current_desk(chain, step, trail) == latest(trail) or @sitters.get(step) == late) {
+    @attendant(chain, step, trail, next.person)?.person != late
   }
 
   claim if result is some(next)

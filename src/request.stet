@@ -100,7 +100,7 @@ pub spec fn Request.needs(self, step: Step) -> Bool {
 pub spec fn Request.frees_reviewer(self, was: Request, signature: Signature) -> Bool {
   was.stage is :active(before)
     and @stage is :active(chain)
-    and chain.frees_reviewer(before, signature)
+    and before.frees_reviewer(signature, chain.steps, chain.signatures)
 }
 
 pub spec fn Request.may_decide(self, person: PersonId, step: Step) -> Bool {
