@@ -3,7 +3,8 @@
 import json { Json }
 import ./company { Company, PersonId }
 import ./steps {
-  Amount, Purchase, Step, answers_for, is_in_line, is_in_order, required_steps, signs_before,
+  Amount, Purchase, Step, answers_for, is_in_line, is_in_order, less_needs_no_more, required_steps,
+  signs_before,
 }
 
 // Someone acting in their own right, or as the delegate of a person who's away.
@@ -208,7 +209,18 @@ pub fn Chain.revise(edit self, purchase: Purchase, at: Moment) -> List<Cancellat
         and not (old self).frees_reviewer(signature, @steps, @signatures))
   }
 
+  // Asking for less leaves a complete chain complete.
+  claim if (old self).is_complete()
+      and purchase.category == old @purchase.category
+      and purchase.amount <= old @purchase.amount {
+    @is_complete()
+  }
+
   steps = required_steps(@company.value, @requester, purchase)
+  proof if purchase.category == @purchase.category and purchase.amount <= @purchase.amount {
+    less_needs_no_more(@company.value, @requester, @purchase, purchase)
+    prove every step in steps { @steps.has(step) }
+  }
 
   // Cancelling a stand-in's signature can leave them free for a review of their own.
   var kept = @signatures

@@ -183,6 +183,16 @@ pub fn Request.apply(edit self, by: PersonId, action: Action, at: Moment) fails 
     @purchase()?.amount == amount and @signatures().all(signature => signature.amount >= amount)
   }
 
+  // Lowering the amount of an approved request leaves it approved.
+  claim if was.status() == :approved
+      and action is :amend(_)
+      and was.purchase() is some(before)
+      and @purchase() is some(after)
+      and after.category == before.category
+      and after.amount <= before.amount {
+    @status() == :approved
+  }
+
   // Nobody gets around a reviewer by asking for more and then less. When they stop being needed as
   // a manager, their review stays signed only if that step was, or if they're part of a signature.
   claim every review in @signatures() {

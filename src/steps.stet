@@ -96,6 +96,19 @@ pub fn required_steps(company: Company, requester: PersonId, purchase: Purchase)
   manager_steps(company, requester, purchase.amount) + reviews
 }
 
+pub proof fn less_needs_no_more(
+  company: Company,
+  requester: PersonId,
+  more: Purchase,
+  less: Purchase,
+) {
+  require company.has_category(more.category)
+  require less.category == more.category and less.amount <= more.amount
+  claim every step in required_steps(company, requester, less) {
+    required_steps(company, requester, more).has(step)
+  }
+}
+
 // Whether this is one of the requester's managers who has to sign before the step can be.
 pub spec fn signs_before(
   company: Company,
