@@ -1,30 +1,14 @@
 # Notes
 
 ## Open questions about the spec
-SPEC.md is a short brief. Each of these has an answer for now, which the owner may want to change.
-
-- **Whose limit does a delegate sign under?** The absent person's. So a junior delegate can approve
-  a large amount, if someone with that limit chose them.
-- **Does an overdue step go to a manager who has a step of their own?** No, it goes past them, as
-  they couldn't fill both. So if everyone above is already in the chain, it stays, marked overdue.
-- **What if there's nobody to fill a step,** as when the amount is over every limit, or the head of
-  the company asks? The request is blocked, and the step is never waived. A company can add a board
-  above its head.
-- **Does a change of category cancel signatures?** Yes, all of them, as it's another purchase.
-- **Do reviews wait for the managers?** No, they all start when the request is submitted.
-- **Which company is a history judged by?** The one that's supplied, throughout. So if a signer
-  leaves or a limit changes, an approved request can replay as pending. The alternative is a company
-  with dates. Until then, keep a copy of the company with each request.
-- **Does a refused action move a `Request`'s clock?** Yes, time passes first. So one that's misdated
-  far ahead makes every action before that date fail as out of order. The alternative is for a
-  refusal to change nothing.
+None.
 
 ## Rules that must always hold
 1. Nobody approves their own request, even as a delegate or through one.
 2. One person never fills two required steps, in person or through a delegate.
 3. Raising the amount above what someone signed for cancels that signature, for good.
 4. A request is approved only when every required step has a valid approval.
-5. Nothing is approved without the signature of someone whose limit covers it, or their delegate's.
+5. Nothing is approved without a signature by or for someone whose limit covers it.
 6. A pending request is always on someone's desk, and they can sign it.
 7. The actions that a person is offered are exactly the ones that they may take.
 8. No step waits on someone who's late or away, if a manager above them is there and free to take it.
@@ -35,6 +19,10 @@ SPEC.md is a short brief. Each of these has an answer for now, which the owner m
 ## Other rules
 - Amounts have at most two decimal places, in one currency. A limit covers an amount that equals it.
 - The requester's own limit doesn't count, so at least their manager signs.
+- A step that nobody can fill blocks the request, and is never waived, as when the amount is over
+  every limit or the head of the company asks. A company can add a board above its head.
+- Reviews start when the request is submitted, and don't wait for the managers.
+- A history is judged throughout by the company that's supplied.
 - Ids and categories are compared exactly. Every category has to be listed, even with no reviewers.
 - An unknown JSON field, an unknown requester or an event out of time order fails the whole replay.
   An event that the rules don't allow is listed as refused, and the replay goes on.
@@ -43,6 +31,7 @@ SPEC.md is a short brief. Each of these has an answer for now, which the owner m
   - for an approval or a rejection: the request's status, their own request, a step that they've
     already filled, a changed purchase, whose turn it is;
   - for an absence: the delegate, its end.
+- A refused action still moves a `Request`'s clock, since time passes first.
 - Times are kept to the microsecond, and anything finer is dropped.
 - Events at the same time happen in the order listed, after any deadline or return at that time.
 - Events after the report's time are counted, and not replayed.
@@ -50,24 +39,26 @@ SPEC.md is a short brief. Each of these has an answer for now, which the owner m
   doesn't restart it. Nor does an edit, unless it reopens the step or gives it to someone else.
 - Who a step is given to is settled at each submission and edit. That person signs no other step,
   in person, as a delegate or through one.
+- A step goes past managers who have one of their own. If they all do, it stays where it is.
 - If a raise leaves someone's limit no longer enough for a step, nobody at their desk can act on it,
   and it goes up or falls back like any unattended step.
 - A step that has gone up stays there when an absent person returns. If nobody at or above its
   latest desk can act, it waits on the most recent earlier desk where someone can, or else on the
   person it was given to, who's marked as away. If it's overdue or unattended there, it goes up
   from there, so it can reach a manager that it went past.
-- An overdue step that has fallen back to someone passes over them too. A step that's left unattended
-  passes over nobody for having had it earlier, so it can come to them again at a higher desk.
+- An overdue step passes over only the person that it's waiting on now, even if it has fallen back
+  to them. Once it has been with someone else, it can come to them again at a higher desk.
 - A step that comes to a desk for a second time gets the full timeout again.
 - A step that's both overdue and unattended is shown as having left that desk unattended.
 - Someone who's away isn't waited for, but may still sign.
+- A delegate signs under the absent person's limit, however low their own is.
 - A delegate can't pass the delegation on. Someone who has had a step on their own desk isn't a
   delegate for it. A delegate for several of a step's desks signs for the latest.
 - A delegate's signature stays valid after the absence ends.
-- Rejecting or withdrawing cancels every signature.
+- Rejecting, withdrawing or changing the category cancels every signature.
 - An edit gives the first reason that applies for cancelling a signature: the category, a raise, a
   dropped step, a free reviewer. Its cancellations are listed in the order that they were signed.
-- A signature that an edit cancels doesn't keep a reviewer from being free. So if a stand-in's review
-  is cancelled, the same edit can give them back a review of their own.
+- A signature that an edit cancels doesn't keep a reviewer from being free. So if a stand-in's
+  review is cancelled, the same edit can give them back a review of their own.
 - Going away and coming back are open to everyone at any time, so they aren't listed as actions.
 - A deadline after the year 9999 is printed as the end of that year.

@@ -37,6 +37,9 @@ It exits with 0, or 1 if the report lists refused events, 2 for bad input and 3 
 | `away` | [`delegate`], [`until`] | Begins an absence, in place of any earlier one. |
 | `back` | | Ends an absence, and its delegation. |
 
+**Keep a copy of the company with each request.** A history is judged by the company that you
+supply, so if a signer has left or a limit has changed, an approved request can replay as pending.
+
 ## How a request moves
 
 - **The chain.** The requester's managers sign in turn, up to the first whose limit covers the
@@ -57,7 +60,7 @@ It exits with 0, or 1 if the report lists refused events, 2 for bad input and 3 
   any desk where it would wait on the person that it's waiting on now, as that manager or as their
   delegate. If nobody else above can take it, it stays, marked overdue.
 
-[NOTES.md](NOTES.md) has the finer rules, and the questions that the spec left open.
+[NOTES.md](NOTES.md) has the finer rules.
 
 ## The library
 
@@ -85,6 +88,10 @@ fn main() {
 
 `apply` fails with a `Refusal` if the rules don't allow the action. `advance_to` lets time pass, and
 `status`, `signatures` and `open_actions` give the rest.
+
+**Date each action by your own clock,** and not by a time that its sender gives. A request's clock
+moves to an action's time even if the action is refused, and never goes back. So one that's misdated
+far ahead lets the deadlines run out, and makes every action before that date fail as out of order.
 
 ## What's proved, and what's tested
 
