@@ -124,23 +124,31 @@ Proved, of every report that `replay` returns:
 Proved, of each action on a `Request`:
 
 - A signature appears only when that person approves, so a cancelled one never comes back. An
-  accepted approval adds one, which stays until an action cancels it or its step isn't required.
+  accepted approval adds one, which stays until an action cancels it, its step isn't required or an
+  edit frees the reviewer that it stood in for.
+- When an edit drops a reviewer's step as a manager, their review stays signed only if that step was
+  signed, or a valid signature is by or for them.
+- Lowering the amount of an approved request leaves it approved.
 - An accepted edit of the amount takes effect, and no signature for less survives it.
 - Neither a refused action nor waiting changes the purchase or the signatures.
 - Apart from going away and coming back, the actions that are offered are exactly those that would
   be accepted with no time passing, given a known category, the step's name, and a `saw` that's
   current or left out.
 - No step waits on someone who's past their deadline or away, if a manager above them is there and
-  free to sign it. That also holds after any wait.
+  free to sign it, unless that manager is the late person, acting as a delegate. A limit that covers
+  the amount is always enough for this. That also holds after any wait.
 
 Where the proofs stop:
 
 - **When a higher manager's turn comes.** The rules above would still hold if a step went up its own
   line too early or too far, or passed over a manager's delegate. They take the code's word for who's
-  free to sign a step, and for when it reached a desk. Two parts are proved by themselves: a step is
-  given to the person it names unless they're the requester or have another step, and passing steps
-  up leaves one with someone who's there, free to sign it and within their time. The rest is only
-  tested.
+  free to sign a step, and for when it reached a desk. Three parts are proved by themselves: a step
+  is given to the person it names unless they're the requester or have another step; passing steps
+  up leaves one with someone who's there, free to sign it and within their time; and it never gives
+  an overdue one a new deadline with the person that it's waiting on. The rest is only tested, as is
+  keeping track of who a step has fallen back to.
+- **Freed reviewers.** If two freed reviewers had each signed the other's review, the claims would
+  allow both signatures to be cancelled. It's only tested that they stay.
 - **Approvals in a replay.** The claims on a report don't say which approvals and rejections have to
   be accepted, or that no signature is missing. That's proved for one action on a `Request`, with no
   time passing. It's only tested that a rejection after a wait is from someone whose turn it is.
@@ -161,7 +169,9 @@ companies of eight people:
 
 Also only tested:
 
-- That a pending request can always be finished, and that lowering the amount never sets it back.
+- That a pending request can always be finished, and that lowering the amount never blocks it.
+- That over a whole history with nobody away, nothing is approved until each reviewer but the
+  requester has signed something or let a step run out.
 - That a policy is refused only for a mistake that it has.
 - Reading the JSON, printing the report, and the command's exit codes.
 

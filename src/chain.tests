@@ -133,12 +133,22 @@ test "a review stays if the reviewer is part of a signature that's still valid" 
   expect chain.revise_to(900, "tools").is_empty()
 }
 
-test "a stand-in whose signature is cancelled gets their own review back too" {
+fn reviewed_by_two_managers() -> Chain {
   var policy = sample_policy()
   policy.categories["travel"] = ["dan", "vera"]
-  purchase = Purchase { amount: 50_000, category: "travel" }
-  var chain = Chain(Frozen.of(Company(policy)), "ravi", purchase)
+  Chain(Frozen.of(Company(policy)), "ravi", Purchase { amount: 50_000, category: "travel" })
+}
+
+test "a stand-in whose signature is cancelled gets their own review back too" {
+  var chain = reviewed_by_two_managers()
   chain.sign_as("cleo", :review("vera"))
   chain.sign_as("vera", :review("dan"))
   expect chain.revise_to(900, "travel") == [("cleo", :reviewer_free), ("vera", :reviewer_free)]
+}
+
+test "two reviewers who signed each other's reviews both keep their signatures" {
+  var chain = reviewed_by_two_managers()
+  chain.sign(:review("vera"), Signer { person: "dan", on_behalf_of: "cleo" }, Moment.epoch())
+  chain.sign_as("vera", :review("dan"))
+  expect chain.revise_to(900, "travel").is_empty()
 }
