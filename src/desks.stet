@@ -315,6 +315,7 @@ fn Desks.next_desk(self, chain: Chain, step: Step, trail: Trail) -> Desk? {
 
   desk = latest(trail)
   if @attendant(chain, step, trail, desk.person) is some(attendant) {
+    if @now < due(chain, desk) { return none }
     person = try @taker(chain, step, trail, desk, attendant.person)
     return Desk { person, since: @now, reason: :overdue }
   }
