@@ -13,8 +13,14 @@ None.
 7. The actions that a person is offered are exactly the ones that they may take.
 8. No step waits on someone who's late or away, if a manager above them is there and free to take it.
    The one exception is a manager who is that late person, standing in for someone below them.
+   Someone whose absence has none of their working time left in it is there.
 9. A requester can't get around a reviewer by asking for more and then lowering it.
 10. Lowering the amount of an approved request leaves it approved.
+11. No step is overdue at a desk until that desk's person has had the full timeout of their working
+    time since it arrived.
+12. An absence that's set to end by someone's next working moment never costs them a step.
+13. In a company with no calendars, everyone works round the clock, so the timeout is real time and
+    an absence lasts until its end.
 
 ## Other rules
 - Amounts have at most two decimal places, in one currency. A limit covers an amount that equals it.
@@ -35,8 +41,15 @@ None.
 - Times are kept to the microsecond, and anything finer is dropped.
 - Events at the same time happen in the order listed, after any deadline or return at that time.
 - Events after the report's time are counted, and not replayed.
-- The timeout runs through nights and weekends, from when a step reaches a desk. A delegation
-  doesn't restart it. Nor does an edit, unless it reopens the step or gives it to someone else.
+- The timeout counts the working time of the person whose desk it is, from when a step reaches it,
+  even while they're away. A delegation doesn't restart it. Nor does an edit, unless it reopens the
+  step or gives it to someone else.
+- Every calendar is checked, even one that nobody uses. Its name, zone and days are compared exactly.
+  A holiday may be listed twice, or fall on a day that isn't worked.
+- A holiday is a whole local date, so it takes only that date's half of a night shift.
+- Local times that the clocks skip aren't worked, and ones that they repeat are worked twice.
+- Someone who counts as back before their absence's `until` can still replace it or end it.
+- `off_until` goes by the calendar of the person who's waited on, even if they're a delegate.
 - Who a step is given to is settled at each submission and edit. That person signs no other step,
   in person, as a delegate or through one.
 - A step goes past managers who have one of their own. If they all do, it stays where it is.
@@ -61,4 +74,4 @@ None.
 - A signature that an edit cancels doesn't keep a reviewer from being free. So if a stand-in's
   review is cancelled, the same edit can give them back a review of their own.
 - Going away and coming back are open to everyone at any time, so they aren't listed as actions.
-- A deadline after the year 9999 is printed as the end of that year.
+- A deadline or an `off_until` after the year 9999 is printed as the end of that year.
