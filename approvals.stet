@@ -3,6 +3,7 @@
 pub module
 
 import ./src/absences
+import ./src/calendar
 import ./src/chain
 import ./src/company as companies
 import ./src/desks
@@ -28,6 +29,8 @@ pub type Category = companies.Category
 pub type Money = companies.Money
 pub type Limit = companies.Limit
 pub type Hours = companies.Hours
+pub type Calendar = calendar.Calendar
+pub type CalendarError = calendar.CalendarError
 
 // A request, and what people do to it.
 pub type Request = request.Request

@@ -33,7 +33,7 @@ pub fn CalendarError.message(self) -> Text {
 
 type Weekday = mon | tue | wed | thu | fri | sat | sun
 
-pub fn Calendar.schedule(self) -> Schedule fails CalendarError {
+internal fn Calendar.schedule(self) -> Schedule fails CalendarError {
   clocks = tzdata.load(@zone) else fail CalendarError.unknown_zone(@zone)
 
   var written = List<(Span, Text, Text)>()

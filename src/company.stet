@@ -1,5 +1,7 @@
-// A company's reporting lines, signing limits and extra reviewers.
+// A company's reporting lines, signing limits, extra reviewers and working time.
 import json { Json }
+import ./calendar { Calendar, CalendarError }
+import ./schedule { Schedule }
 
 pub type Money = Decimal(2)
 pub type Limit = Money where it >= 0, "can't be negative"
@@ -10,13 +12,20 @@ pub type Hours = Int where it >= 1
 pub type PersonId = Text where not it.is_empty(), "can't be empty"
 pub type Category = Text where not it.is_empty(), "can't be empty"
 
-pub data Person { id: PersonId, manager: PersonId? = none, limit: Limit = 0 }
+pub data Person {
+  id: PersonId,
+  manager: PersonId? = none,
+  limit: Limit = 0,
+  calendar: Text? = none,
+}
 
 // What a company supplies. `Company.new` checks it.
 pub data Policy {
   people: List<Person>,
   categories: Map<Category, List<PersonId>>,  // Each category's extra reviewers.
-  timeout_hours: Hours,  // How long a step stays on one desk before it's overdue.
+  timeout_hours: Hours,  // How much working time a step has on one desk before it's overdue.
+  calendars: Map<Text, Calendar> = Map(),
+  calendar: Text? = none,  // The calendar of everyone who doesn't name their own.
 }
 
 pub Policy is Json
@@ -27,6 +36,8 @@ pub type PolicyError =
   | reporting_cycle(PersonId)
   | unknown_reviewer(category: Category, reviewer: PersonId)
   | repeated_reviewer(category: Category, reviewer: PersonId)
+  | bad_calendar(name: Text, problem: CalendarError)
+  | unknown_calendar(name: Text, person: PersonId?)  // With no person, it's the company's.
 
 pub fn PolicyError.message(self) -> Text {
   match self {
@@ -36,6 +47,9 @@ pub fn PolicyError.message(self) -> Text {
     :unknown_reviewer(category, reviewer) =>
       "{category} is reviewed by {reviewer}, who isn't listed"
     :repeated_reviewer(category, reviewer) => "{category} is reviewed by {reviewer} twice"
+    :bad_calendar(name, problem) => "calendar {name}: {problem.message()}"
+    :unknown_calendar(name, person) =>
+      "{person else "the company"} has the calendar {name}, which isn't listed"
   }
 }
 
@@ -44,6 +58,7 @@ pub type Company {
   people: Map<PersonId, Person>,
   categories: Map<Category, List<PersonId>>,
   pub readonly timeout: Duration,
+  schedules: Schedules,
   seniority: ProofOnly<List<PersonId>>,
 }
   claim @timeout > 0s
@@ -109,7 +124,36 @@ pub fn Company.new(policy: Policy) -> Company fails PolicyError {
   seniority = check_reporting_lines(people)
   for category, reviewers in policy.categories { check_reviewers(people, category, reviewers) }
 
-  Company { people, categories: policy.categories, timeout: 1h * policy.timeout_hours, seniority }
+  Company {
+    people,
+    categories: policy.categories,
+    timeout: 1h * policy.timeout_hours,
+    schedules: read_schedules(policy),
+    seniority,
+  }
+}
+
+type Schedules { own: Map<PersonId, Frozen<Schedule>>, usual: Frozen<Schedule> }
+
+fn read_schedules(policy: Policy) -> Schedules {
+  var named = Map<Text, Frozen<Schedule>>()
+  for name, calendar in policy.calendars {
+    schedule = calendar.schedule() catch problem { fail PolicyError.bad_calendar(name, problem) }
+    named[name] = Frozen.of(schedule)
+  }
+
+  usual = match policy.calendar {
+    some(name) => named.get(name) else fail PolicyError.unknown_calendar(name, none)
+    none => Frozen.of(Schedule.round_the_clock)
+  }
+
+  var own = Map<PersonId, Frozen<Schedule>>()
+  for person in policy.people {
+    name = person.calendar else continue
+    own[person.id] = named.get(name) else fail PolicyError.unknown_calendar(name, person.id)
+  }
+
+  Schedules { own, usual }
 }
 
 // Returns an order in which everyone comes after their manager.
@@ -172,6 +216,10 @@ pub fn Company.has_category(self, category: Category) -> Bool { @categories.has(
 pub fn Company.limit_of(self, person: PersonId) -> Limit { @people.get(person)?.limit else 0 }
 
 pub fn Company.manager_of(self, person: PersonId) -> PersonId? { (try @people.get(person)).manager }
+
+internal fn Company.schedule_of(self, person: PersonId) -> read Schedule {
+  if @schedules.own.get(person) is some(own) { own.value } else { @schedules.usual.value }
+}
 
 pub fn Company.reviewers_of(self, category: Category) -> List<PersonId> {
   require @has_category(category)

@@ -1,4 +1,4 @@
-import ./fixtures { sample_company, sample_policy }
+import ./fixtures { hour, sample_company, sample_policy }
 
 fn company_of(take people: List<Person>) -> Company {
   Company(Policy { people, categories: Map(), timeout_hours: 1 })
@@ -46,6 +46,32 @@ test "a policy is read from JSON, and its numbers are checked" {
   expect json.decode_strict<Policy>(text.replace(good, bad)) fails json.Error { .. }
 }
 
+// Each calendar is named after the hour at which it starts on Thursdays, such as the first of 1970.
+fn company_on(usual: Text?, own: Text?) -> Company {
+  calendars = Map<Text, Calendar>.of(["08", "09"], name => {
+    (name, Calendar { zone: "UTC", hours: Map.of_pairs([("thu", ["{name}:00-17:00"])]) })
+  })
+
+  people: List<Person> = [Person { id: "a", calendar: own }, Person { id: "b" }]
+  Company(Policy { people, categories: Map(), timeout_hours: 1, calendars, calendar: usual })
+}
+
+test "a person works by their own calendar, or else the company's, or else round the clock" {
+  expect company_on("08", "09").schedule_of("a").off_until(hour(0)) == hour(9)
+  expect company_on("08", "09").schedule_of("b").off_until(hour(0)) == hour(8)
+  expect company_on(none, "09").schedule_of("b") is :round_the_clock
+}
+
+test "a calendar has to be listed" {
+  expect company_on("07", "09") fails :unknown_calendar("07", none)
+  expect company_on("08", "9") fails :unknown_calendar("9", some("a"))
+}
+
+test "a calendar is checked even if nobody uses it" {
+  calendars = Map<Text, Calendar>.of_pairs([("spare", Calendar { zone: "UTC", hours: Map() })])
+  expect Company(Policy { ..sample_policy(), calendars }) fails :bad_calendar("spare", :no_spans)
+}
+
 fn has_mistake(policy: Policy, mistake: PolicyError) -> Bool {
   ids = policy.people.map(person => person.id)
   match mistake {
@@ -55,6 +81,7 @@ fn has_mistake(policy: Policy, mistake: PolicyError) -> Bool {
     :reporting_cycle(id) => reports_to(policy, id, id, ids.size)
     :unknown_reviewer(category, id) => policy.categories[category].has(id) and not ids.has(id)
     :repeated_reviewer(category, id) => policy.categories[category].count(each => each == id) > 1
+    :bad_calendar(_, _) | :unknown_calendar(_, _) => false  // These policies name no calendars.
   }
 }
 

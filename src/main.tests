@@ -3,6 +3,7 @@ import server/scenarios { CommandResult, run_command, start_command }
 
 const company_json: Str = embed "../examples/company.json"
 const history_json: Str = embed "../examples/licenses.json"
+const offices_json: Str = embed "../examples/offices.json"
 const expected_text: Str = embed "../examples/licenses.txt"
 
 const at = "--at 2026-03-05T09:00:00Z"
@@ -76,6 +77,42 @@ test "bad input gives no report, and exit code 2" with scenarios {
     scenarios.write_file("company", company_json.replace(`"limit": 1000000`, `"manager": "mia"`))
     expect run_command("company history")
       == bad_input("company: the reporting line above cleo leads back to them")
+  })
+}
+
+test "a bad calendar is bad input, and the message says what's wrong and where" with scenarios {
+  monday = `"mon": ["09:00-12:00", "13:00-17:00"]`
+  zone = `"America/New_York",`
+  (before, _) = offices_json.cut_text(zone)
+  (good, bad, message) = each(
+    ("New_York", "New_Yrok", "the zone America/New_Yrok isn't a known IANA time zone"),
+    (monday, `"mon": ["17:00-09:00"]`, "on mon, 17:00-09:00 doesn't end after it starts"),
+    (
+      monday,
+      `"mon": ["09:00-12:00", "11:59-17:00"]`,
+      "on mon, 09:00-12:00 and 11:59-17:00 overlap",
+    ),
+    (monday, `"mon": ["9-5"]`, "on mon, 9-5 isn't a span such as 09:00-17:00"),
+    (monday, `"lun": []`, "the hours name lun, which isn't a day from mon to sun"),
+    (offices_json[before.size..], zone + `"hours": {}}}}`, "the hours have no spans"),
+    (
+      zone,
+      zone + `"holidays": ["2026-02-29"],`,
+      "the holiday 2026-02-29 isn't a date that exists, written as YYYY-MM-DD",
+    ),
+  )
+  with_tool(() => {
+    scenarios.write_file("company", offices_json.replace(good, bad))
+    expect run_command("company history") == bad_input("company: calendar nyc: {message}")
+  })
+}
+
+test "so is a calendar that isn't listed" with scenarios {
+  (name, user) = each(("nyc", "sam"), ("london", "the company"))
+  with_tool(() => {
+    scenarios.write_file("company", offices_json.replace("\"{name}\":", `"paris":`))
+    expect run_command("company history")
+      == bad_input("company: {user} has the calendar {name}, which isn't listed")
   })
 }
 
