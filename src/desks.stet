@@ -5,6 +5,7 @@ import ./absences { Absence, Absences, delegates_to }
 import ./chain { Chain, Signer }
 import ./company { Company, PersonId }
 import ./owners { are_valid_owners, assign_owners, is_valid_owner, owns_another_step }
+import ./schedule { last_moment }
 import ./steps { Step, is_in_line, stays_in_line }
 
 // Why a step came to a desk.
@@ -71,7 +72,7 @@ pub spec fn Desks.is_settled(self, chain: read Chain?) -> Bool {
 spec fn Desks.is_stalled(self, chain: Chain, step: Step, trail: Trail) -> Bool {
   desk = @current_desk(chain, step, trail)
   attendant = @attendant(chain, step, trail, desk.person)
-  (@is_late(chain, desk.since) or attendant is none)
+  (@is_late(chain, desk.person, desk.since) or attendant is none)
     and any manager in chain.company.line_above(desk.person) {
       @attendant(chain, step, trail, manager) is some(next) and next.person != attendant?.person
     }
@@ -79,8 +80,8 @@ spec fn Desks.is_stalled(self, chain: Chain, step: Step, trail: Trail) -> Bool {
 
 // A step that has only just arrived isn't late, even at the last Moment, where deadlines are
 // clamped.
-spec fn Desks.is_late(self, chain: Chain, since: Moment) -> Bool {
-  @now >= since + chain.company.timeout and @now != since
+spec fn Desks.is_late(self, chain: Chain, person: PersonId, since: Moment) -> Bool {
+  @now >= due(chain, Desk { person, since, reason: :opened }) and @now != since
 }
 
 pub fn Desks.new(now: Moment) -> Desks { Desks { now, absences: Absences() } }
@@ -93,7 +94,7 @@ pub fn Desks.advance_to(edit self, chain: read Chain?, time: Moment) {
   claim @fits(chain) and @is_settled(chain) and @now == time
   claim if time == old @now { identical(self, old self) }
 
-  while chain is some(active) and @next_change(active) is some(next) and next <= time {
+  while chain is some(active) and @next_change(active, time + 1us) is some(next) and next <= time {
     invariant if time == old @now { identical(self, old self) }
     decreases time.micros() - @now.micros()
 
@@ -135,8 +136,9 @@ proof fn stays_settled(before: Desks, after: Desks, chain: Chain, step: Step, tr
   prove after.current_desk(chain, step, trail) == before.current_desk(chain, step, trail)
 }
 
-// A step can move at its deadline, or when someone comes back who has had it or is above it.
-fn Desks.next_change(self, chain: Chain) -> Moment? {
+// A step can move at its deadline, or when someone comes back who has had it or is above it. A
+// deadline that's after `limit` is taken to be then.
+fn Desks.next_change(self, chain: Chain, limit: Moment) -> Moment? {
   claim if result is some(next) { next > @now }
   claim every time: Moment {
     if @now <= time and (result is not some(next) or time < next) {
@@ -148,7 +150,7 @@ fn Desks.next_change(self, chain: Chain) -> Moment? {
   for step, trail in @trails {
     invariant every done, kept in @trails { _rest.has(done) or @foresees(times, chain, done, kept) }
 
-    times.append(@change_times(chain, step, trail))
+    times.append(@change_times(chain, step, trail, limit))
   }
 
   times.filter(time => time > @now).min()
@@ -161,18 +163,18 @@ spec fn Desks.foresees(self, times: [Moment], chain: Chain, step: Step, trail: T
   }
 }
 
-fn Desks.change_times(self, chain: Chain, step: Step, trail: Trail) -> List<Moment> {
+fn Desks.change_times(self, chain: Chain, step: Step, trail: Trail, limit: Moment) -> List<Moment> {
   claim @foresees(result, chain, step, trail)
 
   desk = @current_desk(chain, step, trail)
-  var times: List<Moment> = [due(chain, desk)]
+  var times: List<Moment> = [due_by(chain, desk, limit)]
   var people = trail.map(each => each.person) + chain.company.managers_above(desk.person)
   if desk != latest(trail) {
     people.append(chain.company.managers_above(latest(trail).person))
   }
 
   for index, person in people {
-    invariant times.has(due(chain, desk))
+    invariant times.has(due_by(chain, desk, limit))
     invariant every later: Moment {
       later < @now
         or times.any(time => @now < time <= later)
@@ -192,7 +194,17 @@ fn Desks.current_desk(self, chain: Chain, step: Step, trail: Trail) -> Desk {
   trail.last_where(desk => @attendant(chain, step, trail, desk.person) is not none) else trail[0]
 }
 
-fn due(chain: Chain, desk: Desk) -> Moment { desk.since + chain.company.timeout }
+fn due(chain: Chain, desk: Desk) -> Moment { due_by(chain, desk, last_moment) }
+
+// Returns the deadline, or `limit` if that's sooner. It goes by the working time of the person
+// whose desk it is, even while their delegate has the step.
+fn due_by(chain: Chain, desk: Desk, limit: Moment) -> Moment {
+  chain.company.schedule_of(desk.person).time_after(desk.since, chain.company.timeout, limit)
+}
+
+fn Desks.is_in_time(self, chain: Chain, desk: Desk) -> Bool {
+  @now < due_by(chain, desk, @now + 1us)
+}
 
 spec fn Desks.is_there(self, person: PersonId) -> Bool {
   @absences.latest_of(person) is not some(absence) or (absence.until is some(end) and end <= @now)
@@ -203,7 +215,7 @@ spec fn Desks.can_take(self, chain: Chain, step: Step, person: PersonId) -> Bool
 }
 
 spec fn Desks.is_in_hand(self, chain: Chain, step: Step, desk: Desk) -> Bool {
-  @now < desk.since + chain.company.timeout and @can_take(chain, step, desk.person)
+  @now < due(chain, desk) and @can_take(chain, step, desk.person)
 }
 
 // Whether the person is there, has no other part in the request, and may sign for all of it. This
@@ -218,7 +230,8 @@ spec fn Desks.could_cover(self, chain: Chain, step: Step, person: PersonId) -> B
 // Whether the step waits on someone who's late or away, though a manager above could take it. A
 // late delegate may be one of those managers, and doesn't count.
 pub spec fn Desks.is_neglected(self, chain: Chain, waiting: Waiting) -> Bool {
-  (@is_late(chain, waiting.since) or not @is_there(waiting.approver.person))
+  (@is_late(chain, waiting.approver.principal(), waiting.since)
+      or not @is_there(waiting.approver.person))
     and any manager in chain.company.line_above(waiting.approver.principal()) {
       manager != waiting.approver.person
         and (@can_take(chain, waiting.step, manager) or @could_cover(chain, waiting.step, manager))
@@ -315,7 +328,7 @@ fn Desks.next_desk(self, chain: Chain, step: Step, trail: Trail) -> Desk? {
 
   desk = latest(trail)
   if @attendant(chain, step, trail, desk.person) is some(attendant) {
-    if @now < due(chain, desk) { return none }
+    if @is_in_time(chain, desk) { return none }
     person = try @taker(chain, step, trail, desk, attendant.person)
     return Desk { person, since: @now, reason: :overdue }
   }
@@ -333,7 +346,7 @@ fn Desks.next_desk(self, chain: Chain, step: Step, trail: Trail) -> Desk? {
 // If the step is overdue, returns the person who's there to deal with it.
 fn Desks.sitter(self, chain: Chain, step: Step, trail: Trail) -> PersonId? {
   desk = @current_desk(chain, step, trail)
-  if @now < due(chain, desk) { return none }
+  if @is_in_time(chain, desk) { return none }
   @attendant(chain, step, trail, desk.person)?.person
 }
 
@@ -351,7 +364,7 @@ fn Desks.taker(
     is_in_line(chain.company.value, person, step)
   }
 
-  if @now < due(chain, desk) and @attendant(chain, step, trail, desk.person) is not none {
+  if @is_in_time(chain, desk) and @attendant(chain, step, trail, desk.person) is not none {
     return none
   }
 
@@ -525,7 +538,7 @@ fn Desks.waiting_on(self, chain: Chain, step: Step, trail: Trail) -> Waiting {
     approver: attendant else Signer { person: desk.person },
     since: desk.since,
     due: due(chain, desk),
-    is_overdue: @now >= due(chain, desk),
+    is_overdue: not @is_in_time(chain, desk),
     is_away: attendant is none,
     trail,
   }

@@ -1,0 +1,103 @@
+// Whole histories in the company of examples/offices.json. Its timeout is 16 hours, and it works
+// from 09:00 to 17:00 in London, but for sam and tess in New York. Times are UTC in 2026, when
+// 2 March is a Monday, and the clocks go forward on the 8th in New York and the 29th in London.
+import json
+import time
+import ./absences { Absence }
+import ./calendar { Calendar }
+import ./company { Category, Company, PersonId, Policy }
+import ./desks { Desk, Waiting }
+import ./history { Event, History, Report, replay }
+import ./request { Action, Decision }
+import ./steps { Purchase }
+
+const offices_json: Str = embed "../examples/offices.json"
+
+fn offices() -> Policy { json.decode_strict<Policy>(offices_json) }
+
+fn on(date: Str, clock: Str) -> Moment {
+  time.parse("2026-{date}T{clock}:00Z") else panic("{date} {clock} isn't a time")
+}
+
+const approve: Action = :approve(Decision {})
+
+fn submit(at: Moment, category: Category = "office") -> Event {
+  Event(at, "ravi", :submit(Purchase { amount: 80, category }))
+}
+
+fn mia_leaves(delegate: PersonId? = none, until: Moment? = none) -> Event {
+  Event(on("03-02", "08:00"), "mia", :away(Absence { delegate, until }))
+}
+
+// Replays a history in which no event is refused.
+fn report_of(take events: List<Event>, as_of: Moment, policy: Policy = offices()) -> Report {
+  report = replay(Frozen.of(Company(policy)), History { requester: "ravi", events }, as_of)
+  expect report.refused.is_empty() and report.later_events == 0
+  report
+}
+
+// Returns the only open step.
+fn waiting_at(take events: List<Event>, as_of: Moment, policy: Policy = offices()) -> Waiting {
+  waiting = report_of(events, as_of, policy).waiting
+  expect waiting.size == 1
+  waiting[0]
+}
+
+test "a weekend isn't counted, and someone who's off keeps their step and may sign it" {
+  events: List<Event> = [submit(on("03-06", "16:00"))]
+  saturday = on("03-07", "12:00")
+  waiting = waiting_at(events, saturday)
+  expect waiting.approver.person == "mia" and waiting.due == on("03-10", "16:00")
+  expect report_of(events + [Event(saturday, "mia", approve)], saturday).status == :approved
+}
+
+test "a deadline may be closing time, and the step goes up then to someone who's off" {
+  events: List<Event> = [submit(on("03-05", "09:00"))]
+  closing = on("03-06", "17:00")
+  before = waiting_at(events, closing - each(1s, 1us))
+  expect before.approver.person == "mia" and before.due == closing and not before.is_overdue
+
+  after = waiting_at(events, closing)
+  expect after.approver.person == "dan" and after.due == on("03-10", "17:00")
+  expect after.trail == [
+    Desk { person: "mia", since: on("03-05", "09:00"), reason: :opened },
+    Desk { person: "dan", since: closing, reason: :overdue },
+  ]
+}
+
+test "holidays aren't counted" {
+  sent = on("04-02", "15:00")
+  expect waiting_at([submit(sent)], sent).due == on("04-08", "15:00")
+}
+
+test "the hour that the clocks skip isn't counted" {
+  var policy = offices()
+  hours = Map<Text, List<Text>>.of_pairs([("sun", ["00:00-24:00"])])
+  policy.calendars["sundays"] = Calendar { zone: "Europe/London", hours }
+  for edit person in policy.people {
+    if person.id == "mia" { person.calendar = "sundays" }
+  }
+
+  sent = on("03-28", "12:00")
+  expect waiting_at([submit(sent)], sent, policy).due == on("03-29", "16:00")
+}
+
+test "each desk counts by its own calendar" {
+  waiting = report_of([submit(on("03-06", "16:30"), "software")], on("03-10", "19:00")).waiting
+  expect waiting.map(each => ("{each.step}", each.approver.person, each.since, each.due)) == [
+    ("manager:mia", "dan", on("03-10", "16:30"), on("03-12", "16:30")),
+    ("review:sam", "gil", on("03-10", "18:30"), on("03-12", "17:00")),
+  ]
+}
+
+test "a delegate has the deadline of the person whose desk it is" {
+  waiting = waiting_at([mia_leaves("tess"), submit(on("03-02", "09:00"))], on("03-02", "10:00"))
+  expect waiting.approver.person == "tess" and waiting.approver.on_behalf_of == "mia"
+  expect waiting.due == on("03-03", "17:00")
+}
+
+test "someone with no calendar works round the clock, beside those who have one" {
+  sent = on("03-06", "16:30")
+  report = report_of([submit(sent, "software")], sent, Policy { ..offices(), calendar: none })
+  expect report.waiting.map(each => each.due) == [on("03-07", "08:30"), on("03-10", "18:30")]
+}
