@@ -1,5 +1,5 @@
 // Who is away, and who stands in for them.
-import ./company { PersonId }
+import ./company { Company, PersonId }
 
 // An absence lasts until `until`, or if that's none, until the person says that they're back.
 pub data Absence { delegate: PersonId? = none, until: Moment? = none }
@@ -11,13 +11,17 @@ pub spec fn delegates_to(absence: Absence?, delegate: PersonId, at: Moment) -> B
     and (given.until is not some(end) or at < end)
 }
 
-pub type Absences { latest: Map<PersonId, Absence> = Map() }
+// The person counts as back from `back`, when none of their working time is left in the absence.
+// Their delegate may go on signing for them until it ends.
+data Leave { absence: Absence, back: Moment? }
 
-pub fn Absences.new() -> Absences { Absences {} }
+pub type Absences { pub readonly company: Frozen<Company>, latest: Map<PersonId, Leave> = Map() }
+
+pub fn Absences.new(take company: Frozen<Company>) -> Absences { Absences { company } }
 
 // The absence that the person last gave, unless they've said that they're back. It may have run
 // out.
-pub spec fn Absences.latest_of(self, person: PersonId) -> Absence? { @latest.get(person) }
+pub spec fn Absences.latest_of(self, person: PersonId) -> Absence? { @latest.get(person)?.absence }
 
 // Replaces the person's absence, or with none, ends it.
 pub fn Absences.set(edit self, person: PersonId, absence: Absence?) {
@@ -26,23 +30,26 @@ pub fn Absences.set(edit self, person: PersonId, absence: Absence?) {
   }
 
   match absence {
-    some(given) => @latest[person] = given
+    some(given) => {
+      back = given.until.map(end => @company.schedule_of(person).last_stop(end))
+      @latest[person] = Leave { absence: given, back }
+    }
     none => _ = @latest.swap_remove(person)
   }
 }
 
-fn Absences.current(self, person: PersonId, now: Moment) -> read Absence? {
-  absence = try @latest.get(person)
-  if absence.until is some(end) and end <= now { none } else { absence }
+fn Absences.current(self, person: PersonId, now: Moment) -> read Leave? {
+  leave = try @latest.get(person)
+  if leave.absence.until is some(end) and end <= now { none } else { leave }
 }
 
 pub fn Absences.is_away(self, person: PersonId, now: Moment) -> Bool {
-  @current(person, now) is not none
+  @latest.get(person) is some(leave) and (leave.back is not some(back) or now < back)
 }
 
 // A delegate's own delegate doesn't count, since the person who's away didn't choose them.
 pub fn Absences.delegate_of(self, person: PersonId, now: Moment) -> PersonId? {
-  (try @current(person, now)).delegate
+  (try @current(person, now)).absence.delegate
 }
 
 // Whether the same people are there for this person at both times.
@@ -53,17 +60,19 @@ pub spec fn Absences.is_steady(self, person: PersonId, now: Moment, later: Momen
       or @is_away(delegate, now) == @is_away(delegate, later))
 }
 
-// Returns when an absent person's absence runs out, and when their delegate's does.
+// Returns when an absent person counts as back, when their absence runs out, and when their
+// delegate counts as back.
 pub fn Absences.return_times(self, person: PersonId, now: Moment) -> List<Moment> {
   claim every later: Moment {
     later < now or @is_steady(person, now, later) or result.any(time => now < time <= later)
   }
 
-  absence = @current(person, now) else return []
+  leave = @current(person, now) else return []
   var times = List<Moment>()
-  if absence.until is some(end) { times.push(end) }
-  if absence.delegate is some(delegate) and @current(delegate, now)?.until is some(end) {
-    times.push(end)
+  if leave.back is some(back) { times.push(back) }
+  if leave.absence.until is some(end) { times.push(end) }
+  if leave.absence.delegate is some(delegate) and @latest.get(delegate)?.back is some(back) {
+    times.push(back)
   }
 
   times

@@ -84,7 +84,9 @@ spec fn Desks.is_late(self, chain: Chain, person: PersonId, since: Moment) -> Bo
   @now >= due(chain, Desk { person, since, reason: :opened }) and @now != since
 }
 
-pub fn Desks.new(now: Moment) -> Desks { Desks { now, absences: Absences() } }
+pub fn Desks.new(take company: Frozen<Company>, now: Moment) -> Desks {
+  Desks { now, absences: Absences(company) }
+}
 
 // Stops at each moment when a step might move, so that the result doesn't depend on how often this
 // is called. With no chain, there's only the time to keep.
@@ -207,7 +209,8 @@ fn Desks.is_in_time(self, chain: Chain, desk: Desk) -> Bool {
 }
 
 spec fn Desks.is_there(self, person: PersonId) -> Bool {
-  @absences.latest_of(person) is not some(absence) or (absence.until is some(end) and end <= @now)
+  @absences.latest_of(person) is not some(absence)
+    or (absence.until is some(end) and @absences.company.schedule_of(person).last_stop(end) <= @now)
 }
 
 spec fn Desks.can_take(self, chain: Chain, step: Step, person: PersonId) -> Bool {

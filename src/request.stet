@@ -84,7 +84,7 @@ pub type Request {
 pub fn Request.new(take company: Frozen<Company>, requester: PersonId, now: Moment) -> Request
     fails Refusal {
   if not company.has_person(requester) { fail Refusal.unknown_person }
-  Request { company, requester, desks: Desks(now) }
+  Request { company, requester, desks: Desks(company, now) }
 }
 
 pub spec fn Request.absence_of(self, person: PersonId) -> Absence? {

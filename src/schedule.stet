@@ -61,6 +61,8 @@ pub fn Schedule.off_until(self, now: Moment) -> Moment? {
 
 // Returns the first moment with no working time left before `end`.
 pub fn Schedule.last_stop(self, end: Moment) -> Moment {
+  if self is :round_the_clock { return end }
+
   // An absence may end thousands of years ahead, so this looks back from there.
   var reach = 24h
   loop {

@@ -5,6 +5,7 @@ import json
 import time
 import ./absences { Absence }
 import ./calendar { Calendar }
+import ./chain { Signer }
 import ./company { Category, Company, PersonId, Policy }
 import ./desks { Desk, Waiting }
 import ./history { Event, History, Report, replay }
@@ -100,4 +101,73 @@ test "someone with no calendar works round the clock, beside those who have one"
   sent = on("03-06", "16:30")
   report = report_of([submit(sent, "software")], sent, Policy { ..offices(), calendar: none })
   expect report.waiting.map(each => each.due) == [on("03-07", "08:30"), on("03-10", "18:30")]
+}
+
+fn trail(waiting: Waiting) -> List<Text> {
+  waiting.trail.map(desk => "{desk.person} {desk.reason.name}")
+}
+
+test "someone counts as back once none of their working time is left in their absence" {
+  events = [mia_leaves(until: on("03-09", "09:00")), submit(on("03-06", "17:00"))]
+  waiting = waiting_at(events, on("03-07", "12:00"))
+  expect waiting.approver.person == "mia" and not waiting.is_away
+  expect waiting.due == on("03-10", "17:00") and trail(waiting) == ["mia opened"]
+}
+
+test "with a minute of it left, at either end, they're still away" {
+  (sent, until) = each(("16:59", "09:00"), ("17:00", "09:01"))
+  events = [mia_leaves(until: on("03-09", until)), submit(on("03-06", sent))]
+  waiting = waiting_at(events, on("03-07", "12:00"))
+  expect waiting.approver.person == "dan" and waiting.due == on("03-10", sent)
+  expect trail(waiting) == ["mia opened", "dan unattended"]
+}
+
+test "once they count as back a step waits on them, but their delegate may sign until the end" {
+  until = on("03-09", "09:00")
+  events: List<Event> = [mia_leaves("tess", until), submit(on("03-06", "15:00"))]
+  for_mia = Signer { person: "tess", on_behalf_of: "mia" }
+  before = waiting_at(events, on("03-06", "16:00"))
+  expect before.approver == for_mia and before.due == on("03-10", "15:00")
+
+  report = report_of(events, on("03-06", "17:00"))
+  expect report.waiting[0].approver == Signer { person: "mia" }
+  expect report.waiting[0].due == before.due
+  offers = report.actions.filter(open => open.action == :approve)
+  expect offers.map(open => Signer { person: open.person, on_behalf_of: open.on_behalf_of })
+    == [Signer { person: "mia" }, for_mia]
+
+  saturday = on("03-07", "12:00")
+  signed = report_of(events + [Event(saturday, "tess", approve)], saturday)
+  expect signed.status == :approved and signed.signatures[0].signer == for_mia
+  expect report_of(events, until).actions.all(open => open.person != "tess")
+}
+
+test "an absence for the weekend costs nobody a step, and one with no end still does" {
+  closing = on("03-06", "17:00")
+  (until, person): (Moment?, Text) = each((on("03-09", "09:00"), "mia"), (none, "dan"))
+  events = [submit(on("03-06", "16:00")), Event(closing, "mia", :away(Absence { until }))]
+  expect waiting_at(events, closing).approver.person == person
+}
+
+test "a step with nowhere to go moves up as soon as a manager counts as back" {
+  events = [
+    mia_leaves(),
+    Event(on("03-02", "08:00"), "cleo", :away(Absence {})),
+    Event(on("03-02", "08:00"), "dan", :away(Absence { until: on("03-09", "09:00") })),
+    submit(on("03-02", "09:00")),
+  ]
+  expect waiting_at(events, on("03-06", "16:59")).is_away
+
+  waiting = waiting_at(events, on("03-07", "12:00"))
+  expect waiting.approver.person == "dan" and waiting.since == on("03-06", "17:00")
+}
+
+test "a delegate counts as back by their own calendar, and can then be waited on" {
+  events = [
+    mia_leaves("tess"),
+    Event(on("03-02", "08:00"), "tess", :away(Absence { until: on("03-09", "13:00") })),
+  ]
+  (sent, person) = each(("21:59", "dan"), ("22:00", "tess"))
+  expect waiting_at(events + [submit(on("03-06", sent))], on("03-07", "12:00")).approver.person
+    == person
 }
