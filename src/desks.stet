@@ -25,8 +25,9 @@ pub data Waiting {
   approver: Signer,
   since: Moment,
   due: Moment,
-  is_overdue: Bool,  // It stays here only because nobody else above can take it.
-  is_away: Bool,     // Nobody can stand in for the approver.
+  is_overdue: Bool,           // It stays here only because nobody else above can take it.
+  is_away: Bool,              // Nobody can stand in for the approver.
+  off_until: Moment? = none,  // When the approver next works, if they're off and not away.
   trail: List<Desk>,
 }
 
@@ -543,6 +544,10 @@ fn Desks.waiting_on(self, chain: Chain, step: Step, trail: Trail) -> Waiting {
     due: due(chain, desk),
     is_overdue: not @is_in_time(chain, desk),
     is_away: attendant is none,
+    off_until: match attendant {
+      some(signer) => chain.company.schedule_of(signer.person).off_until(@now)
+      none => none
+    },
     trail,
   }
 }

@@ -10,10 +10,16 @@ import ./request { OpenAction, Rejection }
 
 type Row = List<Text>
 
-// RFC 3339 has no year after 9999, so a later deadline is clamped, as it is in the text.
+// RFC 3339 has no year after 9999, so a later time is clamped, as it is in the text.
+fn printable(moment: Moment) -> Moment { time.Timestamp.of(moment).moment() }
+
 pub fn report_json(report: Report) -> Text {
-  waiting =
-    report.waiting.map(each => Waiting { ..each, due: time.Timestamp.of(each.due).moment() })
+  waiting = report.waiting.map(each => Waiting {
+    ..each,
+    due: printable(each.due),
+    off_until: each.off_until.map(printable),
+  })
+
   json.pretty(json.encode(Report { ..report, waiting })) + "\n"
 }
 
@@ -66,6 +72,7 @@ fn rejection_row(rejection: Rejection) -> Row {
 fn waiting_row(waiting: Waiting) -> Row {
   var remarks: List<Text> = ["due {time_text(waiting.due)}"]
   if waiting.is_overdue { remarks.push("overdue") }
+  if waiting.off_until is some(start) { remarks.push("off until {time_text(start)}") }
   if waiting.is_away { remarks.push("away with no stand-in") }
   for index in 1..waiting.trail.size {
     remarks.push("left {waiting.trail[index - 1].person} as {waiting.trail[index].reason.name}")

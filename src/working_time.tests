@@ -9,6 +9,7 @@ import ./chain { Signer }
 import ./company { Category, Company, PersonId, Policy }
 import ./desks { Desk, Waiting }
 import ./history { Event, History, Report, replay }
+import ./report_text { report_json, report_text }
 import ./request { Action, Decision }
 import ./steps { Purchase }
 
@@ -49,6 +50,10 @@ test "a weekend isn't counted, and someone who's off keeps their step and may si
   saturday = on("03-07", "12:00")
   waiting = waiting_at(events, saturday)
   expect waiting.approver.person == "mia" and waiting.due == on("03-10", "16:00")
+  expect report_text(report_of(events, saturday))
+    .contains("  due 2026-03-10T16:00:00Z, off until 2026-03-09T09:00:00Z\n")
+  expect report_json(report_of(events, saturday))
+    .contains(`"off_until": "2026-03-09T09:00:00.000Z"`)
   expect report_of(events + [Event(saturday, "mia", approve)], saturday).status == :approved
 }
 
@@ -57,9 +62,11 @@ test "a deadline may be closing time, and the step goes up then to someone who's
   closing = on("03-06", "17:00")
   before = waiting_at(events, closing - each(1s, 1us))
   expect before.approver.person == "mia" and before.due == closing and not before.is_overdue
+  expect not report_json(report_of(events, closing - 1s)).contains("off_until")
 
   after = waiting_at(events, closing)
   expect after.approver.person == "dan" and after.due == on("03-10", "17:00")
+  expect after.off_until == on("03-09", "09:00")
   expect after.trail == [
     Desk { person: "mia", since: on("03-05", "09:00"), reason: :opened },
     Desk { person: "dan", since: closing, reason: :overdue },
@@ -89,12 +96,13 @@ test "each desk counts by its own calendar" {
     ("manager:mia", "dan", on("03-10", "16:30"), on("03-12", "16:30")),
     ("review:sam", "gil", on("03-10", "18:30"), on("03-12", "17:00")),
   ]
+  expect waiting.all(each => each.off_until == on("03-11", "09:00"))
 }
 
-test "a delegate has the deadline of the person whose desk it is" {
+test "a delegate has the deadline of the person whose desk it is, and their own time off" {
   waiting = waiting_at([mia_leaves("tess"), submit(on("03-02", "09:00"))], on("03-02", "10:00"))
   expect waiting.approver.person == "tess" and waiting.approver.on_behalf_of == "mia"
-  expect waiting.due == on("03-03", "17:00")
+  expect waiting.due == on("03-03", "17:00") and waiting.off_until == on("03-02", "14:00")
 }
 
 test "someone with no calendar works round the clock, beside those who have one" {
@@ -131,7 +139,7 @@ test "once they count as back a step waits on them, but their delegate may sign 
 
   report = report_of(events, on("03-06", "17:00"))
   expect report.waiting[0].approver == Signer { person: "mia" }
-  expect report.waiting[0].due == before.due
+  expect report.waiting[0].due == before.due and report.waiting[0].off_until == until
   offers = report.actions.filter(open => open.action == :approve)
   expect offers.map(open => Signer { person: open.person, on_behalf_of: open.on_behalf_of })
     == [Signer { person: "mia" }, for_mia]
@@ -158,6 +166,9 @@ test "a step with nowhere to go moves up as soon as a manager counts as back" {
   ]
   expect waiting_at(events, on("03-06", "16:59")).is_away
 
+  // Someone who's marked away isn't also shown as off.
+  expect waiting_at(events, on("03-05", "20:00")).off_until is none
+
   waiting = waiting_at(events, on("03-07", "12:00"))
   expect waiting.approver.person == "dan" and waiting.since == on("03-06", "17:00")
 }
@@ -170,4 +181,19 @@ test "a delegate counts as back by their own calendar, and can then be waited on
   (sent, person) = each(("21:59", "dan"), ("22:00", "tess"))
   expect waiting_at(events + [submit(on("03-06", sent))], on("03-07", "12:00")).approver.person
     == person
+}
+
+test "in the text, time off comes after the deadline and overdue, and before the trail" {
+  expect report_text(report_of([submit(on("03-02", "09:00"))], on("03-14", "12:00"))).contains(
+    "due 2026-03-09T17:00:00Z, overdue, off until 2026-03-16T09:00:00Z, left mia as overdue"
+  )
+}
+
+test "time off that lasts past the year 9999 is printed as the end of that year" {
+  evening = time.parse("9999-12-31T18:00:00Z") else panic("that's a time")
+  report = report_of([submit(evening)], evening)
+  end = "9999-12-31T23:59:59.999999"
+  expect report_json(report).contains("\"off_until\": \"{end}Z\"")
+  expect report_json(report).contains("\"due\": \"{end}Z\"")
+  expect report_text(report).count(end) == 2
 }
