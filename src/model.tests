@@ -1,6 +1,8 @@
 // A slow model of the rules in README.md and NOTES.md, which shares only data types with the
 // library. It keeps one record for each step, and lets time pass an hour at a time.
 import random
+import tzdata
+import zone { Zone }
 import ./absences { Absence }
 import ./chain { CancelReason, Cancellation, Signature, Signer }
 import ./company { Company, PersonId, Policy }
@@ -9,7 +11,7 @@ import ./fixtures { hour }
 import ./history { Event, History, RefusedEvent, Report, replay }
 import ./random_cases {
   everyone, random_event, random_haggle, random_handover, random_policy, random_requester,
-  random_trip, random_wait,
+  random_start, random_trip, random_wait, weekdays, with_random_calendars,
 }
 import ./request { Amendment, Decision, OpenAction, Refusal, Rejection, Request, Status, Verb }
 import ./steps { Purchase, Step }
@@ -24,6 +26,7 @@ data Slot {
 
 data Model {
   policy: Policy,
+  zones: Map<Text, Zone>,  // Each calendar's.
   requester: PersonId,
   now: Int = 0,
   purchase: Purchase? = none,
@@ -54,7 +57,33 @@ fn Model.has_signed(self, id: PersonId) -> Bool {
 
 fn Model.is_filled(self, slot: Slot) -> Bool { @signatures.any(each => each.step == slot.step) }
 
-fn Model.due(self, desk: Desk) -> Moment { desk.since + 1h * @policy.timeout_hours }
+// Whether the person works in the hour that starts then.
+fn Model.works(self, id: PersonId, at: Moment) -> Bool {
+  own = @policy.people.first_where(person => person.id == id)?.calendar
+  name = (own else @policy.calendar) else return true
+  calendar = @policy.calendars[name]
+  shown = @zones[name].to_local(at)
+  spans = calendar.hours.get(weekdays[shown.date.weekday() - 1]) else return false
+  clock = "{shown.time.hour.zero_pad(2)}:00"
+  not calendar.holidays.has("{shown.date}") and spans.any(span => span[..5] <= clock < span[6..])
+}
+
+fn Model.next_work(self, id: PersonId, from: Moment) -> Moment {
+  var at = from
+  while not @works(id, at) { at += 1h }
+  at
+}
+
+fn Model.due(self, desk: Desk) -> Moment {
+  var at = desk.since
+  for _ in 0..@policy.timeout_hours { at = @next_work(desk.person, at) + 1h }
+  at
+}
+
+fn Model.is_away(self, id: PersonId) -> Bool {
+  @away.get(id) is some(absence)
+    and (absence.until is not some(end) or @next_work(id, hour(@now)) < end)
+}
 
 fn Model.is_free(self, id: PersonId, step: Step) -> Bool {
   id != @requester
@@ -75,9 +104,9 @@ fn Model.delegate_at(self, id: PersonId, slot: Slot) -> Signer? {
 }
 
 fn Model.present_at(self, id: PersonId, slot: Slot) -> Signer? {
-  if @may_hold(id, slot.step) and not @away.has(id) { return Signer { person: id } }
+  if @may_hold(id, slot.step) and not @is_away(id) { return Signer { person: id } }
   signer = try @delegate_at(id, slot)
-  if @away.has(signer.person) { none } else { signer }
+  if @is_away(signer.person) { none } else { signer }
 }
 
 fn Model.present_above(self, id: PersonId, slot: Slot) -> List<Signer> {
@@ -317,13 +346,16 @@ fn Model.waiting(self, slot: Slot) -> Waiting? {
   first = try slot.desks.first()
   desk = slot.desks.last_where(each => @present_at(each.person, slot) is not none) else first
   approver = @present_at(desk.person, slot) else Signer { person: desk.person }
+  is_away = @is_away(approver.person)
+  next_work = @next_work(approver.person, hour(@now))
   Waiting {
     step: slot.step,
     approver,
     since: desk.since,
     due: @due(desk),
     is_overdue: hour(@now) >= @due(desk),
-    is_away: @away.has(approver.person),
+    is_away,
+    off_until: if is_away or next_work == hour(@now) { none } else { next_work },
     trail: slot.desks,
   }
 }
@@ -375,12 +407,21 @@ fn in_order_of_person(report: Report) -> Report {
 // What a history has most of.
 type Theme = anything | trips | haggling | handovers
 
-fn expect_agreement(seed: u64, theme: Theme) {
-  var rng = random.new(seed)
-  policy = random_policy(edit rng)
+fn expect_agreement(seed: u64, theme: Theme, has_calendars: Bool = false) {
+  var rng = random.new(seed), now = 0
+  var policy = random_policy(edit rng)
+  if has_calendars {
+    now = random_start(edit rng)
+    policy = with_random_calendars(edit rng, policy, now)
+  }
+
+  zones = Map.of_pairs(policy.calendars.map((name, calendar) => {
+    (name, tzdata.load(calendar.zone) else panic("it's a zone"))
+  }))
+
   company = Frozen.of(Company(policy))
   var history = History { requester: random_requester(edit rng), events: [] }
-  var model = Model { policy, requester: history.requester }
+  var model = Model { policy, zones, requester: history.requester, now }
   var request = Request(company, history.requester, hour(0))  // This only guides the generator.
   var refused = List<RefusedEvent>(), approvals = 0
 
@@ -426,4 +467,8 @@ test "it also agrees when the amount keeps changing" (seed: u64) {
 
 test "it also agrees when many people share a delegate" (seed: u64) {
   expect_agreement(seed, :handovers)
+}
+
+test "it also agrees when people have calendars" (seed: u64) {
+  expect_agreement(seed, each(Theme.all), has_calendars: true)
 }

@@ -1,20 +1,24 @@
 // Checks, after each event of a random history, what the library promises beyond its claims.
 import random
 import ./absences { Absence }
-import ./company { Company, PersonId }
+import ./calendar { Calendar }
+import ./company { Company, PersonId, Policy }
 import ./desks { Waiting }
 import ./fixtures { hour }
 import ./history { History, Report, replay }
 import ./random_cases {
   amounts, everyone, random_event, random_haggle, random_handover, random_policy, random_requester,
-  random_trip, random_wait,
+  random_trip, random_wait, weekdays, with_random_calendars,
 }
 import ./request { Action, Amendment, Decision, Refusal, Request, Verb }
 import ./steps { Purchase, Step }
 
+// Each history is tried in a company with no calendars, and in one that has some.
 fn after_each_event(seed: u64, inspect: fn(Request, Moment)) {
   var rng = random.new(seed), now = 0
-  company = Frozen.of(Company(random_policy(edit rng)))
+  var policy = random_policy(edit rng)
+  if each(false, true) { policy = with_random_calendars(edit rng, policy, now) }
+  company = Frozen.of(Company(policy))
   var request = Request(company, random_requester(edit rng), hour(0)) catch _ { panic("listed") }
   for _ in 0..40 {
     now += random_wait(edit rng)
@@ -200,5 +204,63 @@ test "nobody gets more time for a step by sitting on it, or by standing in highe
     others = request.waiting().filter(each => each.trail.all(desk => desk.person != event.by))
     request.apply(event.by, event.action.value, event.at) catch Refusal.own_delegate {}
     expect_same_deadlines(others, request.waiting())
+  }
+}
+
+// Working time starts and stops on the hour here.
+fn hours_worked(company: Company, person: PersonId, from: Moment, to: Moment) -> Int {
+  List
+    .filled_by((to - from) / 1h, count => from + 1h * count)
+    .count(at => company.schedule_of(person).off_until(at) is none)
+}
+
+test "no step is overdue, or leaves a desk as overdue, before the full working time" (seed: u64) {
+  after_each_event(seed, (request, now) => {
+    company = request.company.value
+    for waiting in request.waiting() {
+      worked = hours_worked(company, waiting.approver.principal(), waiting.since, now)
+      expect waiting.is_overdue == (1h * worked >= company.timeout)
+      for index in 1..waiting.trail.size {
+        (left, next) = (waiting.trail[index - 1], waiting.trail[index])
+        expect next.reason != :overdue
+          or 1h * hours_worked(company, left.person, left.since, next.since) >= company.timeout
+      }
+    }
+  })
+}
+
+test "an absence that ends by someone's next working moment moves no step" (seed: u64) {
+  var rng = random.new(seed)
+  after_each_event(seed, (request, now) => {
+    for index, person in everyone {
+      start = request.company.schedule_of(person).off_until(now) else continue
+      absence = Absence { delegate: everyone.get(index + 1), until: start - 20m * rng.below(3) }
+      var absent = copy request, present = copy request
+      absent.apply(person, :away(absence), now)
+      present.apply(person, :back, now)
+      for later in [now, start, start + 5h] {
+        absent.advance_to(later)
+        present.advance_to(later)
+        expect absent.waiting() == present.waiting()
+      }
+    }
+  })
+}
+
+test "working every hour of the week is the same as having no calendar" (seed: u64) {
+  var rng = random.new(seed), now = 0
+  policy = random_policy(edit rng)
+  hours = Map<Text, List<Text>>.of(weekdays, weekday => (weekday, ["00:00-24:00"]))
+  calendars = Map<Text, Calendar>.of_pairs([("all", Calendar { zone: "Asia/Kathmandu", hours })])
+  plain = Frozen.of(Company(policy))
+  tireless = Frozen.of(Company(Policy { ..policy, calendars, calendar: "all" }))
+  var history = History { requester: random_requester(edit rng), events: [] }
+  var request = Request(plain, history.requester, hour(0))
+  for _ in 0..40 {
+    event = random_event(edit rng, request, now)
+    request.apply(event.by, event.action.value, event.at) catch _ {}
+    history.events.push(event)
+    now += random_wait(edit rng)
+    expect replay(tireless, history, hour(now)) == replay(plain, history, hour(now))
   }
 }

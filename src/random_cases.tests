@@ -1,7 +1,9 @@
 // Makes small companies and busy histories, in which people's roles often collide. Everything
 // happens on the hour.
 import random { Rng }
+import time
 import ./absences { Absence }
+import ./calendar { Calendar }
 import ./chain { CancelReason }
 import ./company { Category, Company, Person, PersonId, Policy }
 import ./desks { Arrival, StepState }
@@ -43,6 +45,44 @@ pub fn random_policy(edit rng: Rng) -> Policy {
   }
 
   Policy { people, categories: reviewers, timeout_hours: 1 + rng.below(6) }
+}
+
+pub const weekdays: List<Text> = ["mon", "tue", "wed", "thu", "fri", "sat", "sun"]
+
+// A day or so before the clocks change in New York or in London, in spring or autumn 2026.
+pub fn random_start(edit rng: Rng) -> Int {
+  24 * pick(edit rng, [20_519, 20_540, 20_750, 20_757]) + rng.below(24)
+}
+
+// Short spans and short breaks, so that a history meets many. Its holidays are near hour `start`.
+fn random_calendar(edit rng: Rng, start: Int) -> Calendar {
+  var hours = Map<Text, List<Text>>()
+  for weekday in weekdays {
+    var spans = List<Text>(), from = rng.below(3)
+    while from < 24 {
+      to = min(from + 1 + rng.below(4), 24)
+      spans.push("{from.zero_pad(2)}:00-{to.zero_pad(2)}:00")
+      from = to + rng.below(7)
+    }
+
+    rng.shuffle(edit spans)
+    if hours.is_empty() or rng.below(8) > 0 { hours[weekday] = spans }
+  }
+
+  Calendar {
+    zone: pick(edit rng, ["America/New_York", "Europe/London", "Asia/Tokyo"]),
+    hours,
+    holidays: List.filled_by(rng.below(2), _ => "{time.date(hour(start + rng.below(96)))}"),
+  }
+}
+
+// Some people have a calendar of their own, and some companies have none for the rest.
+pub fn with_random_calendars(edit rng: Rng, take policy: Policy, start: Int) -> Policy {
+  names: List<Text> = ["x", "y", "z"]
+  for name in names { policy.calendars[name] = random_calendar(edit rng, start) }
+  for edit person in policy.people { person.calendar = names.get(rng.below(6)) }
+  policy.calendar = names.get(rng.below(4))
+  policy
 }
 
 pub fn random_requester(edit rng: Rng) -> PersonId {
