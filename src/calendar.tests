@@ -1,5 +1,3 @@
-import ./schedule { last_moment }
-
 fn mondays(take spans: List<Text>) -> Calendar {
   Calendar { zone: "UTC", hours: Map.of_pairs([("mon", spans)]) }
 }
@@ -14,7 +12,7 @@ test "spans may touch, come in any order and end at 24:00, so a night shift is t
   ])
   schedule = Calendar { zone: "Asia/Tokyo", hours }.schedule()
   expect schedule.off_until(utc("2026-03-02T00:00")) == utc("2026-03-08T13:00")
-  expect schedule.time_after(utc("2026-03-02T00:00"), 8h, last_moment) == utc("2026-03-08T21:00")
+  expect schedule.time_after(utc("2026-03-02T00:00"), 8h) == utc("2026-03-08T21:00")
 }
 
 test "holidays may come in any order, twice, or on a day off" {

@@ -5,7 +5,6 @@ import ./absences { Absence, Absences, delegates_to }
 import ./chain { Chain, Signer }
 import ./company { Company, PersonId }
 import ./owners { are_valid_owners, assign_owners, is_valid_owner, owns_another_step }
-import ./schedule { last_moment }
 import ./steps { Step, is_in_line, stays_in_line }
 
 // Why a step came to a desk.
@@ -170,14 +169,14 @@ fn Desks.change_times(self, chain: Chain, step: Step, trail: Trail, limit: Momen
   claim @foresees(result, chain, step, trail)
 
   desk = @current_desk(chain, step, trail)
-  var times: List<Moment> = [due_by(chain, desk, limit)]
+  var times: List<Moment> = [@due_by(chain, desk, limit)]
   var people = trail.map(each => each.person) + chain.company.managers_above(desk.person)
   if desk != latest(trail) {
     people.append(chain.company.managers_above(latest(trail).person))
   }
 
   for index, person in people {
-    invariant times.has(due_by(chain, desk, limit))
+    invariant times.has(@due_by(chain, desk, limit))
     invariant every later: Moment {
       later < @now
         or times.any(time => @now < time <= later)
@@ -197,16 +196,19 @@ fn Desks.current_desk(self, chain: Chain, step: Step, trail: Trail) -> Desk {
   trail.last_where(desk => @attendant(chain, step, trail, desk.person) is not none) else trail[0]
 }
 
-fn due(chain: Chain, desk: Desk) -> Moment { due_by(chain, desk, last_moment) }
+// It goes by the working time of the person whose desk it is, even while their delegate has it.
+fn due(chain: Chain, desk: Desk) -> Moment {
+  chain.company.schedule_of(desk.person).time_after(desk.since, chain.company.timeout)
+}
 
-// Returns the deadline, or `limit` if that's sooner. It goes by the working time of the person
-// whose desk it is, even while their delegate has the step.
-fn due_by(chain: Chain, desk: Desk, limit: Moment) -> Moment {
-  chain.company.schedule_of(desk.person).time_after(desk.since, chain.company.timeout, limit)
+// Returns the deadline, or now if it has passed, or `limit` if that's sooner. It's cheaper to find.
+fn Desks.due_by(self, chain: Chain, desk: Desk, limit: Moment) -> Moment {
+  schedule = chain.company.schedule_of(desk.person)
+  schedule.time_after(desk.since, chain.company.timeout, earliest: @now, latest: limit)
 }
 
 fn Desks.is_in_time(self, chain: Chain, desk: Desk) -> Bool {
-  @now < due_by(chain, desk, @now + 1us)
+  @now < @due_by(chain, desk, @now + 1us)
 }
 
 spec fn Desks.is_there(self, person: PersonId) -> Bool {

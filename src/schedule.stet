@@ -2,8 +2,8 @@
 import zone { Zone }
 import ./timetable { Reading, Timetable }
 
-pub const first_moment = Moment.epoch() - 1us * Int.max_value()
-pub const last_moment = Moment.epoch() + 1us * Int.max_value()
+const first_moment = Moment.epoch() - 1us * Int.max_value()
+const last_moment = Moment.epoch() + 1us * Int.max_value()
 
 pub type Schedule = round_the_clock | local(Zone, Timetable)
 
@@ -17,27 +17,34 @@ fn stretch_from(clocks: Zone, start: Moment, limit: Moment) -> Stretch {
   Stretch { end, first: start.micros() + offset, last: end.micros() + offset }
 }
 
-// Returns the first moment when they've worked this long, or `limit` if that's sooner. It takes a
-// step for each change of the clocks, so a near limit keeps a far deadline cheap.
-pub fn Schedule.time_after(self, since: Moment, amount: Duration, limit: Moment) -> Moment {
-  require amount > 0s
+// Returns the first moment when they've worked this long, or the nearer of the two bounds if it's
+// outside them. Close bounds save finding a time that's long past, or centuries ahead.
+pub fn Schedule.time_after(
+  self,
+  since: Moment,
+  amount: Duration,
+  earliest: Moment = first_moment,
+  latest: Moment = last_moment,
+) -> Moment {
+  require amount > 0s and earliest <= latest
 
-  :local(clocks, timetable) = self else return min(since + amount, limit)
-  if limit <= since + amount { return limit }
+  if latest <= since + amount { return latest }
+  :local(clocks, timetable) = self else return max(since + amount, earliest)
 
   var start = since, left = amount.micros()
-  while start < limit {
-    stretch = stretch_from(clocks, start, limit)
+  while start < latest {
+    stretch = stretch_from(clocks, start, if start < earliest { earliest } else { latest })
     goal = timetable.total_at(stretch.first) + left
     left = goal - timetable.total_at(stretch.last)
     if left <= 0 {
+      if start < earliest { return earliest }
       return start + 1us * (timetable.reading_at(goal, stretch.first, stretch.last) - stretch.first)
     }
 
     start = stretch.end
   }
 
-  limit
+  latest
 }
 
 fn Schedule.time_between(self, from: Moment, to: Moment) -> Duration {
@@ -55,7 +62,7 @@ fn Schedule.time_between(self, from: Moment, to: Moment) -> Duration {
 
 // If they aren't working now, returns the next moment that they do.
 pub fn Schedule.off_until(self, now: Moment) -> Moment? {
-  start = @time_after(now, 1us, last_moment) - 1us
+  start = @time_after(now, 1us) - 1us
   if start > now { start } else { none }
 }
 
@@ -68,7 +75,7 @@ pub fn Schedule.last_stop(self, end: Moment) -> Moment {
   loop {
     start = end - reach
     worked = @time_between(start, end)
-    if worked > 0s { return @time_after(start, worked, end) }
+    if worked > 0s { return @time_after(start, worked) }
     if start == first_moment { return start }
     reach = reach * 2
   }

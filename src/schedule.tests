@@ -25,7 +25,7 @@ test "a span isn't worked when the clocks skip it, and is worked twice when they
   early = daily("Europe/London", [6], 70, 90)
   expect early.off_until(utc("2026-03-28T00:00")) == utc("2026-04-05T00:10")
   expect early.off_until(utc("2026-10-25T00:30")) == utc("2026-10-25T01:10")
-  expect early.time_after(utc("2026-10-24T00:00"), 40m, last_moment) == utc("2026-10-25T01:30")
+  expect early.time_after(utc("2026-10-24T00:00"), 40m) == utc("2026-10-25T01:30")
   expect early.last_stop(utc("2026-10-25T01:10")) == utc("2026-10-25T00:30")
 }
 
@@ -35,17 +35,17 @@ test "a span includes its start but not its end, to the microsecond" {
   opening = utc("2026-03-09T09:00")
   expect office.off_until(closing - 1us) is none and office.off_until(opening) is none
   expect office.off_until(closing) == opening and office.off_until(opening - 1us) == opening
-  expect office.time_after(closing - 1h, 1h, last_moment) == closing
-  expect office.time_after(closing - 1h + 1us, 1h, last_moment) == opening + 1us
+  expect office.time_after(closing - 1h, 1h) == closing
+  expect office.time_after(closing - 1h + 1us, 1h) == opening + 1us
   expect office.last_stop(opening) == closing and office.last_stop(opening + 1us) == opening + 1us
 }
 
 test "any time and any timeout have an answer, even for one minute a week" {
   rare = daily("America/New_York", [0], 540, 541)
-  expect rare.time_after(utc("2026-03-02T00:00"), 48h, last_moment) == utc("2081-05-05T13:01")
+  expect rare.time_after(utc("2026-03-02T00:00"), 48h) == utc("2081-05-05T13:01")
 
   since = each(first_moment, Moment.epoch(), last_moment - 1h, last_moment)
-  expect rare.time_after(since, 1h * each(100_000, Int.max_value()), last_moment) == last_moment
+  expect rare.time_after(since, 1h * each(100_000, Int.max_value())) == last_moment
   expect since - 168h <= rare.last_stop(since) <= since
 }
 
@@ -103,8 +103,10 @@ test "it agrees with looking at the local clock every minute" (seed: u64) {
   for _ in 0..min(worked.size, 20) {
     count = rng.below(worked.size)
     moment = minutes[rng.below(minutes.size)]
-    expect schedule.time_after(since, 1m * (count + 1), last_moment) == worked[count] + 1m
-    expect schedule.time_after(since, 1m * (count + 1), moment) == min(worked[count] + 1m, moment)
+    expect schedule.time_after(since, 1m * (count + 1)) == worked[count] + 1m
+    latest = moment + 1m * rng.below(2000)
+    expect schedule.time_after(since, 1m * (count + 1), moment, latest)
+      == max(moment, min(worked[count] + 1m, latest))
     if worked.first_where(each => each >= moment) is some(next) {
       expect schedule.off_until(moment) == if next == moment { none } else { next }
     }

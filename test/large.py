@@ -13,9 +13,10 @@ def event(minute, by, kind, **fields):
     return {"at": (START + timedelta(minutes=minute)).isoformat(), "by": by, "type": kind, **fields}
 
 
-def replay(name, people, reviewers, events):
+def replay(name, people, reviewers, events, **more):
+    policy = {"people": people, "categories": {"it": reviewers}, "timeout_hours": 48, **more}
     with open("company.json", "w") as file:
-        json.dump({"people": people, "categories": {"it": reviewers}, "timeout_hours": 48}, file)
+        json.dump(policy, file)
     history = json.dumps({"requester": people[-1]["id"], "events": events})
     command = [os.environ["PROGRAM"], "company.json", "-", "--json", "--at", "2099-01-01T00:00:00Z"]
 
@@ -44,6 +45,30 @@ def long_history():
     assert len(report["cancellations"]) == 33_333 and len(report["waiting"]) == 11
 
 
+def with_calendars(name, hours, timeout_hours):
+    """An event every hour for 11 years, in 1,000 calendars that each have 300 holidays."""
+    zones = ["Europe/London", "America/New_York", "Australia/Lord_Howe", "Asia/Kolkata"]
+    calendars = {
+        f"c{n}": {
+            "zone": zones[n % 4],
+            "hours": hours,
+            "holidays": [f"{START + timedelta(days=n % 13 + 13 * k):%F}" for k in range(300)],
+        }
+        for n in range(1000)
+    }
+    people = [{**each, "calendar": f"c{n % 1000}"} for n, each in enumerate(company(100_000, 4))]
+    events = [event(0, "p99999", "submit", amount=1, category="it")]
+    for n in range(1, 33_334):
+        events.append(event(n * 180, "p24999", "approve"))
+        events.append(event(n * 180 + 60, "p99999", "edit", amount=n + 1))
+        events.append(event(n * 180 + 120, f"p{n + 50_000}", "away", until="9999-12-31T00:00:00Z"))
+
+    reviewers = [f"p{n}" for n in range(30_000, 30_010)]
+    report = replay(name, people, reviewers, events, calendars=calendars, timeout_hours=timeout_hours)
+    assert len(report["cancellations"]) == 33_333 and len(report["waiting"]) == 11
+    return [waiting["is_overdue"] for waiting in report["waiting"]]
+
+
 def deep_line():
     events = [event(0, "p500", "submit", amount=1, category="it")]
     events += [event(n * 3000, f"p{500 - n}", "approve") for n in range(1, 501)]
@@ -59,6 +84,14 @@ def many_reviews():
     assert len(report["signatures"]) == 200 and len(report["waiting"]) == 1
 
 
+OFFICE = {day: ["09:00-12:00", "13:00-17:00"] for day in ["mon", "tue", "wed", "thu", "fri"]}
+
 long_history()
+assert all(with_calendars("the same, with calendars", OFFICE, 48))
+assert not any(with_calendars("and a timeout that never runs out", OFFICE, 10**9))
+
+# Each desk takes about 60 years. The manager's step has nowhere to go, and the reviews go up.
+RARE = {"mon": ["09:00-09:01"]}
+assert with_calendars("and one minute of work a week", RARE, 48) == [True] + [False] * 10
 deep_line()
 many_reviews()
