@@ -1,5 +1,6 @@
 // Who is away, and who stands in for them.
 import ./company { Company, PersonId }
+import ./schedule { none_left_after }
 
 // An absence lasts until `until`, or if that's none, until the person says that they're back.
 pub data Absence { delegate: PersonId? = none, until: Moment? = none }
@@ -16,6 +17,14 @@ pub spec fn delegates_to(absence: Absence?, delegate: PersonId, at: Moment) -> B
 data Leave { absence: Absence, back: Moment? }
 
 pub type Absences { pub readonly company: Frozen<Company>, latest: Map<PersonId, Leave> = Map() }
+  claim every person, leave in @latest {
+    match leave.absence.until {
+      some(end) => leave.back is some(back) and @company.schedule_of(person).is_last_stop(back, end)
+      none => leave.back is none
+    }
+  }
+
+  claim every method { identical(@company, old @company) }
 
 pub fn Absences.new(take company: Frozen<Company>) -> Absences { Absences { company } }
 
@@ -43,7 +52,21 @@ fn Absences.current(self, person: PersonId, now: Moment) -> read Leave? {
   if leave.absence.until is some(end) and end <= now { none } else { leave }
 }
 
+// Whether the person has no absence, or one that has none of their working time left in it.
+pub spec fn Absences.is_there(self, person: PersonId, now: Moment) -> Bool {
+  @latest_of(person) is not some(absence)
+    or (absence.until is some(end) and @company.schedule_of(person).worked(now, end) == 0)
+}
+
 pub fn Absences.is_away(self, person: PersonId, now: Moment) -> Bool {
+  claim result == not @is_there(person, now)
+
+  proof if @latest.get(person) is some(leave)
+      and leave.back is some(back)
+      and leave.absence.until is some(end) {
+    none_left_after(@company.schedule_of(person), back, end, now)
+  }
+
   @latest.get(person) is some(leave) and (leave.back is not some(back) or now < back)
 }
 

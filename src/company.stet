@@ -112,6 +112,14 @@ pub fn Company.new(policy: Policy) -> Company fails PolicyError {
 
   claim if succeeds { result.timeout == 1h * policy.timeout_hours }
 
+  // Someone with no calendar, in a company that has none for everyone, works round the clock.
+  claim if succeeds and policy.calendar is none {
+    every id: PersonId {
+      result.schedule_of(id) is :round_the_clock
+        or policy.people.any(person => person.id == id and person.calendar is not none)
+    }
+  }
+
   var people = Map<PersonId, Person>()
   for index, person in policy.people {
     invariant every listed in policy.people[..index] { people.get(listed.id) == listed }
@@ -136,6 +144,13 @@ pub fn Company.new(policy: Policy) -> Company fails PolicyError {
 type Schedules { own: Map<PersonId, Frozen<Schedule>>, usual: Frozen<Schedule> }
 
 fn read_schedules(policy: Policy) -> Schedules {
+  claim if succeeds and policy.calendar is none { result.usual.value is :round_the_clock }
+  claim if succeeds {
+    every id, _ in result.own {
+      policy.people.any(person => person.id == id and person.calendar is not none)
+    }
+  }
+
   var named = Map<Text, Frozen<Schedule>>()
   for name, calendar in policy.calendars {
     schedule = calendar.schedule() catch problem { fail PolicyError.bad_calendar(name, problem) }

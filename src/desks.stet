@@ -5,6 +5,7 @@ import ./absences { Absence, Absences, delegates_to }
 import ./chain { Chain, Signer }
 import ./company { Company, PersonId }
 import ./owners { are_valid_owners, assign_owners, is_valid_owner, owns_another_step }
+import ./schedule { deadline_is_first, last_moment }
 import ./steps { Step, is_in_line, stays_in_line }
 
 // Why a step came to a desk.
@@ -40,6 +41,7 @@ pub type Desks {
   pub readonly absences: Absences,
 }
   claim every method except [set_absence] { identical(@absences, old @absences) }
+  claim every method { identical(@absences.company, old @absences.company) }
   claim every method except [advance_to] { @now == old @now }
 
 // What holds between the desks and their chain after every action. With no chain, they're empty.
@@ -81,7 +83,7 @@ spec fn Desks.is_stalled(self, chain: Chain, step: Step, trail: Trail) -> Bool {
 // A step that has only just arrived isn't late, even at the last Moment, where deadlines are
 // clamped.
 spec fn Desks.is_late(self, chain: Chain, person: PersonId, since: Moment) -> Bool {
-  @now >= due(chain, Desk { person, since, reason: :opened }) and @now != since
+  @now >= chain.company.schedule_of(person).deadline(since, chain.company.timeout) and @now != since
 }
 
 pub fn Desks.new(take company: Frozen<Company>, now: Moment) -> Desks {
@@ -141,6 +143,7 @@ proof fn stays_settled(before: Desks, after: Desks, chain: Chain, step: Step, tr
 // A step can move at its deadline, or when someone comes back who has had it or is above it. A
 // deadline that's after `limit` is taken to be then.
 fn Desks.next_change(self, chain: Chain, limit: Moment) -> Moment? {
+  proved require limit > @now or limit == last_moment
   claim if result is some(next) { next > @now }
   claim every time: Moment {
     if @now <= time and (result is not some(next) or time < next) {
@@ -166,6 +169,7 @@ spec fn Desks.foresees(self, times: [Moment], chain: Chain, step: Step, trail: T
 }
 
 fn Desks.change_times(self, chain: Chain, step: Step, trail: Trail, limit: Moment) -> List<Moment> {
+  proved require limit > @now or limit == last_moment
   claim @foresees(result, chain, step, trail)
 
   desk = @current_desk(chain, step, trail)
@@ -197,24 +201,26 @@ fn Desks.current_desk(self, chain: Chain, step: Step, trail: Trail) -> Desk {
 }
 
 // It goes by the working time of the person whose desk it is, even while their delegate has it.
-fn due(chain: Chain, desk: Desk) -> Moment {
-  chain.company.schedule_of(desk.person).time_after(desk.since, chain.company.timeout)
+spec fn due(chain: Chain, desk: Desk) -> Moment {
+  chain.company.schedule_of(desk.person).deadline(desk.since, chain.company.timeout)
 }
 
 // Returns the deadline, or now if it has passed, or `limit` if that's sooner. It's cheaper to find.
 fn Desks.due_by(self, chain: Chain, desk: Desk, limit: Moment) -> Moment {
+  proved require limit >= @now
+  claim result == max(@now, min(due(chain, desk), limit))
+
   schedule = chain.company.schedule_of(desk.person)
   schedule.time_after(desk.since, chain.company.timeout, earliest: @now, latest: limit)
 }
 
 fn Desks.is_in_time(self, chain: Chain, desk: Desk) -> Bool {
+  claim result == (@now < due(chain, desk))
+
   @now < @due_by(chain, desk, @now + 1us)
 }
 
-spec fn Desks.is_there(self, person: PersonId) -> Bool {
-  @absences.latest_of(person) is not some(absence)
-    or (absence.until is some(end) and @absences.company.schedule_of(person).last_stop(end) <= @now)
-}
+spec fn Desks.is_there(self, person: PersonId) -> Bool { @absences.is_there(person, @now) }
 
 spec fn Desks.can_take(self, chain: Chain, step: Step, person: PersonId) -> Bool {
   @is_there(person) and @is_eligible(chain, step, Signer { person })
@@ -543,7 +549,7 @@ fn Desks.waiting_on(self, chain: Chain, step: Step, trail: Trail) -> Waiting {
     step,
     approver: attendant else Signer { person: desk.person },
     since: desk.since,
-    due: due(chain, desk),
+    due: chain.company.schedule_of(desk.person).time_after(desk.since, chain.company.timeout),
     is_overdue: not @is_in_time(chain, desk),
     is_away: attendant is none,
     off_until: match attendant {

@@ -69,6 +69,7 @@ pub type Request {
     chain.requester == @requester and identical(chain.company, @company)
   }
 
+  claim identical(@desks.absences.company, @company)
   claim @company.has_person(@requester)
   claim every person: PersonId {
     @absence_of(person)?.delegate is not some(delegate) or @company.has_person(delegate)

@@ -22,14 +22,65 @@ type Weekly {
   spans: List<Span>,
   totals: List<Int>,  // How much is worked before each span, and last, in the whole week.
 }
+  claim are_apart(@spans)
+  claim @totals.size == @spans.size + 1 and @totals[0] == 0
+  claim every index, span in @spans { @totals[index + 1] == @totals[index] + span.end - span.start }
+
+// Whether the spans are in order, and don't overlap.
+pub spec fn are_apart(spans: [Span]) -> Bool {
+  every later in 0..spans.size {
+    every earlier in 0..later { spans[earlier].end <= spans[later].start }
+  }
+}
+
+pub spec fn is_in_span(spans: [Span], reading: Int) -> Bool {
+  any span in spans {
+    span.start <= (reading + first_weekday).floor_mod(week) < span.end
+  }
+}
 
 fn Weekly.new(take spans: List<Span>) -> Weekly {
+  proved require are_apart(spans)
+  claim result.spans == spans
+
   var totals: List<Int> = [0]
-  for index, span in spans { totals.push(totals[index] + (span.end - span.start)) }
+  for index, span in spans {
+    invariant totals.size == index + 1 and totals[0] == 0
+    invariant every done in 0..index {
+      totals[done + 1] == totals[done] + spans[done].end - spans[done].start
+    }
+
+    totals.push(totals[index] + (span.end - span.start))
+  }
+
   Weekly { spans, totals }
 }
 
+spec fn Weekly.total_in_week(self, time: Int) -> Int {
+  next = @spans.find_where(span => time < span.end) else return @totals[@spans.size]
+  @totals[next] + max(time - @spans[next].start, 0)
+}
+
+spec fn Weekly.total(self, reading: Int) -> Int {
+  opaque
+  (reading + first_weekday).floor_div(week) * @totals[@spans.size]
+    + @total_in_week((reading + first_weekday).floor_mod(week))
+}
+
+proof fn weekly_total_ticks(weekly: Weekly, reading: Int) {
+  claim weekly.total(reading + 1)
+    == weekly.total(reading) + if is_in_span(weekly.spans, reading) { 1 } else { 0 }
+
+  spec time = (reading + first_weekday).floor_mod(week)
+  prove weekly.total_in_week(time + 1)
+    == weekly.total_in_week(time) + if is_in_span(weekly.spans, reading) { 1 } else { 0 }
+  prove weekly.total_in_week(0) == 0
+  prove weekly.total_in_week(week) == weekly.totals[weekly.spans.size]
+}
+
 fn Weekly.total_at(self, reading: Reading) -> Int {
+  claim result == @total(reading)
+
   weeks = (reading + first_weekday).floor_div(week)
   in_week = (reading + first_weekday).floor_mod(week)
   next = @spans.partition_point(span => span.end <= in_week)
@@ -42,15 +93,38 @@ pub type Timetable {
   holidays: List<DayNumber>,
   lost: List<Int>,  // How much the holidays before each one take away, and last, all of them.
 }
+  claim every later in 0..@holidays.size {
+    every earlier in 0..later { @holidays[earlier] < @holidays[later] }
+  }
 
-// The spans have to be in order, and mustn't overlap.
+  claim @lost.size == @holidays.size + 1
+  claim every index, date in @holidays {
+    @lost[index + 1] == @lost[index] + @weekly.total((date + 1) * day) - @weekly.total(date * day)
+  }
+
+// Whether the clock shows one of the spans, on a date that isn't a holiday.
+pub spec fn Timetable.is_open(self, reading: Int) -> Bool {
+  is_in_span(@weekly.spans, reading) and @holidays.all(date => date != reading.floor_div(day))
+}
+
 pub fn Timetable.new(take spans: List<Span>, dates: [DayNumber]) -> Timetable {
+  proved require are_apart(spans)
+  claim every reading: Int {
+    result.is_open(reading)
+      == (is_in_span(spans, reading) and dates.all(date => date != reading.floor_div(day)))
+  }
+
   weekly = Weekly(spans)
   var holidays = dates.sorted()
   holidays.dedup()
 
   var lost: List<Int> = [0]
   for index, date in holidays {
+    invariant lost.size == index + 1
+    invariant every done, earlier in holidays[..index] {
+      lost[done + 1] == lost[done] + weekly.total((earlier + 1) * day) - weekly.total(earlier * day)
+    }
+
     lost.push(lost[index] + (weekly.total_at((date + 1) * day) - weekly.total_at(date * day)))
   }
 
@@ -58,18 +132,41 @@ pub fn Timetable.new(take spans: List<Span>, dates: [DayNumber]) -> Timetable {
 }
 
 // A running total of the microseconds worked. Only the difference between two has a meaning.
+pub spec fn Timetable.total(self, reading: Int) -> Int {
+  opaque
+  date = reading.floor_div(day)
+  next = @holidays.find_where(holiday => holiday >= date) else @holidays.size
+  is_holiday = @holidays.get(next) is some(holiday) and holiday == date
+  @weekly.total(if is_holiday { date * day } else { reading }) - @lost[next]
+}
+
+// The total goes up in each microsecond that's worked, and in no other.
+pub proof fn total_ticks(timetable: Timetable, reading: Int) {
+  claim timetable.total(reading + 1)
+    == timetable.total(reading) + if timetable.is_open(reading) { 1 } else { 0 }
+
+  weekly_total_ticks(timetable.weekly, reading)
+}
+
 pub fn Timetable.total_at(self, reading: Reading) -> Int {
+  claim result == @total(reading)
+
   date = reading.floor_div(day)
   next = @holidays.partition_point(holiday => holiday < date)
   is_holiday = @holidays.get(next) is some(holiday) and holiday == date
   @weekly.total_at(if is_holiday { date * day } else { reading }) - @lost[next]
 }
 
-// Returns the first reading after `from` at which the running total is `total`, which it has to
-// reach by `to`.
+// Returns the reading between these two at which the running total reaches `total`.
 pub fn Timetable.reading_at(self, total: Int, from: Reading, to: Reading) -> Reading {
+  proved require from < to and @total(from) < total <= @total(to)
+  claim from < result <= to and @total(result - 1) < total <= @total(result)
+
   var short = from, enough = to
   while enough - short > 1 {
+    invariant from <= short < enough <= to and @total(short) < total <= @total(enough)
+    decreases enough - short
+
     middle = short + (enough - short) / 2
     if @total_at(middle) < total { short = middle } else { enough = middle }
   }
