@@ -1,6 +1,6 @@
 // Who is away, and who stands in for them.
 import ./company { Company, PersonId }
-import ./schedule { none_left_after }
+import ./schedule { none_left_after, worked_adds_up }
 
 // An absence lasts until `until`, or if that's none, until the person says that they're back.
 pub data Absence { delegate: PersonId? = none, until: Moment? = none }
@@ -56,6 +56,15 @@ fn Absences.current(self, person: PersonId, now: Moment) -> read Leave? {
 pub spec fn Absences.is_there(self, person: PersonId, now: Moment) -> Bool {
   @latest_of(person) is not some(absence)
     or (absence.until is some(end) and @company.schedule_of(person).worked(now, end) == 0)
+}
+
+pub proof fn stays_there(absences: Absences, person: PersonId, now: Moment, later: Moment) {
+  about absences.is_there(person, now), absences.is_there(person, later)
+  claim if now <= later and absences.is_there(person, now) { absences.is_there(person, later) }
+
+  if absences.latest_of(person)?.until is some(end) and now <= later <= end {
+    worked_adds_up(absences.company.schedule_of(person), now, later, end)
+  }
 }
 
 pub fn Absences.is_away(self, person: PersonId, now: Moment) -> Bool {

@@ -98,8 +98,12 @@ pub fn Desks.advance_to(edit self, chain: read Chain?, time: Moment) {
   claim @fits(chain) and @is_settled(chain) and @now == time
   claim if time == old @now { identical(self, old self) }
 
+  // Waiting doesn't take a step from someone who's there to sign it, until their time is up.
+  claim if chain is some(active) { @keeps_steps_in_hand(active, old self) }
+
   while chain is some(active) and @next_change(active, time + 1us) is some(next) and next <= time {
     invariant if time == old @now { identical(self, old self) }
+    invariant chain is not some(kept) or @keeps_steps_in_hand(kept, old self)
     decreases time.micros() - @now.micros()
 
     @now = next
@@ -111,6 +115,14 @@ pub fn Desks.advance_to(edit self, chain: read Chain?, time: Moment) {
   proof if chain is some(active) {
     prove every step, trail in @trails { not @is_stalled(active, step, trail) } by {
       stays_settled(before, self, active, step, trail)
+    }
+  }
+}
+
+spec fn Desks.keeps_steps_in_hand(self, chain: Chain, before: Desks) -> Bool {
+  identical(@owners, before.owners) and every step, trail in before.trails {
+    if before.can_take(chain, step, latest(trail).person) and @now < due(chain, latest(trail)) {
+      @trails.get(step) == trail and @is_there(latest(trail).person)
     }
   }
 }
@@ -322,6 +334,7 @@ fn Desks.moved(self, chain: Chain, step: Step, trail: Trail) -> Trail? {
 // A step that has fallen back goes up from there too, so it can reach a manager that it went past.
 fn Desks.next_desk(self, chain: Chain, step: Step, trail: Trail) -> Desk? {
   claim if @is_in_hand(chain, step, latest(trail)) { result is none }
+  claim if result is some(next) and next.reason == :overdue { @now >= due(chain, latest(trail)) }
   claim match result {
     some(next) => next.since == @now and @attendant(chain, step, trail, next.person) is not none
     none => not @is_stalled(chain, step, trail)
@@ -446,6 +459,13 @@ pub fn Desks.set_absence(edit self, chain: read Chain?, person: PersonId, absenc
   proved require @fits(chain)
   claim @fits(chain) and @is_settled(chain)
 
+  // An absence that ends by their next working moment takes no step that they could have kept.
+  claim if chain is some(active)
+      and absence?.until is some(end)
+      and @absences.company.schedule_of(person).worked(@now, end) == 0 {
+    @keeps_steps_in_hand(active, old self)
+  }
+
   @absences.set(person, absence)
   if chain is some(active) { @pass_up(active) }
 }
@@ -520,12 +540,28 @@ fn Desks.state_of(self, chain: Chain, step: Step) -> StepState {
 
 pub spec fn Desks.open_count(self) -> Int { @trails.size }
 
+// Whether the entry's times go by the right people's calendars. At the last Moment, time has run
+// out for everyone.
+pub spec fn is_timed_fairly(company: Company, waiting: Waiting, now: Moment) -> Bool {
+  opaque
+  desk = company.schedule_of(waiting.approver.principal())
+  approver = company.schedule_of(waiting.approver.person)
+  waiting.due == desk.deadline(waiting.since, company.timeout)
+    and waiting.is_overdue
+      == (desk.worked(waiting.since, now) >= company.timeout.micros() or now == last_moment)
+    and match waiting.off_until {
+      some(start) => not waiting.is_away and approver.is_off_until(now, start)
+      none => waiting.is_away or approver.works_at(now) or now >= last_moment - 1us
+    }
+}
+
 pub fn Desks.waiting(self, chain: Chain) -> List<Waiting> {
   proved require @fits(chain)
   claim every waiting in result {
     @offers(chain, Turn { step: waiting.step, signer: waiting.approver })
   }
 
+  claim every waiting in result { is_timed_fairly(chain.company.value, waiting, @now) }
   claim result.size == @open_count()
   claim if @is_settled(chain) {
     every waiting in result { not @is_neglected(chain, waiting) }
@@ -543,13 +579,20 @@ fn Desks.waiting_on(self, chain: Chain, step: Step, trail: Trail) -> Waiting {
     @is_stalled(chain, step, trail)
   }
 
+  claim is_timed_fairly(chain.company.value, result, @now)
+
   desk = @current_desk(chain, step, trail)
   attendant = @attendant(chain, step, trail, desk.person)
+  schedule = chain.company.schedule_of(desk.person)
+  proof if desk.since <= @now {
+    deadline_is_first(schedule, desk.since, chain.company.timeout, @now)
+  }
+
   Waiting {
     step,
     approver: attendant else Signer { person: desk.person },
     since: desk.since,
-    due: chain.company.schedule_of(desk.person).time_after(desk.since, chain.company.timeout),
+    due: schedule.time_after(desk.since, chain.company.timeout),
     is_overdue: not @is_in_time(chain, desk),
     is_away: attendant is none,
     off_until: match attendant {

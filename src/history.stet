@@ -3,7 +3,7 @@ import format
 import json { Json }
 import ./chain { Cancellation, Signature, are_in_turn, are_independent }
 import ./company { Company, PersonId }
-import ./desks { Progress, Waiting }
+import ./desks { Progress, Waiting, is_timed_fairly }
 import ./record {
   accepted, are_judged_fairly, ends_active, is_not_overtaken, later_refusal, latest_absence,
   latest_purchase, stands,
@@ -134,6 +134,11 @@ pub fn replay(company: Frozen<Company>, history: History, as_of: Moment) -> Repo
     every waiting in result.waiting {
       is_listed(result.actions, waiting.approver.person, :approve, waiting.step)
     }
+  }
+
+  // A step is overdue exactly when its desk's person has had the full timeout of working time.
+  claim if succeeds {
+    every waiting in result.waiting { is_timed_fairly(company.value, waiting, as_of) }
   }
 
   check_order(history.events)

@@ -3,7 +3,7 @@ import json { Json }
 import ./absences { Absence }
 import ./chain { CancelReason, Cancellation, Chain, Signature, Signer }
 import ./company { Category, Company, PersonId }
-import ./desks { Desks, Progress, Turn, Waiting, are_distinct }
+import ./desks { Desks, Progress, Turn, Waiting, are_distinct, is_timed_fairly }
 import ./effects {
   absence_after, cancels, gives, is_active_after, is_allowed, needs_turn, purchase_after,
 }
@@ -357,6 +357,9 @@ pub fn Request.waiting(self) -> List<Waiting> {
   // A pending request is always on someone's desk, and they can sign it.
   claim if @status() == :pending { result.size > 0 }
   claim every waiting in result { @may_decide(waiting.approver.person, waiting.step) }
+
+  // A step is overdue exactly when its desk's person has had the full timeout of working time.
+  claim every waiting in result { is_timed_fairly(@company.value, waiting, @now()) }
 
   // It never waits on someone who's late or away, if another manager above is there and free.
   claim every waiting in result {

@@ -24,7 +24,7 @@ pub spec fn Schedule.worked(self, from: Moment, to: Moment) -> Int {
   @worked(from, to - 1us) + if @works_at(to - 1us) { 1 } else { 0 }
 }
 
-proof fn worked_adds_up(schedule: Schedule, from: Moment, middle: Moment, to: Moment) {
+pub proof fn worked_adds_up(schedule: Schedule, from: Moment, middle: Moment, to: Moment) {
   require from <= middle <= to
   decreases to.micros() - middle.micros()
   claim schedule.worked(from, to) == schedule.worked(from, middle) + schedule.worked(middle, to)
@@ -96,6 +96,7 @@ pub fn Schedule.time_after(
 ) -> Moment {
   require amount > 0s and earliest <= latest
   claim terminates
+  claim never panics
   claim result == max(earliest, min(@deadline(since, amount), latest))
 
   if latest <= since + amount { return latest }
@@ -159,13 +160,15 @@ fn Schedule.time_between(self, from: Moment, to: Moment) -> Duration {
   1us * total
 }
 
+// Time runs out at the last Moment, so they may never start.
+pub spec fn Schedule.is_off_until(self, now: Moment, start: Moment) -> Bool {
+  now < start and @worked(now, start) == 0 and (@works_at(start) or start == last_moment - 1us)
+}
+
 // If they aren't working now, returns the next moment that they do.
 pub fn Schedule.off_until(self, now: Moment) -> Moment? {
-  // Time runs out at the last Moment, so they may never start.
   claim if now < last_moment - 1us { (result is none) == @works_at(now) }
-  claim if result is some(start) {
-    now < start and @worked(now, start) == 0 and (@works_at(start) or start == last_moment - 1us)
-  }
+  claim if result is some(start) { @is_off_until(now, start) }
 
   start = @time_after(now, 1us) - 1us
   proof if now < last_moment {

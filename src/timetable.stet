@@ -23,6 +23,7 @@ type Weekly {
   totals: List<Int>,  // How much is worked before each span, and last, in the whole week.
 }
   claim are_apart(@spans)
+  claim every total in @totals { 0 <= total <= week }
   claim @totals.size == @spans.size + 1 and @totals[0] == 0
   claim every index, span in @spans { @totals[index + 1] == @totals[index] + span.end - span.start }
 
@@ -46,6 +47,8 @@ fn Weekly.new(take spans: List<Span>) -> Weekly {
   var totals: List<Int> = [0]
   for index, span in spans {
     invariant totals.size == index + 1 and totals[0] == 0
+    invariant every total in totals { 0 <= total <= week }
+    invariant totals[index] <= if index == 0 { 0 } else { spans[index - 1].end }
     invariant every done in 0..index {
       totals[done + 1] == totals[done] + spans[done].end - spans[done].start
     }
@@ -78,8 +81,21 @@ proof fn weekly_total_ticks(weekly: Weekly, reading: Int) {
   prove weekly.total_in_week(week) == weekly.totals[weekly.spans.size]
 }
 
+proof fn weekly_total_grows(weekly: Weekly, from: Int, to: Int) {
+  require from <= to
+  decreases to - from
+  claim 0 <= weekly.total(to) - weekly.total(from) <= to - from
+
+  if from < to {
+    weekly_total_grows(weekly, from, to - 1)
+    weekly_total_ticks(weekly, to - 1)
+  }
+}
+
 fn Weekly.total_at(self, reading: Reading) -> Int {
+  claim never panics
   claim result == @total(reading)
+  claim -(1 << 61) <= result <= 1 << 61
 
   weeks = (reading + first_weekday).floor_div(week)
   in_week = (reading + first_weekday).floor_mod(week)
@@ -97,6 +113,7 @@ pub type Timetable {
     every earlier in 0..later { @holidays[earlier] < @holidays[later] }
   }
 
+  claim every total in @lost { 0 <= total <= 1 << 61 }
   claim @lost.size == @holidays.size + 1
   claim every index, date in @holidays {
     @lost[index + 1] == @lost[index] + @weekly.total((date + 1) * day) - @weekly.total(date * day)
@@ -121,10 +138,13 @@ pub fn Timetable.new(take spans: List<Span>, dates: [DayNumber]) -> Timetable {
   var lost: List<Int> = [0]
   for index, date in holidays {
     invariant lost.size == index + 1
+    invariant every total in lost { 0 <= total <= 1 << 61 }
+    invariant lost[index] <= if index == 0 { 0 } else { (holidays[index - 1] + 10_000_001) * day }
     invariant every done, earlier in holidays[..index] {
       lost[done + 1] == lost[done] + weekly.total((earlier + 1) * day) - weekly.total(earlier * day)
     }
 
+    proof weekly_total_grows(weekly, date * day, (date + 1) * day)
     lost.push(lost[index] + (weekly.total_at((date + 1) * day) - weekly.total_at(date * day)))
   }
 
@@ -149,7 +169,9 @@ pub proof fn total_ticks(timetable: Timetable, reading: Int) {
 }
 
 pub fn Timetable.total_at(self, reading: Reading) -> Int {
+  claim never panics
   claim result == @total(reading)
+  claim -(1 << 62) <= result <= 1 << 61
 
   date = reading.floor_div(day)
   next = @holidays.partition_point(holiday => holiday < date)
