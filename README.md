@@ -23,7 +23,8 @@ person ([the whole report](examples/licenses.txt)). `--json` prints the same for
 It exits with 0, or 1 if the report lists refused events, 2 for bad input and 3 for lost output.
 
 [The company](examples/company.json) lists `people` (an `id`, and optionally a `manager` and a
-`limit`), `categories` with their extra reviewers, and `timeout_hours`.
+`limit`), `categories` with their extra reviewers, `timeout_hours`, and optionally
+[calendars](#working-time).
 [The history](examples/licenses.json) has a `requester`, and `events` in time order. Each event has
 `at`, `by` and one of these types. Fields in brackets may be left out.
 
@@ -39,6 +40,50 @@ It exits with 0, or 1 if the report lists refused events, 2 for bad input and 3 
 
 **Keep a copy of the company with each request.** A history is judged by the company that you
 supply, so if a signer has left or a limit has changed, an approved request can replay as pending.
+
+## Working time
+
+A company can say when its people work, so that the timeout stops for nights, weekends and holidays.
+A person's `calendar` names theirs, and the company's names the one for everyone else. Someone with
+neither works round the clock.
+
+```json
+"calendar": "nyc",
+"calendars": {
+  "nyc": {
+    "zone": "America/New_York",
+    "hours": {"mon": ["09:00-12:00", "13:00-17:00"], "tue": ["09:00-17:00"]},
+    "holidays": ["2026-07-03"]
+  }
+}
+```
+
+`zone` is an IANA name, and `hours` has days from `mon` to `sun`. A span includes its start but not
+its end, which may be `24:00`. Spans may touch but not overlap, and a night shift is two. `holidays`
+are local dates, and may be left out. Working time is real time during which the local clock shows
+one of the day's spans, so a whole day has 23 or 25 hours when the clocks change.
+
+[This company](examples/offices.json) works in London and New York, with a timeout of 16 hours.
+[The request](examples/friday.json) is sent on a Friday at 16:00 in London:
+
+    tmp/main examples/offices.json examples/friday.json --at 2026-03-07T12:00:00Z
+
+```text
+Waiting on
+  mia  manager:mia  due 2026-03-10T16:00:00Z, off until 2026-03-09T09:00:00Z
+  sam  review:sam   due 2026-03-10T18:00:00Z, off until 2026-03-09T13:00:00Z
+```
+
+- **Deadlines** count the working time of the person whose desk it is, even while their delegate has
+  the step. A deadline may be closing time. Times are reported in UTC.
+- **Being off isn't being away.** People keep their steps, can be passed others and may sign, and no
+  delegate comes in. If the person who's waited on is off, and isn't marked away, `off_until` is the
+  next moment that they work.
+- **An absence with an `until`** stops counting once none of the person's working time is left in
+  it. They're then back, except that their delegate may still sign for them until it ends.
+
+The zones' rules are built into the program, and the machine's own aren't used. If a country changes
+its clocks' rules, build again with a Stet that has the new ones.
 
 ## How a request moves
 
@@ -87,7 +132,9 @@ fn main() {
 ```
 
 `apply` fails with a `Refusal` if the rules don't allow the action. `advance_to` lets time pass, and
-`status`, `signatures` and `open_actions` give the rest.
+`status`, `signatures` and `open_actions` give the rest. A `Policy` takes `calendars` as the JSON
+does, as in `Calendar { zone: "Asia/Tokyo", hours: Map.of_pairs([("fri", ["09:00-17:00"])]) }`, and
+`Company` fails with `:bad_calendar` or `:unknown_calendar` if there's a mistake in them.
 
 **Date each action by your own clock,** and not by a time that its sender gives. A request's clock
 moves to an action's time even if the action is refused, and never goes back. So one that's misdated
@@ -99,6 +146,8 @@ Proved, of every `Company`:
 
 - It has exactly its policy's people, limits, managers, categories, reviewers and timeout.
 - Every manager and reviewer is listed, and every reporting line ends.
+- Someone who has no calendar, in a company with none for everyone, works round the clock. Their
+  deadlines are then in real time, and their absences last until they end.
 
 Proved, of every report that `replay` returns:
 
@@ -118,6 +167,11 @@ Proved, of every report that `replay` returns:
   time is accepted or listed as refused, and a submission, edit, withdrawal, absence or return is
   refused exactly when the rules don't allow it.
 - A pending request waits on someone, and everyone that a request waits on is offered their step.
+- A step is marked overdue exactly when the person whose desk it's on has worked the full timeout
+  since it arrived, and it's due at the first such moment. Working time is counted microsecond by
+  microsecond, by what their local clock shows.
+- `off_until` is there exactly when the person who's waited on isn't working or marked away, and is
+  the next moment that they work. These two also hold of a `Request`.
 
 `replay` is also proved to end, and to fail only for an unknown requester or events out of order.
 
@@ -136,17 +190,23 @@ Proved, of each action on a `Request`:
   current or left out.
 - No step waits on someone who's past their deadline or away, if a manager above them is there and
   free to sign it, unless that manager is the late person, acting as a delegate. A limit that covers
-  the amount is always enough for this. That also holds after any wait.
+  the amount is always enough for this. That also holds after any wait. Someone is there if their
+  absence has none of their working time left in it.
 
 Where the proofs stop:
 
 - **When a higher manager's turn comes.** The rules above would still hold if a step went up its own
-  line too early or too far, or passed over a manager's delegate. They take the code's word for who's
-  free to sign a step, and for when it reached a desk. Three parts are proved by themselves: a step
-  is given to the person it names unless they're the requester or have another step; passing steps
-  up leaves one with someone who's there, free to sign it and within their time; and it never gives
-  an overdue one a new deadline with the person that it's waiting on. The rest is only tested, as is
-  keeping track of who a step has fallen back to.
+  line too early or too far, or passed over a manager's delegate. They take the code's word for
+  who's free to sign a step, and for when it reached a desk. Four parts are proved by themselves. A
+  step is given to the person it names unless they're the requester or have another step. If the
+  person at its latest desk is there, free to sign it and within their timeout, it isn't taken from
+  them by passing steps up, by waiting, or by an absence that ends by their next working moment. It
+  leaves a desk as overdue only after that desk's deadline. And passing it up never gives an overdue
+  one a new deadline with the person that it's waiting on. The rest is only tested, as is keeping
+  track of who a step has fallen back to.
+- **Calendars.** The claims start from a person's zone, spans and holidays. Reading those from a
+  calendar, and finding which calendar is theirs, are only tested, and the zones' rules are taken on
+  trust. Time stops at Stet's last `Moment`, about 18,000 years on, when every step is overdue.
 - **Freed reviewers.** If two freed reviewers had each signed the other's review, the claims would
   allow both signatures to be cancelled. It's only tested that they stay.
 - **Approvals in a replay.** The claims on a report don't say which approvals and rejections have to
@@ -159,10 +219,10 @@ The claims' words for what an event means are in [src/effects.stet](src/effects.
 [src/record.stet](src/record.stet).
 
 Only tested, by comparing whole reports with a separate model on random histories of 40 events in
-companies of eight people:
+companies of eight people, with calendars and without:
 
-- Deadlines, which manager a step is given or passed to and why, which of several people it waits
-  on, who else is offered it, and whom an offer says that a delegate stands for.
+- When a step reaches a desk, which manager it's given or passed to and why, which of several people
+  it waits on, who else is offered it, and whom an offer says that a delegate stands for.
 - Each step's state and owner, and whether an unfinished request is pending or blocked.
 - The reason that's given for a refusal, the list of cancelled signatures, whether an ended request
   was rejected or withdrawn, and who rejected it.
@@ -175,6 +235,7 @@ Also only tested:
 - That a policy is refused only for a mistake that it has.
 - Reading the JSON, printing the report, and the command's exit codes.
 
-The library takes each event's `by` and `at` on trust, so the caller has to sign people in. A history
-of 100,000 events in a company of 100,000 people replays in a few seconds. But the time grows with the
-cube of one request's steps: 400 reviews take about a second, and 800 about ten.
+The library takes each event's `by` and `at` on trust, so the caller has to sign people in. A
+history of 100,000 events in a company of 100,000 people replays in a few seconds, or in under twice
+that with 1,000 calendars. But the time grows with the cube of one request's steps: 400 reviews take
+about a second, and 800 about ten.

@@ -43,3 +43,29 @@ fn main() {
 STET
 stet run > out
 "$PROGRAM" src/company.json src/licenses.json --json --at 2026-03-05T09:00:00Z | diff - out
+
+# A program can give people calendars too. 1970 began on a Thursday, at 09:00 in Tokyo.
+cat > src/main.stet <<'STET'
+import acme/approvals { Calendar, Company, Person, Policy, Purchase, Request }
+
+fn main() {
+  tokyo = Calendar { zone: "Asia/Tokyo", hours: Map.of_pairs([("fri", ["09:00-17:00"])]) }
+  company = Company(Policy {
+    people: [
+      Person { id: "mia", limit: 1000, calendar: "tokyo" },
+      Person { id: "ravi", manager: "mia" },
+    ],
+    categories: Map.of_pairs([("office", [])]),
+    timeout_hours: 9,
+    calendars: Map.of_pairs([("tokyo", tokyo)]),
+  })
+
+  var request = Request(Frozen.of(company), "ravi", Moment.epoch())
+  request.apply("ravi", :submit(Purchase { amount: 250, category: "office" }), Moment.epoch())
+  for waiting in request.waiting() {
+    if waiting.off_until is some(start) { Console.print("{start} {waiting.due}") }
+  }
+}
+STET
+stet run > out
+echo 1970-01-02T00:00:00.000Z 1970-01-09T01:00:00.000Z | diff - out

@@ -19,6 +19,13 @@ expect_exit() {
 expect_exit 0 "$examples/company.json" "$examples/licenses.json" --at 2026-03-05T09:00:00Z > out
 diff "$examples/licenses.txt" out
 
+# The machine's own zone makes no difference to a calendar.
+for zone in UTC Pacific/Auckland; do
+  export TZ=$zone
+  expect_exit 0 "$examples/offices.json" "$examples/friday.json" --at 2026-03-07T12:00:00Z > out
+  diff "$examples/friday.txt" out
+done
+
 expect_exit 2 "$examples/company.json" missing
 grep -q 'no such file or folder' err
 
