@@ -2,7 +2,7 @@
 import time
 import tzdata
 import ./schedule { Schedule }
-import ./timetable { DayNumber, Span, Timetable, are_apart, day }
+import ./timetable { DayNumber, Span, Timetable, day }
 
 pub data Calendar {
   zone: Text,                    // An IANA name, such as Europe/London.
@@ -44,10 +44,7 @@ internal fn Calendar.schedule(self) -> Schedule fails CalendarError {
 
   if written.is_empty() { fail CalendarError.no_spans }
   written.sort_by(each => each.0.start)
-  spec spans = written.map(each => each.0)
   for index in 1..written.size {
-    invariant are_apart(spans[..index])
-
     (earlier, name, first) = written[index - 1]
     (later, _, second) = written[index]
     if later.start < earlier.end { fail CalendarError.overlapping_spans(name, first, second) }

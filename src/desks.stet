@@ -588,6 +588,13 @@ fn Desks.waiting_on(self, chain: Chain, step: Step, trail: Trail) -> Waiting {
     deadline_is_first(schedule, desk.since, chain.company.timeout, @now)
   }
 
+  // Whoever could take the step would attend it at their own desk.
+  prove every manager: PersonId {
+    if @can_take(chain, step, manager) {
+      @attendant(chain, step, trail, manager) == Signer { person: manager }
+    }
+  }
+
   Waiting {
     step,
     approver: attendant else Signer { person: desk.person },

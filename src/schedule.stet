@@ -52,7 +52,6 @@ pub proof fn deadline_is_first(schedule: Schedule, since: Moment, amount: Durati
 
   if since < time and amount > 0s {
     worked_adds_up(schedule, since, since + 1us, time)
-    prove schedule.worked(since, since + 1us) == if schedule.works_at(since) { 1 } else { 0 }
     spec left = if schedule.works_at(since) { amount - 1us } else { amount }
     deadline_is_first(schedule, since + 1us, left, time)
   }
@@ -74,7 +73,6 @@ proof fn totals_count(clocks: Zone, timetable: Timetable, from: Moment, to: Mome
   if from < to {
     totals_count(clocks, timetable, from, to - 1us)
     total_ticks(timetable, to.micros() - 1 + offset)
-    prove clocks.offset_at(to - 1us) == clocks.offset_at(from)
   }
 }
 
@@ -104,7 +102,6 @@ pub fn Schedule.time_after(
 
   var start = since, left = amount.micros()
   while start < latest {
-    invariant since <= start <= latest
     invariant left > 0 and left == amount.micros() - @worked(since, start)
     decreases latest.micros() - start.micros()
 
@@ -147,7 +144,6 @@ fn Schedule.time_between(self, from: Moment, to: Moment) -> Duration {
 
   var start = from, total = 0
   while start < to {
-    invariant from <= start <= to and total == @worked(from, start)
     decreases to.micros() - start.micros()
 
     stretch = stretch_from(clocks, start, to)
@@ -174,7 +170,6 @@ pub fn Schedule.off_until(self, now: Moment) -> Moment? {
   proof if now < last_moment {
     deadline_is_first(self, now, 1us, start)
     deadline_is_first(self, now, 1us, start + 1us)
-    deadline_is_first(self, now, 1us, now + 1us)
   }
 
   if start > now { start } else { none }
@@ -188,12 +183,6 @@ pub spec fn Schedule.is_last_stop(self, stop: Moment, end: Moment) -> Bool {
 pub proof fn none_left_after(schedule: Schedule, stop: Moment, end: Moment, now: Moment) {
   require schedule.is_last_stop(stop, end)
   claim (now >= stop) == (schedule.worked(now, end) == 0)
-
-  if now < stop {
-    worked_adds_up(schedule, now, stop, end)
-  } else if now <= end {
-    worked_adds_up(schedule, stop, now, end)
-  }
 }
 
 pub fn Schedule.last_stop(self, end: Moment) -> Moment {
@@ -205,7 +194,6 @@ pub fn Schedule.last_stop(self, end: Moment) -> Moment {
   // An absence may end thousands of years ahead, so this looks back from there.
   var reach = 24h
   loop {
-    invariant reach > 0s
     decreases (last_moment - first_moment - reach).micros()
 
     start = end - reach

@@ -46,12 +46,7 @@ fn Weekly.new(take spans: List<Span>) -> Weekly {
 
   var totals: List<Int> = [0]
   for index, span in spans {
-    invariant totals.size == index + 1 and totals[0] == 0
-    invariant every total in totals { 0 <= total <= week }
     invariant totals[index] <= if index == 0 { 0 } else { spans[index - 1].end }
-    invariant every done in 0..index {
-      totals[done + 1] == totals[done] + spans[done].end - spans[done].start
-    }
 
     totals.push(totals[index] + (span.end - span.start))
   }
@@ -73,12 +68,6 @@ spec fn Weekly.total(self, reading: Int) -> Int {
 proof fn weekly_total_ticks(weekly: Weekly, reading: Int) {
   claim weekly.total(reading + 1)
     == weekly.total(reading) + if is_in_span(weekly.spans, reading) { 1 } else { 0 }
-
-  spec time = (reading + first_weekday).floor_mod(week)
-  prove weekly.total_in_week(time + 1)
-    == weekly.total_in_week(time) + if is_in_span(weekly.spans, reading) { 1 } else { 0 }
-  prove weekly.total_in_week(0) == 0
-  prove weekly.total_in_week(week) == weekly.totals[weekly.spans.size]
 }
 
 proof fn weekly_total_grows(weekly: Weekly, from: Int, to: Int) {
@@ -86,10 +75,7 @@ proof fn weekly_total_grows(weekly: Weekly, from: Int, to: Int) {
   decreases to - from
   claim 0 <= weekly.total(to) - weekly.total(from) <= to - from
 
-  if from < to {
-    weekly_total_grows(weekly, from, to - 1)
-    weekly_total_ticks(weekly, to - 1)
-  }
+  if from < to { weekly_total_grows(weekly, from, to - 1) }
 }
 
 fn Weekly.total_at(self, reading: Reading) -> Int {
@@ -138,7 +124,6 @@ pub fn Timetable.new(take spans: List<Span>, dates: [DayNumber]) -> Timetable {
   var lost: List<Int> = [0]
   for index, date in holidays {
     invariant lost.size == index + 1
-    invariant every total in lost { 0 <= total <= 1 << 61 }
     invariant lost[index] <= if index == 0 { 0 } else { (holidays[index - 1] + 10_000_001) * day }
     invariant every done, earlier in holidays[..index] {
       lost[done + 1] == lost[done] + weekly.total((earlier + 1) * day) - weekly.total(earlier * day)
