@@ -16,8 +16,8 @@ None.
    Someone whose absence has none of their working time left in it is there.
 9. A requester can't get around a reviewer by asking for more and then lowering it.
 10. Lowering the amount of an approved request leaves it approved.
-11. No step is overdue at a desk until that desk's person has had the full timeout of their working
-    time since it arrived.
+11. No step is overdue at a desk until that desk's person has had the full timeout of their
+    working time since it arrived.
 12. An absence that's set to end by someone's next working moment never costs them a step.
 13. In a company with no calendars, everyone works round the clock, so the timeout is real time and
     an absence lasts until its end.
@@ -44,8 +44,10 @@ None.
 - The timeout counts the working time of the person whose desk it is, from when a step reaches it,
   even while they're away. A delegation doesn't restart it. Nor does an edit, unless it reopens the
   step or gives it to someone else.
-- Every calendar is checked, even one that nobody uses. Its name, zone and days are compared exactly.
-  A holiday may be listed twice, or fall on a day that isn't worked.
+- Every calendar is checked, even one that nobody uses. Its name, zone and days are compared
+  exactly. A holiday may be listed twice, or fall on a day that isn't worked.
+- A mistake in a calendar is reported by its name, unless its JSON has the wrong shape, as with a
+  missing field or a repeated day. Then it's reported by its line.
 - A holiday is a whole local date, so it takes only that date's half of a night shift.
 - Local times that the clocks skip aren't worked, and ones that they repeat are worked twice.
 - Someone who counts as back before their absence's `until` can still replace it or end it.

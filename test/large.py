@@ -64,7 +64,8 @@ def with_calendars(name, hours, timeout_hours):
         events.append(event(n * 180 + 120, f"p{n + 50_000}", "away", until="9999-12-31T00:00:00Z"))
 
     reviewers = [f"p{n}" for n in range(30_000, 30_010)]
-    report = replay(name, people, reviewers, events, calendars=calendars, timeout_hours=timeout_hours)
+    more = {"calendars": calendars, "timeout_hours": timeout_hours}
+    report = replay(name, people, reviewers, events, **more)
     assert len(report["cancellations"]) == 33_333 and len(report["waiting"]) == 11
     return [waiting["is_overdue"] for waiting in report["waiting"]]
 
