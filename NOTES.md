@@ -1,12 +1,20 @@
 # Notes
 
 ## Open questions about the spec
-None.
+- Should a ceiling carry a stand-in past the amount at which they could have signed? Say mia's limit
+  is 1,000, and her step goes up to a manager whose limit is 500. He approves 400.00 up to 900.00,
+  and it's raised to 800.00. The ticket keeps his signature, but the request would then be approved
+  by nobody whose limit covers it, against rule 5. Keeping it at 1,200.00, where a higher manager
+  signs too, would break rule 5 or 10 on a later lowering to 800.00. So a signature on a manager's
+  step, by or for someone with a lower limit than that manager, is cancelled as `amount_raised` by a
+  raise above that lower limit, whatever its ceiling. It's judged by itself, so that's so even if
+  another signer's limit covers the amount.
 
 ## Rules that must always hold
 1. Nobody approves their own request, even as a delegate or through one.
 2. One person never fills two required steps, in person or through a delegate.
-3. Raising the amount above what someone signed for cancels that signature, for good.
+3. Raising the amount above what someone signed for cancels that signature, for good. They signed
+   for their ceiling, or if they gave none, for the amount at the time.
 4. A request is approved only when every required step has a valid approval.
 5. Nothing is approved without a signature by or for someone whose limit covers it.
 6. A pending request is always on someone's desk, and they can sign it.
@@ -21,6 +29,7 @@ None.
 12. An absence that's set to end by someone's next working moment never costs them a step.
 13. In a company with no calendars, everyone works round the clock, so the timeout is real time and
     an absence lasts until its end.
+14. A history with no `up_to` gets exactly the answers that it would if there were no ceilings.
 
 ## Other rules
 - Amounts have at most two decimal places, in one currency. A limit covers an amount that equals it.
@@ -35,7 +44,7 @@ None.
 - A refused event gives the first reason that applies. That's an unknown sender, and then:
   - for a submission, an edit or a withdrawal: not the requester, its status, the category;
   - for an approval or a rejection: the request's status, their own request, a step that they've
-    already filled, a changed purchase, whose turn it is;
+    already filled, a changed purchase, whose turn it is, an approval's ceiling;
   - for an absence: the delegate, its end.
 - A refused action still moves a `Request`'s clock, since time passes first.
 - Times are kept to the microsecond, and anything finer is dropped.
@@ -70,6 +79,10 @@ None.
 - A delegate can't pass the delegation on. Someone who has had a step on their own desk isn't a
   delegate for it. A delegate for several of a step's desks signs for the latest.
 - A delegate's signature stays valid after the absence ends.
+- A ceiling doesn't loosen `saw`, which still has to be exactly the current purchase.
+- An `up_to` that isn't a valid amount is bad input even on a rejection. A null one is no ceiling.
+- A manager whose signature stays, while a lower one is asked again, has still filled a step. So the
+  lower step goes past them, and they can't reject the request.
 - Rejecting, withdrawing or changing the category cancels every signature.
 - An edit gives the first reason that applies for cancelling a signature: the category, a raise, a
   dropped step, a free reviewer. Its cancellations are listed in the order that they were signed.
