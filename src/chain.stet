@@ -19,8 +19,14 @@ pub fn Signer.involves(self, person: PersonId) -> Bool {
   person == @person or person == @principal()
 }
 
-// `amount` is what the request stood at when it was signed.
-pub data Signature { step: Step, signer: Signer, amount: Amount, at: Moment }
+pub data Signature {
+  step: Step,
+  signer: Signer,
+  amount: Amount,         // What the request stood at when it was signed.
+  up_to: Amount? = none,  // The signer's ceiling, if they gave one.
+  at: Moment,
+}
+
 pub Signature is Json
 
 pub table CancelReason | message: Str {
@@ -181,13 +187,15 @@ pub fn Chain.allows(self, signer: Signer, step: Step) -> Bool {
     and not @is_signed(step)
 }
 
-pub fn Chain.sign(edit self, step: Step, signer: Signer, at: Moment) {
+pub fn Chain.sign(edit self, step: Step, signer: Signer, at: Moment, up_to: Amount? = none) {
   proved require @allows(signer, step)
   proved require is_in_line(@company.value, signer.principal(), step) and @has_turn(step)
-  claim @signatures == old @signatures + [Signature { step, signer, amount: @purchase.amount, at }]
+  proved require up_to is not some(ceiling) or ceiling >= @purchase.amount
+  claim @signatures
+    == old @signatures + [Signature { step, signer, amount: @purchase.amount, up_to, at }]
   claim identical(self, Chain { ..old self, signatures: @signatures })
 
-  @signatures.push(Signature { step, signer, amount: @purchase.amount, at })
+  @signatures.push(Signature { step, signer, amount: @purchase.amount, up_to, at })
 }
 
 // Changes the purchase, and returns the signatures which that cancels.

@@ -32,6 +32,13 @@ pub spec fn is_allowed(
 
 pub spec fn needs_turn(action: Action) -> Bool { action is :approve(_) | :reject(_) }
 
+pub spec fn has_low_ceiling(action: Action, asked: Purchase?) -> Bool {
+  action is :approve(decision)
+    and decision.up_to is some(ceiling)
+    and asked is some(purchase)
+    and ceiling < purchase.amount
+}
+
 // The rest are about an action that was accepted.
 
 pub spec fn is_active_after(was_active: Bool, action: Action) -> Bool {
@@ -76,6 +83,7 @@ pub spec fn gives(
     and signature.signer.person == by
     and signature.at == at
     and signature.amount == asked?.amount
+    and signature.up_to == decision.up_to
     and (decision.step is none or decision.step == signature.step)
     and (decision.saw is none or decision.saw == asked)
     and (signature.signer.on_behalf_of is none or delegates_to(absence, by, at))

@@ -80,6 +80,50 @@ test "bad input gives no report, and exit code 2" with scenarios {
   })
 }
 
+// ravi submits 900.00, and these events follow an hour apart. Each is given without its time.
+fn run_after_submission(decisions: [Str]) -> CommandResult {
+  var history: Text = `{"requester":"ravi","events":[{"at":"2026-03-02T09:00:00Z",`
+    + `"by":"ravi","type":"submit","amount":900,"category":"office"}`
+  for index, fields in decisions {
+    history += `,{"at":"2026-03-02T` + "{10 + index}" + `:00:00Z",` + fields + "}"
+  }
+
+  run_command("company - --at 2026-03-02T18:00:00Z", input: history + "]}")
+}
+
+test "a ceiling below the amount is refused, unless it isn't their turn" with scenarios {
+  with_tool(() => {
+    result = run_after_submission([
+      `"by":"dan","type":"approve","up_to":800`,
+      `"by":"mia","type":"approve","up_to":899.99`,
+      `"by":"mia","type":"approve","up_to":900`,
+    ])
+    expect result.exit_code == 1 and result.stdout.contains("is approved.")
+    expect result.stdout.contains("  mia  manager:mia  900.00 up to 900.00  2026-03-02T12:00:00Z\n")
+    expect result.stdout.contains("  event 2  dan  that isn't theirs to decide now\n")
+    expect result.stdout.ends_with("  event 3  mia  the ceiling is below the amount\n")
+  })
+}
+
+test "a ceiling has no effect on a rejection" with scenarios {
+  with_tool(() => {
+    result = run_after_submission([`"by":"mia","type":"reject","up_to":800`])
+    expect result.exit_code == 0 and result.stdout.contains("is rejected.")
+    expect result == run_after_submission([`"by":"mia","type":"reject"`])
+  })
+}
+
+test "a ceiling that isn't an amount is bad input, as it would be in an edit" with scenarios {
+  bad = each("0", "-1", "950.001", "1e30", "true")
+  verb = each("approve", "reject")
+  with_tool(() => {
+    result = run_after_submission([`"by":"mia","type":"` + verb + `","up_to":` + bad])
+    as_edit = run_after_submission([`"by":"ravi","type":"edit","amount":` + bad])
+    expect result
+      == CommandResult { exit_code: 2, stderr: as_edit.stderr.replace(".amount", ".up_to") }
+  })
+}
+
 test "a bad calendar is bad input, and the message says what's wrong and where" with scenarios {
   monday = `"mon": ["09:00-12:00", "13:00-17:00"]`
   zone = `"America/New_York",`

@@ -286,7 +286,9 @@ fn Model.decide(edit self, by: PersonId, decision: Decision, is_approval: Bool) 
   [(index, signer)] = choices else fail Refusal.step_needed
   step = @slots[index].step
   if is_approval {
-    @signatures.push(Signature { step, signer, amount: purchase.amount, at: hour(@now) })
+    up_to = decision.up_to
+    if (up_to else purchase.amount) < purchase.amount { fail Refusal.ceiling_too_low }
+    @signatures.push(Signature { step, signer, amount: purchase.amount, up_to, at: hour(@now) })
     @slots[index].owner = none
   } else {
     @end(:rejected, :rejected)

@@ -120,7 +120,7 @@ test "nothing is approved until each reviewer has signed something, or let it go
     request.advance_to(hour(now))
     event = random_haggle(edit rng, request, now)
     for waiting in request.waiting() {
-      if event.action.value == :approve(Decision { step: waiting.step }) {
+      if event.action.value is :approve(decision) and decision.step == waiting.step {
         had_a_say.extend(waiting.trail.map(desk => desk.person))
       }
     }

@@ -89,6 +89,11 @@ pub fn random_requester(edit rng: Rng) -> PersonId {
   pick(edit rng, if rng.below(8) == 0 { everyone[..] } else { everyone[5..] })
 }
 
+// Half of all decisions have a ceiling.
+fn random_ceiling(edit rng: Rng, choices: [Amount]) -> Amount? {
+  if rng.below(2) == 0 { none } else { pick(edit rng, choices) }
+}
+
 // Leans toward what the request offers, so that histories get far.
 pub fn random_event(edit rng: Rng, request: Request, now: Int) -> Event {
   anyone = random_name(edit rng)
@@ -97,7 +102,8 @@ pub fn random_event(edit rng: Rng, request: Request, now: Int) -> Event {
   purchase = Purchase { amount: pick(edit rng, amounts), category }
   delegate: PersonId? = if rng.below(3) == 0 { none } else { random_name(edit rng) }
   until: Moment? = if rng.below(3) == 0 { none } else { hour(now - 1 + rng.below(13)) }
-  decision = Decision { step: offered.step }
+  up_to = random_ceiling(edit rng, amounts)
+  decision = Decision { step: offered.step, up_to }
   named = random_name(edit rng)
   step = pick(edit rng, [Step.manager(named), :review(named), :higher_limit])
   saw = pick(edit rng, [purchase, request.purchase() else purchase])
@@ -105,8 +111,8 @@ pub fn random_event(edit rng: Rng, request: Request, now: Int) -> Event {
   (by, action): (PersonId, Action) = match rng.below(28) {
     _ if offered.action == :submit and rng.below(2) == 0 => (offered.person, :submit(purchase))
     0..=5 => (offered.person, :approve(decision))
-    6..=8 => (anyone, :approve(Decision {}))
-    9 => (offered.person, :approve(Decision { saw }))
+    6..=8 => (anyone, :approve(Decision { up_to }))
+    9 => (offered.person, :approve(Decision { saw, up_to }))
     10..=12 => (request.requester, :amend(Amendment { amount: purchase.amount }))
     13 => (offered.person, :amend(Amendment { category }))
     14 => (offered.person, if rng.below(2) == 0 { :reject(decision) } else { :withdraw })
@@ -141,10 +147,12 @@ pub fn random_handover(edit rng: Rng, now: Int) -> Event {
 pub fn random_haggle(edit rng: Rng, request: Request, now: Int) -> Event {
   offered = pick(edit rng, request.open_actions())
   amount = pick(edit rng, amounts)
+  asked = request.purchase()?.amount else amount
+  up_to = random_ceiling(edit rng, amounts.filter(each => each >= asked))
   action: Action = match offered.action {
     :submit => :submit(Purchase { amount, category: "audited" })
     :amend | :withdraw => :amend(Amendment { amount })
-    :approve | :reject => :approve(Decision { step: offered.step })
+    :approve | :reject => :approve(Decision { step: offered.step, up_to })
   }
 
   Event(hour(now), offered.person, action)

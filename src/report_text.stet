@@ -96,12 +96,10 @@ fn step_row(progress: Progress) -> Row {
 }
 
 fn signature_row(signature: Signature) -> Row {
-  [
-    signer_text(signature.signer),
-    "{signature.step}",
-    signature.amount.text().with_commas(),
-    time_text(signature.at),
-  ]
+  var amount = signature.amount.text().with_commas()
+  if signature.up_to is some(ceiling) { amount += " up to {ceiling.text().with_commas()}" }
+
+  [signer_text(signature.signer), "{signature.step}", amount, time_text(signature.at)]
 }
 
 fn cancellation_row(cancellation: Cancellation) -> Row {

@@ -5,7 +5,8 @@ import ./chain { CancelReason, Cancellation, Chain, Signature, Signer }
 import ./company { Category, Company, PersonId }
 import ./desks { Desks, Progress, Turn, Waiting, are_distinct, is_timed_fairly }
 import ./effects {
-  absence_after, cancels, gives, is_active_after, is_allowed, needs_turn, purchase_after,
+  absence_after, cancels, gives, has_low_ceiling, is_active_after, is_allowed, needs_turn,
+  purchase_after,
 }
 import ./steps { Amount, Purchase, Step }
 
@@ -29,6 +30,7 @@ pub data Amendment { amount: Amount? = none, category: Category? = none }
 pub data Decision {
   step: Step? = none,     // Only someone with several steps to decide has to name one.
   saw: Purchase? = none,  // What the person was shown, in case an edit has overtaken it.
+  up_to: Amount? = none,  // An approval's ceiling. It has no effect on a rejection.
 }
 
 pub table Refusal   | message: Str {
@@ -45,6 +47,7 @@ pub table Refusal   | message: Str {
   purchase_changed  | "the request has changed since they saw it"
   own_delegate      | "nobody can be their own delegate"
   absence_over      | "the absence has to end after it begins"
+  ceiling_too_low   | "the ceiling is below the amount"
 }
 
 pub type Status = draft | pending | blocked | approved | rejected | withdrawn
@@ -139,6 +142,8 @@ pub fn Request.apply(edit self, by: PersonId, action: Action, at: Moment) fails 
   claim if at == was.now() and action is :approve(decision) | :reject(decision) {
     if decision.saw is some(seen) and seen != was.purchase() {
       fails
+    } else if has_low_ceiling(action, was.purchase()) {
+      fails
     } else if decision.step is some(step) {
       succeeds == was.may_decide(by, step)
     } else {
@@ -166,7 +171,8 @@ pub fn Request.apply(edit self, by: PersonId, action: Action, at: Moment) fails 
   }
 
   // The only way to get someone's signature is for them to approve, and it's for the amount that
-  // the request has then. A delegate signs only for someone who's away then, and who named them.
+  // the request has then, with the ceiling that they gave. A delegate signs only for someone who's
+  // away then, and who named them.
   claim every signature in @signatures() {
     absence = was.absence_of(signature.signer.principal())
     was.signatures().has(signature) or gives(by, action, at, was.purchase(), absence, signature)
@@ -246,8 +252,11 @@ fn Request.amend(edit self, by: PersonId, amendment: Amendment) {
 fn Request.approve(edit self, by: PersonId, decision: Decision) {
   :active(chain) = edit @stage else fail Refusal.not_active
   turn = turn_to_decide(chain, @desks, by, decision)
+  if decision.up_to is some(ceiling) and ceiling < chain.purchase.amount {
+    fail Refusal.ceiling_too_low
+  }
 
-  chain.sign(turn.step, turn.signer, @desks.now)
+  chain.sign(turn.step, turn.signer, @desks.now, decision.up_to)
   @desks.close_step(chain, turn.step)
 }
 
