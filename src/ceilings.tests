@@ -85,3 +85,108 @@ test "every other reason for a refusal comes before a low ceiling" {
     :already_signed,
   ]
 }
+
+test "a raise to the ceiling keeps the signature" {
+  report = report_of([submit(900), approve("mia", 950), amend(950)])
+  expect report.status == :approved and report.cancellations.is_empty()
+  expect report.signatures == [
+    Signature {
+      step: :manager("mia"),
+      signer: Signer { person: "mia" },
+      amount: 900,
+      up_to: 950,
+      at: march(2, 10),
+    },
+  ]
+  expect report_text(report).contains("  900.00 up to 950.00  ")
+}
+
+test "a cent more cancels it for good, and it still shows its ceiling" {
+  report = report_of([submit(900), approve("mia", 950), amend(950.01), amend(900)])
+  expect waits_on(report) == ["mia"] and report.signatures.is_empty()
+  expect cancelled(report) == [("mia", :amount_raised)]
+  expect report_json(report).contains(`"up_to": 950.00`)
+  expect report_text(report).contains("  900.00 up to 950.00  ")
+}
+
+test "a raise within the ceiling still adds the steps that the amount needs" {
+  moves: List<Move> = [submit(900), approve("mia", 1500), amend(1200)]
+  raised = report_of(moves)
+  expect raised.signatures.size == 1 and raised.cancellations.is_empty()
+  expect waits_on(raised) == ["dan"] and raised.waiting[0].due == march(4, 11)
+
+  signed = report_of(moves + [approve("dan")])
+  expect signed.status == :approved and signed.signatures.map(each => each.up_to) == [1500, none]
+}
+
+test "a higher manager's signature can stay while a lower manager is asked again" {
+  moves: List<Move> = [
+    submit(4200, "software"),
+    approve("mia"),
+    approve("dan", 5000),
+    approve("sam", 4500),
+    amend(4400),
+  ]
+  raised = report_of(moves)
+  expect raised.status == :pending and cancelled(raised) == [("mia", :amount_raised)]
+  expect waits_on(raised) == ["mia"] and raised.waiting[0].due == march(4, 13)
+  expect report_of(moves + [approve("mia")]).status == :approved
+
+  // dan has filled a step, so hers goes past him.
+  leaves: Move = ("mia", :away(Absence {}))
+  expect waits_on(report_of(moves + [leaves])) == ["cleo"]
+}
+
+test "a delegate's ceiling outlasts the absence, and isn't lowered with the amount" {
+  report = report_of([
+    ("mia", :away(Absence { delegate: "tess" })),
+    submit(900),
+    approve("tess", 1000),
+    ("mia", :back),
+    amend(500),
+    amend(1000),
+  ])
+  expect report.status == :approved and report.cancellations.is_empty()
+  expect report_text(report).contains("  tess for mia  manager:mia  900.00 up to 1,000.00  ")
+}
+
+test "a ceiling doesn't keep a signature whose step is dropped, or whose request has ended" {
+  signed: List<Move> = [submit(4200), approve("mia", 5000), approve("dan", 5000)]
+  restored = report_of(signed + [amend(900), amend(4200)])
+  expect cancelled(restored) == [("dan", :step_dropped)] and waits_on(restored) == ["dan"]
+
+  withdraw: Move = ("ravi", :withdraw)
+  resent = report_of(signed + [withdraw, submit(4200)])
+  expect cancelled(resent) == [("mia", :withdrawn), ("dan", :withdrawn)]
+  expect resent.signatures.is_empty()
+}
+
+// mia's step goes up to dan, who has this limit. He or his delegate approves 400.00 up to 2,000.00.
+fn raised_after_stand_in(limit: Amount, amount: Amount) -> Report {
+  var policy = example_policy()
+  for edit person in policy.people {
+    if person.id == "dan" { person.limit = limit }
+  }
+
+  moves: List<Move> = [
+    ("mia", :away(Absence {})),
+    ("dan", :away(Absence { delegate: "gil" })),
+    submit(400),
+    approve(each("dan", "gil"), 2000),
+    amend(amount),
+  ]
+  report_of(moves, policy)
+}
+
+test "a stand-in with a lower limit than the step's manager is good only up to that limit" {
+  expect raised_after_stand_in(500, 500).status == :approved
+
+  report = raised_after_stand_in(500, each(500.01, 1000, 1200))
+  expect report.status != :approved and report.signatures.is_empty()
+  expect report.cancellations.map(each => each.reason) == [:amount_raised]
+}
+
+test "a stand-in whose limit is as high as that manager's is good up to their ceiling" {
+  report = raised_after_stand_in(1000, 2000)
+  expect report.signatures.size == 1 and report.cancellations.is_empty()
+}

@@ -29,6 +29,8 @@ pub data Signature {
 
 pub Signature is Json
 
+pub fn Signature.signed_for(self) -> Amount { @up_to else @amount }
+
 pub table CancelReason | message: Str {
   category_changed     | "the category was changed"
   amount_raised        | "the amount was raised"
@@ -64,11 +66,13 @@ pub type Chain {
 
   // A signature counts only for a required step, and for no more than it was given for.
   claim every signature in @signatures {
-    @steps.has(signature.step) and @purchase.amount <= signature.amount
+    @steps.has(signature.step) and @purchase.amount <= signature.signed_for()
   }
 
+  claim every signature in @signatures { signature.amount <= signature.signed_for() }
   claim every signature in @signatures {
-    has_authority(@company.value, signature.signer.principal(), signature.step, signature.amount)
+    signature.has_authority_at(@company.value, signature.amount)
+      and signature.has_authority_at(@company.value, @purchase.amount)
   }
 
   // A step is signed by or for the person that it's named after, or a manager above them.
@@ -78,13 +82,17 @@ pub type Chain {
 
   claim are_in_turn(@company.value, @requester, @signatures)
 
-// A manager's step is signed only while those below it are, and for no more than they are.
+// A manager's step is signed only while those below it are, and for no more than they are, unless
+// its signature has a ceiling above its amount. That one can outlast theirs.
 pub spec fn are_in_turn(company: Company, requester: PersonId, signatures: [Signature]) -> Bool {
   every later in signatures {
     every lower in company.line_above(requester) {
-      if signs_before(company, requester, lower, later.step) {
+      if signs_before(company, requester, lower, later.step)
+          and later.signed_for() == later.amount {
         any earlier in signatures {
-          earlier.step == :manager(lower) and earlier.amount >= later.amount
+          earlier.step == :manager(lower)
+            and earlier.signed_for() >= later.amount
+            and earlier.has_authority_at(company, later.amount)
         }
       }
     }
@@ -113,6 +121,11 @@ pub fn has_authority(company: Company, person: PersonId, step: Step, amount: Amo
     :review(_) => true
     :higher_limit => false
   }
+}
+
+// Whether the signer's limit would let them sign the same step at this amount.
+pub fn Signature.has_authority_at(self, company: Company, amount: Amount) -> Bool {
+  has_authority(company, @signer.principal(), @step, amount)
 }
 
 pub fn Chain.new(take company: Frozen<Company>, requester: PersonId, purchase: Purchase) -> Chain {
@@ -207,12 +220,13 @@ pub fn Chain.revise(edit self, purchase: Purchase, at: Moment) -> List<Cancellat
   // No signature is added or altered, so one that was cancelled can't come back.
   claim every signature in @signatures { (old @signatures).has(signature) }
 
-  // A signature stays exactly if it covers the new purchase, its step is still required, and it
-  // doesn't stand in for a reviewer who's now free.
+  // A signature stays exactly if it covers the new purchase, its signer's limit is still enough,
+  // its step is still required, and it doesn't stand in for a reviewer who's now free.
   claim every signature in old @signatures {
     @signatures.has(signature)
       == (purchase.category == old @purchase.category
-        and purchase.amount <= signature.amount
+        and purchase.amount <= signature.signed_for()
+        and signature.has_authority_at(@company.value, purchase.amount)
         and @steps.has(signature.step)
         and not (old self).frees_reviewer(signature, @steps, @signatures))
   }
@@ -238,7 +252,8 @@ pub fn Chain.revise(edit self, purchase: Purchase, at: Moment) -> List<Cancellat
     invariant every signature in @signatures {
       kept.has(signature)
         or purchase.category != @purchase.category
-        or purchase.amount > signature.amount
+        or purchase.amount > signature.signed_for()
+        or not signature.has_authority_at(@company.value, purchase.amount)
         or not steps.has(signature.step)
         or @frees_reviewer(signature, steps, kept)
     }
@@ -284,7 +299,10 @@ fn Chain.cancel_reason(
   kept: [Signature],
 ) -> CancelReason? {
   if revised.category != @purchase.category { return :category_changed }
-  if revised.amount > signature.amount { return :amount_raised }
+  if revised.amount > signature.signed_for() { return :amount_raised }
+
+  // A stand-in's ceiling mustn't get a request approved by nobody whose limit covers it.
+  if not signature.has_authority_at(@company.value, revised.amount) { return :amount_raised }
   if not steps.has(signature.step) { return :step_dropped }
 
   :review(reviewer) = signature.step else return none

@@ -89,12 +89,13 @@ pub spec fn gives(
     and (signature.signer.on_behalf_of is none or delegates_to(absence, by, at))
 }
 
-// Whether the action cancels the signature. It also lapses if its step is no longer required, or
-// if it stands in for a reviewer who's now free.
+// Whether the action cancels the signature. It also lapses if its step is no longer required, if
+// its signer's limit is no longer enough, or if it stands in for a reviewer who's now free.
 pub spec fn cancels(action: Action, asked: Purchase?, signature: Signature) -> Bool {
   match action {
     :submit(_) | :reject(_) | :withdraw => true
-    :amend(change) => (change.amount is some(amount) and amount > signature.amount)
+    :amend(change) => (change.amount is some(amount)
+        and amount > (signature.up_to else signature.amount))
       or (change.category is some(category) and category != asked?.category)
     :approve(_) | :away(_) | :back => false
   }

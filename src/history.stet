@@ -99,15 +99,16 @@ pub fn replay(company: Frozen<Company>, history: History, as_of: Moment) -> Repo
     }
   }
 
-  // Managers sign in turn, from the lowest.
+  // Managers sign in turn, from the lowest, and only a ceiling lets one outlast those below.
   claim if succeeds {
     are_in_turn(company.value, history.requester, result.signatures)
   }
 
-  // No signature counts for more than it was given for.
+  // No signature counts for more than its ceiling, or with none, the amount when it was signed.
   claim if succeeds {
     every signature in result.signatures {
-      result.purchase is some(purchase) and purchase.amount <= signature.amount
+      result.purchase is some(purchase)
+        and purchase.amount <= (signature.up_to else signature.amount)
     }
   }
 

@@ -196,6 +196,13 @@ fn Model.cancel(edit self, signature: Signature, reason: CancelReason) {
   @cancellations.push(Cancellation { signature, reason, at: hour(@now) })
 }
 
+// Whether the amount is above what was signed for, or above what a stand-in could have signed.
+fn Model.is_outgrown(self, signature: Signature, purchase: Purchase) -> Bool {
+  limit = @cents(signature.signer.on_behalf_of else signature.signer.person)
+  purchase.amount > (signature.up_to else signature.amount)
+    or (signature.step is :manager(named) and limit < min(@cents(named), purchase.amount.units))
+}
+
 // The managers whose steps were among these, unsigned, and have now been dropped, and who are left
 // with no valid signature by or for them.
 fn Model.freed(self, before: [Slot], purchase: Purchase) -> List<PersonId> {
@@ -206,7 +213,7 @@ fn Model.freed(self, before: [Slot], purchase: Purchase) -> List<PersonId> {
       if @is_filled(slot) or @slots.any(each => each.step == slot.step) { continue }
       is_busy = @signatures.any(each => {
         (each.signer.person == id or each.signer.on_behalf_of == id)
-          and each.amount >= purchase.amount
+          and not @is_outgrown(each, purchase)
           and @slots.any(other => other.step == each.step)
           and freed.all(other => each.step != :review(other))
       })
@@ -227,7 +234,7 @@ fn Model.set_purchase(edit self, purchase: Purchase) {
   for signature in copy @signatures {
     if @purchase?.category != purchase.category {
       @cancel(signature, :category_changed)
-    } else if signature.amount < purchase.amount {
+    } else if @is_outgrown(signature, purchase) {
       @cancel(signature, :amount_raised)
     } else if @slots.all(slot => slot.step != signature.step) {
       @cancel(signature, :step_dropped)

@@ -201,6 +201,10 @@ test "random histories reach every outcome that a report can show" {
     expect waiting.any(each => each.trail.any(desk => desk.reason == reason))
   }
 
+  expect reports.any(report => {
+    report.purchase is some(asked) and report.signatures.any(each => each.amount < asked.amount)
+  })
+
   expect waiting.any(each => each.is_overdue) and waiting.any(each => each.is_away)
   expect reports.any(report => report.rejection?.signer.on_behalf_of is not none)
   expect reports.any(report => {

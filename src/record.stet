@@ -42,8 +42,8 @@ pub spec fn are_judged_fairly(
     and if is_refused(refused, earlier.size) { not may_act or needs_turn(action) } else { may_act }
 }
 
-// Whether the signer approved, and the requester hasn't asked for more since. This shares nothing
-// with the rules in effects.stet, so that it would catch a mistake in those.
+// Whether the signer approved, and the requester hasn't since asked for more than they signed for.
+// This shares nothing with the rules in effects.stet, so that it would catch a mistake in those.
 pub spec fn is_not_overtaken(
   company: Company,
   requester: PersonId,
@@ -51,11 +51,15 @@ pub spec fn is_not_overtaken(
   signature: Signature,
 ) -> Bool {
   last = events.last() else return false
+  most = signature.up_to else signature.amount
   match last.action.value {
-    :approve(_) if last.by == signature.signer.person and last.at == signature.at => true
+    :approve(decision)
+      if last.by == signature.signer.person
+        and last.at == signature.at
+        and decision.up_to == signature.up_to => true
     :amend(change)
       if last.by == requester
-        and (change.amount else signature.amount) > signature.amount
+        and (change.amount else most) > most
         and (change.category is not some(category) or company.has_category(category)) => false
     else => is_not_overtaken(company, requester, events[..events.size - 1], signature)
   }

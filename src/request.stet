@@ -101,6 +101,10 @@ pub spec fn Request.needs(self, step: Step) -> Bool {
   @stage is :active(chain) and chain.steps.has(step)
 }
 
+pub spec fn Request.has_turn(self, step: Step) -> Bool {
+  @stage is :active(chain) and chain.has_turn(step)
+}
+
 pub spec fn Request.frees_reviewer(self, was: Request, signature: Signature) -> Bool {
   was.stage is :active(before)
     and @stage is :active(chain)
@@ -159,12 +163,14 @@ pub fn Request.apply(edit self, by: PersonId, action: Action, at: Moment) fails 
 
   claim if succeeds and action is :approve(_) { @signatures().size == was.signatures().size + 1 }
 
-  // A signature stays exactly if the action doesn't cancel it, its step is still required, and it
-  // doesn't stand in for a reviewer who's now free.
+  // A signature stays exactly if the action doesn't cancel it, its signer's limit is still enough,
+  // its step is still required, and it doesn't stand in for a reviewer who's now free.
   claim if succeeds {
     every signature in was.signatures() {
       @signatures().has(signature)
         == (not cancels(action, was.purchase(), signature)
+          and @purchase() is some(asked)
+          and signature.has_authority_at(@company.value, asked.amount)
           and @needs(signature.step)
           and not @frees_reviewer(was, signature))
     }
@@ -178,6 +184,11 @@ pub fn Request.apply(edit self, by: PersonId, action: Action, at: Moment) fails 
     was.signatures().has(signature) or gives(by, action, at, was.purchase(), absence, signature)
   }
 
+  // A manager's step gets its signature only while those of the managers below them are signed.
+  claim every signature in @signatures() {
+    was.signatures().has(signature) or was.has_turn(signature.step)
+  }
+
   // Only a person themselves can begin or end their absence, or name their delegate.
   claim every person: PersonId {
     before = was.absence_of(person)
@@ -187,7 +198,8 @@ pub fn Request.apply(edit self, by: PersonId, action: Action, at: Moment) fails 
 
   // An edit takes effect, and no signature that was given for less survives it.
   claim if succeeds and action is :amend(amendment) and amendment.amount is some(amount) {
-    @purchase()?.amount == amount and @signatures().all(signature => signature.amount >= amount)
+    @purchase()?.amount == amount
+      and @signatures().all(signature => (signature.up_to else signature.amount) >= amount)
   }
 
   // Lowering the amount of an approved request leaves it approved.
