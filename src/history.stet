@@ -112,6 +112,16 @@ pub fn replay(company: Frozen<Company>, history: History, as_of: Moment) -> Repo
     }
   }
 
+  // No ceiling is below the amount that was asked, or carries a signature to an amount at which
+  // its signer's limit wouldn't have let them sign.
+  claim if succeeds {
+    every signature in result.signatures {
+      (signature.up_to is not some(ceiling) or ceiling >= signature.amount)
+        and result.purchase is some(purchase)
+        and signature.has_authority_at(company.value, purchase.amount)
+    }
+  }
+
   // A submitted request is approved exactly when every required step is signed.
   claim if succeeds and result.status is :approved | :pending | :blocked {
     result.purchase is some(purchase)

@@ -141,8 +141,9 @@ pub fn Request.apply(edit self, by: PersonId, action: Action, at: Moment) fails 
 
   claim @now() == if at >= was.now() { at } else { was.now() }
 
-  // With no time passing, a decision is accepted exactly if it's open to that person. One that
-  // names no step may also be refused for being open at several.
+  // With no time passing, a decision is accepted exactly if it's open to that person, and isn't
+  // an approval with too low a ceiling. One that names no step may also be refused for being open
+  // at several.
   claim if at == was.now() and action is :approve(decision) | :reject(decision) {
     if decision.saw is some(seen) and seen != was.purchase() {
       fails
