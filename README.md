@@ -32,14 +32,42 @@ It exits with 0, or 1 if the report lists refused events, 2 for bad input and 3 
 |-|-|-|
 | `submit` | `amount`, `category` | Starts the chain, or starts afresh after a rejection or a withdrawal. |
 | `edit` | [`amount`], [`category`] | Changes the request, even after it's approved. |
-| `approve` | [`step`], [`saw`] | Signs for the current amount. Someone who has several steps names one, as in `"review:sam"`. `saw` is the `amount` and `category` that they were shown, and the event is refused if those have changed. |
-| `reject` | [`step`], [`saw`] | Ends the request. Anyone who could approve a step can reject it. |
+| `approve` | [`step`], [`saw`], [`up_to`] | Signs for the current amount, or up to [a ceiling](#ceilings). Someone who has several steps names one, as in `"review:sam"`. `saw` is the `amount` and `category` that they were shown, and the event is refused if those have changed. |
+| `reject` | [`step`], [`saw`] | Ends the request. Anyone who could approve a step can reject it. An `up_to` has no effect. |
 | `withdraw` | | Ends the request, for the requester. |
 | `away` | [`delegate`], [`until`] | Begins an absence, in place of any earlier one. |
 | `back` | | Ends an absence, and its delegation. |
 
 **Keep a copy of the company with each request.** A history is judged by the company that you
 supply, so if a signer has left or a limit has changed, an approved request can replay as pending.
+
+## Ceilings
+
+A quote often moves a little once shipping or tax is added. A manager, a reviewer or a delegate can
+allow for that with `up_to`. In [this request](examples/shipping.json), mia approves 900.00, and
+isn't asked again when it's raised to 950.00:
+
+```json
+{"at": "2026-03-02T10:00:00Z", "by": "mia", "type": "approve", "up_to": 1000}
+```
+
+    tmp/main examples/company.json examples/shipping.json --at 2026-03-02T18:00:00Z
+
+```text
+Valid signatures
+  mia  manager:mia  900.00 up to 1,000.00  2026-03-02T10:00:00Z
+```
+
+- **A raise above the ceiling** cancels that signature. Each is judged by itself, so a higher
+  manager's can stay while a lower manager is asked again. Lowering the amount lowers no ceiling.
+- **The required steps** go by the request's amount, so a raise within a ceiling can still add some.
+- **A ceiling below the amount** is refused as `ceiling_too_low`.
+- **A ceiling may be above the signer's limit.** But someone who signs the step of a manager with a
+  higher limit than theirs may do so only because their own covers the amount. So a raise above
+  their limit cancels that signature as `amount_raised`, whatever its ceiling. A delegate goes by
+  the absent person's limit.
+- **In JSON,** a signature's `amount` is what the request stood at when it was signed. Valid or
+  cancelled, it has `up_to` only if a ceiling was given.
 
 ## Working time
 
@@ -136,6 +164,8 @@ fn main() {
 does, as in `Calendar { zone: "Asia/Tokyo", hours: Map.of_pairs([("fri", ["09:00-17:00"])]) }`, and
 `Company` fails with `:bad_calendar` or `:unknown_calendar` if there's a mistake in them.
 
+Give a ceiling with `:approve(Decision { up_to: 1000 })`, and read it from a `Signature`'s `up_to`.
+
 **Date each action by your own clock,** and not by a time that its sender gives. A request's clock
 moves to an action's time even if the action is refused, and never goes back. So one that's misdated
 far ahead lets the deadlines run out, and makes every action before that date fail as out of order.
@@ -153,12 +183,17 @@ Proved, of every report that `replay` returns:
 
 - No valid signature is the requester's, in person, as a delegate or through one.
 - No two valid signatures share a person, counting both a delegate and whoever they stood for.
-- Each valid signature comes from an approval in the history, by that person, at that time and for
-  the amount asked then. No raise above it, change of category, rejection or withdrawal has taken
-  effect since. No valid signature was given for less than the current amount.
+- Each valid signature comes from an approval in the history, by that person, at that time, with
+  that ceiling or none, and for the amount asked then, which its ceiling isn't below. No raise above
+  what they signed for, change of category, rejection or withdrawal has taken effect since.
+- No signature counts for more than its ceiling, or if it has none, for more than the amount when it
+  was signed.
+- A valid signature on a manager's step is under a limit that's at least that manager's, or that
+  covers the current amount.
 - A delegate's signature is for someone who was away then, and whose latest absence named them.
 - A step is signed only by or for the person that it's named after, or a manager above them. A
-  manager's step is signed only while the steps of the managers below them are.
+  manager's step is signed only while the steps of the managers below them are, unless its signature
+  has a ceiling above its `amount`.
 - A request is called approved only when every required step is signed, and pending or blocked only
   when one isn't. Those steps are each of the category's reviewers, each manager up to the first
   whose limit covers the amount, and no others, but for one that nobody can fill if no limit does.
@@ -178,16 +213,19 @@ Proved, of every report that `replay` returns:
 Proved, of each action on a `Request`:
 
 - A signature appears only when that person approves, so a cancelled one never comes back. An
-  accepted approval adds one, which stays until an action cancels it, its step isn't required or an
-  edit frees the reviewer that it stood in for.
+  accepted approval adds one, which stays until the request is ended, the category changes, the
+  amount goes above what was signed for, its signer's limit is no longer enough for its step, its
+  step isn't required or an edit frees the reviewer that it stood in for.
+- With a ceiling or without, a manager's step gets its signature only while the steps of the
+  managers below them are signed.
 - When an edit drops a reviewer's step as a manager, their review stays signed only if that step was
   signed, or a valid signature is by or for them.
 - Lowering the amount of an approved request leaves it approved.
 - An accepted edit of the amount takes effect, and no signature for less survives it.
 - Neither a refused action nor waiting changes the purchase or the signatures.
 - Apart from going away and coming back, the actions that are offered are exactly those that would
-  be accepted with no time passing, given a known category, the step's name, and a `saw` that's
-  current or left out.
+  be accepted with no time passing, given a known category, the step's name, a `saw` that's current
+  or left out, and no ceiling on an approval that's below the amount.
 - No step waits on someone who's past their deadline or away, if a manager above them is there and
   free to sign it, unless that manager is the late person, acting as a delegate. A limit that covers
   the amount is always enough for this. That also holds after any wait. Someone is there if their
@@ -232,6 +270,8 @@ Also only tested:
 - That a pending request can always be finished, and that lowering the amount never blocks it.
 - That over a whole history with nobody away, nothing is approved until each reviewer but the
   requester has signed something or let a step run out.
+- That a history with no `up_to` gets the answers that it did before there were ceilings. That was
+  done by hand, against the earlier build.
 - That a policy is refused only for a mistake that it has.
 - Reading the JSON, printing the report, and the command's exit codes.
 

@@ -45,6 +45,20 @@ def long_history():
     assert len(report["cancellations"]) == 33_333 and len(report["waiting"]) == 11
 
 
+def with_ceilings():
+    """Ten reviews outlast every raise, and the manager's signature outlasts every other one."""
+    reviewers = [f"p{n}" for n in range(30_000, 30_010)]
+    events = [event(0, "p99999", "submit", amount=1, category="it")]
+    events += [event(0, reviewer, "approve", up_to=100_000) for reviewer in reviewers]
+    for n in range(1, 33_334):
+        events.append(event(n, "p24999", "approve", up_to=2 * n))
+        events.append(event(n, "p99999", "edit", amount=2 * n))
+        events.append(event(n, "p99999", "edit", amount=2 * n + 1))
+
+    report = replay("as many, with ceilings", company(100_000, 4), reviewers, events)
+    assert len(report["signatures"]) == 10 and len(report["cancellations"]) == 33_333
+
+
 def with_calendars(name, hours, timeout_hours):
     """An event every hour for 11 years, in 1,000 calendars that each have 300 holidays."""
     zones = ["Europe/London", "America/New_York", "Australia/Lord_Howe", "Asia/Kolkata"]
@@ -88,6 +102,7 @@ def many_reviews():
 OFFICE = {day: ["09:00-12:00", "13:00-17:00"] for day in ["mon", "tue", "wed", "thu", "fri"]}
 
 long_history()
+with_ceilings()
 assert all(with_calendars("the same, with calendars", OFFICE, 48))
 assert not any(with_calendars("and a timeout that never runs out", OFFICE, 10**9))
 

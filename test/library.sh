@@ -44,6 +44,30 @@ STET
 stet run > out
 "$PROGRAM" src/company.json src/licenses.json --json --at 2026-03-05T09:00:00Z | diff - out
 
+# A program can give a ceiling, and read it back.
+cat > src/main.stet <<'STET'
+import json
+import acme/approvals { Amendment, Company, Decision, Policy, Purchase, Refusal, Request }
+
+const company_json: Str = embed "company.json"
+
+fn main() {
+  now = Moment.epoch()
+  var request = Request(Frozen.of(Company(json.decode_strict<Policy>(company_json))), "ravi", now)
+  request.apply("ravi", :submit(Purchase { amount: 900, category: "office" }), now)
+  request.apply("mia", :approve(Decision { up_to: 800 }), now) catch Refusal.ceiling_too_low {
+    request.apply("mia", :approve(Decision { up_to: 1000 }), now)
+  }
+
+  request.apply("ravi", :amend(Amendment { amount: 950 }), now)
+  for signature in request.signatures() {
+    if signature.up_to is some(ceiling) { Console.print("{signature.amount} {ceiling}") }
+  }
+}
+STET
+stet run > out
+echo 900.00 1000.00 | diff - out
+
 # A program can give people calendars too. 1970 began on a Thursday, at 09:00 in Tokyo.
 cat > src/main.stet <<'STET'
 import acme/approvals { Calendar, Company, Person, Policy, Purchase, Request }

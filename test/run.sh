@@ -19,6 +19,9 @@ expect_exit() {
 expect_exit 0 "$examples/company.json" "$examples/licenses.json" --at 2026-03-05T09:00:00Z > out
 diff "$examples/licenses.txt" out
 
+expect_exit 0 "$examples/company.json" "$examples/shipping.json" --at 2026-03-02T18:00:00Z > out
+diff "$examples/shipping.txt" out
+
 # The machine's own zone makes no difference to a calendar.
 for zone in UTC Pacific/Auckland; do
   export TZ=$zone
