@@ -190,3 +190,17 @@ test "a stand-in whose limit is as high as that manager's is good up to their ce
   report = raised_after_stand_in(1000, 2000)
   expect report.signatures.size == 1 and report.cancellations.is_empty()
 }
+
+test "a reviewer whose signature stays doesn't also get the step that a raise adds for them" {
+  var policy = example_policy()
+  policy.categories["tools"] = ["dan"]
+  moves: List<Move> = [
+    submit(900, "tools"),
+    approve("dan", 1500),
+    approve("mia", 1500),
+    amend(1200),
+  ]
+  report = report_of(moves, policy)
+  expect report.cancellations.is_empty() and waits_on(report) == ["cleo"]
+  expect report.waiting[0].step == :manager("dan")
+}

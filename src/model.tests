@@ -243,6 +243,7 @@ fn Model.set_purchase(edit self, purchase: Purchase) {
     }
   }
 
+  @purchase = purchase
   for is_second_choice in [false, true] {
     for index in 0..@slots.size {
       slot = @slots[index]
@@ -259,7 +260,6 @@ fn Model.set_purchase(edit self, purchase: Purchase) {
     slot = same
   }
 
-  @purchase = purchase
   @inactive = none
   @rejection = none
 }
@@ -472,6 +472,12 @@ test "it also agrees when many people come and go" (seed: u64) { expect_agreemen
 
 test "it also agrees when the amount keeps changing" (seed: u64) {
   expect_agreement(seed, :haggling)
+}
+
+// A reviewer's signature outlasts a raise that adds their step as a manager. The next manager's
+// limit covers only the old amount.
+test "it also agrees that an added step is given out by the new amount" {
+  expect_agreement(7_258_963_676_193_288_545, :haggling)
 }
 
 test "it also agrees when many people share a delegate" (seed: u64) {
