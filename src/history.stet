@@ -116,9 +116,12 @@ pub fn replay(company: Frozen<Company>, history: History, as_of: Moment) -> Repo
   // its signer's limit wouldn't have let them sign.
   claim if succeeds {
     every signature in result.signatures {
+      limit = company.limit_of(signature.signer.principal())
       (signature.up_to is not some(ceiling) or ceiling >= signature.amount)
         and result.purchase is some(purchase)
-        and signature.has_authority_at(company.value, purchase.amount)
+        and (signature.step is not :manager(named)
+          or limit >= company.limit_of(named)
+          or limit >= purchase.amount)
     }
   }
 
