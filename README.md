@@ -183,9 +183,9 @@ Proved, of every report that `replay` returns:
 
 - No valid signature is the requester's, in person, as a delegate or through one.
 - No two valid signatures share a person, counting both a delegate and whoever they stood for.
-- Each valid signature comes from an approval in the history, by that person, at that time, with
-  that ceiling or none, and for the amount asked then, which its ceiling isn't below. No raise above
-  what they signed for, change of category, rejection or withdrawal has taken effect since.
+- Each valid signature matches an approval in the history: its person, its time, its ceiling and the
+  amount asked then. Its ceiling isn't below that amount. No raise above what they signed for, change
+  of category, rejection or withdrawal has taken effect since.
 - No signature counts for more than its ceiling, or if it has none, for more than the amount when it
   was signed.
 - A valid signature on a manager's step is under a limit that's at least that manager's, or that
@@ -195,8 +195,9 @@ Proved, of every report that `replay` returns:
   manager's step is signed only while the steps of the managers below them are, unless its signature
   has a ceiling above its `amount`.
 - A request is called approved only when every required step is signed, and pending or blocked only
-  when one isn't. Those steps are each of the category's reviewers, each manager up to the first
-  whose limit covers the amount, and no others, but for one that nobody can fill if no limit does.
+  when one isn't. There's a step for each of the category's reviewers, and for each manager up to
+  the first whose limit covers the amount. If no manager's limit does, there's also one that nobody
+  can fill. There are no others.
 - An approved request is signed by or for someone whose limit covers it.
 - The purchase is what the accepted submissions and edits make it. Every event up to the report's
   time is accepted or listed as refused, and a submission, edit, withdrawal, absence or return is
@@ -221,11 +222,12 @@ Proved, of each action on a `Request`:
 - When an edit drops a reviewer's step as a manager, their review stays signed only if that step was
   signed, or a valid signature is by or for them.
 - Lowering the amount of an approved request leaves it approved.
-- An accepted edit of the amount takes effect, and no signature for less survives it.
+- An accepted edit of the amount takes effect, and cancels the signature of anyone who signed for
+  less. Someone who gave a ceiling signed for that.
 - Neither a refused action nor waiting changes the purchase or the signatures.
-- Apart from going away and coming back, the actions that are offered are exactly those that would
-  be accepted with no time passing, given a known category, the step's name, a `saw` that's current
-  or left out, and no ceiling on an approval that's below the amount.
+- The actions that are offered are exactly those that would be accepted with no time passing, apart
+  from going away and coming back. That's for an action that names its step, and has no unknown
+  category, outdated `saw` or ceiling that's too low.
 - No step waits on someone who's past their deadline or away, if a manager above them is there and
   free to sign it, unless that manager is the late person, acting as a delegate. A limit that covers
   the amount is always enough for this. That also holds after any wait. Someone is there if their
@@ -235,21 +237,29 @@ Where the proofs stop:
 
 - **When a higher manager's turn comes.** The rules above would still hold if a step went up its own
   line too early or too far, or passed over a manager's delegate. They take the code's word for
-  who's free to sign a step, and for when it reached a desk. Four parts are proved by themselves. A
-  step is given to the person it names unless they're the requester or have another step. If the
-  person at its latest desk is there, free to sign it and within their timeout, it isn't taken from
-  them by passing steps up, by waiting, or by an absence that ends by their next working moment. It
-  leaves a desk as overdue only after that desk's deadline. And passing it up never gives an overdue
-  one a new deadline with the person that it's waiting on. The rest is only tested, as is keeping
-  track of who a step has fallen back to.
+  who's free to sign a step, and for when it reached a desk. These four parts are proved by
+  themselves. The rest is only tested, as is keeping track of who a step has fallen back to.
+  - At a submission or an edit, a step is given to the person it names, unless they're the requester
+    or have another step.
+  - If the person at a step's latest desk is there, free to sign it and within their timeout, they
+    don't lose it to passing steps up, to waiting, or to an absence that ends by their next working
+    moment. This doesn't cover a delegate.
+  - A step leaves a desk as overdue only after that desk's deadline.
+  - Passing an overdue step up gives no new deadline to the person that it's waiting on at that
+    instant. But a late delegate can get it back at their own desk, with a new deadline, the moment
+    that they stop standing in.
+- **Getting around a reviewer.** That's proved impossible only as above, where the reviewer was needed
+  as a manager. If it's their delegate who's needed as one, a requester can get around both by asking
+  for more and then less ([REVIEWS.md](REVIEWS.md)).
 - **Calendars.** The claims start from a person's zone, spans and holidays. Reading those from a
   calendar, and finding which calendar is theirs, are only tested, and the zones' rules are taken on
   trust. Time stops at Stet's last `Moment`, about 18,000 years on, when every step is overdue.
 - **Freed reviewers.** If two freed reviewers had each signed the other's review, the claims would
   allow both signatures to be cancelled. It's only tested that they stay.
-- **Approvals in a replay.** The claims on a report don't say which approvals and rejections have to
-  be accepted, or that no signature is missing. That's proved for one action on a `Request`, with no
-  time passing. It's only tested that a rejection after a wait is from someone whose turn it is.
+- **Which approvals and rejections are accepted.** That's proved only for one on a `Request` that
+  names its step, with no time passing. It's only tested that one which names no step is accepted
+  when it should be, and that one after a wait is accepted only if the step has reached that person.
+  It's also only tested that no signature is missing from a report.
 - **Panics.** The claims are about calls that return or fail. Indexes, sizes and `require` lines
   that the compiler can't prove are checked at run time, as are the ranges of amounts and limits.
 
@@ -261,7 +271,8 @@ companies of eight people, with calendars and without:
 
 - When a step reaches a desk, which manager it's given or passed to and why, which of several people
   it waits on, who else is offered it, and whom an offer says that a delegate stands for.
-- Each step's state and owner, and whether an unfinished request is pending or blocked.
+- That the report lists every required step and every one that's waiting, each step's state and
+  owner, and whether an unfinished request is pending or blocked.
 - The reason that's given for a refusal, the list of cancelled signatures, whether an ended request
   was rejected or withdrawn, and who rejected it.
 
