@@ -33,18 +33,18 @@ fn policy() -> Policy {
 
 const first_of_march = Moment.from_seconds(1_772_323_200)
 
-fn at(hour: Int, day: Int = 2) -> Moment { first_of_march + 24h * (day - 1) + 1h * hour }
+pub fn at(hour: Int, day: Int = 2) -> Moment { first_of_march + 24h * (day - 1) + 1h * hour }
 
-const approve: Action = :approve(Decision {})
+pub const approve: Action = :approve(Decision {})
 
-fn submit(amount: Amount, category: Category) -> Action { :submit(Purchase { amount, category }) }
+pub fn submit(amount: Amount, category: Category) -> Action { :submit(Purchase { amount, category }) }
 
-fn amount_to(amount: Amount) -> Action { :amend(Amendment { amount }) }
+pub fn amount_to(amount: Amount) -> Action { :amend(Amendment { amount }) }
 
-fn away(delegate: PersonId? = none) -> Action { :away(Absence { delegate }) }
+pub fn away(delegate: PersonId? = none) -> Action { :away(Absence { delegate }) }
 
 // Replays a history in which no event is refused.
-fn report_of(
+pub fn report_of(
   requester: PersonId,
   take events: List<Event>,
   as_of: Moment,
@@ -55,22 +55,22 @@ fn report_of(
   report
 }
 
-fn signers(report: Report) -> List<Text> { report.signatures.map(each => each.signer.person) }
+pub fn signers(report: Report) -> List<Text> { report.signatures.map(each => each.signer.person) }
 
-fn cancelled(report: Report) -> List<(Text, CancelReason, Moment)> {
+pub fn cancelled(report: Report) -> List<(Text, CancelReason, Moment)> {
   report.cancellations.map(each => (each.signature.signer.person, each.reason, each.at))
 }
 
 // Each open step, with who it waits on and when it's due.
-fn waits(report: Report) -> List<(Step, Text, Moment)> {
+pub fn waits(report: Report) -> List<(Step, Text, Moment)> {
   report.waiting.map(each => (each.step, each.approver.person, each.due))
 }
 
 // The desks that the first open step has been on.
-fn trail(report: Report) -> List<Text> { report.waiting[0].trail.map(desk => desk.person) }
+pub fn trail(report: Report) -> List<Text> { report.waiting[0].trail.map(desk => desk.person) }
 
 // Who may approve something, in alphabetical order.
-fn offered(report: Report) -> List<Text> {
+pub fn offered(report: Report) -> List<Text> {
   report.actions
     .filter(open => open.action == :approve)
     .map(open => match open.on_behalf_of {

@@ -1,0 +1,167 @@
+// Whole histories from March 2026 in which someone stands in for another. The company is that of
+// examples/company.json, with more categories:
+//
+//   cleo 1,000,000
+//   ├─ dan 10,000
+//   │  └─ mia 1,000
+//   │     ├─ ravi, who makes the requests
+//   │     └─ tess
+//   └─ gil 5,000
+//      └─ sam
+import json
+import ./absences { Absence }
+import ./company { Company, Person, PersonId, Policy }
+import ./history { Event, History, Report, replay }
+import ./steps { Amount }
+import ./stories {
+  amount_to, approve, at, away, cancelled, offered, report_of, signers, submit, trail, waits,
+}
+
+const company_json: Str = embed "../examples/company.json"
+
+fn policy() -> Policy {
+  var example = json.decode_strict<Policy>(company_json)
+  example.categories["events"] = ["dan"]
+  example.categories["both"] = ["dan", "sam"]
+  example.categories["legal"] = ["cleo"]
+  example.categories["travel"] = ["mia"]
+  example
+}
+
+// Adds a new head of the company.
+fn topped_by(head: PersonId, limit: Amount?, take company: Policy = policy()) -> Policy {
+  for edit person in company.people {
+    if person.manager is none { person.manager = head }
+  }
+
+  company.people.push(Person { id: head, limit: limit else 0 })
+  company
+}
+
+fn report_at(as_of: Moment, events: List<Event>, company: Policy = policy()) -> Report {
+  report_of("ravi", events, as_of, company)
+}
+
+// Replays a history in which only the last event is refused, as it isn't that person's turn.
+fn report_after_refusal(as_of: Moment, events: List<Event>) -> Report {
+  report = replay(Frozen.of(Company(policy())), History { requester: "ravi", events }, as_of)
+  expect report.refused.map(each => (each.event, each.reason)) == [(events.size, :not_their_turn)]
+  report
+}
+
+fn sam_leaves(delegate: PersonId) -> Event {
+  Event(at(8), "sam", :away(Absence { delegate, until: at(12) }))
+}
+
+test "a review starts afresh when a lowering frees the reviewer's delegate" {
+  report = report_after_refusal(at(18), [
+    sam_leaves("dan"),
+    Event(at(9), "ravi", submit(5000, "software")),
+    Event(at(11), "ravi", amount_to(900)),
+    Event(at(13), "mia", approve),
+    Event(at(13), "gil", approve),
+  ])
+  expect waits(report) == [(:review("sam"), "sam", at(11, day: 4))] and trail(report) == ["sam"]
+}
+
+test "it does so too if the delegate was needed for another review" {
+  report = report_after_refusal(at(18), [
+    sam_leaves("cleo"),
+    Event(at(9), "ravi", submit(5000, "both")),
+    Event(at(11), "ravi", amount_to(900)),
+    Event(at(13), "mia", approve),
+    Event(at(13), "dan", approve),
+    Event(at(13), "gil", approve),
+  ])
+  expect waits(report) == [(:review("sam"), "sam", at(11, day: 4))] and trail(report) == ["sam"]
+}
+
+test "it does so too after a raise and a lowering, even once the reviewer is back" {
+  report = report_at(at(18), [
+    sam_leaves("dan"),
+    Event(at(9), "ravi", submit(900, "software")),
+    Event(at(10), "ravi", amount_to(5000)),
+    Event(at(13), "ravi", amount_to(2000)),
+    Event(at(14), "ravi", amount_to(900)),
+  ])
+  expect waits(report)
+    == [(:manager("mia"), "mia", at(9, day: 4)), (:review("sam"), "sam", at(14, day: 4))]
+}
+
+fn reviewed_by_gil() -> List<Event> {
+  [
+    sam_leaves("dan"),
+    Event(at(9), "ravi", submit(5000, "software")),
+    Event(at(10), "mia", approve),
+    Event(at(10), "gil", approve),
+  ]
+}
+
+test "a stand-in's review is cancelled when a lowering frees the reviewer's delegate" {
+  report = report_at(at(11), reviewed_by_gil() + [Event(at(11), "ravi", amount_to(900))])
+  expect cancelled(report) == [("gil", :reviewer_free, at(11))]
+  expect waits(report) == [(:review("sam"), "dan", at(11, day: 4))]
+  expect offered(report) == ["dan for sam", "sam"]
+}
+
+test "it stays if the delegate has signed their own step, through later edits too" {
+  report = report_at(
+    at(18),
+    reviewed_by_gil() + [
+      Event(at(10), "dan", approve),
+      Event(at(11), "ravi", amount_to(900)),
+      Event(at(11), "ravi", amount_to(800)),
+    ],
+  )
+  expect report.status == :approved and cancelled(report) == [("dan", :step_dropped, at(11))]
+}
+
+test "a review that the reviewer signed while away stays" {
+  report = report_at(at(18), [
+    sam_leaves("dan"),
+    Event(at(9), "ravi", submit(5000, "software")),
+    Event(at(10), "sam", approve),
+    Event(at(11), "ravi", amount_to(900)),
+  ])
+  expect signers(report) == ["sam"] and cancelled(report).is_empty()
+}
+
+test "a review stays where it went if the delegate was away as well" {
+  report = report_at(at(18), [
+    sam_leaves("dan"),
+    Event(at(8), "dan", :away(Absence { until: at(10) })),
+    Event(at(9), "ravi", submit(5000, "software")),
+    Event(at(10), "mia", approve),
+    Event(at(11), "ravi", amount_to(900)),
+  ])
+  expect waits(report) == [(:review("sam"), "gil", at(9, day: 4))]
+}
+
+fn sent_while_mia_is_away(delegate: PersonId?) -> List<Event> {
+  [Event(at(8), "mia", away(delegate)), Event(at(9), "ravi", submit(5000, "office"))]
+}
+
+test "a manager's step starts afresh when a lowering frees their delegate" {
+  report =
+    report_at(at(18), sent_while_mia_is_away("dan") + [Event(at(11), "ravi", amount_to(900))])
+  expect waits(report) == [(:manager("mia"), "dan", at(11, day: 4))]
+  expect offered(report) == ["dan for mia", "mia"]
+}
+
+test "it also gets a full timeout if it had nowhere else to go" {
+  events = [Event(at(8), "cleo", away())] + sent_while_mia_is_away("dan")
+  report = report_at(at(18), events + [Event(at(11), "ravi", amount_to(900))])
+  expect waits(report) == [(:manager("mia"), "dan", at(11, day: 4))]
+}
+
+test "a manager's step that a stand-in has signed stays signed" {
+  events = sent_while_mia_is_away("dan")
+    + [Event(at(10), "cleo", approve), Event(at(11), "ravi", amount_to(900))]
+  report = report_at(at(18), events)
+  expect report.status == :approved and cancelled(report).is_empty()
+}
+
+test "a step that went up for want of any delegate stays there" {
+  report = report_at(at(18), sent_while_mia_is_away(none) + [Event(at(11), "ravi", amount_to(900))])
+  expect waits(report) == [(:manager("mia"), "cleo", at(9, day: 4))]
+}
