@@ -1,5 +1,5 @@
 // Checks, after each event of a random history, what the library promises beyond its claims.
-import random
+import random { Rng }
 import ./absences { Absence }
 import ./calendar { Calendar }
 import ./company { Company, PersonId, Policy }
@@ -131,6 +131,45 @@ test "nothing is approved until each reviewer has signed something, or let it go
       expect reviewer == request.requester or had_a_say.has(reviewer)
     }
   }
+}
+
+// Returns the same request as it would be if it were withdrawn, and this were submitted.
+fn resubmitted(take request: Request, purchase: Purchase, now: Moment) -> Request {
+  request.apply(request.requester, :withdraw, now)
+  request.apply(request.requester, :submit(purchase), now)
+  request
+}
+
+// The reviewers are away, and each has a delegate. No time passes, so nobody lets a step run out.
+fn expect_no_delegate_bypassed(edit rng: Rng) {
+  company = Frozen.of(Company(random_policy(edit rng)))
+  now = hour(0)
+  var request = Request(company, random_requester(edit rng), now)
+  for reviewer in company.reviewers_of("audited") {
+    delegate = rng.choice(everyone.filter(each => each != reviewer))
+    request.apply(reviewer, :away(Absence { delegate }), now)
+  }
+
+  for _ in 0..12 {
+    event = random_haggle(edit rng, request, 0)
+    request.apply(event.by, event.action.value, now)
+    if request.status() != :approved { continue }
+
+    signed = request.signatures() + request.cancellations.map(each => each.signature)
+    purchase = request.purchase() else panic("it's approved")
+    for waiting in resubmitted(request, purchase, now).waiting() {
+      if waiting.step != :review(waiting.approver.principal()) { continue }
+      expect signed.any(each => {
+        each.signer.involves(waiting.approver.principal())
+          or each.signer.involves(waiting.approver.person)
+      })
+    }
+  }
+}
+
+test "haggling never gets around a reviewer or delegate whom a submission would ask" (seed: u64) {
+  var rng = random.new(seed)
+  for _ in 0..50 { expect_no_delegate_bypassed(edit rng) }
 }
 
 // Whether the report shows that the person has no other part in the request, and the limit for
