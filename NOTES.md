@@ -22,7 +22,8 @@
 8. No step waits on someone who's late or away, if a manager above them is there and free to take it.
    The one exception is a manager who is that late person, standing in for someone below them.
    Someone whose absence has none of their working time left in it is there.
-9. A requester can't get around a reviewer by asking for more and then lowering it.
+9. A requester can't get around a listed reviewer, or that reviewer's delegate, by asking for more
+   and then lowering it. Other stand-ins aren't protected.
 10. Lowering the amount of an approved request leaves it approved.
 11. No step is overdue at a desk until that desk's person has had the full timeout of their
     working time since it arrived.
@@ -52,7 +53,7 @@
 - Events after the report's time are counted, and not replayed.
 - The timeout counts the working time of the person whose desk it is, from when a step reaches it,
   even while they're away. A delegation doesn't restart it. Nor does an edit, unless it reopens the
-  step or gives it to someone else.
+  step, gives it to someone else or starts it afresh.
 - Every calendar is checked, even one that nobody uses. Its name, zone and days are compared
   exactly. A holiday may be listed twice, or fall on a day that isn't worked.
 - A mistake in a calendar is reported by its name, unless its JSON has the wrong shape, as with a
@@ -88,5 +89,9 @@
   dropped step, a free reviewer. Its cancellations are listed in the order that they were signed.
 - A signature that an edit cancels doesn't keep a reviewer from being free. So if a stand-in's
   review is cancelled, the same edit can give them back a review of their own.
+- A freed delegate starts a step afresh even if it never moved, or if the absence is over. It doesn't
+  if the step has been reopened or given out again since it had to do without them.
+- Cancelling a review for one freed delegate can free another, in the same edit. A delegate who's
+  freed counts as such even if that cancellation then leaves them with another step.
 - Going away and coming back are open to everyone at any time, so they aren't listed as actions.
 - A deadline or an `off_until` after the year 9999 is printed as the end of that year.

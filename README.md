@@ -127,6 +127,11 @@ its clocks' rules, build again with a Stet that has the new ones.
 - **A freed reviewer.** If an edit drops a manager's unsigned step, and leaves no valid signature by
   or for them, a signature on their review is cancelled as `reviewer_free`. The review is given out
   again, with a full timeout. If anyone had signed the dropped step, the review's signature stays.
+- **A freed delegate.** A step that has never left the person it's named after may be unattended only
+  because their delegate was given another. If an edit takes that delegate from having an unsigned
+  step to having none, the first step starts afresh, with a new trail and a full timeout. If it's a
+  signed review, that signature is cancelled as `reviewer_free`, unless a valid signature is by or
+  for the reviewer. A signed manager's step stays signed.
 - **Absences.** A delegate signs on behalf of the person who's away, and under that person's limit.
 - **Passing upward.** A step that's overdue, or that nobody is there to act on, goes to the nearest
   manager above who can take it. Those who had it before can still sign. An overdue step passes over

@@ -211,8 +211,14 @@ pub fn Chain.sign(edit self, step: Step, signer: Signer, at: Moment, up_to: Amou
   @signatures.push(Signature { step, signer, amount: @purchase.amount, up_to, at })
 }
 
-// Changes the purchase, and returns the signatures which that cancels.
-pub fn Chain.revise(edit self, purchase: Purchase, at: Moment) -> List<Cancellation> {
+// Changes the purchase, and returns the signatures which that cancels. `freed` are the steps that
+// had to do without a delegate, whom the edit frees.
+pub fn Chain.revise(
+  edit self,
+  purchase: Purchase,
+  at: Moment,
+  freed: [Step] = [],
+) -> List<Cancellation> {
   require @company.has_category(purchase.category)
   claim @purchase == purchase and @requester == old @requester
   claim identical(@company, old @company)
@@ -246,7 +252,7 @@ pub fn Chain.revise(edit self, purchase: Purchase, at: Moment) -> List<Cancellat
 
   // Cancelling a stand-in's signature can leave them free for a review of their own.
   var kept = @signatures
-  while kept.any(signature => @cancel_reason(signature, purchase, steps, kept) is not none) {
+  while kept.any(signature => @cancel_reason(signature, purchase, steps, kept, freed) is not none) {
     invariant are_independent(kept)
     invariant every signature in kept { @signatures.has(signature) }
     invariant every signature in @signatures {
@@ -260,11 +266,11 @@ pub fn Chain.revise(edit self, purchase: Purchase, at: Moment) -> List<Cancellat
 
     decreases kept.size
 
-    kept = kept.filter(signature => @cancel_reason(signature, purchase, steps, kept) is none)
+    kept = kept.filter(signature => @cancel_reason(signature, purchase, steps, kept, freed) is none)
   }
 
   cancellations = @signatures.filter_map(signature => {
-    reason = try @cancel_reason(signature, purchase, steps, kept)
+    reason = try @cancel_reason(signature, purchase, steps, kept, freed)
     Cancellation { signature, reason, at }
   })
 
@@ -297,6 +303,7 @@ fn Chain.cancel_reason(
   revised: Purchase,
   steps: [Step],
   kept: [Signature],
+  freed: [Step],
 ) -> CancelReason? {
   if revised.category != @purchase.category { return :category_changed }
   if revised.amount > signature.signed_for() { return :amount_raised }
@@ -307,7 +314,8 @@ fn Chain.cancel_reason(
 
   :review(reviewer) = signature.step else return none
   as_manager = Step.manager(reviewer)
-  is_released = @steps.has(as_manager) and not steps.has(as_manager) and not @is_signed(as_manager)
+  is_released = freed.has(signature.step)
+    or (@steps.has(as_manager) and not steps.has(as_manager) and not @is_signed(as_manager))
   if is_released and not kept.any(each => each.signer.involves(reviewer)) { return :reviewer_free }
   none
 }

@@ -4,7 +4,8 @@ import json { Json }
 import ./absences { Absence, Absences, delegates_to }
 import ./chain { Chain, Signer }
 import ./company { Company, PersonId }
-import ./owners { are_valid_owners, assign_owners, is_valid_owner, owns_another_step }
+import ./edits { Clash }
+import ./owners { are_valid_owners, is_valid_owner, owns_a_step, owns_another_step }
 import ./schedule { deadline_is_first, last_moment }
 import ./steps { Step, is_in_line, stays_in_line }
 
@@ -38,6 +39,7 @@ pub type Desks {
   owners: Map<Step, PersonId> = Map(),
   trails: Map<Step, Trail> = Map(),
   sitters: Map<Step, PersonId> = Map(),  // Who each overdue step was last left waiting on.
+  clashes: List<Clash> = [],  // Each is kept until its step is dropped or gets a new trail.
   pub readonly absences: Absences,
 }
   claim every method except [set_absence] { identical(@absences, old @absences) }
@@ -290,6 +292,10 @@ fn Desks.pass_up(edit self, chain: Chain) {
     @trails.get(step) is some(after) and not (old self).is_handed_back(chain, step, trail, after)
   }
 
+  for clash in @trails.filter_map((step, trail) => @clash_at(step, trail)) {
+    @clashes.push_unique(clash)
+  }
+
   moves = @trails.filter_map((step, trail) => (step, try @moved(chain, step, trail)))
   for index, (step, trail) in moves {
     invariant @fits(chain)
@@ -310,6 +316,21 @@ fn Desks.pass_up(edit self, chain: Chain) {
 
   sitters = @trails.filter_map((step, trail) => (step, try @sitter(chain, step, trail)))
   @sitters = Map.of_pairs(sitters)
+}
+
+fn Desks.clash_at(self, step: Step, trail: Trail) -> Clash? {
+  [desk] = trail else return none
+  delegate = try @absences.delegate_of(desk.person, @now)
+  is_clash = desk.person == step.person()
+    and @absences.is_away(desk.person, @now)
+    and not @absences.is_away(delegate, @now)
+    and owns_another_step(@owners, delegate, step)
+  if is_clash { Clash { step, delegate } } else { none }
+}
+
+// Returns the clashes that an edit could end, as their delegates have an unsigned step.
+pub fn Desks.live_clashes(self) -> List<Clash> {
+  @clashes.filter(clash => owns_a_step(@owners, clash.delegate))
 }
 
 // Returns the step's trail with its next desk added, if it has to move.
@@ -429,12 +450,13 @@ fn Desks.is_eligible(self, chain: Chain, step: Step, signer: Signer) -> Bool {
     and chain.allows(signer, step)
 }
 
-// Call this when the chain's purchase is new or has changed.
-pub fn Desks.reassign(edit self, chain: Chain) {
-  proved require are_in_line(chain.company.value, @trails)
+// Call this when the chain's purchase is new or has changed. The `freed` steps start afresh.
+pub fn Desks.reassign(edit self, chain: Chain, take owners: Map<Step, PersonId>, freed: [Step]) {
+  proved require are_valid_owners(chain, owners) and are_in_line(chain.company.value, @trails)
   claim @fits(chain) and @is_settled(chain)
 
-  @owners = assign_owners(chain)
+  @owners = owners
+  @trails.retain((step, _) => not freed.has(step))
   @refresh(chain)
 }
 
@@ -474,6 +496,7 @@ pub fn Desks.clear(edit self) {
   @owners.clear()
   @trails.clear()
   @sitters.clear()
+  @clashes.clear()
 }
 
 // A step that's still open with the same owner keeps its trail, so an edit doesn't restart it.
@@ -499,6 +522,11 @@ fn Desks.refresh(edit self, chain: Chain) {
       else => [Desk { person: owner, since: @now, reason: :opened }]
     }
   }
+
+  @clashes.retain(clash => {
+    chain.is_signed(clash.step)
+      or (trails.get(clash.step) is some(trail) and @trails.get(clash.step) == trail)
+  })
 
   @trails = trails
   @pass_up(chain)

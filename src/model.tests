@@ -10,8 +10,8 @@ import ./desks { Desk, Progress, Waiting }
 import ./fixtures { hour }
 import ./history { Event, History, RefusedEvent, Report, replay }
 import ./random_cases {
-  everyone, random_event, random_haggle, random_handover, random_policy, random_requester,
-  random_start, random_trip, random_wait, weekdays, with_random_calendars,
+  everyone, random_delegation, random_event, random_haggle, random_handover, random_policy,
+  random_requester, random_start, random_trip, random_wait, weekdays, with_random_calendars,
 }
 import ./request { Amendment, Decision, OpenAction, Refusal, Rejection, Request, Status, Verb }
 import ./steps { Purchase, Step }
@@ -22,6 +22,7 @@ data Slot {
   owner: PersonId? = none,
   desks: List<Desk> = [],
   shown: Waiting? = none,
+  busy_delegates: List<PersonId> = [],  // It was unattended only because they had another step.
 }
 
 data Model {
@@ -123,6 +124,19 @@ fn Model.capacity(self, id: PersonId, slot: Slot) -> Signer? {
     .last_where(signer => signer.person == id)
 }
 
+fn Model.has_step(self, id: PersonId) -> Bool { @slots.any(slot => slot.owner == id) }
+
+// The person's delegate, if they'd be there for the step had they no other.
+fn Model.busy_delegate(self, id: PersonId, slot: Slot) -> PersonId? {
+  delegate = try @away.get(id)?.delegate
+  var idle = copy self
+  for edit other in idle.slots {
+    if other.owner == delegate { other.owner = none }
+  }
+
+  idle.present_at(id, slot)?.person
+}
+
 // Opens the steps whose turn has come, and passes up those that have to move.
 fn Model.settle(edit self) {
   since = hour(@now)
@@ -138,6 +152,10 @@ fn Model.settle(edit self) {
       var choices = List<Signer>()
       is_attended = @present_at(last.person, slot) is not none
       if not is_attended { choices.append(@present_above(last.person, slot)) }
+      if not is_attended and slot.desks.size == 1 and last.person == slot.named {
+        if @busy_delegate(last.person, slot) is some(id) { slot.busy_delegates.push(id) }
+      }
+
       if @waiting(slot) is some(waiting) and (waiting.is_overdue or waiting.is_away) {
         late = waiting.approver.person
         if slot.shown is some(shown)
@@ -160,6 +178,7 @@ fn Model.settle(edit self) {
       }
     } else {
       slot.desks.clear()
+      if not @is_filled(slot) { slot.busy_delegates.clear() }
     }
 
     slot.shown = @waiting(slot)
@@ -203,14 +222,16 @@ fn Model.is_outgrown(self, signature: Signature, purchase: Purchase) -> Bool {
     or (signature.step is :manager(named) and limit < min(@cents(named), purchase.amount.units))
 }
 
-// The managers whose steps were among these, unsigned, and have now been dropped, and who are left
-// with no valid signature by or for them.
-fn Model.freed(self, before: [Slot], purchase: Purchase) -> List<PersonId> {
+// The managers whose steps were among these, unsigned, and have now been dropped, and the reviewers
+// whose steps are to start afresh, who are left with no valid signature by or for them.
+fn Model.freed(self, before: [Slot], purchase: Purchase, afresh: [Step]) -> List<PersonId> {
   var freed = List<PersonId>()
   for _ in before {
     for slot in before {
-      :manager(id) = slot.step else continue
-      if @is_filled(slot) or @slots.any(each => each.step == slot.step) { continue }
+      id = slot.named else continue
+      is_dropped = not @is_filled(slot) and @slots.all(each => each.step != slot.step)
+      if slot.step is :manager(_) and not is_dropped { continue }
+      if slot.step is :review(_) and not afresh.has(slot.step) { continue }
       is_busy = @signatures.any(each => {
         (each.signer.person == id or each.signer.on_behalf_of == id)
           and not @is_outgrown(each, purchase)
@@ -225,12 +246,11 @@ fn Model.freed(self, before: [Slot], purchase: Purchase) -> List<PersonId> {
   freed
 }
 
-fn Model.set_purchase(edit self, purchase: Purchase) {
-  if not @policy.categories.has(purchase.category) { fail Refusal.unknown_category }
-
+// Cancels signatures and gives the steps out, supposing that these are to start afresh.
+fn Model.give_out(edit self, purchase: Purchase, afresh: [Step]) {
   before = copy @slots
   @slots = @empty_slots(purchase)
-  freed = @freed(before, purchase)
+  freed = @freed(before, purchase, afresh)
   for signature in copy @signatures {
     if @purchase?.category != purchase.category {
       @cancel(signature, :category_changed)
@@ -257,9 +277,27 @@ fn Model.set_purchase(edit self, purchase: Purchase) {
   for edit slot in @slots {
     same =
       before.first_where(each => each.step == slot.step and each.owner == slot.owner) else continue
-    slot = same
+    if slot.owner is none or not afresh.has(slot.step) { slot = same }
   }
+}
 
+// Returns how an edit leaves things, once it has freed every delegate that it's going to.
+fn Model.edited(self, purchase: Purchase, afresh: List<Step> = []) -> Model {
+  var after = copy self
+  after.give_out(purchase, afresh)
+  more = @slots.filter(slot => {
+    not afresh.has(slot.step) and slot.busy_delegates.any(id => {
+      @has_step(id) and not after.has_step(id) and not after.has_signed(id)
+    })
+  })
+
+  if more.is_empty() { after } else { @edited(purchase, afresh + more.map(slot => slot.step)) }
+}
+
+fn Model.set_purchase(edit self, purchase: Purchase) {
+  if not @policy.categories.has(purchase.category) { fail Refusal.unknown_category }
+
+  self = @edited(purchase)
   @inactive = none
   @rejection = none
 }
@@ -414,7 +452,7 @@ fn in_order_of_person(report: Report) -> Report {
 }
 
 // What a history has most of.
-type Theme = anything | trips | haggling | handovers
+type Theme = anything | trips | haggling | handovers | delegating
 
 fn expect_agreement(seed: u64, theme: Theme, has_calendars: Bool = false) {
   var rng = random.new(seed), now = 0
@@ -439,6 +477,8 @@ fn expect_agreement(seed: u64, theme: Theme, has_calendars: Bool = false) {
       :trips if number % 2 == 0 => random_trip(edit rng, model.now)
       :haggling if number % 8 != 0 => random_haggle(edit rng, request, model.now)
       :handovers if number % 2 == 0 => random_handover(edit rng, model.now)
+      :delegating if number % 4 == 1 => random_delegation(edit rng, request, model.now)
+      :delegating => random_haggle(edit rng, request, model.now)
       else => random_event(edit rng, request, model.now)
     }
 
@@ -482,6 +522,10 @@ test "it also agrees that an added step is given out by the new amount" {
 
 test "it also agrees when many people share a delegate" (seed: u64) {
   expect_agreement(seed, :handovers)
+}
+
+test "it also agrees when delegates are needed for other steps" (seed: u64) {
+  expect_agreement(seed, :delegating)
 }
 
 test "it also agrees when people have calendars" (seed: u64) {

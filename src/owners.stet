@@ -39,6 +39,10 @@ fn can_own(chain: Chain, owners: Map<Step, PersonId>, person: PersonId, step: St
   not owns_another_step(owners, person, step) and chain.allows(Signer { person }, step)
 }
 
+pub fn owns_a_step(owners: Map<Step, PersonId>, person: PersonId) -> Bool {
+  owners.any((_, owner) => owner == person)
+}
+
 pub fn owns_another_step(owners: Map<Step, PersonId>, person: PersonId, step: Step) -> Bool {
   owners.any((other, owner) => owner == person and other != step)
 }

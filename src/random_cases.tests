@@ -143,6 +143,15 @@ pub fn random_handover(edit rng: Rng, now: Int) -> Event {
   Event(hour(now), pick(edit rng, everyone), :away(Absence { delegate }))
 }
 
+// Someone who has a step goes away for a while. Their delegate is in the requester's line, and so
+// is often needed for another.
+pub fn random_delegation(edit rng: Rng, request: Request, now: Int) -> Event {
+  owner =
+    rng.choice(request.progress().filter_map(each => each.owner)) else pick(edit rng, everyone)
+  delegate = rng.choice(request.company.managers_above(request.requester))
+  Event(hour(now), owner, :away(Absence { delegate, until: hour(now + 1 + rng.below(24)) }))
+}
+
 // The requester changes the amount, or someone approves, so that signed steps come and go.
 pub fn random_haggle(edit rng: Rng, request: Request, now: Int) -> Event {
   offered = pick(edit rng, request.open_actions())

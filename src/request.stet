@@ -4,10 +4,12 @@ import ./absences { Absence }
 import ./chain { CancelReason, Cancellation, Chain, Signature, Signer }
 import ./company { Category, Company, PersonId }
 import ./desks { Desks, Progress, Turn, Waiting, are_distinct, is_timed_fairly }
+import ./edits { revise }
 import ./effects {
   absence_after, cancels, gives, has_low_ceiling, is_active_after, is_allowed, needs_turn,
   purchase_after,
 }
+import ./owners { assign_owners }
 import ./steps { Amount, Purchase, Step }
 
 pub type Action =
@@ -244,13 +246,13 @@ fn Request.submit(edit self, by: PersonId, purchase: Purchase) {
   if not @company.has_category(purchase.category) { fail Refusal.unknown_category }
 
   chain = Chain(@company, @requester, purchase)
-  @desks.reassign(chain)
+  @desks.reassign(chain, assign_owners(chain), [])
   @stage = :active(chain)
 }
 
 fn Request.amend(edit self, by: PersonId, amendment: Amendment) {
   if by != @requester { fail Refusal.not_requester }
-  :active(chain) = edit @stage else fail Refusal.not_active
+  :active(chain) = @stage else fail Refusal.not_active
   purchase = Purchase {
     amount: amendment.amount else chain.purchase.amount,
     category: amendment.category else chain.purchase.category,
@@ -258,8 +260,10 @@ fn Request.amend(edit self, by: PersonId, amendment: Amendment) {
 
   if not chain.company.has_category(purchase.category) { fail Refusal.unknown_category }
 
-  @cancellations.append(chain.revise(purchase, @desks.now))
-  @desks.reassign(chain)
+  revision = revise(chain, purchase, @desks.now, @desks.live_clashes())
+  @cancellations.append(take revision.cancellations)
+  @desks.reassign(revision.chain, take revision.owners, revision.freed)
+  @stage = :active(take revision.chain)
 }
 
 fn Request.approve(edit self, by: PersonId, decision: Decision) {

@@ -37,7 +37,9 @@ pub fn at(hour: Int, day: Int = 2) -> Moment { first_of_march + 24h * (day - 1) 
 
 pub const approve: Action = :approve(Decision {})
 
-pub fn submit(amount: Amount, category: Category) -> Action { :submit(Purchase { amount, category }) }
+pub fn submit(amount: Amount, category: Category) -> Action {
+  :submit(Purchase { amount, category })
+}
 
 pub fn amount_to(amount: Amount) -> Action { :amend(Amendment { amount }) }
 
