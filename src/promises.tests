@@ -172,6 +172,11 @@ test "haggling never gets around a reviewer or delegate whom a submission would 
   for _ in 0..50 { expect_no_delegate_bypassed(edit rng) }
 }
 
+test "nor does it when stand-ins have signed both of a reviewer's steps" {
+  var rng = random.new(3_490_761_175_531_618_183)
+  for _ in 0..50 { expect_no_delegate_bypassed(edit rng) }
+}
+
 // Whether the report shows that the person has no other part in the request, and the limit for
 // this.
 fn is_free(company: Company, report: Report, person: PersonId, step: Step) -> Bool {

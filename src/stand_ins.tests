@@ -165,3 +165,33 @@ test "a step that went up for want of any delegate stays there" {
   report = report_at(at(18), sent_while_mia_is_away(none) + [Event(at(11), "ravi", amount_to(900))])
   expect waits(report) == [(:manager("mia"), "cleo", at(9, day: 4))]
 }
+
+// dan is needed as a manager, and so is cleo, his delegate. Two others sign his two steps.
+test "stand-ins for both of a reviewer's steps don't get a requester around their delegate" {
+  company = topped_by("chair", 10_000_000, topped_by("board", 10_000_000))
+  events = [
+    Event(at(8), "dan", away("cleo")),
+    Event(at(9), "ravi", submit(50_000, "events")),
+    Event(at(10), "mia", approve),
+    Event(at(10), "board", approve),
+    Event(at(10), "chair", approve),
+    Event(at(11), "ravi", amount_to(each(5000, 900))),
+    Event(at(11), "ravi", amount_to(900)),
+  ]
+  report = report_at(at(18), events, company)
+  expect waits(report) == [(:review("dan"), "cleo", at(11, day: 4))]
+  expect cancelled(report) == [("board", :reviewer_free, at(11)), ("chair", :step_dropped, at(11))]
+}
+
+// No amount is small enough for mia to have her own review.
+test "a stand-in's review stays if the reviewer is always needed as a manager" {
+  events = [
+    Event(at(8), "mia", away("dan")),
+    Event(at(9), "ravi", submit(5000, "travel")),
+    Event(at(10), "cleo", approve),
+    Event(at(10), "board", approve),
+    Event(at(11), "ravi", amount_to(900)),
+  ]
+  report = report_at(at(18), events, topped_by("board", 10_000_000))
+  expect report.status == :approved and cancelled(report).is_empty()
+}
