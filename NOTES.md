@@ -9,6 +9,14 @@
   step, by or for someone with a lower limit than that manager, is cancelled as `amount_raised` by a
   raise above that lower limit, whatever its ceiling. It's judged by itself, so that's so even if
   another signer's limit covers the amount.
+- Should a freed delegate also get back a review that was never on the reviewer's desk? Say dan
+  reviews events, and is away with cleo as delegate. At 50,000.00 both are needed as managers, so two
+  people above them sign his review and his step as a manager. The ticket's rule cancels neither when
+  it's lowered to 900.00, and it would be approved with nothing from dan or cleo, against rule 9. So
+  if a stand-in signs a manager's step that had to do without a busy delegate, that manager's review
+  counts as having done without them too, and is cancelled as `reviewer_free` when an edit frees
+  them. That's so even at 5,000.00, where dan is still a manager, as a second lowering would then
+  break rule 9 or 10. It isn't so for a manager whom every amount needs.
 
 ## Rules that must always hold
 1. Nobody approves their own request, even as a delegate or through one.

@@ -7,7 +7,7 @@ import ./company { Company, PersonId }
 import ./edits { Clash }
 import ./owners { are_valid_owners, is_valid_owner, owns_a_step, owns_another_step }
 import ./schedule { deadline_is_first, last_moment }
-import ./steps { Step, is_in_line, stays_in_line }
+import ./steps { Step, is_always_needed, is_in_line, stays_in_line }
 
 // Why a step came to a desk.
 pub type Arrival =
@@ -465,6 +465,17 @@ pub fn Desks.close_step(edit self, chain: Chain, step: Step) {
   proved require are_in_line(chain.company.value, @trails)
   proved require @keeps_owners_without(chain, step)
   claim @fits(chain) and @is_settled(chain)
+
+  // A manager's step stays signed, and a lower amount could drop it. If it was signed without them,
+  // their review is the only step left that would ask their delegate.
+  for edit clash in @clashes {
+    if clash.step == step
+        and step is :manager(manager)
+        and chain.is_uninvolved(manager)
+        and not is_always_needed(chain.company.value, chain.requester, manager) {
+      clash.step = :review(manager)
+    }
+  }
 
   _ = @owners.swap_remove(step)
   @refresh(chain)

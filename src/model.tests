@@ -335,6 +335,14 @@ fn Model.decide(edit self, by: PersonId, decision: Decision, is_approval: Bool) 
     if (up_to else purchase.amount) < purchase.amount { fail Refusal.ceiling_too_low }
     @signatures.push(Signature { step, signer, amount: purchase.amount, up_to, at: hour(@now) })
     @slots[index].owner = none
+    if step is :manager(id)
+        and not @has_signed(id)
+        and @slots[..index].any(lower => lower.named is some(below) and @cents(below) > 0) {
+      busy = copy @slots[index].busy_delegates
+      for edit slot in @slots {
+        if slot.step == :review(id) { slot.busy_delegates.append(busy) }
+      }
+    }
   } else {
     @end(:rejected, :rejected)
     @rejection = Rejection { step, signer, at: hour(@now) }

@@ -133,6 +133,11 @@ pub spec fn answers_for(company: Company, step: Step, amount: Amount) -> Bool {
   step is :higher_limit or (step is :manager(manager) and company.limit_of(manager) >= amount)
 }
 
+// Whether even the smallest amount needs this manager.
+pub fn is_always_needed(company: Company, requester: PersonId, manager: PersonId) -> Bool {
+  manager_steps(company, requester, Amount.units(1)).has(:manager(manager))
+}
+
 fn manager_steps(company: Company, requester: PersonId, amount: Amount) -> List<Step> {
   managers = company.managers_above(requester)
   steps = managers.map(manager => Step.manager(manager))
