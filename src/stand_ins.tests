@@ -10,8 +10,9 @@
 //      └─ sam
 import json
 import ./absences { Absence }
-import ./company { Company, Person, PersonId, Policy }
+import ./company { Category, Company, Person, PersonId, Policy }
 import ./history { Event, History, Report, replay }
+import ./request { Amendment }
 import ./steps { Amount }
 import ./stories {
   amount_to, approve, at, away, cancelled, offered, report_of, signers, submit, trail, waits,
@@ -194,4 +195,39 @@ test "a stand-in's review stays if the reviewer is always needed as a manager" {
   ]
   report = report_at(at(18), events, topped_by("board", 10_000_000))
   expect report.status == :approved and cancelled(report).is_empty()
+}
+
+test "a change of category gives a manager's delegate back the step that they were too busy for" {
+  report = report_after_refusal(at(10), [
+    Event(at(8), "mia", away("sam")),
+    Event(at(9), "ravi", submit(900, "software")),
+    Event(at(9), "ravi", :amend(Amendment { category: "office" })),
+    Event(at(10), "dan", approve),
+  ])
+  expect offered(report) == ["mia", "sam for mia"] and trail(report) == ["mia"]
+  expect waits(report) == [(:manager("mia"), "sam", at(9, day: 4))]
+}
+
+fn edited_an_hour_before_its_due(category: Category) -> Report {
+  report_at(at(9, day: 4), [
+    Event(at(9), "ravi", submit(20, "office")),
+    Event(at(8, day: 4), "ravi", :amend(Amendment { amount: 900, category })),
+  ])
+}
+
+test "a change of category gives every step a full timeout" {
+  expect waits(edited_an_hour_before_its_due("software"))
+    == [(:manager("mia"), "mia", at(8, day: 6)), (:review("sam"), "sam", at(8, day: 6))]
+}
+
+test "an edit that names the same category doesn't" {
+  expect waits(edited_an_hour_before_its_due("office")) == [(:manager("mia"), "dan", at(9, day: 6))]
+}
+
+test "a change of category takes a step back from a manager that it had gone up to" {
+  report = report_at(at(10, day: 4), [
+    Event(at(9), "ravi", submit(20, "office")),
+    Event(at(10, day: 4), "ravi", :amend(Amendment { category: "software" })),
+  ])
+  expect trail(report) == ["mia"] and offered(report) == ["mia", "sam"]
 }
