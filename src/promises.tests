@@ -7,8 +7,8 @@ import ./desks { Waiting }
 import ./fixtures { hour }
 import ./history { History, Report, replay }
 import ./random_cases {
-  amounts, everyone, random_event, random_haggle, random_handover, random_policy, random_requester,
-  random_trip, random_wait, weekdays, with_random_calendars,
+  amounts, categories, everyone, random_event, random_haggle, random_handover, random_policy,
+  random_requester, random_trip, random_wait, weekdays, with_random_calendars,
 }
 import ./request { Action, Amendment, Decision, Refusal, Request, Verb }
 import ./steps { Purchase, Step }
@@ -138,6 +138,21 @@ fn resubmitted(take request: Request, purchase: Purchase, now: Moment) -> Reques
   request.apply(request.requester, :withdraw, now)
   request.apply(request.requester, :submit(purchase), now)
   request
+}
+
+test "a change of category leaves a request just as a fresh submission would" (seed: u64) {
+  after_each_event(seed, (request, now) => {
+    if request.status() is not :pending | :blocked | :approved { return }
+
+    asked = request.purchase() else panic("it's active")
+    for category in categories.filter(each => each != asked.category) {
+      var changed = copy request
+      changed.apply(request.requester, :amend(Amendment { category }), now)
+      fresh = resubmitted(request, Purchase { ..asked, category }, now)
+      expect changed.waiting() == fresh.waiting() and changed.progress() == fresh.progress()
+      expect changed.open_actions() == fresh.open_actions()
+    }
+  })
 }
 
 // The reviewers are away, and each has a delegate. No time passes, so nobody lets a step run out.

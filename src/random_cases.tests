@@ -13,7 +13,7 @@ import ./request { Action, Amendment, Decision, Refusal, Request, Status }
 import ./steps { Amount, Purchase, Step }
 
 pub const everyone: List<PersonId> = ["a", "b", "c", "d", "e", "f", "g", "h"]
-const categories: List<Category> = ["plain", "checked", "audited"]
+pub const categories: List<Category> = ["plain", "checked", "audited"]
 pub const amounts: List<Amount> = [5, 10, 10.01, 20, 25, 30, 40.01]
 
 fn pick<T: Copy + Owned>(edit rng: Rng, choices: [T]) -> T { choices[rng.below(choices.size)] }
