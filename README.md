@@ -123,7 +123,8 @@ its clocks' rules, build again with a Stet that has the new ones.
 - **Limits.** To be given a manager's step, be passed it or sign it, someone needs a limit that's at
   least that manager's, or that covers the current amount. A review needs no limit.
 - **Edits.** A signature is cancelled if the amount goes above what it was given for, if the
-  category changes, or if its step is no longer required.
+  category changes, or if its step is no longer required. A change of category starts every step
+  afresh, as a submission does.
 - **A freed reviewer.** If an edit drops a manager's unsigned step, and leaves no valid signature by
   or for them, a signature on their review is cancelled as `reviewer_free`. The review is given out
   again, with a full timeout. If anyone had signed the dropped step, the review's signature stays.

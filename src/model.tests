@@ -297,6 +297,7 @@ fn Model.edited(self, purchase: Purchase, afresh: List<Step> = []) -> Model {
 fn Model.set_purchase(edit self, purchase: Purchase) {
   if not @policy.categories.has(purchase.category) { fail Refusal.unknown_category }
 
+  if @purchase?.category != purchase.category { @slots.clear() }
   self = @edited(purchase)
   @inactive = none
   @rejection = none

@@ -260,6 +260,7 @@ fn Request.amend(edit self, by: PersonId, amendment: Amendment) {
 
   if not chain.company.has_category(purchase.category) { fail Refusal.unknown_category }
 
+  if purchase.category != chain.purchase.category { @desks.clear() }
   revision = revise(chain, purchase, @desks.now, @desks.live_clashes())
   @cancellations.append(take revision.cancellations)
   @desks.reassign(revision.chain, take revision.owners, revision.freed)
