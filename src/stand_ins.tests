@@ -12,7 +12,8 @@ import json
 import ./absences { Absence }
 import ./company { Category, Company, Person, PersonId, Policy }
 import ./history { Event, History, Report, replay }
-import ./request { Amendment }
+import ./report_text { report_json, report_text }
+import ./request { Action, Amendment, Decision }
 import ./steps { Amount }
 import ./stories {
   amount_to, approve, at, away, cancelled, offered, report_of, signers, submit, trail, waits,
@@ -230,4 +231,95 @@ test "a change of category takes a step back from a manager that it had gone up 
     Event(at(10, day: 4), "ravi", :amend(Amendment { category: "software" })),
   ])
   expect trail(report) == ["mia"] and offered(report) == ["mia", "sam"]
+}
+
+fn approve_up_to(up_to: Amount) -> Action { :approve(Decision { up_to }) }
+
+fn reasons(report: Report) -> List<Text> {
+  report.cancellations.map(each => "{each.signature.signer.person} {each.reason.name}")
+}
+
+// cleo signs dan's step, and then the raise adds her own.
+fn raised_past_dan(amount: Amount) -> List<Event> {
+  [
+    Event(at(8), "dan", away()),
+    Event(at(9), "ravi", submit(9900, "software")),
+    Event(at(10), "mia", approve_up_to(max(amount, 11_000))),
+    Event(at(10), "sam", approve_up_to(max(amount, 11_000))),
+    Event(at(10), "cleo", approve_up_to(max(amount, 11_000))),
+    Event(at(12), "dan", :back),
+    Event(at(13), "ravi", amount_to(amount)),
+  ]
+}
+
+test "a raise that would block the request cancels the signature of whoever is needed elsewhere" {
+  report = report_at(at(18), raised_past_dan(10_100))
+  expect report.status == :pending and waits(report) == [(:manager("dan"), "dan", at(13, day: 4))]
+  expect reasons(report) == ["cleo signer_needed"] and signers(report) == ["mia", "sam"]
+  expect report_json(report).contains(`"reason": "signer_needed"`)
+  expect report_text(report).contains("the signer was needed for another step at 2026-03-02T13:00")
+
+  signed = raised_past_dan(10_100) + [Event(at(14), "dan", approve), Event(at(15), "cleo", approve)]
+  expect report_at(at(18), signed).status == :approved
+}
+
+test "it cancels nothing if a fresh submission would be blocked too, until it's lowered" {
+  report = report_at(at(18), raised_past_dan(2_000_000))
+  expect report.status == :blocked and reasons(report).is_empty()
+
+  lowered =
+    report_at(at(18), raised_past_dan(2_000_000) + [Event(at(14), "ravi", amount_to(10_100))])
+  expect lowered.status == :pending and reasons(lowered) == ["cleo signer_needed"]
+}
+
+// dan signs mia's step, and then the raise adds his own. The board has no limit.
+fn raised_past_mia(category: Category) -> Report {
+  events = [
+    Event(at(8), "mia", away()),
+    Event(at(9), "ravi", submit(900, category)),
+    Event(at(10), "dan", approve_up_to(1500)),
+    Event(at(11), "mia", :back),
+    Event(at(12), "ravi", amount_to(1200)),
+  ]
+  report_at(at(18), events, topped_by("board", none))
+}
+
+test "a signer is needed if the only manager who could take their step has a review" {
+  report = raised_past_mia("legal")
+  expect reasons(report) == ["dan signer_needed"]
+  expect waits(report)
+    == [(:manager("mia"), "mia", at(12, day: 4)), (:review("cleo"), "cleo", at(9, day: 4))]
+}
+
+test "a signer isn't needed if someone else can take their step" {
+  report = raised_past_mia("office")
+  expect reasons(report).is_empty() and waits(report) == [(:manager("dan"), "cleo", at(12, day: 4))]
+}
+
+test "a signature is cancelled if it's by or for the person who's needed" {
+  (absent, delegate): (PersonId, PersonId) = each(("dan", "cleo"), ("cleo", "gil"))
+  report = report_at(at(18), [
+    Event(at(8), "dan", away()),
+    Event(at(8), absent, away(delegate)),
+    Event(at(9), "ravi", submit(9900, "office")),
+    Event(at(10), "mia", approve_up_to(11_000)),
+    Event(at(10), delegate, approve_up_to(11_000)),
+    Event(at(13), "ravi", amount_to(10_100)),
+  ])
+  expect report.status == :pending and reasons(report) == ["{delegate} signer_needed"]
+}
+
+test "a higher manager's signature stays, with no ceiling, when a lower one's signer is needed" {
+  report = report_at(at(18), [
+    Event(at(8), "mia", away("cleo")),
+    Event(at(9), "ravi", submit(900, "events")),
+    Event(at(10), "cleo", approve_up_to(50_000)),
+    Event(at(11), "ravi", amount_to(50_000)),
+    Event(at(12), "dan", approve),
+    Event(at(12), "mia", :back),
+    Event(at(13), "ravi", amount_to(5000)),
+  ])
+  expect reasons(report) == ["cleo signer_needed"] and signers(report) == ["dan"]
+  expect waits(report)
+    == [(:manager("mia"), "mia", at(13, day: 4)), (:review("dan"), "cleo", at(13, day: 4))]
 }
