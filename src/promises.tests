@@ -155,6 +155,31 @@ test "a change of category leaves a request just as a fresh submission would" (s
   })
 }
 
+// Many are away, so that stand-ins sign. Every amount is tried after each event.
+test "a request is blocked only if a fresh submission of that purchase would be" (seed: u64) {
+  var rng = random.new(seed), now = 0
+  company = Frozen.of(Company(random_policy(edit rng)))
+  var request = Request(company, random_requester(edit rng), hour(0))
+  for count in 0..40 {
+    now += random_wait(edit rng)
+    request.advance_to(hour(now))
+    event = if count % 3 == 0 {
+      random_trip(edit rng, now)
+    } else {
+      random_haggle(edit rng, request, now)
+    }
+
+    request.apply(event.by, event.action.value, event.at)
+    asked = request.purchase() else continue
+    for amount in amounts {
+      var edited = copy request
+      edited.apply(request.requester, :amend(Amendment { amount }), event.at)
+      fresh = resubmitted(request, Purchase { ..asked, amount }, event.at)
+      expect (edited.status() == :blocked) == (fresh.status() == :blocked)
+    }
+  }
+}
+
 // The reviewers are away, and each has a delegate. No time passes, so nobody lets a step run out.
 fn expect_no_delegate_bypassed(edit rng: Rng) {
   company = Frozen.of(Company(random_policy(edit rng)))
