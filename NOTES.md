@@ -39,6 +39,7 @@
 13. In a company with no calendars, everyone works round the clock, so the timeout is real time and
     an absence lasts until its end.
 14. A history with no `up_to` gets exactly the answers that it would if there were no ceilings.
+15. A request is blocked only if a fresh submission of that purchase would be.
 
 ## Other rules
 - Amounts have at most two decimal places, in one currency. A limit covers an amount that equals it.
@@ -94,9 +95,11 @@
   lower step goes past them, and they can't reject the request.
 - Rejecting, withdrawing or changing the category cancels every signature.
 - An edit gives the first reason that applies for cancelling a signature: the category, a raise, a
-  dropped step, a free reviewer. Its cancellations are listed in the order that they were signed.
+  dropped step, a free reviewer, a needed signer. Its cancellations are listed in the order that
+  they were signed.
 - A signature that an edit cancels doesn't keep a reviewer from being free. So if a stand-in's
-  review is cancelled, the same edit can give them back a review of their own.
+  review is cancelled, or they're needed elsewhere, the same edit can give them back a review of
+  their own.
 - A freed delegate starts a step afresh even if it never moved, or if the absence is over. It doesn't
   if the step has been reopened or given out again since it had to do without them.
 - Cancelling a review for one freed delegate can free another, in the same edit. A delegate who's

@@ -133,6 +133,10 @@ its clocks' rules, build again with a Stet that has the new ones.
   step to having none, the first step starts afresh, with a new trail and a full timeout. If it's a
   signed review, that signature is cancelled as `reviewer_free`, unless a valid signature is by or
   for the reviewer. A signed manager's step stays signed.
+- **A needed signer.** If an edit would leave the request blocked, though a fresh submission of that
+  purchase wouldn't be, it cancels each signature by or for someone whom that submission would give
+  a different step, whatever its ceiling. The reason is `signer_needed`. The others stay, even a
+  higher manager's while a lower one is asked again.
 - **Absences.** A delegate signs on behalf of the person who's away, and under that person's limit.
 - **Passing upward.** A step that's overdue, or that nobody is there to act on, goes to the nearest
   manager above who can take it. Those who had it before can still sign. An overdue step passes over

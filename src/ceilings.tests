@@ -4,7 +4,7 @@ import json
 import time
 import ./absences { Absence }
 import ./chain { CancelReason, Signature, Signer }
-import ./company { Category, Company, PersonId, Policy }
+import ./company { Category, Company, Person, PersonId, Policy }
 import ./history { Event, History, Report, replay }
 import ./report_text { report_json, report_text }
 import ./request { Action, Amendment, Decision }
@@ -162,12 +162,15 @@ test "a ceiling doesn't keep a signature whose step is dropped, or whose request
 }
 
 // mia's step goes up to dan, who has this limit. He or his delegate approves 400.00 up to 2,000.00.
+// There's a board, so that he isn't needed for the step that a raise adds for him.
 fn raised_after_stand_in(limit: Amount, amount: Amount) -> Report {
   var policy = example_policy()
   for edit person in policy.people {
     if person.id == "dan" { person.limit = limit }
+    if person.id == "cleo" { person.manager = "board" }
   }
 
+  policy.people.push(Person { id: "board", limit: 1_000_000 })
   moves: List<Move> = [
     ("mia", :away(Absence {})),
     ("dan", :away(Absence { delegate: "gil" })),

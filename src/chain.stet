@@ -36,6 +36,7 @@ pub table CancelReason | message: Str {
   amount_raised        | "the amount was raised"
   step_dropped         | "the step was no longer required"
   reviewer_free        | "the reviewer was free to review it"
+  signer_needed        | "the signer was needed for another step"
   rejected             | "the request was rejected"
   withdrawn            | "the request was withdrawn"
 }
@@ -211,13 +212,18 @@ pub fn Chain.sign(edit self, step: Step, signer: Signer, at: Moment, up_to: Amou
   @signatures.push(Signature { step, signer, amount: @purchase.amount, up_to, at })
 }
 
-// Changes the purchase, and returns the signatures which that cancels. `freed` are the steps that
-// had to do without a delegate, whom the edit frees.
+// What an edit cancels signatures for, beyond what the chain can see for itself.
+pub data Grounds {
+  freed: List<Step> = [],  // The steps that had to do without a delegate who's now free.
+  needed: Map<Step, PersonId> = Map(),  // People who may keep a signature only on that step.
+}
+
+// Changes the purchase, and returns the signatures which that cancels.
 pub fn Chain.revise(
   edit self,
   purchase: Purchase,
   at: Moment,
-  freed: [Step] = [],
+  grounds: Grounds = Grounds {},
 ) -> List<Cancellation> {
   require @company.has_category(purchase.category)
   claim @purchase == purchase and @requester == old @requester
@@ -252,7 +258,9 @@ pub fn Chain.revise(
 
   // Cancelling a stand-in's signature can leave them free for a review of their own.
   var kept = @signatures
-  while kept.any(signature => @cancel_reason(signature, purchase, steps, kept, freed) is not none) {
+  while kept.any(
+    signature => @cancel_reason(signature, purchase, steps, kept, grounds) is not none
+  ) {
     invariant are_independent(kept)
     invariant every signature in kept { @signatures.has(signature) }
     invariant every signature in @signatures {
@@ -266,11 +274,12 @@ pub fn Chain.revise(
 
     decreases kept.size
 
-    kept = kept.filter(signature => @cancel_reason(signature, purchase, steps, kept, freed) is none)
+    kept =
+      kept.filter(signature => @cancel_reason(signature, purchase, steps, kept, grounds) is none)
   }
 
   cancellations = @signatures.filter_map(signature => {
-    reason = try @cancel_reason(signature, purchase, steps, kept, freed)
+    reason = try @cancel_reason(signature, purchase, steps, kept, grounds)
     Cancellation { signature, reason, at }
   })
 
@@ -303,7 +312,7 @@ fn Chain.cancel_reason(
   revised: Purchase,
   steps: [Step],
   kept: [Signature],
-  freed: [Step],
+  grounds: Grounds,
 ) -> CancelReason? {
   if revised.category != @purchase.category { return :category_changed }
   if revised.amount > signature.signed_for() { return :amount_raised }
@@ -312,10 +321,18 @@ fn Chain.cancel_reason(
   if not signature.has_authority_at(@company.value, revised.amount) { return :amount_raised }
   if not steps.has(signature.step) { return :step_dropped }
 
-  :review(reviewer) = signature.step else return none
-  as_manager = Step.manager(reviewer)
-  is_released = freed.has(signature.step)
-    or (@steps.has(as_manager) and not steps.has(as_manager) and not @is_signed(as_manager))
-  if is_released and not kept.any(each => each.signer.involves(reviewer)) { return :reviewer_free }
-  none
+  if signature.step is :review(reviewer) and not signature.signer.involves(reviewer) {
+    as_manager = Step.manager(reviewer)
+    is_released = grounds.freed.has(signature.step)
+      or (@steps.has(as_manager) and not steps.has(as_manager) and not @is_signed(as_manager))
+    if is_released and not kept.any(each => each.signer.involves(reviewer)) {
+      return :reviewer_free
+    }
+  }
+
+  is_needed = grounds.needed.any((step, person) => {
+    step != signature.step and signature.signer.involves(person)
+  })
+
+  if is_needed { :signer_needed } else { none }
 }

@@ -1,8 +1,8 @@
-// Works out what an edit does. Who's free depends on the signatures that it cancels, and the other
-// way round, so it's tried on a copy of the chain until nobody else is freed.
-import ./chain { Cancellation, Chain }
+// Works out what an edit does. Who's free or needed depends on the signatures that it cancels, and
+// the other way round, so it's tried on copies of the chain.
+import ./chain { Cancellation, Chain, Grounds }
 import ./company { PersonId }
-import ./owners { are_valid_owners, assign_owners, owns_a_step }
+import ./owners { are_valid_owners, assign_owners, is_blocked, owns_a_step }
 import ./steps { Purchase, Step }
 
 // A step that was left unattended at its own person's desk, only because their delegate had been
@@ -13,27 +13,47 @@ pub data Revision {
   chain: Chain,
   cancellations: List<Cancellation>,
   owners: Map<Step, PersonId>,
-  freed: List<Step>,  // The steps whose delegates are now free. The unsigned ones start afresh.
+  grounds: Grounds,
 }
 
 // `clashes` are those whose delegates have an unsigned step before the edit.
-pub fn revise(chain: Chain, purchase: Purchase, at: Moment, take clashes: List<Clash>) -> Revision {
+pub fn revise(chain: Chain, purchase: Purchase, at: Moment, clashes: List<Clash>) -> Revision {
   require chain.company.has_category(purchase.category)
   claim are_valid_owners(result.chain, result.owners)
 
-  var freed = List<Step>()
+  revision = free_delegates(chain, purchase, at, clashes, Grounds {})
+  if not is_blocked(revision.chain, revision.owners) { return revision }
+
+  fresh = Chain(chain.company, chain.requester, purchase)
+  needed = assign_owners(fresh)
+  if is_blocked(fresh, needed) { return revision }
+
+  free_delegates(chain, purchase, at, clashes, Grounds { needed })
+}
+
+// Cancelling a review for one freed delegate can free another.
+fn free_delegates(
+  chain: Chain,
+  purchase: Purchase,
+  at: Moment,
+  take clashes: List<Clash>,
+  take grounds: Grounds,
+) -> Revision {
+  require chain.company.has_category(purchase.category)
+  claim are_valid_owners(result.chain, result.owners)
+
   loop {
     decreases clashes.size
 
     var revised = chain
-    cancellations = revised.revise(purchase, at, freed)
+    cancellations = revised.revise(purchase, at, grounds)
     owners = assign_owners(revised)
     ended = clashes.filter(clash => not owns_a_step(owners, clash.delegate))
     if ended.is_empty() {
-      return Revision { chain: revised, cancellations, owners, freed }
+      return Revision { chain: revised, cancellations, owners, grounds }
     }
 
-    freed.append(ended.map(clash => clash.step))
+    grounds.freed.append(ended.map(clash => clash.step))
     clashes.retain(clash => owns_a_step(owners, clash.delegate))
   }
 }

@@ -224,7 +224,13 @@ fn Model.is_outgrown(self, signature: Signature, purchase: Purchase) -> Bool {
 
 // The managers whose steps were among these, unsigned, and have now been dropped, and the reviewers
 // whose steps are to start afresh, who are left with no valid signature by or for them.
-fn Model.freed(self, before: [Slot], purchase: Purchase, afresh: [Step]) -> List<PersonId> {
+fn Model.freed(
+  self,
+  before: [Slot],
+  purchase: Purchase,
+  afresh: [Step],
+  needed: [Signature],
+) -> List<PersonId> {
   var freed = List<PersonId>()
   for _ in before {
     for slot in before {
@@ -235,6 +241,7 @@ fn Model.freed(self, before: [Slot], purchase: Purchase, afresh: [Step]) -> List
       is_busy = @signatures.any(each => {
         (each.signer.person == id or each.signer.on_behalf_of == id)
           and not @is_outgrown(each, purchase)
+          and (not needed.has(each) or each.step == :review(id))
           and @slots.any(other => other.step == each.step)
           and freed.all(other => each.step != :review(other))
       })
@@ -246,11 +253,12 @@ fn Model.freed(self, before: [Slot], purchase: Purchase, afresh: [Step]) -> List
   freed
 }
 
-// Cancels signatures and gives the steps out, supposing that these are to start afresh.
-fn Model.give_out(edit self, purchase: Purchase, afresh: [Step]) {
+// Cancels signatures and gives the steps out, supposing that these steps are to start afresh, and
+// that the signers of these signatures are needed.
+fn Model.give_out(edit self, purchase: Purchase, afresh: [Step], needed: [Signature]) {
   before = copy @slots
   @slots = @empty_slots(purchase)
-  freed = @freed(before, purchase, afresh)
+  freed = @freed(before, purchase, afresh, needed)
   for signature in copy @signatures {
     if @purchase?.category != purchase.category {
       @cancel(signature, :category_changed)
@@ -260,6 +268,8 @@ fn Model.give_out(edit self, purchase: Purchase, afresh: [Step]) {
       @cancel(signature, :step_dropped)
     } else if freed.any(id => signature.step == :review(id)) {
       @cancel(signature, :reviewer_free)
+    } else if needed.has(signature) {
+      @cancel(signature, :signer_needed)
     }
   }
 
@@ -282,25 +292,39 @@ fn Model.give_out(edit self, purchase: Purchase, afresh: [Step]) {
 }
 
 // Returns how an edit leaves things, once it has freed every delegate that it's going to.
-fn Model.edited(self, purchase: Purchase, afresh: List<Step> = []) -> Model {
+fn Model.edited(self, purchase: Purchase, needed: [Signature], afresh: List<Step> = []) -> Model {
   var after = copy self
-  after.give_out(purchase, afresh)
+  after.give_out(purchase, afresh, needed)
   more = @slots.filter(slot => {
     not afresh.has(slot.step) and slot.busy_delegates.any(id => {
       @has_step(id) and not after.has_step(id) and not after.has_signed(id)
     })
   })
 
-  if more.is_empty() { after } else { @edited(purchase, afresh + more.map(slot => slot.step)) }
+  if more.is_empty() {
+    after
+  } else {
+    @edited(purchase, needed, afresh + more.map(slot => slot.step))
+  }
 }
 
 fn Model.set_purchase(edit self, purchase: Purchase) {
   if not @policy.categories.has(purchase.category) { fail Refusal.unknown_category }
 
   if @purchase?.category != purchase.category { @slots.clear() }
-  self = @edited(purchase)
   @inactive = none
   @rejection = none
+  fresh = Model { ..self, slots: [], signatures: [] }.edited(purchase, [])
+  is_needless = @edited(purchase, []).status() == :blocked and fresh.status() != :blocked
+  needed = @signatures.filter(each => {
+    is_needless and fresh.slots.any(slot => {
+      slot.step != each.step
+        and slot.owner is some(id)
+        and (each.signer.person == id or each.signer.on_behalf_of == id)
+    })
+  })
+
+  self = @edited(purchase, needed)
 }
 
 fn Model.active_purchase(self) -> Purchase {

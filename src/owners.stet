@@ -39,6 +39,10 @@ fn can_own(chain: Chain, owners: Map<Step, PersonId>, person: PersonId, step: St
   not owns_another_step(owners, person, step) and chain.allows(Signer { person }, step)
 }
 
+pub fn is_blocked(chain: Chain, owners: Map<Step, PersonId>) -> Bool {
+  chain.steps.any(step => not owners.has(step) and not chain.is_signed(step))
+}
+
 pub fn owns_a_step(owners: Map<Step, PersonId>, person: PersonId) -> Bool {
   owners.any((_, owner) => owner == person)
 }

@@ -263,7 +263,7 @@ fn Request.amend(edit self, by: PersonId, amendment: Amendment) {
   if purchase.category != chain.purchase.category { @desks.clear() }
   revision = revise(chain, purchase, @desks.now, @desks.live_clashes())
   @cancellations.append(take revision.cancellations)
-  @desks.reassign(revision.chain, take revision.owners, revision.freed)
+  @desks.reassign(revision.chain, take revision.owners, revision.grounds.freed)
   @stage = :active(take revision.chain)
 }
 
