@@ -20,6 +20,7 @@ import ./stories {
 }
 
 const company_json: Str = embed "../examples/company.json"
+const offices_json: Str = embed "../examples/offices.json"
 
 fn policy() -> Policy {
   var example = json.decode_strict<Policy>(company_json)
@@ -322,4 +323,61 @@ test "a higher manager's signature stays, with no ceiling, when a lower one's si
   expect reasons(report) == ["cleo signer_needed"] and signers(report) == ["dan"]
   expect waits(report)
     == [(:manager("mia"), "mia", at(13, day: 4)), (:review("dan"), "cleo", at(13, day: 4))]
+}
+
+const until_monday = Absence { until: at(9, day: 9) }
+
+// Everyone works from 09:00 to 17:00 in London, and the timeout is 16 hours. mia has the week off,
+// so she counts as back just as her step runs out, on Friday at 17:00.
+fn at_closing_time(delegate: PersonId, others: List<Event> = []) -> Report {
+  var company = json.decode_strict<Policy>(offices_json)
+  for edit person in company.people { person.calendar = none }
+  events = others + [
+    Event(at(8), "mia", :away(Absence { ..until_monday, delegate })),
+    Event(at(18, day: 4), "ravi", submit(900, "office")),
+  ]
+  report_at(at(17, day: 6), events, company)
+}
+
+test "a step that runs out as an absence stops counting passes over the delegate who sat on it" {
+  report = at_closing_time("dan", each([], [Event(at(8), "cleo", :away(until_monday))]))
+  expect waits(report) == [(:manager("mia"), "cleo", at(17, day: 10))]
+  expect trail(report) == ["mia", "cleo"] and offered(report) == ["cleo", "dan for mia", "mia"]
+}
+
+test "it also passes over a manager who has the same delegate" {
+  report = at_closing_time("tess", [Event(at(8), "dan", away("tess"))])
+  expect waits(report) == [(:manager("mia"), "cleo", at(17, day: 10))]
+}
+
+test "with nobody else to take it, it goes to that delegate's own desk" {
+  report = at_closing_time("dan", [Event(at(8), "cleo", away())])
+  expect waits(report) == [(:manager("mia"), "dan", at(17, day: 10))]
+  expect trail(report) == ["mia", "dan"]
+}
+
+test "with no calendars, it passes over them if the absence ends at the deadline" {
+  report = report_at(at(9, day: 4), [
+    Event(at(8), "mia", :away(Absence { delegate: "dan", until: at(9, day: 4) })),
+    Event(at(9), "ravi", submit(900, "office")),
+  ])
+  expect waits(report) == [(:manager("mia"), "cleo", at(9, day: 6))]
+}
+
+test "a step that was overdue already passes over them, if someone else returns then too" {
+  until = at(9, day: 5)
+  report = report_at(until, [
+    Event(at(8), "mia", :away(Absence { delegate: "dan", until })),
+    Event(at(8), "cleo", :away(Absence { until })),
+    Event(at(9), "ravi", submit(900, "office")),
+  ])
+  expect waits(report) == [(:manager("mia"), "cleo", at(9, day: 7))]
+}
+
+test "a step that runs out after the absence has ended can go to the former delegate" {
+  report = report_at(at(9, day: 4), [
+    Event(at(8), "mia", :away(Absence { delegate: "dan", until: at(9, day: 4) - 1us })),
+    Event(at(9), "ravi", submit(900, "office")),
+  ])
+  expect waits(report) == [(:manager("mia"), "dan", at(9, day: 6))]
 }
