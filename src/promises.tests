@@ -5,7 +5,7 @@ import ./calendar { Calendar }
 import ./company { Company, PersonId, Policy }
 import ./desks { Waiting }
 import ./fixtures { hour }
-import ./history { History, Report, replay }
+import ./history { Event, History, Report, replay }
 import ./random_cases {
   amounts, categories, everyone, random_event, random_haggle, random_handover, random_policy,
   random_requester, random_trip, random_wait, weekdays, with_random_calendars,
@@ -296,6 +296,54 @@ fn hours_worked(company: Company, person: PersonId, from: Moment, to: Moment) ->
   List
     .filled_by((to - from) / 1h, count => from + 1h * count)
     .count(at => company.schedule_of(person).off_until(at) is none)
+}
+
+// Whoever a step waits on may go away until its deadline, and leave it with a manager above them.
+test "whoever lets a step run out gets it again only if no other manager could" (seed: u64) {
+  var rng = random.new(seed), absences = Map<PersonId, Absence>()
+  var policy = random_policy(edit rng)
+  if each(false, true) { policy = with_random_calendars(edit rng, policy, 0) }
+  company = Frozen.of(Company(policy))
+  submission =
+    Event(hour(0), random_requester(edit rng), :submit(Purchase { amount: 5, category: "checked" }))
+  var history = History { requester: submission.by, events: [submission] }
+  for now in 0..30 {
+    before = replay(company, history, hour(now)).waiting
+    if rng.choice(before) is some(waiting) and hour(now) < waiting.due {
+      person = waiting.approver.principal()
+      absences[person] = Absence {
+        delegate: rng.choice(company.managers_above(person)),
+        until: waiting.due,
+      }
+
+      history.events.push(Event(hour(now), person, :away(absences[person])))
+    }
+
+    expect_none_handed_back(company, history, absences, hour(now + 1))
+  }
+}
+
+// Compares the report at this time with the one just before.
+fn expect_none_handed_back(
+  company: Frozen<Company>,
+  history: History,
+  absences: Map<PersonId, Absence>,
+  now: Moment,
+) {
+  report = replay(company, history, now)
+  for before in replay(company, history, now - 1us).waiting {
+    after = report.waiting.first_where(each => each.step == before.step) else panic("it's unsigned")
+    if now < before.due or after.trail == before.trail { continue }
+    if after.approver.person != before.approver.person { continue }
+
+    for manager in company.managers_above(after.approver.principal()) {
+      is_away = absences.get(manager)?.until is some(end)
+        and now < end
+        and hours_worked(company.value, manager, now, end) > 0
+      is_standing_in = before.trail.any(desk => absences.get(desk.person)?.delegate == manager)
+      expect is_away or is_standing_in or not is_free(company.value, report, manager, after.step)
+    }
+  }
 }
 
 test "no step is overdue, or leaves a desk as overdue, before the full working time" (seed: u64) {
