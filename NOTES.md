@@ -59,6 +59,7 @@
 - A refused action still moves a `Request`'s clock, since time passes first.
 - Times are kept to the microsecond, and anything finer is dropped.
 - Events at the same time happen in the order listed, after any deadline or return at that time.
+  Whoever returns at a deadline counts as there for it.
 - Events after the report's time are counted, and not replayed.
 - The timeout counts the working time of the person whose desk it is, from when a step reaches it,
   even while they're away. A delegation doesn't restart it. Nor does an edit, unless it reopens the
@@ -80,8 +81,8 @@
   latest desk can act, it waits on the most recent earlier desk where someone can, or else on the
   person it was given to, who's marked as away. If it's overdue or unattended there, it goes up
   from there, so it can reach a manager that it went past.
-- An overdue step passes over only the person that it's waiting on now, even if it has fallen back
-  to them. Once it has been with someone else, it can come to them again at a higher desk.
+- An overdue step passes over the person that it's waiting on now, even if it has fallen back to
+  them. Once it has been with someone else, it can come to them again at a higher desk.
 - A step that comes to a desk for a second time gets the full timeout again.
 - A step that's both overdue and unattended is shown as having left that desk unattended.
 - Someone who's away isn't waited for, but may still sign.

@@ -141,7 +141,9 @@ its clocks' rules, build again with a Stet that has the new ones.
 - **Passing upward.** A step that's overdue, or that nobody is there to act on, goes to the nearest
   manager above who can take it. Those who had it before can still sign. An overdue step passes over
   any desk where it would wait on the person that it's waiting on now, as that manager or as their
-  delegate. If nobody else above can take it, it stays, marked overdue.
+  delegate. If nobody else above can take it, it stays, marked overdue. If it goes up at the moment
+  that an absence ends or stops counting, it also passes over the person that it waited on until
+  then, unless nobody else can take it.
 
 [NOTES.md](NOTES.md) has the finer rules.
 

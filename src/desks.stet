@@ -108,8 +108,9 @@ pub fn Desks.advance_to(edit self, chain: read Chain?, time: Moment) {
     invariant chain is not some(kept) or @keeps_steps_in_hand(kept, old self)
     decreases time.micros() - @now.micros()
 
+    holders = @holders(active)
     @now = next
-    @pass_up(active)
+    @pass_up(active, holders)
   }
 
   spec before = self
@@ -276,8 +277,17 @@ spec fn Desks.is_handed_back(self, chain: Chain, step: Step, from: Trail, to: Tr
     and after.due != before.due
 }
 
+// Returns who each open step waits on.
+fn Desks.holders(self, chain: Chain) -> Map<Step, PersonId> {
+  Map.of_pairs(@trails.map((step, trail) => {
+    desk = @current_desk(chain, step, trail)
+    (step, @attendant(chain, step, trail, desk.person)?.person else desk.person)
+  }))
+}
+
 // Moves each step that's overdue or unattended to the nearest desk above where it will be attended.
-fn Desks.pass_up(edit self, chain: Chain) {
+// If someone may have just returned, `holders` has who each step waited on until then.
+fn Desks.pass_up(edit self, chain: Chain, holders: Map<Step, PersonId> = Map()) {
   proved require @fits(chain)
   claim @fits(chain) and @is_settled(chain)
   claim identical(@owners, old @owners)
@@ -296,7 +306,8 @@ fn Desks.pass_up(edit self, chain: Chain) {
     @clashes.push_unique(clash)
   }
 
-  moves = @trails.filter_map((step, trail) => (step, try @moved(chain, step, trail)))
+  moves =
+    @trails.filter_map((step, trail) => (step, try @moved(chain, step, trail, holders.get(step))))
   for index, (step, trail) in moves {
     invariant @fits(chain)
     invariant every kept, before in old @trails {
@@ -334,7 +345,7 @@ pub fn Desks.live_clashes(self) -> List<Clash> {
 }
 
 // Returns the step's trail with its next desk added, if it has to move.
-fn Desks.moved(self, chain: Chain, step: Step, trail: Trail) -> Trail? {
+fn Desks.moved(self, chain: Chain, step: Step, trail: Trail, holder: PersonId?) -> Trail? {
   claim if @is_in_hand(chain, step, latest(trail)) { result is none }
   claim not @is_stalled(chain, step, result else trail)
   claim not @is_handed_back(chain, step, trail, result else trail)
@@ -345,7 +356,14 @@ fn Desks.moved(self, chain: Chain, step: Step, trail: Trail) -> Trail? {
       }
   }
 
-  longer: Trail = trail + [try @next_desk(chain, step, trail)]
+  var destination = try @next_desk(chain, step, trail, none)
+
+  // An overdue step goes back to whoever had it until now only if nobody else can take it.
+  if holder is not none and not @is_in_time(chain, @current_desk(chain, step, trail)) {
+    destination = @next_desk(chain, step, trail, holder) else destination
+  }
+
+  longer: Trail = trail + [destination]
   spec next = latest(longer)
   prove @attendant(chain, step, longer, next.person) == @attendant(chain, step, trail, next.person)
   prove @current_desk(chain, step, longer) == next
@@ -353,12 +371,12 @@ fn Desks.moved(self, chain: Chain, step: Step, trail: Trail) -> Trail? {
 }
 
 // A step that has fallen back goes up from there too, so it can reach a manager that it went past.
-fn Desks.next_desk(self, chain: Chain, step: Step, trail: Trail) -> Desk? {
+fn Desks.next_desk(self, chain: Chain, step: Step, trail: Trail, holder: PersonId?) -> Desk? {
   claim if @is_in_hand(chain, step, latest(trail)) { result is none }
   claim if result is some(next) and next.reason == :overdue { @now >= due(chain, latest(trail)) }
   claim match result {
     some(next) => next.since == @now and @attendant(chain, step, trail, next.person) is not none
-    none => not @is_stalled(chain, step, trail)
+    none => holder is not none or not @is_stalled(chain, step, trail)
   }
 
   claim if result is some(next)
@@ -375,7 +393,7 @@ fn Desks.next_desk(self, chain: Chain, step: Step, trail: Trail) -> Desk? {
   desk = latest(trail)
   if @attendant(chain, step, trail, desk.person) is some(attendant) {
     if @is_in_time(chain, desk) { return none }
-    person = try @taker(chain, step, trail, desk, attendant.person)
+    person = try @taker(chain, step, trail, desk, attendant.person, holder)
     return Desk { person, since: @now, reason: :overdue }
   }
 
@@ -384,8 +402,8 @@ fn Desks.next_desk(self, chain: Chain, step: Step, trail: Trail) -> Desk? {
   fallback = @current_desk(chain, step, trail)
   sitter = @sitter(chain, step, trail)
   waited_on = if @sitters.get(step) == sitter { sitter } else { none }
-  person = try (@taker(chain, step, trail, desk, waited_on)
-    else @taker(chain, step, trail, fallback, sitter))
+  person = try (@taker(chain, step, trail, desk, waited_on, holder)
+    else @taker(chain, step, trail, fallback, sitter, holder))
   Desk { person, since: @now, reason: :unattended }
 }
 
@@ -397,7 +415,7 @@ fn Desks.sitter(self, chain: Chain, step: Step, trail: Trail) -> PersonId? {
 }
 
 // If the step is overdue or unattended at this desk, returns the nearest manager at whose desk
-// someone other than `sitter` would take it.
+// someone other than `sitter` and `holder` would take it.
 fn Desks.taker(
   self,
   chain: Chain,
@@ -405,6 +423,7 @@ fn Desks.taker(
   trail: Trail,
   desk: Desk,
   sitter: PersonId?,
+  holder: PersonId?,
 ) -> PersonId? {
   claim if result is some(person) and is_in_line(chain.company.value, desk.person, step) {
     is_in_line(chain.company.value, person, step)
@@ -416,7 +435,9 @@ fn Desks.taker(
 
   managers = chain.company.managers_above(desk.person)
   person = try managers.first_where(manager => {
-    @attendant(chain, step, trail, manager) is some(next) and next.person != sitter
+    @attendant(chain, step, trail, manager) is some(next)
+      and next.person != sitter
+      and next.person != holder
   })
 
   proof if is_in_line(chain.company.value, desk.person, step) {
@@ -499,8 +520,11 @@ pub fn Desks.set_absence(edit self, chain: read Chain?, person: PersonId, absenc
     @keeps_steps_in_hand(active, old self)
   }
 
+  var holders = Map<Step, PersonId>()
+  if chain is some(active) and @absences.is_away(person, @now) { holders = @holders(active) }
   @absences.set(person, absence)
-  if chain is some(active) { @pass_up(active) }
+  if @absences.is_away(person, @now) { holders.clear() }
+  if chain is some(active) { @pass_up(active, holders) }
 }
 
 pub fn Desks.clear(edit self) {

@@ -37,6 +37,7 @@ data Model {
   cancellations: List<Cancellation> = [],
   rejection: Rejection? = none,
   away: Map<PersonId, Absence> = Map(),
+  were_away: List<PersonId> = [],  // When the steps were last settled.
 }
 
 fn Model.above(self, id: PersonId) -> List<PersonId> {
@@ -140,6 +141,8 @@ fn Model.busy_delegate(self, id: PersonId, slot: Slot) -> PersonId? {
 // Opens the steps whose turn has come, and passes up those that have to move.
 fn Model.settle(edit self) {
   since = hour(@now)
+  has_return = @were_away.any(id => not @is_away(id))
+  @were_away = everyone.filter(id => @is_away(id))
   for index in 0..@slots.size {
     var slot = @slots[index]
     has_turn = slot.step is :review(_) or @slots[..index].all(each => @is_filled(each))
@@ -167,6 +170,8 @@ fn Model.settle(edit self) {
 
         above = @present_above(waiting.approver.on_behalf_of else late, slot)
         choices.append(above.filter(signer => signer.person != late))
+        others = choices.filter(signer => signer.person != slot.shown?.approver.person)
+        if has_return and waiting.is_overdue and not others.is_empty() { choices = others }
       }
 
       if choices.first() is some(signer) {
