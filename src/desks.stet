@@ -265,6 +265,21 @@ pub spec fn Desks.is_neglected(self, chain: Chain, waiting: Waiting) -> Bool {
     }
 }
 
+// Whether the step waits on someone who's away, though someone in its line could take it, or has a
+// delegate who could.
+pub spec fn Desks.is_stranded(self, chain: Chain, waiting: Waiting) -> Bool {
+  (waiting.is_away or not @is_there(waiting.approver.person)) and any person: PersonId {
+    is_in_line(chain.company.value, person, waiting.step)
+      and (@can_take(chain, waiting.step, person)
+        or @could_cover(chain, waiting.step, person)
+        or (@absences.latest_of(person)?.delegate is some(delegate)
+          and delegates_to(@absences.latest_of(person), delegate, @now)
+          and @is_there(delegate)
+          and waiting.trail.all(desk => desk.person != delegate)
+          and @is_eligible(chain, waiting.step, Signer { person: delegate, on_behalf_of: person })))
+  }
+}
+
 // Whether an overdue step waits on the same person afterward, with a new deadline. It may be at its
 // latest desk, or have been left with them at an earlier one.
 spec fn Desks.is_handed_back(self, chain: Chain, step: Step, from: Trail, to: Trail) -> Bool {
@@ -627,7 +642,9 @@ pub fn Desks.waiting(self, chain: Chain) -> List<Waiting> {
   claim every waiting in result { is_timed_fairly(chain.company.value, waiting, @now) }
   claim result.size == @open_count()
   claim if @is_settled(chain) {
-    every waiting in result { not @is_neglected(chain, waiting) }
+    every waiting in result {
+      not @is_neglected(chain, waiting) and not @is_stranded(chain, waiting)
+    }
   }
 
   @trails.map((step, trail) => @waiting_on(chain, step, trail))
@@ -639,6 +656,10 @@ fn Desks.waiting_on(self, chain: Chain, step: Step, trail: Trail) -> Waiting {
   }
 
   claim if @fits(chain) and @trails.get(step) == trail and @is_neglected(chain, result) {
+    @is_stalled(chain, step, trail)
+  }
+
+  claim if @fits(chain) and @trails.get(step) == trail and @is_stranded(chain, result) {
     @is_stalled(chain, step, trail)
   }
 

@@ -393,6 +393,11 @@ pub fn Request.waiting(self) -> List<Waiting> {
     @stage is :active(chain) and not @desks.is_neglected(chain, waiting)
   }
 
+  // Nor on someone who's away, if anyone in its line could take it, even below them.
+  claim every waiting in result {
+    @stage is :active(chain) and not @desks.is_stranded(chain, waiting)
+  }
+
   if @stage is :active(chain) { @desks.waiting(chain) } else { [] }
 }
 
