@@ -40,6 +40,7 @@
     an absence lasts until its end.
 14. A history with no `up_to` gets exactly the answers that it would if there were no ceilings.
 15. A request is blocked only if a fresh submission of that purchase would be.
+16. No step waits on someone who's marked away, if anyone in its line is there and free to take it.
 
 ## Other rules
 - Amounts have at most two decimal places, in one currency. A limit covers an amount that equals it.
@@ -80,7 +81,8 @@
 - A step that has gone up stays there when an absent person returns. If nobody at or above its
   latest desk can act, it waits on the most recent earlier desk where someone can, or else on the
   person it was given to, who's marked as away. If it's overdue or unattended there, it goes up
-  from there, so it can reach a manager that it went past.
+  from there, so it can reach a manager that it went past. It goes to someone below the person it
+  was given to only if nobody at or above that person's desk can act.
 - An overdue step passes over the person that it's waiting on now, even if it has fallen back to
   them. Once it has been with someone else, it can come to them again at a higher desk.
 - A step that comes to a desk for a second time gets the full timeout again.

@@ -144,6 +144,10 @@ its clocks' rules, build again with a Stet that has the new ones.
   delegate. If nobody else above can take it, it stays, marked overdue. If it goes up at the moment
   that an absence ends or stops counting, it also passes over the person that it waited on until
   then, unless nobody else can take it.
+- **Nobody there.** A step that would wait on someone marked away is passed on as soon as anyone in
+  its line can take it: the person it's named after, or else the nearest manager above them, in
+  person or through a delegate. It moves as unattended, with a full timeout, and keeps its owner and
+  trail.
 
 [NOTES.md](NOTES.md) has the finer rules.
 

@@ -76,10 +76,16 @@ pub spec fn Desks.is_settled(self, chain: read Chain?) -> Bool {
 spec fn Desks.is_stalled(self, chain: Chain, step: Step, trail: Trail) -> Bool {
   desk = @current_desk(chain, step, trail)
   attendant = @attendant(chain, step, trail, desk.person)
-  (@is_late(chain, desk.person, desk.since) or attendant is none)
-    and any manager in chain.company.line_above(desk.person) {
-      @attendant(chain, step, trail, manager) is some(next) and next.person != attendant?.person
+  match attendant {
+    some(sitter) => @is_late(chain, desk.person, desk.since)
+      and any manager in chain.company.line_above(desk.person) {
+        @attendant(chain, step, trail, manager) is some(next) and next.person != sitter.person
+      }
+    none => any person: PersonId {
+      is_in_line(chain.company.value, person, step)
+        and @attendant(chain, step, trail, person) is not none
     }
+  }
 }
 
 // A step that has only just arrived isn't late, even at the last Moment, where deadlines are
@@ -133,11 +139,9 @@ spec fn Desks.keeps_steps_in_hand(self, chain: Chain, before: Desks) -> Bool {
 // Whether the time comes with no deadline or return that bears on the step.
 spec fn Desks.is_quiet(self, chain: Chain, step: Step, trail: Trail, time: Moment) -> Bool {
   desk = @current_desk(chain, step, trail)
-  not (@now < due(chain, desk) <= time)
-    and (every each in trail { @absences.is_steady(each.person, @now, time) })
-    and every manager in chain.company.line_above(desk.person) {
-      @absences.is_steady(manager, @now, time)
-    }
+  not (@now < due(chain, desk) <= time) and every person: PersonId {
+    if is_in_line(chain.company.value, person, step) { @absences.is_steady(person, @now, time) }
+  }
 }
 
 proof fn stays_settled(before: Desks, after: Desks, chain: Chain, step: Step, trail: Trail) {
@@ -155,7 +159,7 @@ proof fn stays_settled(before: Desks, after: Desks, chain: Chain, step: Step, tr
   prove after.current_desk(chain, step, trail) == before.current_desk(chain, step, trail)
 }
 
-// A step can move at its deadline, or when someone comes back who has had it or is above it. A
+// A step can move at its deadline, or when someone in its line comes back. A
 // deadline that's after `limit` is taken to be then.
 fn Desks.next_change(self, chain: Chain, limit: Moment) -> Moment? {
   proved require limit > @now or limit == last_moment
@@ -189,11 +193,7 @@ fn Desks.change_times(self, chain: Chain, step: Step, trail: Trail, limit: Momen
 
   desk = @current_desk(chain, step, trail)
   var times: List<Moment> = [@due_by(chain, desk, limit)]
-  var people = trail.map(each => each.person) + chain.company.managers_above(desk.person)
-  if desk != latest(trail) {
-    people.append(chain.company.managers_above(latest(trail).person))
-  }
-
+  people = step.line(chain.company.value)
   for index, person in people {
     invariant times.has(@due_by(chain, desk, limit))
     invariant every later: Moment {
@@ -300,8 +300,8 @@ fn Desks.holders(self, chain: Chain) -> Map<Step, PersonId> {
   }))
 }
 
-// Moves each step that's overdue or unattended to the nearest desk above where it will be attended.
-// If someone may have just returned, `holders` has who each step waited on until then.
+// Moves each step that's overdue or unattended to a desk where it will be attended, if there is
+// one. If someone may have just returned, `holders` has who each step waited on until then.
 fn Desks.pass_up(edit self, chain: Chain, holders: Map<Step, PersonId> = Map()) {
   proved require @fits(chain)
   claim @fits(chain) and @is_settled(chain)
@@ -418,7 +418,8 @@ fn Desks.next_desk(self, chain: Chain, step: Step, trail: Trail, holder: PersonI
   sitter = @sitter(chain, step, trail)
   waited_on = if @sitters.get(step) == sitter { sitter } else { none }
   person = try (@taker(chain, step, trail, desk, waited_on, holder)
-    else @taker(chain, step, trail, fallback, sitter, holder))
+    else @taker(chain, step, trail, fallback, sitter, holder)
+    else @last_resort(chain, step, trail, fallback))
   Desk { person, since: @now, reason: :unattended }
 }
 
@@ -460,6 +461,15 @@ fn Desks.taker(
   }
 
   person
+}
+
+// If nobody attends even the desk that a step has fallen back to, returns the first person in its
+// line at whose desk someone would. They may be below its owner, and have been busy when it was
+// given.
+fn Desks.last_resort(self, chain: Chain, step: Step, trail: Trail, fallback: Desk) -> PersonId? {
+  if @attendant(chain, step, trail, fallback.person) is not none { return none }
+  step.line(chain.company.value)
+    .first_where(person => @attendant(chain, step, trail, person) is not none)
 }
 
 // Returns who would deal with the step if it were on this person's desk.

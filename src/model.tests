@@ -170,6 +170,10 @@ fn Model.settle(edit self) {
 
         above = @present_above(waiting.approver.on_behalf_of else late, slot)
         choices.append(above.filter(signer => signer.person != late))
+        if waiting.is_away and slot.named is some(named) {
+          choices.append(([named] + @above(named)).filter_map(id => @present_at(id, slot)))
+        }
+
         others = choices.filter(signer => signer.person != slot.shown?.approver.person)
         if has_return and waiting.is_overdue and not others.is_empty() { choices = others }
       }

@@ -27,6 +27,14 @@ pub spec fn is_in_line(company: Company, person: PersonId, step: Step) -> Bool {
   }
 }
 
+// Returns the person that the step is named after, and then the managers above them.
+pub fn Step.line(self, company: Company) -> List<PersonId> {
+  claim every person: PersonId { result.has(person) == is_in_line(company, person, self) }
+
+  named = @person() else return []
+  [named] + company.managers_above(named)
+}
+
 pub proof fn stays_in_line(company: Company, lower: PersonId, upper: PersonId, step: Step) {
   require is_in_line(company, lower, step) and company.line_above(lower).has(upper)
   claim is_in_line(company, upper, step)
