@@ -209,7 +209,8 @@ Proved, of every report that `replay` returns:
 - A delegate's signature is for someone who was away then, and whose latest absence named them.
 - A step is signed only by or for the person that it's named after, or a manager above them. A
   manager's step is signed only while the steps of the managers below them are, unless its signature
-  has a ceiling above its `amount`.
+  has a ceiling above its `amount`, or the report lists a signature on that lower step as cancelled
+  for `signer_needed`.
 - A request is called approved only when every required step is signed, and pending or blocked only
   when one isn't. There's a step for each of the category's reviewers, and for each manager up to
   the first whose limit covers the amount. If no manager's limit does, there's also one that nobody
@@ -232,11 +233,14 @@ Proved, of each action on a `Request`:
 - A signature appears only when that person approves, so a cancelled one never comes back. An
   accepted approval adds one, which stays until the request is ended, the category changes, the
   amount goes above what was signed for, its signer's limit is no longer enough for its step, its
-  step isn't required or an edit frees the reviewer that it stood in for.
+  step isn't required or an edit frees the reviewer that it stood in for. Beyond those, an edit can
+  cancel it only as `signer_needed`, or if it's a review that had to do without a busy delegate.
 - With a ceiling or without, a manager's step gets its signature only while the steps of the
   managers below them are signed.
 - When an edit drops a reviewer's step as a manager, their review stays signed only if that step was
   signed, or a valid signature is by or for them.
+- When an edit frees a delegate whom a review is known to have done without, the review stays signed
+  only if a valid signature is by or for the reviewer.
 - Lowering the amount of an approved request leaves it approved.
 - An accepted edit of the amount takes effect, and cancels the signature of anyone who signed for
   less. Someone who gave a ceiling signed for that.
@@ -248,6 +252,8 @@ Proved, of each action on a `Request`:
   free to sign it, unless that manager is the late person, acting as a delegate. A limit that covers
   the amount is always enough for this. That also holds after any wait. Someone is there if their
   absence has none of their working time left in it.
+- No step waits on someone who's away, if anyone in its line is there and free to sign it, or has a
+  delegate who is. That also holds after any wait.
 
 Where the proofs stop:
 
@@ -262,11 +268,13 @@ Where the proofs stop:
     moment. This doesn't cover a delegate.
   - A step leaves a desk as overdue only after that desk's deadline.
   - Passing an overdue step up gives no new deadline to the person that it's waiting on at that
-    instant. But a late delegate can get it back at their own desk, with a new deadline, the moment
-    that they stop standing in.
-- **Getting around a reviewer.** That's proved impossible only as above, where the reviewer was needed
-  as a manager. If it's their delegate who's needed as one, a requester can get around both by asking
-  for more and then less ([REVIEWS.md](REVIEWS.md)).
+    instant. That it also passes over whoever had it until a return at that instant is only tested.
+- **Getting around a reviewer.** That's proved impossible only as above, for one edit and a review
+  that's signed. Noticing and remembering that a step had to do without a delegate is only tested.
+  So are starting an unsigned step afresh, and leaving it alone while the delegate is still busy.
+- **Needed signers.** One part is proved by itself: they lose their signatures only if the request
+  would be blocked and a fresh submission wouldn't, and only if that gives them a different step.
+  It's only tested that this unblocks it.
 - **Calendars.** The claims start from a person's zone, spans and holidays. Reading those from a
   calendar, and finding which calendar is theirs, are only tested, and the zones' rules are taken on
   trust. Time stops at Stet's last `Moment`, about 18,000 years on, when every step is overdue.
@@ -295,10 +303,14 @@ companies of eight people, with calendars and without:
 Also only tested:
 
 - That a pending request can always be finished, and that lowering the amount never blocks it.
+- That a request is blocked only if a fresh submission of that purchase would be.
+- That a change of category leaves a request as a fresh submission would.
 - That over a whole history with nobody away, nothing is approved until each reviewer but the
   requester has signed something or let a step run out.
-- That a history with no `up_to` gets the answers that it did before there were ceilings. That was
-  done by hand, against the earlier build.
+- That with the reviewers away and no time passing, nothing is approved until each reviewer whom a
+  fresh submission would ask, or their delegate, has signed something.
+- That ceilings changed no answer for a history with no `up_to`. That was done by hand when they were
+  added, against the build before.
 - That a policy is refused only for a mistake that it has.
 - Reading the JSON, printing the report, and the command's exit codes.
 

@@ -81,15 +81,21 @@ pub type Chain {
     is_in_line(@company.value, signature.signer.principal(), signature.step)
   }
 
-  claim are_in_turn(@company.value, @requester, @signatures)
-
 // A manager's step is signed only while those below it are, and for no more than they are, unless
-// its signature has a ceiling above its amount. That one can outlast theirs.
-pub spec fn are_in_turn(company: Company, requester: PersonId, signatures: [Signature]) -> Bool {
+// its signature has a ceiling above its amount. That one can outlast theirs. So can any, if a
+// lower step's signer was needed for another.
+pub spec fn are_in_turn(
+  company: Company,
+  requester: PersonId,
+  signatures: [Signature],
+  cancellations: [Cancellation],
+) -> Bool {
+  opaque
   every later in signatures {
     every lower in company.line_above(requester) {
       if signs_before(company, requester, lower, later.step)
-          and later.signed_for() == later.amount {
+          and later.signed_for() == later.amount
+          and not was_vacated(cancellations, :manager(lower)) {
         any earlier in signatures {
           earlier.step == :manager(lower)
             and earlier.signed_for() >= later.amount
@@ -98,6 +104,10 @@ pub spec fn are_in_turn(company: Company, requester: PersonId, signatures: [Sign
       }
     }
   }
+}
+
+pub spec fn was_vacated(cancellations: [Cancellation], step: Step) -> Bool {
+  cancellations.any(each => each.signature.step == step and each.reason == :signer_needed)
 }
 
 // No two of these signatures share a step or a person.
@@ -218,6 +228,18 @@ pub data Grounds {
   needed: Map<Step, PersonId> = Map(),  // People who may keep a signature only on that step.
 }
 
+pub spec fn Grounds.needs_signer(self, signature: Signature) -> Bool {
+  any step, person in @needed { step != signature.step and signature.signer.involves(person) }
+}
+
+// Whether the signature is on a freed review, and the reviewer is left with no part in any.
+pub spec fn Grounds.frees_review(self, signature: Signature, kept: [Signature]) -> Bool {
+  signature.step is :review(reviewer)
+    and @freed.has(signature.step)
+    and not signature.signer.involves(reviewer)
+    and every other in kept { not other.signer.involves(reviewer) }
+}
+
 // Changes the purchase, and returns the signatures which that cancels.
 pub fn Chain.revise(
   edit self,
@@ -226,27 +248,14 @@ pub fn Chain.revise(
   grounds: Grounds = Grounds {},
 ) -> List<Cancellation> {
   require @company.has_category(purchase.category)
-  claim @purchase == purchase and @requester == old @requester
-  claim identical(@company, old @company)
-
-  // No signature is added or altered, so one that was cancelled can't come back.
-  claim every signature in @signatures { (old @signatures).has(signature) }
-
-  // A signature stays exactly if it covers the new purchase, its signer's limit is still enough,
-  // its step is still required, and it doesn't stand in for a reviewer who's now free.
-  claim every signature in old @signatures {
-    @signatures.has(signature)
-      == (purchase.category == old @purchase.category
-        and purchase.amount <= signature.signed_for()
-        and signature.has_authority_at(@company.value, purchase.amount)
-        and @steps.has(signature.step)
-        and not (old self).frees_reviewer(signature, @steps, @signatures))
-  }
+  claim @purchase == purchase and @revises(old self, grounds, result)
 
   // Asking for less leaves a complete chain complete.
   claim if (old self).is_complete()
       and purchase.category == old @purchase.category
-      and purchase.amount <= old @purchase.amount {
+      and purchase.amount <= old @purchase.amount
+      and grounds.freed.is_empty()
+      and grounds.needed.is_empty() {
     @is_complete()
   }
 
@@ -270,6 +279,8 @@ pub fn Chain.revise(
         or not signature.has_authority_at(@company.value, purchase.amount)
         or not steps.has(signature.step)
         or @frees_reviewer(signature, steps, kept)
+        or grounds.frees_review(signature, kept)
+        or grounds.needs_signer(signature)
     }
 
     decreases kept.size
@@ -287,6 +298,67 @@ pub fn Chain.revise(
   @purchase = purchase
   @steps = steps
   cancellations
+}
+
+// Whether this chain is what an edit makes of the one before.
+pub spec fn Chain.revises(
+  self,
+  before: Chain,
+  grounds: Grounds,
+  cancellations: [Cancellation],
+) -> Bool {
+  @requester == before.requester
+    and identical(@company, before.company)
+    // No signature is added or altered, so one that was cancelled can't come back.
+    and (every signature in @signatures { before.signatures.has(signature) })
+    // One stays exactly if it still fits, and none of the grounds is against it.
+    and (every signature in before.signatures {
+      @signatures.has(signature)
+        == (@still_fits(before, signature)
+          and not grounds.frees_review(signature, @signatures)
+          and not grounds.needs_signer(signature))
+    })
+    and every signature in before.signatures {
+      if @still_fits(before, signature)
+          and not grounds.frees_review(signature, @signatures)
+          and grounds.needs_signer(signature) {
+        was_vacated(cancellations, signature.step)
+      }
+    }
+}
+
+pub proof fn stays_in_turn(
+  before: Chain,
+  after: Chain,
+  grounds: Grounds,
+  earlier: [Cancellation],
+  added: [Cancellation],
+) {
+  require after.revises(before, grounds, added)
+  require are_in_turn(before.company.value, before.requester, before.signatures, earlier)
+  claim are_in_turn(after.company.value, after.requester, after.signatures, earlier + added)
+
+  prove every step: Step {
+    was_vacated(earlier + added, step) == (was_vacated(earlier, step) or was_vacated(added, step))
+  }
+
+  prove every later in after.signatures { after.has_steps_below(later.step) }
+}
+
+spec fn Chain.has_steps_below(self, step: Step) -> Bool {
+  every lower in @company.line_above(@requester) {
+    if signs_before(@company.value, @requester, lower, step) { @steps.has(:manager(lower)) }
+  }
+}
+
+// Whether the signature covers the new purchase, its signer's limit is still enough, its step is
+// still required, and it doesn't stand in for a reviewer who's no longer needed as a manager.
+pub spec fn Chain.still_fits(self, before: Chain, signature: Signature) -> Bool {
+  @purchase.category == before.purchase.category
+    and @purchase.amount <= signature.signed_for()
+    and signature.has_authority_at(@company.value, @purchase.amount)
+    and @steps.has(signature.step)
+    and not before.frees_reviewer(signature, @steps, @signatures)
 }
 
 // Whether the signature stands in for a reviewer who has an unsigned step as a manager, and whom an

@@ -4,10 +4,10 @@ import json { Json }
 import ./absences { Absence, Absences, delegates_to }
 import ./chain { Chain, Signer }
 import ./company { Company, PersonId }
-import ./edits { Clash }
+import ./edits { Clash, heir_of }
 import ./owners { are_valid_owners, is_valid_owner, owns_a_step, owns_another_step }
 import ./schedule { deadline_is_first, last_moment }
-import ./steps { Step, is_always_needed, is_in_line, stays_in_line }
+import ./steps { Step, is_in_line, stays_in_line }
 
 // Why a step came to a desk.
 pub type Arrival =
@@ -38,8 +38,8 @@ pub type Desks {
   pub readonly now: Moment,
   owners: Map<Step, PersonId> = Map(),
   trails: Map<Step, Trail> = Map(),
-  sitters: Map<Step, PersonId> = Map(),  // Who each overdue step was last left waiting on.
-  clashes: List<Clash> = [],  // Each is kept until its step is dropped or gets a new trail.
+  sitters: Map<Step, PersonId> = Map(),    // Who each overdue step was last left waiting on.
+  pub readonly clashes: List<Clash> = [],  // Each lasts until its step is dropped or opened anew.
   pub readonly absences: Absences,
 }
   claim every method except [set_absence] { identical(@absences, old @absences) }
@@ -76,16 +76,20 @@ pub spec fn Desks.is_settled(self, chain: read Chain?) -> Bool {
 spec fn Desks.is_stalled(self, chain: Chain, step: Step, trail: Trail) -> Bool {
   desk = @current_desk(chain, step, trail)
   attendant = @attendant(chain, step, trail, desk.person)
-  match attendant {
-    some(sitter) => @is_late(chain, desk.person, desk.since)
+  ((@is_late(chain, desk.person, desk.since) or attendant is none)
       and any manager in chain.company.line_above(desk.person) {
-        @attendant(chain, step, trail, manager) is some(next) and next.person != sitter.person
-      }
-    none => any person: PersonId {
-      is_in_line(chain.company.value, person, step)
-        and @attendant(chain, step, trail, person) is not none
-    }
-  }
+        @attendant(chain, step, trail, manager) is some(next) and next.person != attendant?.person
+      })
+    or (attendant is none and @has_taker(chain, step, trail))
+}
+
+// Whether the step would be attended at any desk in its line.
+spec fn Desks.has_taker(self, chain: Chain, step: Step, trail: Trail) -> Bool {
+  step.person() is some(named)
+    and (@attendant(chain, step, trail, named) is not none
+      or any manager in chain.company.line_above(named) {
+        @attendant(chain, step, trail, manager) is not none
+      })
 }
 
 // A step that has only just arrived isn't late, even at the last Moment, where deadlines are
@@ -108,10 +112,12 @@ pub fn Desks.advance_to(edit self, chain: read Chain?, time: Moment) {
 
   // Waiting doesn't take a step from someone who's there to sign it, until their time is up.
   claim if chain is some(active) { @keeps_steps_in_hand(active, old self) }
+  claim if chain is some(active) { @keeps_clashes(active, old self) }
 
   while chain is some(active) and @next_change(active, time + 1us) is some(next) and next <= time {
     invariant if time == old @now { identical(self, old self) }
     invariant chain is not some(kept) or @keeps_steps_in_hand(kept, old self)
+    invariant chain is not some(kept) or @keeps_clashes(kept, old self)
     decreases time.micros() - @now.micros()
 
     holders = @holders(active)
@@ -136,6 +142,12 @@ spec fn Desks.keeps_steps_in_hand(self, chain: Chain, before: Desks) -> Bool {
   }
 }
 
+// No clash is forgotten, and none is added for a step that's signed.
+spec fn Desks.keeps_clashes(self, chain: Chain, before: Desks) -> Bool {
+  (every clash in before.clashes { @clashes.has(clash) })
+    and every clash in @clashes { before.clashes.has(clash) or not chain.is_signed(clash.step) }
+}
+
 // Whether the time comes with no deadline or return that bears on the step.
 spec fn Desks.is_quiet(self, chain: Chain, step: Step, trail: Trail, time: Moment) -> Bool {
   desk = @current_desk(chain, step, trail)
@@ -145,6 +157,7 @@ spec fn Desks.is_quiet(self, chain: Chain, step: Step, trail: Trail, time: Momen
 }
 
 proof fn stays_settled(before: Desks, after: Desks, chain: Chain, step: Step, trail: Trail) {
+  require trail.all(desk => is_in_line(chain.company.value, desk.person, step))
   require identical(after, Desks { ..before, now: after.now }) and before.now <= after.now
   require before.is_quiet(chain, step, trail, after.now)
     and not before.is_stalled(chain, step, trail)
@@ -157,10 +170,17 @@ proof fn stays_settled(before: Desks, after: Desks, chain: Chain, step: Step, tr
   }
 
   prove after.current_desk(chain, step, trail) == before.current_desk(chain, step, trail)
+
+  spec desk = before.current_desk(chain, step, trail)
+  prove every manager in chain.company.line_above(desk.person) {
+    is_in_line(chain.company.value, manager, step)
+  } by {
+    stays_in_line(chain.company.value, desk.person, manager, step)
+  }
 }
 
-// A step can move at its deadline, or when someone in its line comes back. A
-// deadline that's after `limit` is taken to be then.
+// A step can move at its deadline, or when someone in its line comes back. A deadline that's after
+// `limit` is taken to be then.
 fn Desks.next_change(self, chain: Chain, limit: Moment) -> Moment? {
   proved require limit > @now or limit == last_moment
   claim if result is some(next) { next > @now }
@@ -305,7 +325,7 @@ fn Desks.holders(self, chain: Chain) -> Map<Step, PersonId> {
 fn Desks.pass_up(edit self, chain: Chain, holders: Map<Step, PersonId> = Map()) {
   proved require @fits(chain)
   claim @fits(chain) and @is_settled(chain)
-  claim identical(@owners, old @owners)
+  claim identical(@owners, old @owners) and @keeps_clashes(chain, old self)
 
   // A step isn't taken from someone who's there to sign it, until their time is up.
   claim every step, trail in old @trails {
@@ -317,10 +337,7 @@ fn Desks.pass_up(edit self, chain: Chain, holders: Map<Step, PersonId> = Map()) 
     @trails.get(step) is some(after) and not (old self).is_handed_back(chain, step, trail, after)
   }
 
-  for clash in @trails.filter_map((step, trail) => @clash_at(step, trail)) {
-    @clashes.push_unique(clash)
-  }
-
+  clashes = @trails.filter_map((step, trail) => @new_clash(step, trail))
   moves =
     @trails.filter_map((step, trail) => (step, try @moved(chain, step, trail, holders.get(step))))
   for index, (step, trail) in moves {
@@ -340,22 +357,32 @@ fn Desks.pass_up(edit self, chain: Chain, holders: Map<Step, PersonId> = Map()) 
     @trails[step] = trail
   }
 
+  @clashes.append(clashes)
   sitters = @trails.filter_map((step, trail) => (step, try @sitter(chain, step, trail)))
   @sitters = Map.of_pairs(sitters)
 }
 
-fn Desks.clash_at(self, step: Step, trail: Trail) -> Clash? {
+// Returns the clash that leaves the step unattended, if there's one that isn't known yet.
+fn Desks.new_clash(self, step: Step, trail: Trail) -> Clash? {
+  claim if result is some(clash) { clash.step == step }
+
   [desk] = trail else return none
   delegate = try @absences.delegate_of(desk.person, @now)
   is_clash = desk.person == step.person()
     and @absences.is_away(desk.person, @now)
     and not @absences.is_away(delegate, @now)
     and owns_another_step(@owners, delegate, step)
-  if is_clash { Clash { step, delegate } } else { none }
+  clash = Clash { step, delegate }
+  if is_clash and not @clashes.has(clash) { clash } else { none }
 }
+
+pub spec fn Desks.has_step(self, person: PersonId) -> Bool { owns_a_step(@owners, person) }
 
 // Returns the clashes that an edit could end, as their delegates have an unsigned step.
 pub fn Desks.live_clashes(self) -> List<Clash> {
+  claim every clash in result { @clashes.has(clash) and @has_step(clash.delegate) }
+  claim every clash in @clashes { result.has(clash) or not @has_step(clash.delegate) }
+
   @clashes.filter(clash => owns_a_step(@owners, clash.delegate))
 }
 
@@ -467,6 +494,13 @@ fn Desks.taker(
 // line at whose desk someone would. They may be below its owner, and have been busy when it was
 // given.
 fn Desks.last_resort(self, chain: Chain, step: Step, trail: Trail, fallback: Desk) -> PersonId? {
+  claim match result {
+    some(person) => is_in_line(chain.company.value, person, step)
+      and @attendant(chain, step, trail, person) is not none
+    none => @attendant(chain, step, trail, fallback.person) is not none
+      or not @has_taker(chain, step, trail)
+  }
+
   if @attendant(chain, step, trail, fallback.person) is not none { return none }
   step.line(chain.company.value)
     .first_where(person => @attendant(chain, step, trail, person) is not none)
@@ -499,7 +533,7 @@ fn Desks.is_eligible(self, chain: Chain, step: Step, signer: Signer) -> Bool {
 // Call this when the chain's purchase is new or has changed. The `freed` steps start afresh.
 pub fn Desks.reassign(edit self, chain: Chain, take owners: Map<Step, PersonId>, freed: [Step]) {
   proved require are_valid_owners(chain, owners) and are_in_line(chain.company.value, @trails)
-  claim @fits(chain) and @is_settled(chain)
+  claim @fits(chain) and @is_settled(chain) and identical(@owners, old owners)
 
   @owners = owners
   @trails.retain((step, _) => not freed.has(step))
@@ -512,15 +546,8 @@ pub fn Desks.close_step(edit self, chain: Chain, step: Step) {
   proved require @keeps_owners_without(chain, step)
   claim @fits(chain) and @is_settled(chain)
 
-  // A manager's step stays signed, and a lower amount could drop it. If it was signed without them,
-  // their review is the only step left that would ask their delegate.
   for edit clash in @clashes {
-    if clash.step == step
-        and step is :manager(manager)
-        and chain.is_uninvolved(manager)
-        and not is_always_needed(chain.company.value, chain.requester, manager) {
-      clash.step = :review(manager)
-    }
+    if clash.step == step { clash.step = heir_of(chain, step) }
   }
 
   _ = @owners.swap_remove(step)
@@ -562,7 +589,7 @@ pub fn Desks.clear(edit self) {
 // A step that's still open with the same owner keeps its trail, so an edit doesn't restart it.
 fn Desks.refresh(edit self, chain: Chain) {
   proved require are_valid_owners(chain, @owners) and are_in_line(chain.company.value, @trails)
-  claim @fits(chain) and @is_settled(chain)
+  claim @fits(chain) and @is_settled(chain) and identical(@owners, old @owners)
 
   var trails = Map<Step, Trail>()
   steps = chain.open_steps()

@@ -99,9 +99,10 @@ pub fn replay(company: Frozen<Company>, history: History, as_of: Moment) -> Repo
     }
   }
 
-  // Managers sign in turn, from the lowest, and only a ceiling lets one outlast those below.
+  // Managers sign in turn, from the lowest. One outlasts those below only by a ceiling, or because
+  // their signers were needed for other steps.
   claim if succeeds {
-    are_in_turn(company.value, history.requester, result.signatures)
+    are_in_turn(company.value, history.requester, result.signatures, result.cancellations)
   }
 
   // No signature counts for more than its ceiling, or with none, the amount when it was signed.

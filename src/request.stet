@@ -1,7 +1,9 @@
 // One purchase request, which takes what people do, one action at a time.
 import json { Json }
 import ./absences { Absence }
-import ./chain { CancelReason, Cancellation, Chain, Signature, Signer }
+import ./chain {
+  CancelReason, Cancellation, Chain, Signature, Signer, are_in_turn, stays_in_turn, was_vacated,
+}
 import ./company { Category, Company, PersonId }
 import ./desks { Desks, Progress, Turn, Waiting, are_distinct, is_timed_fairly }
 import ./edits { revise }
@@ -80,6 +82,8 @@ pub type Request {
     @absence_of(person)?.delegate is not some(delegate) or @company.has_person(delegate)
   }
 
+  claim @stage is not :active(chain)
+    or are_in_turn(@company.value, @requester, chain.signatures, @cancellations)
   claim @desks.fits(@stage.chain())
   claim @desks.is_settled(@stage.chain())
   claim every method {
@@ -113,8 +117,68 @@ pub spec fn Request.frees_reviewer(self, was: Request, signature: Signature) -> 
     and before.frees_reviewer(signature, chain.steps, chain.signatures)
 }
 
+// Whether the step had to do without a delegate, who has an unsigned one of their own.
+pub spec fn Request.is_held_up(self, step: Step) -> Bool {
+  @desks.clashes.any(clash => clash.step == step and @desks.has_step(clash.delegate))
+}
+
+pub spec fn Request.is_part_of_signature(self, person: PersonId) -> Bool {
+  @signatures().any(signature => signature.signer.involves(person))
+}
+
+// A signature stays only if the action doesn't cancel it, its signer's limit is still enough, its
+// step is still required, and it doesn't stand in for a reviewer who's now free. It then does stay,
+// unless an edit needs its signer, or it's a review that had to do without a delegate.
+pub spec fn Request.is_fair_to(self, was: Request, action: Action, signature: Signature) -> Bool {
+  still_fits = not cancels(action, was.purchase(), signature)
+    and @purchase() is some(asked)
+    and signature.has_authority_at(@company.value, asked.amount)
+    and @needs(signature.step)
+    and not @frees_reviewer(was, signature)
+  may_go = action is :amend(_)
+    and ((was.cancellations.size <= @cancellations.size
+        and was_vacated(@cancellations[was.cancellations.size..], signature.step))
+      or (signature.step is :review(reviewer)
+        and not @is_part_of_signature(reviewer)
+        and was.is_held_up(signature.step)))
+  if @signatures().has(signature) { still_fits } else { not still_fits or may_go }
+}
+
+// If a review had to do without a delegate who has gone from having an unsigned step to having
+// none, it's still signed only if the reviewer is part of a signature.
+pub spec fn Request.heeds_delegates(self, was: Request) -> Bool {
+  every clash in was.desks.clashes {
+    if clash.step is :review(reviewer)
+        and was.desks.has_step(clash.delegate)
+        and not @desks.has_step(clash.delegate)
+        and @signatures().any(signature => signature.step == clash.step) {
+      @is_part_of_signature(reviewer)
+    }
+  }
+}
+
 pub spec fn Request.may_decide(self, person: PersonId, step: Step) -> Bool {
   @stage is :active(chain) and @desks.may_decide(chain, person, step)
+}
+
+// A decision is accepted exactly if it's open to that person, and isn't an approval with too low a
+// ceiling. One that names no step may also be refused for being open at several.
+pub spec fn Request.judges_fairly(
+  self,
+  by: PersonId,
+  action: Action,
+  decision: Decision,
+  is_accepted: Bool,
+) -> Bool {
+  if decision.saw is some(seen) and seen != @purchase() {
+    not is_accepted
+  } else if has_low_ceiling(action, @purchase()) {
+    not is_accepted
+  } else if decision.step is some(step) {
+    is_accepted == @may_decide(by, step)
+  } else {
+    not is_accepted or any step: Step { @may_decide(by, step) }
+  }
 }
 
 pub spec fn Request.now(self) -> Moment { @desks.now }
@@ -143,19 +207,9 @@ pub fn Request.apply(edit self, by: PersonId, action: Action, at: Moment) fails 
 
   claim @now() == if at >= was.now() { at } else { was.now() }
 
-  // With no time passing, a decision is accepted exactly if it's open to that person, and isn't
-  // an approval with too low a ceiling. One that names no step may also be refused for being open
-  // at several.
+  // With no time passing, whether a decision is accepted goes by what's open to that person.
   claim if at == was.now() and action is :approve(decision) | :reject(decision) {
-    if decision.saw is some(seen) and seen != was.purchase() {
-      fails
-    } else if has_low_ceiling(action, was.purchase()) {
-      fails
-    } else if decision.step is some(step) {
-      succeeds == was.may_decide(by, step)
-    } else {
-      fails or any step: Step { was.may_decide(by, step) }
-    }
+    was.judges_fairly(by, action, decision, succeeds)
   }
 
   // An accepted action takes effect.
@@ -166,17 +220,9 @@ pub fn Request.apply(edit self, by: PersonId, action: Action, at: Moment) fails 
 
   claim if succeeds and action is :approve(_) { @signatures().size == was.signatures().size + 1 }
 
-  // A signature stays exactly if the action doesn't cancel it, its signer's limit is still enough,
-  // its step is still required, and it doesn't stand in for a reviewer who's now free.
+  // It cancels the signatures that no longer fit, and others only on an edit's two grounds.
   claim if succeeds {
-    every signature in was.signatures() {
-      @signatures().has(signature)
-        == (not cancels(action, was.purchase(), signature)
-          and @purchase() is some(asked)
-          and signature.has_authority_at(@company.value, asked.amount)
-          and @needs(signature.step)
-          and not @frees_reviewer(was, signature))
-    }
+    every signature in was.signatures() { @is_fair_to(was, action, signature) }
   }
 
   // The only way to get someone's signature is for them to approve, and it's for the amount that
@@ -226,6 +272,10 @@ pub fn Request.apply(edit self, by: PersonId, action: Action, at: Moment) fails 
     }
   }
 
+  // Nor around their delegate.
+  claim if action is :amend(_) { @heeds_delegates(was) }
+
+  proof strangers_decide_nothing(self, by)
   @advance_to(at)
   if not @company.has_person(by) { fail Refusal.unknown_person }
 
@@ -240,6 +290,16 @@ pub fn Request.apply(edit self, by: PersonId, action: Action, at: Moment) fails 
   }
 }
 
+proof fn strangers_decide_nothing(request: Request, person: PersonId) {
+  claim every step: Step {
+    request.company.has_person(person) or not request.may_decide(person, step)
+  }
+
+  prove every absent: PersonId {
+    request.company.has_person(person) or request.absence_of(absent)?.delegate != person
+  }
+}
+
 fn Request.submit(edit self, by: PersonId, purchase: Purchase) {
   if by != @requester { fail Refusal.not_requester }
   if @stage is :active(_) { fail Refusal.already_submitted }
@@ -251,6 +311,28 @@ fn Request.submit(edit self, by: PersonId, purchase: Purchase) {
 }
 
 fn Request.amend(edit self, by: PersonId, amendment: Amendment) {
+  spec was = old self
+
+  claim if fails { identical(self, was) }
+  claim @is_active() == was.is_active()
+  claim if succeeds {
+    @purchase() == purchase_after(was.purchase(), :amend(amendment))
+  }
+
+  claim every signature in @signatures() { was.signatures().has(signature) }
+  claim if succeeds {
+    every signature in was.signatures() { @is_fair_to(was, :amend(amendment), signature) }
+  }
+
+  claim @heeds_delegates(was)
+  claim if was.status() == :approved
+      and was.purchase() is some(before)
+      and @purchase() is some(after)
+      and after.category == before.category
+      and after.amount <= before.amount {
+    @status() == :approved
+  }
+
   if by != @requester { fail Refusal.not_requester }
   :active(chain) = @stage else fail Refusal.not_active
   purchase = Purchase {
@@ -261,13 +343,57 @@ fn Request.amend(edit self, by: PersonId, amendment: Amendment) {
   if not chain.company.has_category(purchase.category) { fail Refusal.unknown_category }
 
   if purchase.category != chain.purchase.category { @desks.clear() }
-  revision = revise(chain, purchase, @desks.now, @desks.live_clashes())
+  clashes = @desks.live_clashes()
+  prove every clash in clashes { was.is_held_up(clash.step) }
+  prove if chain.is_complete() { clashes.is_empty() }
+  revision = revise(chain, purchase, @desks.now, clashes)
+  prove every step in revision.grounds.freed { was.is_held_up(step) }
+  spec revised = revision
+  proof stays_in_turn(
+    chain, revision.chain, revision.grounds, @cancellations, revision.cancellations,
+  )
   @cancellations.append(take revision.cancellations)
   @desks.reassign(revision.chain, take revision.owners, revision.grounds.freed)
   @stage = :active(take revision.chain)
+  prove @cancellations[was.cancellations.size..] == revised.cancellations
+  prove every clash in clashes {
+    revised.grounds.freed.has(clash.step) or @desks.has_step(clash.delegate)
+  }
+
+  prove every clash in was.desks.clashes {
+    purchase.category != was.purchase()?.category
+      or not was.desks.has_step(clash.delegate)
+      or clashes.has(clash)
+  }
 }
 
 fn Request.approve(edit self, by: PersonId, decision: Decision) {
+  spec was = old self
+
+  claim was.judges_fairly(by, :approve(decision), decision, succeeds)
+  claim if fails { identical(self, was) }
+  claim identical(@desks.absences, was.desks.absences) and @now() == was.now()
+  claim @is_active() == was.is_active() and @purchase() == was.purchase()
+  claim if succeeds {
+    was.is_active()
+      and by != @requester
+      and @signatures().last() is some(signature)
+      and @signatures() == was.signatures() + [signature]
+      and was.has_turn(signature.step)
+      and gives(
+        by,
+        :approve(decision),
+        @now(),
+        was.purchase(),
+        was.absence_of(signature.signer.principal()),
+        signature,
+      )
+  }
+
+  claim if succeeds {
+    every signature in was.signatures() { @is_fair_to(was, :approve(decision), signature) }
+  }
+
   :active(chain) = edit @stage else fail Refusal.not_active
   turn = turn_to_decide(chain, @desks, by, decision)
   if decision.up_to is some(ceiling) and ceiling < chain.purchase.amount {
@@ -279,6 +405,14 @@ fn Request.approve(edit self, by: PersonId, decision: Decision) {
 }
 
 fn Request.reject(edit self, by: PersonId, decision: Decision) {
+  claim if succeeds { not @is_active() and @purchase() == (old self).purchase() }
+  claim (old self).judges_fairly(by, :reject(decision), decision, succeeds)
+  claim if succeeds {
+    (old self).is_active() and by != @requester
+  } else {
+    identical(self, old self)
+  }
+
   :active(chain) = @stage else fail Refusal.not_active
   turn = turn_to_decide(chain, @desks, by, decision)
 
@@ -324,6 +458,7 @@ fn turn_to_decide(chain: Chain, desks: Desks, by: PersonId, decision: Decision) 
       and desks.offers(chain, result)
   }
 
+  claim if succeeds { desks.may_decide(chain, by, result.step) }
   claim if succeeds {
     (decision.step is none or decision.step == result.step)
       and (decision.saw is none or decision.saw == chain.purchase)
