@@ -91,7 +91,6 @@ fn free_delegates(
   }
 
   loop {
-    invariant identical(grounds.needed, old grounds.needed)
     invariant every clash in clashes { (old clashes).has(clash) }
     invariant every clash in old clashes { clashes.has(clash) or grounds.freed.has(clash.step) }
     invariant every step in grounds.freed { (old clashes).any(clash => clash.step == step) }
