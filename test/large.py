@@ -59,6 +59,41 @@ def with_ceilings():
     assert len(report["signatures"]) == 10 and len(report["cancellations"]) == 33_333
 
 
+def freed_delegates():
+    """Each raise needs the delegate of ten absent reviewers, and each lowering frees them."""
+    people = company(100_000, 4)
+    people[24_999]["limit"] = 1
+    people[6249]["limit"] = 2
+    reviewers = [f"p{n}" for n in range(30_000, 30_010)]
+    events = [event(0, reviewer, "away", delegate="p6249") for reviewer in reviewers]
+    events.append(event(0, "p99999", "submit", amount=1, category="it"))
+    for n in range(1, 33_334):
+        events.append(event(n, "p99999", "edit", amount=2))
+        events.append(event(n, "p7499", "approve", step="review:p30000"))
+        events.append(event(n, "p99999", "edit", amount=1))
+
+    report = replay("as many, freeing a delegate", people, reviewers, events)
+    assert [each["reason"] for each in report["cancellations"]] == ["reviewer_free"] * 33_333
+
+
+def needed_signers():
+    """The head signs for an absent manager, and each raise then needs them for their own step."""
+    people = company(100_000, 4)
+    people[-1]["manager"] = "p1"
+    people[1]["limit"] = 1
+    reviewers = [f"p{n}" for n in range(30_000, 30_010)]
+    events = [event(0, "p1", "away"), event(0, "p99999", "submit", amount=1, category="it")]
+    events += [event(0, reviewer, "approve", up_to=2) for reviewer in reviewers]
+    for n in range(1, 33_334):
+        events.append(event(n, "p0", "approve", up_to=2))
+        events.append(event(n, "p99999", "edit", amount=2))
+        events.append(event(n, "p99999", "edit", amount=1))
+
+    report = replay("as many, needing a signer", people, reviewers, events)
+    assert [each["reason"] for each in report["cancellations"]] == ["signer_needed"] * 33_333
+    assert len(report["signatures"]) == 10
+
+
 def with_calendars(name, hours, timeout_hours):
     """An event every hour for 11 years, in 1,000 calendars that each have 300 holidays."""
     zones = ["Europe/London", "America/New_York", "Australia/Lord_Howe", "Asia/Kolkata"]
@@ -103,6 +138,8 @@ OFFICE = {day: ["09:00-12:00", "13:00-17:00"] for day in ["mon", "tue", "wed", "
 
 long_history()
 with_ceilings()
+freed_delegates()
+needed_signers()
 assert all(with_calendars("the same, with calendars", OFFICE, 48))
 assert not any(with_calendars("and a timeout that never runs out", OFFICE, 10**9))
 
