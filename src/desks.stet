@@ -312,9 +312,10 @@ spec fn Desks.is_handed_back(self, chain: Chain, step: Step, from: Trail, to: Tr
     and after.due != before.due
 }
 
-// Returns who each open step waits on.
+// Returns who each open step waits on, if a return could change that.
 fn Desks.holders(self, chain: Chain) -> Map<Step, PersonId> {
-  Map.of_pairs(@trails.map((step, trail) => {
+  Map.of_pairs(@trails.filter_map((step, trail) => {
+    if not trail.any(each => @absences.is_away(each.person, @now)) { return none }
     desk = @current_desk(chain, step, trail)
     (step, @attendant(chain, step, trail, desk.person)?.person else desk.person)
   }))
