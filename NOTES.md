@@ -1,14 +1,6 @@
 # Notes
 
 ## Open questions about the spec
-- Should a ceiling carry a stand-in past the amount at which they could have signed? Say mia's limit
-  is 1,000, and her step goes up to a manager whose limit is 500. He approves 400.00 up to 900.00,
-  and it's raised to 800.00. The ticket keeps his signature, but the request would then be approved
-  by nobody whose limit covers it, against rule 5. Keeping it at 1,200.00, where a higher manager
-  signs too, would break rule 5 or 10 on a later lowering to 800.00. So a signature on a manager's
-  step, by or for someone with a lower limit than that manager, is cancelled as `amount_raised` by a
-  raise above that lower limit, whatever its ceiling. It's judged by itself, so that's so even if
-  another signer's limit covers the amount.
 - Should a freed delegate also get back a review that was never on the reviewer's desk? Say dan
   reviews events, and is away with cleo as delegate. At 50,000.00 both are needed as managers, so two
   people above them sign his review and his step as a manager. The ticket's rule cancels neither when
@@ -92,6 +84,9 @@
 - A delegate can't pass the delegation on. Someone who has had a step on their own desk isn't a
   delegate for it. A delegate for several of a step's desks signs for the latest.
 - A delegate's signature stays valid after the absence ends.
+- A raise above a stand-in's lower limit cancels their signature on a manager's step even if another
+  signer's limit covers the amount, since a later lowering could drop that signer.
+- `saw` is optional. An approval without it signs for whatever the request is at that instant.
 - A ceiling doesn't loosen `saw`, which still has to be exactly the current purchase.
 - An `up_to` that isn't a valid amount is bad input even on a rejection. A null one is no ceiling.
 - A manager whose signature stays, while a lower one is asked again, has still filled a step. So the
@@ -107,5 +102,6 @@
   if the step has been reopened or given out again since it had to do without them.
 - Cancelling a review for one freed delegate can free another, in the same edit. A delegate who's
   freed counts as such even if that cancellation then leaves them with another step.
+- Whether an edit would block a request is judged after its other cancellations.
 - Going away and coming back are open to everyone at any time, so they aren't listed as actions.
 - A deadline or an `off_until` after the year 9999 is printed as the end of that year.

@@ -132,7 +132,8 @@ its clocks' rules, build again with a Stet that has the new ones.
   because their delegate was given another. If an edit takes that delegate from having an unsigned
   step to having none, the first step starts afresh, with a new trail and a full timeout. If it's a
   signed review, that signature is cancelled as `reviewer_free`, unless a valid signature is by or
-  for the reviewer. A signed manager's step stays signed.
+  for the reviewer. A signed manager's step stays signed, but that manager's own review can then be
+  cancelled in its place ([NOTES.md](NOTES.md)).
 - **A needed signer.** If an edit would leave the request blocked, though a fresh submission of that
   purchase wouldn't be, it cancels each signature by or for someone whom that submission would give
   a different step, whatever its ceiling. The reason is `signer_needed`. The others stay, even a
@@ -150,6 +151,19 @@ its clocks' rules, build again with a Stet that has the new ones.
   trail.
 
 [NOTES.md](NOTES.md) has the finer rules.
+
+### What the rules don't prevent
+
+- **A late delegate can get a step back.** If they're also the only manager above who can take it,
+  an overdue step goes to their own desk when the absence ends, with a new deadline. The person who
+  has just returned gets no time of their own for it.
+- **A requester can outwait a rejection.** They can submit the same purchase again while whoever
+  rejected it is away. It may then go to someone else, and the report doesn't show who rejected it.
+- **A requester can get around a stand-in reviewer.** Only a listed reviewer and their delegate are
+  protected. If a review is given to another manager, asking for more can move it past them, and
+  the signature that it gets there stays when the amount is lowered again.
+- **A ceiling can't be taken back.** While a signature is valid, its signer can neither lower their
+  ceiling nor reject the request, even if a raise has made it pending again.
 
 ## The library
 
@@ -253,7 +267,7 @@ Proved, of each action on a `Request`:
   the amount is always enough for this. That also holds after any wait. Someone is there if their
   absence has none of their working time left in it.
 - No step waits on someone who's away, if anyone in its line is there and free to sign it, or has a
-  delegate who is. That also holds after any wait.
+  delegate who's there and may sign it for them. That also holds after any wait.
 
 Where the proofs stop:
 

@@ -446,3 +446,47 @@ test "a review stays with a stand-in who's there, though its reviewer is free" {
   expect waits(report_with_board(at(9, day: 20), events))
     == [(:review("dan"), "cleo", at(9, day: 4))]
 }
+
+// The rest are what README.md says that the rules don't prevent.
+
+test "a late delegate who's the only free manager gets the step back when the absence ends" {
+  until = at(9, day: 5)
+  report = report_at(until, [
+    Event(at(9), "mia", :away(Absence { delegate: "cleo", until })),
+    Event(at(9), "ravi", submit(5000, "office")),
+  ])
+  expect waits(report) == [(:manager("mia"), "cleo", at(9, day: 7))]
+}
+
+test "a rejected purchase can be submitted again while whoever rejected it is away" {
+  report = report_at(at(18), [
+    Event(at(9), "ravi", submit(900, "office")),
+    Event(at(10), "mia", :reject(Decision {})),
+    Event(at(11), "mia", :away(Absence { until: at(12) })),
+    Event(at(11), "ravi", submit(900, "office")),
+    Event(at(13), "dan", approve),
+  ])
+  expect report.status == :approved and report.rejection is none
+}
+
+test "a review that went past a stand-in stays signed when a lowering frees them" {
+  report = report_at(at(18), [
+    Event(at(9), "ravi", submit(5000, "travel")),
+    Event(at(10), "cleo", approve),
+    Event(at(10), "mia", approve),
+    Event(at(11), "ravi", amount_to(900)),
+  ])
+  expect report.status == :approved and signers(report) == ["cleo", "mia"]
+}
+
+test "someone whose ceiling covers a raise can neither lower it nor reject the request" {
+  events = [
+    Event(at(9), "ravi", submit(20_000, "office")),
+    Event(at(10), "mia", approve),
+    Event(at(10), "dan", approve_up_to(25_000)),
+    Event(at(11), "ravi", amount_to(21_000)),
+    Event(at(12), "dan", each(:reject(Decision {}), approve_up_to(21_000))),
+  ]
+  report = replay(Frozen.of(Company(policy())), History { requester: "ravi", events }, at(18))
+  expect report.status == :pending and report.refused.map(each => each.reason) == [:already_signed]
+}
