@@ -2,13 +2,13 @@
 
 ## Open questions about the spec
 - Should a freed delegate also get back a review that was never on the reviewer's desk? Say dan
-  reviews events, and is away with cleo as delegate. At 50,000.00 both are needed as managers, so two
-  people above them sign his review and his step as a manager. The ticket's rule cancels neither when
-  it's lowered to 900.00, and it would be approved with nothing from dan or cleo, against rule 9. So
-  if a stand-in signs a manager's step that had to do without a busy delegate, that manager's review
-  counts as having done without them too, and is cancelled as `reviewer_free` when an edit frees
-  them. That's so even at 5,000.00, where dan is still a manager, as a second lowering would then
-  break rule 9 or 10. It isn't so for a manager whom every amount needs.
+  reviews events, and is away with cleo as delegate. At 50,000.00 both are needed as managers, so
+  two people above them sign his review and his step as a manager. The ticket's rule cancels neither
+  when it's lowered to 900.00, and it would be approved with nothing from dan or cleo, against
+  rule 9. So if a stand-in signs a manager's step that had to do without a busy delegate, that
+  manager's review counts as having done without them too, and is cancelled as `reviewer_free` when
+  an edit frees them. That's so even at 5,000.00, where dan is still a manager, as a second lowering
+  would then break rule 9 or 10. It isn't so for a manager whom every amount needs.
 
 ## Rules that must always hold
 1. Nobody approves their own request, even as a delegate or through one.
@@ -19,8 +19,8 @@
 5. Nothing is approved without a signature by or for someone whose limit covers it.
 6. A pending request is always on someone's desk, and they can sign it.
 7. The actions that a person is offered are exactly the ones that they may take.
-8. No step waits on someone who's late or away, if a manager above them is there and free to take it.
-   The one exception is a manager who is that late person, standing in for someone below them.
+8. No step waits on someone who's late or away, if a manager above them is there and free to take
+   it. The one exception is a manager who is that late person, standing in for someone below them.
    Someone whose absence has none of their working time left in it is there.
 9. A requester can't get around a listed reviewer, or that reviewer's delegate, by asking for more
    and then lowering it. Other stand-ins aren't protected.
@@ -98,8 +98,8 @@
 - A signature that an edit cancels doesn't keep a reviewer from being free. So if a stand-in's
   review is cancelled, or they're needed elsewhere, the same edit can give them back a review of
   their own.
-- A freed delegate starts a step afresh even if it never moved, or if the absence is over. It doesn't
-  if the step has been reopened or given out again since it had to do without them.
+- A freed delegate starts a step afresh even if it never moved, or if the absence is over. It
+  doesn't if the step has been reopened or given out again since it had to do without them.
 - Cancelling a review for one freed delegate can free another, in the same edit. A delegate who's
   freed counts as such even if that cancellation then leaves them with another step.
 - Whether an edit would block a request is judged after its other cancellations.

@@ -128,12 +128,12 @@ its clocks' rules, build again with a Stet that has the new ones.
 - **A freed reviewer.** If an edit drops a manager's unsigned step, and leaves no valid signature by
   or for them, a signature on their review is cancelled as `reviewer_free`. The review is given out
   again, with a full timeout. If anyone had signed the dropped step, the review's signature stays.
-- **A freed delegate.** A step that has never left the person it's named after may be unattended only
-  because their delegate was given another. If an edit takes that delegate from having an unsigned
-  step to having none, the first step starts afresh, with a new trail and a full timeout. If it's a
-  signed review, that signature is cancelled as `reviewer_free`, unless a valid signature is by or
-  for the reviewer. A signed manager's step stays signed, but that manager's own review can then be
-  cancelled in its place ([NOTES.md](NOTES.md)).
+- **A freed delegate.** A step that has never left the person it's named after may be unattended
+  only because their delegate was given another. If an edit takes that delegate from having an
+  unsigned step to having none, the first step starts afresh, with a new trail and a full timeout.
+  If it's a signed review, that signature is cancelled as `reviewer_free`, unless a valid signature
+  is by or for the reviewer. A signed manager's step stays signed, but that manager's own review can
+  then be cancelled in its place ([NOTES.md](NOTES.md)).
 - **A needed signer.** If an edit would leave the request blocked, though a fresh submission of that
   purchase wouldn't be, it cancels each signature by or for someone whom that submission would give
   a different step, whatever its ceiling. The reason is `signer_needed`. The others stay, even a
@@ -214,8 +214,8 @@ Proved, of every report that `replay` returns:
 - No valid signature is the requester's, in person, as a delegate or through one.
 - No two valid signatures share a person, counting both a delegate and whoever they stood for.
 - Each valid signature matches an approval in the history: its person, its time, its ceiling and the
-  amount asked then. Its ceiling isn't below that amount. No raise above what they signed for, change
-  of category, rejection or withdrawal has taken effect since.
+  amount asked then. Its ceiling isn't below that amount. No raise above what they signed for,
+  change of category, rejection or withdrawal has taken effect since.
 - No signature counts for more than its ceiling, or if it has none, for more than the amount when it
   was signed.
 - A valid signature on a manager's step is under a limit that's at least that manager's, or that
@@ -323,8 +323,8 @@ Also only tested:
   requester has signed something or let a step run out.
 - That with the reviewers away and no time passing, nothing is approved until each reviewer whom a
   fresh submission would ask, or their delegate, has signed something.
-- That ceilings changed no answer for a history with no `up_to`. That was done by hand when they were
-  added, against the build before.
+- That ceilings changed no answer for a history with no `up_to`. That was done by hand when they
+  were added, against the build before.
 - That a policy is refused only for a mistake that it has.
 - Reading the JSON, printing the report, and the command's exit codes.
 
