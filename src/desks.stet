@@ -469,6 +469,12 @@ fn Desks.taker(
   sitter: PersonId?,
   holder: PersonId?,
 ) -> PersonId? {
+  claim if result is some(person) {
+    @attendant(chain, step, trail, person) is some(next)
+      and next.person != sitter
+      and next.person != holder
+  }
+
   claim if result is some(person) and is_in_line(chain.company.value, desk.person, step) {
     is_in_line(chain.company.value, person, step)
   }
