@@ -1,13 +1,7 @@
 // These tests drive absences through a request. The sample company's timeout is 48 hours.
 import ./chain { Signer }
-import ./fixtures { hour, submitted, waits_on }
-import ./request { Action, Decision, Rejection }
-
-const approve: Action = :approve(Decision {})
-
-fn away(delegate: PersonId? = none, until: Moment? = none) -> Action {
-  :away(Absence { delegate, until })
-}
+import ./fixtures { approve, away, hour, submitted, waits_on }
+import ./request { Decision, Rejection }
 
 test "a delegate signs on behalf of the person who's away, by the same deadline" {
   var request = submitted(900, "office")

@@ -1,8 +1,8 @@
+import ./fixtures { utc }
+
 fn mondays(take spans: List<Text>) -> Calendar {
   Calendar { zone: "UTC", hours: Map.of_pairs([("mon", spans)]) }
 }
-
-fn utc(text: Str) -> Moment { time.parse("{text}:00Z") else panic("{text} isn't a time") }
 
 test "spans may touch, come in any order and end at 24:00, so a night shift is two" {
   hours = Map<Text, List<Text>>.of_pairs([

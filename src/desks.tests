@@ -1,8 +1,6 @@
 // These tests drive the desks through a request. The sample company's timeout is 48 hours.
-import ./fixtures { hour, submitted, waits_on }
-import ./request { Action, Amendment, Decision }
-
-const approve: Action = :approve(Decision {})
+import ./fixtures { amount_to, approve, away, hour, submitted, waits_on }
+import ./request { Decision }
 
 test "a step moves up at its deadline, and each desk gets the full time" {
   var request = submitted(5, "office")
@@ -67,14 +65,14 @@ test "a step falls back when the person at the top has signed another" {
 test "an edit doesn't restart the clock, unless it reopens the step" {
   var request = submitted(5, "software")
   request.apply("sam", approve, hour(1))
-  request.apply("ravi", :amend(Amendment { amount: 6 }), hour(40))
+  request.apply("ravi", amount_to(6), hour(40))
   expect request.waiting().map(waiting => waiting.due) == [hour(48), hour(88), hour(48)]
 }
 
 test "an overdue step goes to a manager that it went past, if those above can't take it" {
   var request = submitted(5, "software")
   request.apply("mia", approve, hour(1))
-  request.apply("gil", :away(Absence { until: hour(60) }), hour(1))
+  request.apply("gil", away(until: hour(60)), hour(1))
   request.apply("cleo", :approve(Decision { step: :review("lee") }), hour(50))
   expect waits_on(request) == ["sam"] and request.waiting()[0].is_overdue
 
@@ -87,7 +85,7 @@ test "an overdue step goes to a manager that it went past, if those above can't 
 
 test "a step doesn't wait on someone who's away, once a manager that it went past is back" {
   var request = submitted(5, "office")
-  for person in ["dan", "vera", "mia", "cleo"] { request.apply(person, :away(Absence {}), hour(1)) }
+  for person in ["dan", "vera", "mia", "cleo"] { request.apply(person, away(), hour(1)) }
   expect waits_on(request) == ["mia"] and request.waiting()[0].is_away
 
   request.apply("dan", :back, hour(2))
@@ -96,21 +94,19 @@ test "a step doesn't wait on someone who's away, once a manager that it went pas
 
 test "a step that comes to a desk again gets the full time, though it ran out there before" {
   var request = submitted(5, "office")
-  for person in ["dan", "vera", "mia", "cleo"] { request.apply(person, :away(Absence {}), hour(1)) }
+  for person in ["dan", "vera", "mia", "cleo"] { request.apply(person, away(), hour(1)) }
   for person in ["dan", "cleo"] { request.apply(person, :back, hour(60)) }
-  request.apply("dan", :away(Absence {}), hour(61))
+  request.apply("dan", away(), hour(61))
   expect waits_on(request) == ["cleo"] and request.waiting()[0].due == hour(109)
 }
 
 test "a step that has fallen back to a higher desk moves as soon as someone between returns" {
   var request = submitted(5, "office")
-  request.apply("vera", :away(Absence { until: hour(200) }), hour(1))
-  for person in ["dan", "mia", "cleo"] { request.apply(person, :away(Absence {}), hour(1)) }
-  for person in ["dan", "cleo"] {
-    request.apply(person, :away(Absence { delegate: "tess" }), hour(2))
-  }
+  request.apply("vera", away(until: hour(200)), hour(1))
+  for person in ["dan", "mia", "cleo"] { request.apply(person, away(), hour(1)) }
+  for person in ["dan", "cleo"] { request.apply(person, away("tess"), hour(2)) }
 
-  request.apply("dan", :away(Absence {}), hour(60))
+  request.apply("dan", away(), hour(60))
   expect request.waiting()[0].trail.map(desk => desk.person) == ["mia", "cleo", "dan"]
   expect waits_on(request) == ["tess"] and request.waiting()[0].is_overdue
 

@@ -1,4 +1,5 @@
-// The company that most tests use, with each person's signing limit:
+// The times and actions that all the tests share, and the company that a module's own tests use.
+// These are its people's limits:
 //
 //   cleo 1,000,000
 //   ├─ vera 100,000
@@ -10,10 +11,15 @@
 //   └─ gil 5,000
 //      ├─ sam
 //      └─ lee
+import time
+import ./absences { Absence }
 import ./chain { Chain }
-import ./company { Category, Company, Person, Policy }
-import ./request { Request }
+import ./company { Category, Company, Person, PersonId, Policy }
+import ./request { Action, Amendment, Decision, Request }
 import ./steps { Amount, Purchase }
+
+pub const company_json: Str = embed "../examples/company.json"
+pub const offices_json: Str = embed "../examples/offices.json"
 
 pub fn sample_policy() -> Policy {
   Policy {
@@ -47,10 +53,27 @@ pub fn chain_for(amount: Amount, category: Category) -> Chain {
 
 pub fn hour(count: Int) -> Moment { Moment.epoch() + 1h * count }
 
+// Reads a time such as 2026-03-02T09:00.
+pub fn utc(text: Str) -> Moment { time.parse("{text}:00Z") else panic("{text} isn't a time") }
+
+pub fn submit(amount: Amount, category: Category = "office") -> Action {
+  :submit(Purchase { amount, category })
+}
+
+pub fn amount_to(amount: Amount) -> Action { :amend(Amendment { amount }) }
+
+pub const approve: Action = :approve(Decision {})
+
+pub fn approve_up_to(up_to: Amount) -> Action { :approve(Decision { up_to }) }
+
+pub fn away(delegate: PersonId? = none, until: Moment? = none) -> Action {
+  :away(Absence { delegate, until })
+}
+
 // Returns a request that ravi submitted at hour 0.
 pub fn submitted(amount: Amount, category: Category) -> Request {
   var request = Request(Frozen.of(sample_company()), "ravi", hour(0))
-  request.apply("ravi", :submit(Purchase { amount, category }), hour(0))
+  request.apply("ravi", submit(amount, category), hour(0))
   request
 }
 

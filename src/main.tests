@@ -1,9 +1,8 @@
 // These tests run the real main on a simulated machine.
 import server/scenarios { CommandResult, run_command, start_command }
+import ./fixtures { company_json, offices_json }
 
-const company_json: Str = embed "../examples/company.json"
 const history_json: Str = embed "../examples/licenses.json"
-const offices_json: Str = embed "../examples/offices.json"
 const expected_text: Str = embed "../examples/licenses.txt"
 
 const at = "--at 2026-03-05T09:00:00Z"
@@ -151,7 +150,7 @@ test "a bad calendar is bad input, and the message says what's wrong and where" 
   })
 }
 
-test "so is a calendar that isn't listed" with scenarios {
+test "a calendar that isn't listed is bad input" with scenarios {
   (name, user) = each(("nyc", "sam"), ("london", "the company"))
   with_tool(() => {
     scenarios.write_file("company", offices_json.replace("\"{name}\":", `"paris":`))
@@ -168,7 +167,7 @@ test "the longest timeout never runs out" with scenarios {
   })
 }
 
-test "in JSON too, a deadline after the year 9999 is the end of that year" with scenarios {
+test "in JSON, a deadline after the year 9999 is the end of that year" with scenarios {
   hours = each(100_000_000, Int.max_value())
   with_tool(() => {
     scenarios.write_file("company", company_json.replace("48", "{hours}"))

@@ -1,10 +1,8 @@
-import ./fixtures { hour, sample_company, submitted, waits_on }
+import ./fixtures { amount_to, approve, away, hour, sample_company, submitted, waits_on }
 
 fn Request.signers(self) -> List<Text> { @signatures().map(signature => signature.signer.person) }
 
-fn Request.approve_now(edit self, by: PersonId) { @apply(by, :approve(Decision {}), @desks.now) }
-
-fn amount_to(amount: Amount) -> Action { :amend(Amendment { amount }) }
+fn Request.approve_now(edit self, by: PersonId) { @apply(by, approve, @desks.now) }
 
 test "a request is approved once the managers and the reviewers have all signed" {
   var request = submitted(5000, "software")
@@ -127,7 +125,7 @@ test "each step is signed, open or queued" {
 
 test "the requester can edit or withdraw, and those who have a step can decide it" {
   var request = submitted(5000, "office")
-  request.apply("mia", :away(Absence { delegate: "tess" }), hour(1))
+  request.apply("mia", away("tess"), hour(1))
 
   step = Step.manager("mia")
   expect request.open_actions() == [

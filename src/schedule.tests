@@ -1,11 +1,10 @@
 import random { Rng }
 import time
 import tzdata
+import ./fixtures { utc }
 import ./timetable { DayNumber, Span, day }
 
 const minute = 60_000_000
-
-fn utc(text: Str) -> Moment { time.parse("{text}:00Z") else panic("{text} isn't a time") }
 
 fn zone_named(name: Str) -> Zone { tzdata.load(name) else panic("{name} isn't a zone") }
 
@@ -82,7 +81,7 @@ fn random_spans(edit rng: Rng) -> List<Span> {
   spans
 }
 
-test "it agrees with looking at the local clock every minute" (seed: u64) {
+test "a schedule agrees with looking at the local clock every minute" (seed: u64) {
   var rng = random.new(seed)
   (name, first) = changes[rng.below(changes.size)]
   clocks = zone_named(name)

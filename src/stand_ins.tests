@@ -1,82 +1,41 @@
-// Whole histories from March 2026 in which someone stands in for another. The company is that of
-// examples/company.json, with more categories:
-//
-//   cleo 1,000,000
-//   ├─ dan 10,000
-//   │  └─ mia 1,000
-//   │     ├─ ravi, who makes the requests
-//   │     └─ tess
-//   └─ gil 5,000
-//      └─ sam
-import json
-import ./absences { Absence }
-import ./company { Category, Company, Person, PersonId, Policy }
-import ./history { Event, History, Report, replay }
+// Whole histories in which someone stands in for another.
+import ./company { Category, PersonId }
+import ./fixtures { amount_to, approve, approve_up_to, away, submit }
+import ./history { Event, Report }
 import ./report_text { report_json, report_text }
 import ./request { Action, Amendment, Decision }
 import ./steps { Amount }
-import ./stories {
-  amount_to, approve, at, away, cancelled, offered, report_of, signers, submit, trail, waits,
+import ./stories/helpers {
+  at, cancelled, offered, offices_policy, report_at, signers, topped_by, trail, waits,
 }
 
-const company_json: Str = embed "../examples/company.json"
-const offices_json: Str = embed "../examples/offices.json"
-
-fn policy() -> Policy {
-  var example = json.decode_strict<Policy>(company_json)
-  example.categories["events"] = ["dan"]
-  example.categories["both"] = ["dan", "sam"]
-  example.categories["legal"] = ["cleo"]
-  example.categories["travel"] = ["mia"]
-  example
-}
-
-// Adds a new head of the company.
-fn topped_by(head: PersonId, limit: Amount?, take company: Policy = policy()) -> Policy {
-  for edit person in company.people {
-    if person.manager is none { person.manager = head }
-  }
-
-  company.people.push(Person { id: head, limit: limit else 0 })
-  company
-}
-
-fn report_at(as_of: Moment, events: List<Event>, company: Policy = policy()) -> Report {
-  report_of("ravi", events, as_of, company)
-}
-
-// Replays a history in which only the last event is refused, as it isn't that person's turn.
-fn report_after_refusal(as_of: Moment, events: List<Event>) -> Report {
-  report = replay(Frozen.of(Company(policy())), History { requester: "ravi", events }, as_of)
-  expect report.refused.map(each => (each.event, each.reason)) == [(events.size, :not_their_turn)]
-  report
-}
-
-fn sam_leaves(delegate: PersonId) -> Event {
-  Event(at(8), "sam", :away(Absence { delegate, until: at(12) }))
-}
+fn sam_leaves(delegate: PersonId) -> Event { Event(at(8), "sam", away(delegate, until: at(12))) }
 
 test "a review starts afresh when a lowering frees the reviewer's delegate" {
-  report = report_after_refusal(at(18), [
+  events = [
     sam_leaves("dan"),
     Event(at(9), "ravi", submit(5000, "software")),
     Event(at(11), "ravi", amount_to(900)),
     Event(at(13), "mia", approve),
     Event(at(13), "gil", approve),
-  ])
-  expect waits(report) == [(:review("sam"), "sam", at(11, day: 4))] and trail(report) == ["sam"]
+  ]
+  report = report_at(at(18), events, refused: [(5, :not_their_turn)])
+  expect waits(report) == [(:review("sam"), "sam", at(11, day: 4))]
+    and trail(report) == ["sam opened"]
 }
 
 test "it does so too if the delegate was needed for another review" {
-  report = report_after_refusal(at(18), [
+  events = [
     sam_leaves("cleo"),
     Event(at(9), "ravi", submit(5000, "both")),
     Event(at(11), "ravi", amount_to(900)),
     Event(at(13), "mia", approve),
     Event(at(13), "dan", approve),
     Event(at(13), "gil", approve),
-  ])
-  expect waits(report) == [(:review("sam"), "sam", at(11, day: 4))] and trail(report) == ["sam"]
+  ]
+  report = report_at(at(18), events, refused: [(6, :not_their_turn)])
+  expect waits(report) == [(:review("sam"), "sam", at(11, day: 4))]
+    and trail(report) == ["sam opened"]
 }
 
 test "it does so too after a raise and a lowering, even once the reviewer is back" {
@@ -132,7 +91,7 @@ test "a review that the reviewer signed while away stays" {
 test "a review stays where it went if the delegate was away as well" {
   report = report_at(at(18), [
     sam_leaves("dan"),
-    Event(at(8), "dan", :away(Absence { until: at(10) })),
+    Event(at(8), "dan", away(until: at(10))),
     Event(at(9), "ravi", submit(5000, "software")),
     Event(at(10), "mia", approve),
     Event(at(11), "ravi", amount_to(900)),
@@ -141,7 +100,7 @@ test "a review stays where it went if the delegate was away as well" {
 }
 
 fn sent_while_mia_is_away(delegate: PersonId?) -> List<Event> {
-  [Event(at(8), "mia", away(delegate)), Event(at(9), "ravi", submit(5000, "office"))]
+  [Event(at(8), "mia", away(delegate)), Event(at(9), "ravi", submit(5000))]
 }
 
 test "a manager's step starts afresh when a lowering frees their delegate" {
@@ -200,19 +159,20 @@ test "a stand-in's review stays if the reviewer is always needed as a manager" {
 }
 
 test "a change of category gives a manager's delegate back the step that they were too busy for" {
-  report = report_after_refusal(at(10), [
+  events = [
     Event(at(8), "mia", away("sam")),
     Event(at(9), "ravi", submit(900, "software")),
     Event(at(9), "ravi", :amend(Amendment { category: "office" })),
     Event(at(10), "dan", approve),
-  ])
-  expect offered(report) == ["mia", "sam for mia"] and trail(report) == ["mia"]
+  ]
+  report = report_at(at(10), events, refused: [(4, :not_their_turn)])
+  expect offered(report) == ["mia", "sam for mia"] and trail(report) == ["mia opened"]
   expect waits(report) == [(:manager("mia"), "sam", at(9, day: 4))]
 }
 
 fn edited_an_hour_before_its_due(category: Category) -> Report {
   report_at(at(9, day: 4), [
-    Event(at(9), "ravi", submit(20, "office")),
+    Event(at(9), "ravi", submit(20)),
     Event(at(8, day: 4), "ravi", :amend(Amendment { amount: 900, category })),
   ])
 }
@@ -228,16 +188,10 @@ test "an edit that names the same category doesn't" {
 
 test "a change of category takes a step back from a manager that it had gone up to" {
   report = report_at(at(10, day: 4), [
-    Event(at(9), "ravi", submit(20, "office")),
+    Event(at(9), "ravi", submit(20)),
     Event(at(10, day: 4), "ravi", :amend(Amendment { category: "software" })),
   ])
-  expect trail(report) == ["mia"] and offered(report) == ["mia", "sam"]
-}
-
-fn approve_up_to(up_to: Amount) -> Action { :approve(Decision { up_to }) }
-
-fn reasons(report: Report) -> List<Text> {
-  report.cancellations.map(each => "{each.signature.signer.person} {each.reason.name}")
+  expect trail(report) == ["mia opened"] and offered(report) == ["mia", "sam"]
 }
 
 // cleo signs dan's step, and then the raise adds her own.
@@ -256,7 +210,8 @@ fn raised_past_dan(amount: Amount) -> List<Event> {
 test "a raise that would block the request cancels the signature of whoever is needed elsewhere" {
   report = report_at(at(18), raised_past_dan(10_100))
   expect report.status == :pending and waits(report) == [(:manager("dan"), "dan", at(13, day: 4))]
-  expect reasons(report) == ["cleo signer_needed"] and signers(report) == ["mia", "sam"]
+  expect cancelled(report) == [("cleo", :signer_needed, at(13))]
+    and signers(report) == ["mia", "sam"]
   expect report_json(report).contains(`"reason": "signer_needed"`)
   expect report_text(report).contains("the signer was needed for another step at 2026-03-02T13:00")
 
@@ -266,11 +221,11 @@ test "a raise that would block the request cancels the signature of whoever is n
 
 test "it cancels nothing if a fresh submission would be blocked too, until it's lowered" {
   report = report_at(at(18), raised_past_dan(2_000_000))
-  expect report.status == :blocked and reasons(report).is_empty()
+  expect report.status == :blocked and cancelled(report).is_empty()
 
   lowered =
     report_at(at(18), raised_past_dan(2_000_000) + [Event(at(14), "ravi", amount_to(10_100))])
-  expect lowered.status == :pending and reasons(lowered) == ["cleo signer_needed"]
+  expect lowered.status == :pending and cancelled(lowered) == [("cleo", :signer_needed, at(14))]
 }
 
 // dan signs mia's step, and then the raise adds his own. The board has no limit.
@@ -287,14 +242,15 @@ fn raised_past_mia(category: Category) -> Report {
 
 test "a signer is needed if the only manager who could take their step has a review" {
   report = raised_past_mia("legal")
-  expect reasons(report) == ["dan signer_needed"]
+  expect cancelled(report) == [("dan", :signer_needed, at(12))]
   expect waits(report)
     == [(:manager("mia"), "mia", at(12, day: 4)), (:review("cleo"), "cleo", at(9, day: 4))]
 }
 
 test "a signer isn't needed if someone else can take their step" {
   report = raised_past_mia("office")
-  expect reasons(report).is_empty() and waits(report) == [(:manager("dan"), "cleo", at(12, day: 4))]
+  expect cancelled(report).is_empty()
+    and waits(report) == [(:manager("dan"), "cleo", at(12, day: 4))]
 }
 
 test "a signature is cancelled if it's by or for the person who's needed" {
@@ -302,12 +258,12 @@ test "a signature is cancelled if it's by or for the person who's needed" {
   report = report_at(at(18), [
     Event(at(8), "dan", away()),
     Event(at(8), absent, away(delegate)),
-    Event(at(9), "ravi", submit(9900, "office")),
+    Event(at(9), "ravi", submit(9900)),
     Event(at(10), "mia", approve_up_to(11_000)),
     Event(at(10), delegate, approve_up_to(11_000)),
     Event(at(13), "ravi", amount_to(10_100)),
   ])
-  expect report.status == :pending and reasons(report) == ["{delegate} signer_needed"]
+  expect report.status == :pending and cancelled(report) == [(delegate, :signer_needed, at(13))]
 }
 
 test "a higher manager's signature stays, with no ceiling, when a lower one's signer is needed" {
@@ -320,29 +276,29 @@ test "a higher manager's signature stays, with no ceiling, when a lower one's si
     Event(at(12), "mia", :back),
     Event(at(13), "ravi", amount_to(5000)),
   ])
-  expect reasons(report) == ["cleo signer_needed"] and signers(report) == ["dan"]
+  expect cancelled(report) == [("cleo", :signer_needed, at(13))] and signers(report) == ["dan"]
   expect waits(report)
     == [(:manager("mia"), "mia", at(13, day: 4)), (:review("dan"), "cleo", at(13, day: 4))]
 }
 
-const until_monday = Absence { until: at(9, day: 9) }
-
 // Everyone works from 09:00 to 17:00 in London, and the timeout is 16 hours. mia has the week off,
 // so she counts as back just as her step runs out, on Friday at 17:00.
 fn at_closing_time(delegate: PersonId, others: List<Event> = []) -> Report {
-  var company = json.decode_strict<Policy>(offices_json)
+  var company = offices_policy()
   for edit person in company.people { person.calendar = none }
   events = others + [
-    Event(at(8), "mia", :away(Absence { ..until_monday, delegate })),
-    Event(at(18, day: 4), "ravi", submit(900, "office")),
+    Event(at(8), "mia", away(delegate, until: at(9, day: 9))),
+    Event(at(18, day: 4), "ravi", submit(900)),
   ]
   report_at(at(17, day: 6), events, company)
 }
 
 test "a step that runs out as an absence stops counting passes over the delegate who sat on it" {
-  report = at_closing_time("dan", each([], [Event(at(8), "cleo", :away(until_monday))]))
+  cleo_leaves = Event(at(8), "cleo", away(until: at(9, day: 9)))
+  report = at_closing_time("dan", each([], [cleo_leaves]))
   expect waits(report) == [(:manager("mia"), "cleo", at(17, day: 10))]
-  expect trail(report) == ["mia", "cleo"] and offered(report) == ["cleo", "dan for mia", "mia"]
+  expect trail(report) == ["mia opened", "cleo overdue"]
+    and offered(report) == ["cleo", "dan for mia", "mia"]
 }
 
 test "it also passes over a manager who has the same delegate" {
@@ -353,13 +309,13 @@ test "it also passes over a manager who has the same delegate" {
 test "with nobody else to take it, it goes to that delegate's own desk" {
   report = at_closing_time("dan", [Event(at(8), "cleo", away())])
   expect waits(report) == [(:manager("mia"), "dan", at(17, day: 10))]
-  expect trail(report) == ["mia", "dan"]
+  expect trail(report) == ["mia opened", "dan overdue"]
 }
 
 test "with no calendars, it passes over them if the absence ends at the deadline" {
   report = report_at(at(9, day: 4), [
-    Event(at(8), "mia", :away(Absence { delegate: "dan", until: at(9, day: 4) })),
-    Event(at(9), "ravi", submit(900, "office")),
+    Event(at(8), "mia", away("dan", until: at(9, day: 4))),
+    Event(at(9), "ravi", submit(900)),
   ])
   expect waits(report) == [(:manager("mia"), "cleo", at(9, day: 6))]
 }
@@ -367,17 +323,17 @@ test "with no calendars, it passes over them if the absence ends at the deadline
 test "a step that was overdue already passes over them, if someone else returns then too" {
   until = at(9, day: 5)
   report = report_at(until, [
-    Event(at(8), "mia", :away(Absence { delegate: "dan", until })),
-    Event(at(8), "cleo", :away(Absence { until })),
-    Event(at(9), "ravi", submit(900, "office")),
+    Event(at(8), "mia", away("dan", until)),
+    Event(at(8), "cleo", away(until: until)),
+    Event(at(9), "ravi", submit(900)),
   ])
   expect waits(report) == [(:manager("mia"), "cleo", at(9, day: 7))]
 }
 
 test "a step that runs out after the absence has ended can go to the former delegate" {
   report = report_at(at(9, day: 4), [
-    Event(at(8), "mia", :away(Absence { delegate: "dan", until: at(9, day: 4) - 1us })),
-    Event(at(9), "ravi", submit(900, "office")),
+    Event(at(8), "mia", away("dan", until: at(9, day: 4) - 1us)),
+    Event(at(9), "ravi", submit(900)),
   ])
   expect waits(report) == [(:manager("mia"), "dan", at(9, day: 6))]
 }
@@ -399,8 +355,7 @@ fn report_with_board(as_of: Moment, events: List<Event>) -> Report {
 test "a review that would wait on someone who's away goes to its reviewer, once they're free" {
   report = report_with_board(at(12, day: 4), left_with_nobody())
   expect waits(report) == [(:review("dan"), "dan", at(11, day: 6))]
-  expect report.waiting[0].trail.map(desk => "{desk.person} {desk.reason.name}")
-    == ["cleo opened", "board unattended", "dan unattended"]
+  expect trail(report) == ["cleo opened", "board unattended", "dan unattended"]
   expect report.steps.last()?.owner == "cleo" and offered(report) == ["cleo", "dan"]
 
   late = at(9, day: 20)
@@ -409,20 +364,20 @@ test "a review that would wait on someone who's away goes to its reviewer, once 
 }
 
 // dan goes away just before the board signs.
-fn left_while_dan_is_away(absence: Absence) -> List<Event> {
+fn left_while_dan_is_away(leaving: Action) -> List<Event> {
   var events = left_with_nobody()
-  events.insert(3, Event(at(11, day: 4), "dan", :away(absence)))
+  events.insert(3, Event(at(11, day: 4), "dan", leaving))
   events
 }
 
 test "it goes to them through their delegate" {
-  report = report_with_board(at(12, day: 4), left_while_dan_is_away(Absence { delegate: "tess" }))
+  report = report_with_board(at(12, day: 4), left_while_dan_is_away(away("tess")))
   expect waits(report) == [(:review("dan"), "tess", at(11, day: 6))]
   expect offered(report) == ["cleo", "dan", "tess for dan"]
 }
 
 test "it goes to them at the moment that their absence runs out" {
-  events = left_while_dan_is_away(Absence { until: at(9, day: 10) })
+  events = left_while_dan_is_away(away(until: at(9, day: 10)))
   expect report_with_board(at(8, day: 10), events).waiting[0].is_away
   expect waits(report_with_board(at(9, day: 11), events))
     == [(:review("dan"), "dan", at(9, day: 12))]
@@ -451,19 +406,17 @@ test "a review stays with a stand-in who's there, though its reviewer is free" {
 
 test "a late delegate who's the only free manager gets the step back when the absence ends" {
   until = at(9, day: 5)
-  report = report_at(until, [
-    Event(at(9), "mia", :away(Absence { delegate: "cleo", until })),
-    Event(at(9), "ravi", submit(5000, "office")),
-  ])
+  report =
+    report_at(until, [Event(at(9), "mia", away("cleo", until)), Event(at(9), "ravi", submit(5000))])
   expect waits(report) == [(:manager("mia"), "cleo", at(9, day: 7))]
 }
 
 test "a rejected purchase can be submitted again while whoever rejected it is away" {
   report = report_at(at(18), [
-    Event(at(9), "ravi", submit(900, "office")),
+    Event(at(9), "ravi", submit(900)),
     Event(at(10), "mia", :reject(Decision {})),
-    Event(at(11), "mia", :away(Absence { until: at(12) })),
-    Event(at(11), "ravi", submit(900, "office")),
+    Event(at(11), "mia", away(until: at(12))),
+    Event(at(11), "ravi", submit(900)),
     Event(at(13), "dan", approve),
   ])
   expect report.status == :approved and report.rejection is none
@@ -481,12 +434,11 @@ test "a review that went past a stand-in stays signed when a lowering frees them
 
 test "someone whose ceiling covers a raise can neither lower it nor reject the request" {
   events = [
-    Event(at(9), "ravi", submit(20_000, "office")),
+    Event(at(9), "ravi", submit(20_000)),
     Event(at(10), "mia", approve),
     Event(at(10), "dan", approve_up_to(25_000)),
     Event(at(11), "ravi", amount_to(21_000)),
     Event(at(12), "dan", each(:reject(Decision {}), approve_up_to(21_000))),
   ]
-  report = replay(Frozen.of(Company(policy())), History { requester: "ravi", events }, at(18))
-  expect report.status == :pending and report.refused.map(each => each.reason) == [:already_signed]
+  expect report_at(at(18), events, refused: [(5, :already_signed)]).status == :pending
 }
