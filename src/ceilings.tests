@@ -1,209 +1,178 @@
-// Whole histories with ceilings, in the company of examples/company.json. ravi makes the requests,
-// and events are an hour apart from 09:00 on 2 March 2026.
-import json
-import time
-import ./absences { Absence }
-import ./chain { CancelReason, Signature, Signer }
-import ./company { Category, Company, Person, PersonId, Policy }
-import ./history { Event, History, Report, replay }
+// Whole histories in which someone approves up to a ceiling.
+import ./chain { Signature, Signer }
+import ./fixtures { amount_to, approve, approve_up_to, away, submit }
+import ./history { Event, Report }
 import ./report_text { report_json, report_text }
-import ./request { Action, Amendment, Decision }
+import ./request { Amendment, Decision, Refusal }
 import ./steps { Amount, Purchase }
+import ./stories/helpers { at, cancelled, report_at, signers, topped_by, waits }
 
-const company_json: Str = embed "../examples/company.json"
-
-fn example_policy() -> Policy { json.decode_strict<Policy>(company_json) }
-
-fn march(day: Int, hour: Int) -> Moment {
-  time.parse("2026-03-{day.zero_pad(2)}T{hour.zero_pad(2)}:00:00Z") else panic("it's a time")
-}
-
-type Move = (PersonId, Action)
-
-fn submit(amount: Amount, category: Category = "office") -> Move {
-  ("ravi", :submit(Purchase { amount, category }))
-}
-
-fn amend(amount: Amount, category: Category? = none) -> Move {
-  ("ravi", :amend(Amendment { amount, category }))
-}
-
-fn approve(by: PersonId, up_to: Amount? = none) -> Move { (by, :approve(Decision { up_to })) }
-
-fn replay_moves(moves: [Move], policy: Policy = example_policy()) -> Report {
-  var events = List<Event>()
-  for index, (by, action) in moves { events.push(Event(march(2, 9 + index), by, action)) }
-  replay(Frozen.of(Company(policy)), History { requester: "ravi", events }, march(2, 18))
-}
-
-// Replays a history in which no event is refused.
-fn report_of(moves: [Move], policy: Policy = example_policy()) -> Report {
-  report = replay_moves(moves, policy)
-  expect report.refused.is_empty() and report.later_events == 0
-  report
-}
-
-fn waits_on(report: Report) -> List<Text> { report.waiting.map(each => each.approver.person) }
-
-fn cancelled(report: Report) -> List<(Text, CancelReason)> {
-  report.cancellations.map(each => (each.signature.signer.person, each.reason))
+fn approved_by_mia(up_to: Amount?) -> List<Event> {
+  [Event(at(9), "ravi", submit(900)), Event(at(10), "mia", :approve(Decision { up_to }))]
 }
 
 test "a ceiling above the signer's limit is reported, and adds no step" {
-  report = report_of([submit(900), approve("mia", 1500)])
+  report = report_at(at(18), approved_by_mia(up_to: 1500))
   expect report.status == :approved and report.steps.map(each => each.step) == [:manager("mia")]
   expect report_text(report).contains("  900.00 up to 1,500.00  ")
   expect report_json(report).contains("\"amount\": 900.00,\n      \"up_to\": 1500.00,\n")
-  expect not report_json(report_of([submit(900), approve("mia")])).contains("up_to")
+  expect not report_json(report_at(at(18), approved_by_mia(up_to: none))).contains("up_to")
 }
 
 test "a ceiling doesn't cover another category" {
-  report = report_of([submit(900), approve("mia", 1000), amend(950, "software")])
-  expect cancelled(report) == [("mia", :category_changed)] and waits_on(report) == ["mia", "sam"]
+  change = Event(at(11), "ravi", :amend(Amendment { amount: 950, category: "software" }))
+  report = report_at(at(18), approved_by_mia(up_to: 1000) + [change])
+  expect cancelled(report) == [("mia", :category_changed, at(11))]
+  expect waits(report)
+    == [(:manager("mia"), "mia", at(11, day: 4)), (:review("sam"), "sam", at(11, day: 4))]
 }
 
 test "every other reason for a refusal comes before a low ceiling" {
   stale = Decision { saw: Purchase { amount: 800, category: "software" }, up_to: 800 }
-  report = replay_moves([
-    approve("mia", 800),
-    submit(900, "software"),
-    ("mia", :away(Absence { delegate: "tess" })),
-    ("sam", :away(Absence { delegate: "tess" })),
-    approve("ravi", 800),
-    approve("tess", 800),
-    ("mia", :approve(stale)),
-    approve("mia", 800),
-    approve("mia"),
-    approve("mia", 800),
-  ])
-  expect report.refused.map(each => each.reason) == [
-    :not_active,
-    :own_request,
-    :step_needed,
-    :purchase_changed,
-    :ceiling_too_low,
-    :already_signed,
+  events = [
+    Event(at(9), "mia", approve_up_to(800)),
+    Event(at(10), "ravi", submit(900, "software")),
+    Event(at(11), "mia", away("tess")),
+    Event(at(12), "sam", away("tess")),
+    Event(at(13), "ravi", approve_up_to(800)),
+    Event(at(14), "tess", approve_up_to(800)),
+    Event(at(15), "mia", :approve(stale)),
+    Event(at(16), "mia", approve_up_to(800)),
+    Event(at(17), "mia", approve),
+    Event(at(18), "mia", approve_up_to(800)),
   ]
+  refused: List<(Int, Refusal)> = [
+    (1, :not_active),
+    (5, :own_request),
+    (6, :step_needed),
+    (7, :purchase_changed),
+    (8, :ceiling_too_low),
+    (10, :already_signed),
+  ]
+  expect signers(report_at(at(18), events, refused: refused)) == ["mia"]
 }
 
 test "a raise to the ceiling keeps the signature" {
-  report = report_of([submit(900), approve("mia", 950), amend(950)])
-  expect report.status == :approved and report.cancellations.is_empty()
+  report = report_at(at(18), approved_by_mia(up_to: 950) + [Event(at(11), "ravi", amount_to(950))])
+  expect report.status == :approved and cancelled(report).is_empty()
   expect report.signatures == [
     Signature {
       step: :manager("mia"),
       signer: Signer { person: "mia" },
       amount: 900,
       up_to: 950,
-      at: march(2, 10),
+      at: at(10),
     },
   ]
   expect report_text(report).contains("  900.00 up to 950.00  ")
 }
 
-test "a cent more cancels it for good, and it still shows its ceiling" {
-  report = report_of([submit(900), approve("mia", 950), amend(950.01), amend(900)])
-  expect waits_on(report) == ["mia"] and report.signatures.is_empty()
-  expect cancelled(report) == [("mia", :amount_raised)]
+test "a cent over the ceiling cancels the signature for good, and its ceiling is still shown" {
+  events = approved_by_mia(up_to: 950)
+    + [Event(at(11), "ravi", amount_to(950.01)), Event(at(12), "ravi", amount_to(900))]
+  report = report_at(at(18), events)
+  expect waits(report) == [(:manager("mia"), "mia", at(11, day: 4))] and signers(report).is_empty()
+  expect cancelled(report) == [("mia", :amount_raised, at(11))]
   expect report_json(report).contains(`"up_to": 950.00`)
   expect report_text(report).contains("  900.00 up to 950.00  ")
 }
 
 test "a raise within the ceiling still adds the steps that the amount needs" {
-  moves: List<Move> = [submit(900), approve("mia", 1500), amend(1200)]
-  raised = report_of(moves)
-  expect raised.signatures.size == 1 and raised.cancellations.is_empty()
-  expect waits_on(raised) == ["dan"] and raised.waiting[0].due == march(4, 11)
+  events = approved_by_mia(up_to: 1500) + [Event(at(11), "ravi", amount_to(1200))]
+  raised = report_at(at(18), events)
+  expect signers(raised) == ["mia"] and cancelled(raised).is_empty()
+  expect waits(raised) == [(:manager("dan"), "dan", at(11, day: 4))]
 
-  signed = report_of(moves + [approve("dan")])
+  signed = report_at(at(18), events + [Event(at(12), "dan", approve)])
   expect signed.status == :approved and signed.signatures.map(each => each.up_to) == [1500, none]
 }
 
 test "a higher manager's signature can stay while a lower manager is asked again" {
-  moves: List<Move> = [
-    submit(4200, "software"),
-    approve("mia"),
-    approve("dan", 5000),
-    approve("sam", 4500),
-    amend(4400),
+  events: List<Event> = [
+    Event(at(9), "ravi", submit(4200, "software")),
+    Event(at(10), "mia", approve),
+    Event(at(11), "dan", approve_up_to(5000)),
+    Event(at(12), "sam", approve_up_to(4500)),
+    Event(at(13), "ravi", amount_to(4400)),
   ]
-  raised = report_of(moves)
-  expect raised.status == :pending and cancelled(raised) == [("mia", :amount_raised)]
-  expect waits_on(raised) == ["mia"] and raised.waiting[0].due == march(4, 13)
-  expect report_of(moves + [approve("mia")]).status == :approved
+  raised = report_at(at(18), events)
+  expect raised.status == :pending and cancelled(raised) == [("mia", :amount_raised, at(13))]
+  expect waits(raised) == [(:manager("mia"), "mia", at(13, day: 4))]
+  expect report_at(at(18), events + [Event(at(14), "mia", approve)]).status == :approved
 
   // dan has filled a step, so hers goes past him.
-  leaves: Move = ("mia", :away(Absence {}))
-  expect waits_on(report_of(moves + [leaves])) == ["cleo"]
+  unattended = report_at(at(18), events + [Event(at(14), "mia", away())])
+  expect waits(unattended) == [(:manager("mia"), "cleo", at(14, day: 4))]
 }
 
 test "a delegate's ceiling outlasts the absence, and isn't lowered with the amount" {
-  report = report_of([
-    ("mia", :away(Absence { delegate: "tess" })),
-    submit(900),
-    approve("tess", 1000),
-    ("mia", :back),
-    amend(500),
-    amend(1000),
+  report = report_at(at(18), [
+    Event(at(9), "mia", away("tess")),
+    Event(at(10), "ravi", submit(900)),
+    Event(at(11), "tess", approve_up_to(1000)),
+    Event(at(12), "mia", :back),
+    Event(at(13), "ravi", amount_to(500)),
+    Event(at(14), "ravi", amount_to(1000)),
   ])
-  expect report.status == :approved and report.cancellations.is_empty()
+  expect report.status == :approved and cancelled(report).is_empty()
   expect report_text(report).contains("  tess for mia  manager:mia  900.00 up to 1,000.00  ")
 }
 
 test "a ceiling doesn't keep a signature whose step is dropped, or whose request has ended" {
-  signed: List<Move> = [submit(4200), approve("mia", 5000), approve("dan", 5000)]
-  restored = report_of(signed + [amend(900), amend(4200)])
-  expect cancelled(restored) == [("dan", :step_dropped)] and waits_on(restored) == ["dan"]
+  signed: List<Event> = [
+    Event(at(9), "ravi", submit(4200)),
+    Event(at(10), "mia", approve_up_to(5000)),
+    Event(at(11), "dan", approve_up_to(5000)),
+  ]
+  edits = [Event(at(12), "ravi", amount_to(900)), Event(at(13), "ravi", amount_to(4200))]
+  restored = report_at(at(18), signed + edits)
+  expect cancelled(restored) == [("dan", :step_dropped, at(12))]
+  expect waits(restored) == [(:manager("dan"), "dan", at(13, day: 4))]
 
-  withdraw: Move = ("ravi", :withdraw)
-  resent = report_of(signed + [withdraw, submit(4200)])
-  expect cancelled(resent) == [("mia", :withdrawn), ("dan", :withdrawn)]
-  expect resent.signatures.is_empty()
+  second_try = [Event(at(12), "ravi", :withdraw), Event(at(13), "ravi", submit(4200))]
+  resent = report_at(at(18), signed + second_try)
+  expect cancelled(resent) == [("mia", :withdrawn, at(12)), ("dan", :withdrawn, at(12))]
+  expect signers(resent).is_empty()
 }
 
 // mia's step goes up to dan, who has this limit. He or his delegate approves 400.00 up to 2,000.00.
 // There's a board, so that he isn't needed for the step that a raise adds for him.
 fn raised_after_stand_in(limit: Amount, amount: Amount) -> Report {
-  var policy = example_policy()
+  var policy = topped_by("board", 1_000_000)
   for edit person in policy.people {
     if person.id == "dan" { person.limit = limit }
-    if person.id == "cleo" { person.manager = "board" }
   }
 
-  policy.people.push(Person { id: "board", limit: 1_000_000 })
-  moves: List<Move> = [
-    ("mia", :away(Absence {})),
-    ("dan", :away(Absence { delegate: "gil" })),
-    submit(400),
-    approve(each("dan", "gil"), 2000),
-    amend(amount),
+  events = [
+    Event(at(9), "mia", away()),
+    Event(at(10), "dan", away("gil")),
+    Event(at(11), "ravi", submit(400)),
+    Event(at(12), each("dan", "gil"), approve_up_to(2000)),
+    Event(at(13), "ravi", amount_to(amount)),
   ]
-  report_of(moves, policy)
+  report_at(at(18), events, policy)
 }
 
 test "a stand-in with a lower limit than the step's manager is good only up to that limit" {
   expect raised_after_stand_in(500, 500).status == :approved
 
   report = raised_after_stand_in(500, each(500.01, 1000, 1200))
-  expect report.status != :approved and report.signatures.is_empty()
+  expect report.status != :approved and signers(report).is_empty()
   expect report.cancellations.map(each => each.reason) == [:amount_raised]
 }
 
-test "a stand-in whose limit is as high as that manager's is good up to their ceiling" {
+test "a stand-in whose limit is as high as the step's manager's is good up to their ceiling" {
   report = raised_after_stand_in(1000, 2000)
-  expect report.signatures.size == 1 and report.cancellations.is_empty()
+  expect report.signatures.size == 1 and cancelled(report).is_empty()
 }
 
 test "a reviewer whose signature stays doesn't also get the step that a raise adds for them" {
-  var policy = example_policy()
-  policy.categories["tools"] = ["dan"]
-  moves: List<Move> = [
-    submit(900, "tools"),
-    approve("dan", 1500),
-    approve("mia", 1500),
-    amend(1200),
-  ]
-  report = report_of(moves, policy)
-  expect report.cancellations.is_empty() and waits_on(report) == ["cleo"]
-  expect report.waiting[0].step == :manager("dan")
+  report = report_at(at(18), [
+    Event(at(9), "ravi", submit(900, "events")),
+    Event(at(10), "dan", approve_up_to(1500)),
+    Event(at(11), "mia", approve_up_to(1500)),
+    Event(at(12), "ravi", amount_to(1200)),
+  ])
+  expect cancelled(report).is_empty()
+  expect waits(report) == [(:manager("dan"), "cleo", at(12, day: 4))]
 }
