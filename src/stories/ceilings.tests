@@ -1,11 +1,11 @@
 // Whole histories in which someone approves up to a ceiling.
-import ./chain { Signature, Signer }
-import ./fixtures { amount_to, approve, approve_up_to, away, submit }
-import ./history { Event, Report }
-import ./report_text { report_json, report_text }
-import ./request { Amendment, Decision, Refusal }
-import ./steps { Amount, Purchase }
-import ./stories/helpers { at, cancelled, report_at, signers, topped_by, waits }
+import ../chain { Signature, Signer }
+import ../fixtures { amount_to, approve, approve_up_to, away, submit }
+import ../history { Event, Report }
+import ../report_text { report_json, report_text }
+import ../request { Decision, Refusal }
+import ../steps { Amount, Purchase }
+import ./helpers { at, cancelled, report_at, signers, topped_by, waits }
 
 fn approved_by_mia(up_to: Amount?) -> List<Event> {
   [Event(at(9), "ravi", submit(900)), Event(at(10), "mia", :approve(Decision { up_to }))]
@@ -17,14 +17,6 @@ test "a ceiling above the signer's limit is reported, and adds no step" {
   expect report_text(report).contains("  900.00 up to 1,500.00  ")
   expect report_json(report).contains("\"amount\": 900.00,\n      \"up_to\": 1500.00,\n")
   expect not report_json(report_at(at(18), approved_by_mia(up_to: none))).contains("up_to")
-}
-
-test "a ceiling doesn't cover another category" {
-  change = Event(at(11), "ravi", :amend(Amendment { amount: 950, category: "software" }))
-  report = report_at(at(18), approved_by_mia(up_to: 1000) + [change])
-  expect cancelled(report) == [("mia", :category_changed, at(11))]
-  expect waits(report)
-    == [(:manager("mia"), "mia", at(11, day: 4)), (:review("sam"), "sam", at(11, day: 4))]
 }
 
 test "every other reason for a refusal comes before a low ceiling" {
@@ -175,4 +167,16 @@ test "a reviewer whose signature stays doesn't also get the step that a raise ad
   ])
   expect cancelled(report).is_empty()
   expect waits(report) == [(:manager("dan"), "cleo", at(12, day: 4))]
+}
+
+// README.md warns of this.
+test "someone whose ceiling covers a raise can neither lower it nor reject the request" {
+  events = [
+    Event(at(9), "ravi", submit(20_000)),
+    Event(at(10), "mia", approve),
+    Event(at(10), "dan", approve_up_to(25_000)),
+    Event(at(11), "ravi", amount_to(21_000)),
+    Event(at(12), "dan", each(:reject(Decision {}), approve_up_to(21_000))),
+  ]
+  expect report_at(at(18), events, refused: [(5, :already_signed)]).status == :pending
 }

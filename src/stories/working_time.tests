@@ -1,12 +1,12 @@
 // Whole histories in the company of examples/offices.json, whose people have calendars.
-import ./calendar { Calendar }
-import ./chain { Signer }
-import ./company { Policy }
-import ./desks { Desk, Waiting }
-import ./fixtures { approve, away, submit, utc }
-import ./history { Event, Report }
-import ./report_text { report_json, report_text }
-import ./stories/helpers { at, offices_policy, report_at, trail, waits }
+import ../calendar { Calendar }
+import ../chain { Signer }
+import ../company { Policy }
+import ../desks { Desk, Waiting }
+import ../fixtures { approve, away, submit, utc }
+import ../history { Event, Report }
+import ../report_text { report_json, report_text }
+import ./helpers { at, offices_policy, report_at, trail, waits }
 
 const offices = offices_policy()
 
