@@ -123,6 +123,20 @@ test "a ceiling that isn't an amount is bad input, as it would be in an edit" wi
   })
 }
 
+test "finer times than a microsecond, a null ceiling and an empty edit are read" with scenarios {
+  history = `{"requester":"ravi","events":[{"at":"2026-03-02T09:00:00.0000019Z",`
+    + `"by":"ravi","type":"submit","amount":900,"category":"office"},`
+    + `{"at":"2026-03-02T09:00:00.0000011Z","by":"mia","type":"approve","up_to":null},`
+    + `{"at":"2026-03-02T11:00:00Z","by":"ravi","type":"edit"}]}`
+  with_tool(() => {
+    result = run_command("company - --json {at}", input: history)
+    report = json.decode<Report>(result.stdout)
+    expect result.exit_code == 0 and report.status == :approved and report.cancellations.is_empty()
+    expect result.stdout.contains(`"at": "2026-03-02T09:00:00.000001Z"`)
+    expect not result.stdout.contains("up_to")
+  })
+}
+
 test "a bad calendar is bad input, and the message says what's wrong and where" with scenarios {
   monday = `"mon": ["09:00-12:00", "13:00-17:00"]`
   zone = `"America/New_York",`

@@ -73,6 +73,27 @@ test "a stand-in's review stays if the delegate has signed their step, through l
   expect report.status == :approved and cancelled(report) == [("dan", :step_dropped, at(11))]
 }
 
+test "a stand-in's review stays through a lowering that leaves the delegate busy" {
+  events =
+    reviewed_by_gil() + [Event(at(11), "ravi", amount_to(2000)), Event(at(12), "dan", approve)]
+  report = report_at(at(18), events)
+  expect report.status == :approved and cancelled(report).is_empty()
+  expect report.signatures.any(each => each.step == :review("sam") and each.signer.person == "gil")
+}
+
+test "freeing a delegate doesn't restart a review that a raise has reopened since" {
+  report = report_at(at(18), [
+    sam_leaves("dan"),
+    Event(at(9), "ravi", submit(5000, "software")),
+    Event(at(10), "gil", approve),
+    Event(at(13), "ravi", amount_to(6000)),
+    Event(at(14), "ravi", amount_to(900)),
+  ])
+  expect cancelled(report) == [("gil", :amount_raised, at(13))]
+  expect waits(report)
+    == [(:manager("mia"), "mia", at(9, day: 4)), (:review("sam"), "sam", at(13, day: 4))]
+}
+
 test "a review that the reviewer signed while away stays" {
   report = report_at(at(18), [
     sam_leaves("dan"),

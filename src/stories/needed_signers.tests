@@ -40,6 +40,22 @@ test "no signer is needed while a fresh submission would be blocked too" {
   expect lowered.status == :pending and cancelled(lowered) == [("cleo", :signer_needed, at(14))]
 }
 
+test "an edit lists a needed signer and its other cancellations in the order signed" {
+  report = report_at(at(18), [
+    Event(at(8), "dan", away()),
+    Event(at(9), "ravi", submit(9900, "software")),
+    Event(at(10), "mia", approve_up_to(11_000)),
+    Event(at(10), "cleo", approve_up_to(11_000)),
+    Event(at(11), "sam", approve),
+    Event(at(12), "dan", :back),
+    Event(at(13), "ravi", amount_to(10_100)),
+  ])
+  expect cancelled(report) == [("cleo", :signer_needed, at(13)), ("sam", :amount_raised, at(13))]
+  expect signers(report) == ["mia"]
+  expect waits(report)
+    == [(:manager("dan"), "dan", at(13, day: 4)), (:review("sam"), "sam", at(13, day: 4))]
+}
+
 // dan signs mia's step, and then the raise adds his own. The board has no limit.
 fn raised_past_mia(category: Category) -> Report {
   events = [

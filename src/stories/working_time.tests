@@ -130,6 +130,29 @@ test "a step waits on someone who counts as back, but their delegate may sign un
   expect report_at(until, events, offices).actions.all(open => open.person != "tess")
 }
 
+// By the Saturday mia counts as back, though her absence has until Monday to run.
+fn sent_before_mia_returns() -> List<Event> {
+  [
+    Event(at(8), "mia", away("tess", until: at(9, day: 9))),
+    Event(at(15, day: 6), "ravi", submit(900)),
+  ]
+}
+
+test "someone who counts as back can still end their absence, and its delegation" {
+  events = sent_before_mia_returns()
+    + [Event(at(10, day: 7), "mia", :back), Event(at(11, day: 7), "tess", approve)]
+  report = report_at(at(12, day: 7), events, offices, refused: [(4, :not_their_turn)])
+  expect waits(report) == [(:manager("mia"), "mia", at(15, day: 10))]
+}
+
+test "someone who counts as back can still replace their absence with a longer one" {
+  events = sent_before_mia_returns() + [Event(at(10, day: 7), "mia", away(until: at(9, day: 10)))]
+  report = report_at(at(12, day: 7), events, offices)
+  expect waits(report) == [(:manager("mia"), "dan", at(17, day: 10))]
+  expect trail(report) == ["mia opened", "dan unattended"]
+  expect only_waiting(report).since == at(10, day: 7)
+}
+
 test "an absence for the weekend costs nobody a step, and one with no end still does" {
   closing = at(17, day: 6)
   (until, person): (Moment?, Text) = each((at(9, day: 9), "mia"), (none, "dan"))
