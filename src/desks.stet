@@ -30,8 +30,8 @@ pub type Desks {
   pub readonly now: Moment,
   owners: Map<Step, PersonId> = Map(),
   trails: Map<Step, Trail> = Map(),
-  sitters: Map<Step, PersonId> = Map(),    // Who each overdue step was last left waiting on.
-  pub readonly clashes: List<Clash> = [],  // Each lasts until its step is dropped or opened anew.
+  last_holders: Map<Step, Holder> = Map(),  // Who `pass_up` last left each open step with.
+  pub readonly clashes: List<Clash> = [],   // Each lasts until its step is dropped or opened anew.
   pub readonly absences: Absences,
 }
   claim every method except [set_absence] { identical(@absences, old @absences) }
@@ -77,17 +77,16 @@ pub fn Desks.set_absence(edit self, chain: read Chain?, person: PersonId, absenc
     @keeps_steps_in_hand(active, old self)
   }
 
-  var holders = Map<Step, PersonId>()
-  if chain is some(active) and @absences.is_away(person, @now) { holders = @holders(active) }
+  was_away = @absences.is_away(person, @now)
   @absences.set(person, absence)
-  if @absences.is_away(person, @now) { holders.clear() }
-  if chain is some(active) { @pass_up(active, holders) }
+  is_back = was_away and not @absences.is_away(person, @now)
+  if chain is some(active) { @pass_up(active, after_return: is_back) }
 }
 
 pub fn Desks.clear(edit self) {
   @owners.clear()
   @trails.clear()
-  @sitters.clear()
+  @last_holders.clear()
   @clashes.clear()
 }
 

@@ -19,9 +19,9 @@ pub fn Desks.advance_to(edit self, chain: read Chain?, time: Moment) {
     invariant chain is not some(kept) or @keeps_clashes(kept, old self)
     decreases time.micros() - @now.micros()
 
-    holders = @holders(active)
+    // A stop that's only a deadline can count as a return too, as it gives no step a new holder.
     @now = next
-    @pass_up(active, holders)
+    @pass_up(active, after_return: true)
   }
 
   spec before = self

@@ -1,9 +1,43 @@
 // Moves a step that's overdue or unattended to another desk.
 part of desks
 
+// The person that a step waits on. Who it passes over goes by two of these: its holder now, and the
+// one that it was last left with.
+data Holder { signer: Signer, state: HolderState }
+
+type HolderState =
+  | in_time
+  | late  // They're there, and have let it run out.
+  | away  // Nobody is there at any desk that it has been on, so this is its owner.
+
+fn Desks.holder(self, chain: Chain, step: Step, trail: Trail) -> Holder {
+  spec current = @current_desk(chain, step, trail)
+
+  claim match @attendant(chain, step, trail, current.person) {
+    some(signer) => result.signer == signer
+      and result.state == if @now < due(chain, current) { :in_time } else { :late }
+    none => result.signer == Signer { person: current.person } and result.state == :away
+  }
+
+  for index, desk in reverse trail {
+    invariant every later in trail[index..] { @attendant(chain, step, trail, later.person) is none }
+
+    signer = @attendant(chain, step, trail, desk.person) else continue
+    return Holder { signer, state: if @is_in_time(chain, desk) { :in_time } else { :late } }
+  }
+
+  Holder { signer: Signer { person: trail[0].person }, state: :away }
+}
+
+fn Holder.attends(self, desk: Desk) -> Bool {
+  @state != :away and @signer.principal() == desk.person
+}
+
+fn Holder.is_late(self, person: PersonId) -> Bool { @state == :late and @signer.person == person }
+
 // Moves each step that's overdue or unattended to a desk where it will be attended, if there is
-// one. If someone may have just returned, `holders` has who each step waited on until then.
-fn Desks.pass_up(edit self, chain: Chain, holders: Map<Step, PersonId> = Map()) {
+// one. `after_return` is for the moment when someone may have stopped being away.
+fn Desks.pass_up(edit self, chain: Chain, after_return: Bool = false) {
   proved require @fits(chain)
   claim @fits(chain) and @is_settled(chain)
   claim identical(@owners, old @owners) and @keeps_clashes(chain, old self)
@@ -19,8 +53,7 @@ fn Desks.pass_up(edit self, chain: Chain, holders: Map<Step, PersonId> = Map()) 
   }
 
   clashes = @trails.filter_map((step, trail) => @new_clash(step, trail))
-  moves =
-    @trails.filter_map((step, trail) => (step, try @moved(chain, step, trail, holders.get(step))))
+  moves = @trails.filter_map((step, trail) => (step, try @moved(chain, step, trail, after_return)))
   for index, (step, trail) in moves {
     invariant @fits(chain)
     invariant every kept, before in old @trails {
@@ -39,12 +72,11 @@ fn Desks.pass_up(edit self, chain: Chain, holders: Map<Step, PersonId> = Map()) 
   }
 
   @clashes.append(clashes)
-  sitters = @trails.filter_map((step, trail) => (step, try @sitter(chain, step, trail)))
-  @sitters = Map.of_pairs(sitters)
+  @last_holders = Map.of_pairs(@trails.map((step, trail) => (step, @holder(chain, step, trail))))
 }
 
 // Returns the step's trail with its next desk added, if it has to move.
-fn Desks.moved(self, chain: Chain, step: Step, trail: Trail, holder: PersonId?) -> Trail? {
+fn Desks.moved(self, chain: Chain, step: Step, trail: Trail, after_return: Bool) -> Trail? {
   claim if @is_in_hand(chain, step, latest(trail)) { result is none }
   claim not @is_stalled(chain, step, result else trail)
   claim not @is_handed_back(chain, step, trail, result else trail)
@@ -55,125 +87,117 @@ fn Desks.moved(self, chain: Chain, step: Step, trail: Trail, holder: PersonId?) 
       }
   }
 
-  var destination = try @next_desk(chain, step, trail, none)
-
-  // An overdue step goes back to whoever had it until now only if nobody else can take it.
-  if holder is not none and not @is_in_time(chain, @current_desk(chain, step, trail)) {
-    destination = @next_desk(chain, step, trail, holder) else destination
+  // It leaves a desk as overdue only after that desk's deadline.
+  claim if result is some(longer) and latest(longer).reason == :overdue {
+    @now >= due(chain, latest(trail))
   }
 
-  longer: Trail = trail + [destination]
+  holder = @holder(chain, step, trail)
+  is_attended = holder.attends(latest(trail))
+  prove if @can_take(chain, step, latest(trail).person) {
+    @attendant(chain, step, trail, latest(trail).person) is not none
+  }
+
+  prove is_attended == (@attendant(chain, step, trail, latest(trail).person) is not none)
+  prove if is_attended { @current_desk(chain, step, trail) == latest(trail) }
+  prove trail.any(desk => desk.person == holder.signer.principal())
+  if is_attended and holder.state == :in_time { return none }
+
+  person = try @taker(chain, step, trail, holder, after_return)
+  reason: Arrival = if is_attended { :overdue } else { :unattended }
+  longer: Trail = trail + [Desk { person, since: @now, reason }]
   spec next = latest(longer)
   prove @attendant(chain, step, longer, next.person) == @attendant(chain, step, trail, next.person)
   prove @current_desk(chain, step, longer) == next
   longer
 }
 
-// A step that has fallen back goes up from there too, so it can reach a manager that it went past.
-fn Desks.next_desk(self, chain: Chain, step: Step, trail: Trail, holder: PersonId?) -> Desk? {
-  claim if @is_in_hand(chain, step, latest(trail)) { result is none }
-  claim if result is some(next) and next.reason == :overdue { @now >= due(chain, latest(trail)) }
-  claim match result {
-    some(next) => next.since == @now and @attendant(chain, step, trail, next.person) is not none
-    none => holder is not none or not @is_stalled(chain, step, trail)
-  }
-
-  claim if result is some(next)
-      and @sitter(chain, step, trail) is some(late)
-      and (@current_desk(chain, step, trail) == latest(trail) or @sitters.get(step) == late) {
-    @attendant(chain, step, trail, next.person)?.person != late
-  }
-
-  claim if result is some(next)
-      and trail.all(desk => is_in_line(chain.company.value, desk.person, step)) {
-    is_in_line(chain.company.value, next.person, step)
-  }
-
-  desk = latest(trail)
-  if @attendant(chain, step, trail, desk.person) is some(attendant) {
-    if @is_in_time(chain, desk) { return none }
-    person = try @taker(chain, step, trail, desk, attendant.person, holder)
-    return Desk { person, since: @now, reason: :overdue }
-  }
-
-  // A step falls back only if it can't go up. So on the way up from its latest desk, it passes over
-  // the person at the earlier one only if it was already waiting on them.
-  fallback = @current_desk(chain, step, trail)
-  sitter = @sitter(chain, step, trail)
-  waited_on = if @sitters.get(step) == sitter { sitter } else { none }
-  person = try (@taker(chain, step, trail, desk, waited_on, holder)
-    else @taker(chain, step, trail, fallback, sitter, holder)
-    else @last_resort(chain, step, trail, fallback))
-  Desk { person, since: @now, reason: :unattended }
-}
-
-// If the step is overdue, returns the person who's there to deal with it.
-fn Desks.sitter(self, chain: Chain, step: Step, trail: Trail) -> PersonId? {
-  desk = @current_desk(chain, step, trail)
-  if @is_in_time(chain, desk) { return none }
-  @attendant(chain, step, trail, desk.person)?.person
-}
-
-// Returns who each open step waits on, if a return could change that.
-fn Desks.holders(self, chain: Chain) -> Map<Step, PersonId> {
-  Map.of_pairs(@trails.filter_map((step, trail) => {
-    if not trail.any(each => @absences.is_away(each.person, @now)) { return none }
-    desk = @current_desk(chain, step, trail)
-    (step, @attendant(chain, step, trail, desk.person)?.person else desk.person)
-  }))
-}
-
-// If the step is overdue or unattended at this desk, returns the nearest manager at whose desk
-// someone other than `sitter` and `holder` would take it.
+// Returns the first person on the step's route at whose desk it would be attended, passing over
+// whoever sat on it.
 fn Desks.taker(
   self,
   chain: Chain,
   step: Step,
   trail: Trail,
-  desk: Desk,
-  sitter: PersonId?,
-  holder: PersonId?,
+  holder: Holder,
+  after_return: Bool,
 ) -> PersonId? {
-  claim if result is some(person) {
-    @attendant(chain, step, trail, person) is some(next)
-      and next.person != sitter
-      and next.person != holder
+  proved require holder == @holder(chain, step, trail)
+  claim match result {
+    some(person) => route(chain, step, trail, holder).has(person)
+      and @attendant(chain, step, trail, person) is some(next)
+      and not @passes_over(chain, step, trail, holder, next)
+    none => not @is_stalled(chain, step, trail)
   }
 
-  claim if result is some(person) and is_in_line(chain.company.value, desk.person, step) {
-    is_in_line(chain.company.value, person, step)
+  var last_choice: PersonId? = none
+  people = route(chain, step, trail, holder)
+  for index, person in people {
+    invariant match last_choice {
+      some(chosen) => people.has(chosen)
+        and @attendant(chain, step, trail, chosen) is some(next)
+        and not @passes_over(chain, step, trail, holder, next)
+      none => every done in people[..index] {
+        @attendant(chain, step, trail, done) is not some(next) or holder.is_late(next.person)
+      }
+    }
+
+    next = @attendant(chain, step, trail, person) else continue
+    if @passes_over(chain, step, trail, holder, next) { continue }
+
+    // If a return has only just given an overdue step its holder, it was the last one who let it
+    // run out. They get it again only if nobody else can take it.
+    had_it = @last_holders.get(step)?.signer.person == next.person
+    if not (after_return and holder.state == :late and had_it) { return person }
+    if last_choice is none { last_choice = person }
   }
 
-  if @is_in_time(chain, desk) and @attendant(chain, step, trail, desk.person) is not none {
-    return none
-  }
-
-  managers = chain.company.managers_above(desk.person)
-  person = try managers.first_where(manager => {
-    @attendant(chain, step, trail, manager) is some(next)
-      and next.person != sitter
-      and next.person != holder
-  })
-
-  proof if is_in_line(chain.company.value, desk.person, step) {
-    stays_in_line(chain.company.value, desk.person, person, step)
-  }
-
-  person
+  last_choice
 }
 
-// If nobody attends even the desk that a step has fallen back to, returns the first person in its
-// line at whose desk someone would. They may be below its owner, and have been busy when it was
-// given.
-fn Desks.last_resort(self, chain: Chain, step: Step, trail: Trail, fallback: Desk) -> PersonId? {
-  claim match result {
-    some(person) => is_in_line(chain.company.value, person, step)
-      and @attendant(chain, step, trail, person) is not none
-    none => @attendant(chain, step, trail, fallback.person) is not none
-      or not @has_taker(chain, step, trail)
+// Whether the step can't go to a desk that `next` attends, as they're its late holder.
+fn Desks.passes_over(
+  self,
+  chain: Chain,
+  step: Step,
+  trail: Trail,
+  holder: Holder,
+  next: Signer,
+) -> Bool {
+  if not holder.is_late(next.person) { return false }
+  if holder.attends(latest(trail)) { return true }
+  if @last_holders.get(step) is some(last) and last.is_late(next.person) { return true }
+
+  // It's only now falling back to them, which it does only if it can't go up. So it hasn't been
+  // waiting on them, and any desk above its latest will do.
+  not chain.company.managers_above(latest(trail).person).has(next.principal())
+}
+
+// Returns the people to whose desks a step may go, best first.
+fn route(chain: Chain, step: Step, trail: Trail, holder: Holder) -> List<PersonId> {
+  spec company = chain.company.value
+
+  claim if is_in_line(company, latest(trail).person, step)
+      and is_in_line(company, holder.signer.principal(), step) {
+    every person in result { is_in_line(company, person, step) }
   }
 
-  if @attendant(chain, step, trail, fallback.person) is not none { return none }
-  step.line(chain.company.value)
-    .first_where(person => @attendant(chain, step, trail, person) is not none)
+  prove every lower in [latest(trail).person, holder.signer.principal()] {
+    every upper in company.line_above(lower) {
+      if is_in_line(company, lower, step) { is_in_line(company, upper, step) }
+    }
+  } by {
+    stays_in_line(company, lower, upper, step)
+  }
+
+  var people = chain.company.managers_above(latest(trail).person)
+
+  // One that has fallen back goes up from there too, so it can reach a manager that it went past.
+  if holder.state != :in_time and holder.signer.principal() != latest(trail).person {
+    people.append(chain.company.managers_above(holder.signer.principal()))
+  }
+
+  // The last resort may be below its owner, and have been busy when it was given out.
+  if holder.state == :away { people.append(step.line(chain.company.value)) }
+  people
 }

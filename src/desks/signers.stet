@@ -26,7 +26,7 @@ fn Desks.signers_at(self, trail: Trail, person: PersonId) -> List<Signer> {
 
 fn Desks.is_eligible(self, chain: Chain, step: Step, signer: Signer) -> Bool {
   not owns_another_step(@owners, signer.person, step)
-    and not owns_another_step(@owners, signer.principal(), step)
+    and (signer.on_behalf_of is not some(absent) or not owns_another_step(@owners, absent, step))
     and chain.allows(signer, step)
 }
 

@@ -146,7 +146,9 @@ spec fn Desks.is_handed_back(self, chain: Chain, step: Step, from: Trail, to: Tr
   after = @waiting_on(chain, step, to)
   before.is_overdue
     and (before.approver.principal() == latest(from).person
-      or @sitters.get(step) == before.approver.person)
+      or (@last_holders.get(step) is some(last)
+        and last.state == :late
+        and last.signer.person == before.approver.person))
     and after.approver.person == before.approver.person
     and after.due != before.due
 }

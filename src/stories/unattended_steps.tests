@@ -61,6 +61,17 @@ test "an unattended review goes to the nearest manager above a reviewer who can'
   expect waits(report) == [(:review("mia"), "dan", at(11, day: 6))]
 }
 
+// dan's time runs out while everyone is away, so it has fallen back to cleo when they return.
+test "an overdue step passes over the absent owner that it waited on until a return" {
+  until = at(9, day: 10)
+  events = [Event(at(8), "chair", away(until: until))] + left_with_nobody() + [
+    Event(at(12, day: 4), "cleo", away(until: until)),
+    Event(at(12, day: 4), "dan", away(until: until)),
+  ]
+  report = report_at(until, events, topped_by("chair", none, topped_by("board", 10_000_000)))
+  expect waits(report) == [(:review("dan"), "chair", at(9, day: 12))]
+}
+
 test "a review stays with a stand-in who's there, though its reviewer is free" {
   var events = left_with_nobody()
   events.insert(3, Event(at(11, day: 4), "cleo", :back))
