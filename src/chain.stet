@@ -95,7 +95,7 @@ pub spec fn are_in_turn(
     every lower in company.line_above(requester) {
       if signs_before(company, requester, lower, later.step)
           and later.signed_for() == later.amount
-          and not was_vacated(cancellations, :manager(lower)) {
+          and not lists_signer_needed(cancellations, :manager(lower)) {
         any earlier in signatures {
           earlier.step == :manager(lower)
             and earlier.signed_for() >= later.amount
@@ -106,7 +106,7 @@ pub spec fn are_in_turn(
   }
 }
 
-pub spec fn was_vacated(cancellations: [Cancellation], step: Step) -> Bool {
+pub spec fn lists_signer_needed(cancellations: [Cancellation], step: Step) -> Bool {
   cancellations.any(each => each.signature.step == step and each.reason == :signer_needed)
 }
 
@@ -241,26 +241,25 @@ pub spec fn Grounds.frees_review(self, signature: Signature, kept: [Signature]) 
 }
 
 // Changes the purchase, and returns the signatures which that cancels.
-pub fn Chain.revise(
+pub fn Chain.set_purchase(
   edit self,
   purchase: Purchase,
   at: Moment,
   grounds: Grounds = Grounds {},
 ) -> List<Cancellation> {
   require @company.has_category(purchase.category)
-  claim @purchase == purchase and @revises(old self, grounds, result)
+  claim @purchase == purchase and @is_edit_of(old self, grounds, result)
 
   // Asking for less leaves a complete chain complete.
   claim if (old self).is_complete()
-      and purchase.category == old @purchase.category
-      and purchase.amount <= old @purchase.amount
+      and purchase.asks_no_more_than(old @purchase)
       and grounds.freed.is_empty()
       and grounds.needed.is_empty() {
     @is_complete()
   }
 
   steps = required_steps(@company.value, @requester, purchase)
-  proof if purchase.category == @purchase.category and purchase.amount <= @purchase.amount {
+  proof if purchase.asks_no_more_than(@purchase) {
     less_needs_no_more(@company.value, @requester, @purchase, purchase)
     prove every step in steps { @steps.has(step) }
   }
@@ -301,7 +300,7 @@ pub fn Chain.revise(
 }
 
 // Whether this chain is what an edit makes of the one before.
-pub spec fn Chain.revises(
+pub spec fn Chain.is_edit_of(
   self,
   before: Chain,
   grounds: Grounds,
@@ -322,7 +321,7 @@ pub spec fn Chain.revises(
       if @still_fits(before, signature)
           and not grounds.frees_review(signature, @signatures)
           and grounds.needs_signer(signature) {
-        was_vacated(cancellations, signature.step)
+        lists_signer_needed(cancellations, signature.step)
       }
     }
 }
@@ -334,12 +333,13 @@ pub proof fn stays_in_turn(
   earlier: [Cancellation],
   added: [Cancellation],
 ) {
-  require after.revises(before, grounds, added)
+  require after.is_edit_of(before, grounds, added)
   require are_in_turn(before.company.value, before.requester, before.signatures, earlier)
   claim are_in_turn(after.company.value, after.requester, after.signatures, earlier + added)
 
   prove every step: Step {
-    was_vacated(earlier + added, step) == (was_vacated(earlier, step) or was_vacated(added, step))
+    lists_signer_needed(earlier + added, step)
+      == (lists_signer_needed(earlier, step) or lists_signer_needed(added, step))
   }
 
   prove every later in after.signatures { after.has_steps_below(later.step) }
@@ -377,20 +377,20 @@ pub spec fn Chain.frees_reviewer(
     and every other in kept { not other.signer.involves(reviewer) }
 }
 
-// `steps` are the revised purchase's, and `kept` are the signatures that haven't been cancelled.
+// `steps` are the new purchase's, and `kept` are the signatures that haven't been cancelled.
 fn Chain.cancel_reason(
   self,
   signature: Signature,
-  revised: Purchase,
+  purchase: Purchase,
   steps: [Step],
   kept: [Signature],
   grounds: Grounds,
 ) -> CancelReason? {
-  if revised.category != @purchase.category { return :category_changed }
-  if revised.amount > signature.signed_for() { return :amount_raised }
+  if purchase.category != @purchase.category { return :category_changed }
+  if purchase.amount > signature.signed_for() { return :amount_raised }
 
   // A stand-in's ceiling mustn't get a request approved by nobody whose limit covers it.
-  if not signature.has_authority_at(@company.value, revised.amount) { return :amount_raised }
+  if not signature.has_authority_at(@company.value, purchase.amount) { return :amount_raised }
   if not steps.has(signature.step) { return :step_dropped }
 
   if signature.step is :review(reviewer) and not signature.signer.involves(reviewer) {

@@ -59,8 +59,8 @@ test "a step can't be signed twice, or if it isn't required, or if it's beyond e
   expect not chain_for(2_000_000, "office").allows(Signer { person: "cleo" }, :higher_limit)
 }
 
-fn Chain.revise_to(edit self, amount: Amount, category: Category) -> List<(Text, CancelReason)> {
-  cancellations = @revise(Purchase { amount, category }, Moment.epoch())
+fn Chain.edit_to(edit self, amount: Amount, category: Category) -> List<(Text, CancelReason)> {
+  cancellations = @set_purchase(Purchase { amount, category }, Moment.epoch())
   cancellations.map(each => (each.signature.signer.person, each.reason))
 }
 
@@ -73,44 +73,43 @@ fn signed_by_mia_and_dan() -> Chain {
 
 test "raising the amount by a cent cancels the signatures, and lowering it doesn't restore them" {
   var chain = signed_by_mia_and_dan()
-  expect chain.revise_to(5000.01, "office") == [("mia", :amount_raised), ("dan", :amount_raised)]
-  expect chain.revise_to(5000, "office").is_empty()
+  expect chain.edit_to(5000.01, "office") == [("mia", :amount_raised), ("dan", :amount_raised)]
+  expect chain.edit_to(5000, "office").is_empty()
   expect chain.signatures.is_empty()
 }
 
 test "the amount can go down, and back up to what was signed for" {
   var chain = signed_by_mia_and_dan()
-  expect chain.revise_to(2000, "office").is_empty()
-  expect chain.revise_to(5000, "office").is_empty()
+  expect chain.edit_to(2000, "office").is_empty()
+  expect chain.edit_to(5000, "office").is_empty()
   expect chain.is_complete()
 }
 
 test "a raise cancels only the signatures that were given for less" {
   var chain = chain_for(5000, "office")
   chain.sign_as("mia", :manager("mia"))
-  _ = chain.revise_to(2000, "office")
+  _ = chain.edit_to(2000, "office")
   chain.sign_as("dan", :manager("dan"))
 
-  expect chain.revise_to(3000, "office") == [("dan", :amount_raised)]
+  expect chain.edit_to(3000, "office") == [("dan", :amount_raised)]
   expect chain.open_steps() == [:manager("dan")]
 }
 
 test "a signature goes with its step" {
   var chain = signed_by_mia_and_dan()
-  expect chain.revise_to(1000, "office") == [("dan", :step_dropped)]
+  expect chain.edit_to(1000, "office") == [("dan", :step_dropped)]
   expect chain.is_complete()
 }
 
 test "another category cancels every signature" {
   var chain = signed_by_mia_and_dan()
-  expect chain.revise_to(5000, "software")
-    == [("mia", :category_changed), ("dan", :category_changed)]
+  expect chain.edit_to(5000, "software") == [("mia", :category_changed), ("dan", :category_changed)]
 }
 
 test "a change of category comes before a reviewer's being free, as a reason" {
   var chain = chain_for(5000, "tools")
   chain.sign_as("vera", :review("dan"))
-  expect chain.revise_to(900, "office") == [("vera", :category_changed)]
+  expect chain.edit_to(900, "office") == [("vera", :category_changed)]
 }
 
 test "a stand-in's review stays if someone else signed the reviewer's dropped step" {
@@ -118,7 +117,7 @@ test "a stand-in's review stays if someone else signed the reviewer's dropped st
   chain.sign_as("vera", :review("dan"))
   chain.sign_as("mia", :manager("mia"))
   chain.sign_as("cleo", :manager("dan"))
-  expect chain.revise_to(900, "tools") == [("cleo", :step_dropped)]
+  expect chain.edit_to(900, "tools") == [("cleo", :step_dropped)]
 }
 
 test "a review stays if the reviewer is part of a signature that's still valid" {
@@ -130,7 +129,7 @@ test "a review stays if the reviewer is part of a signature that's still valid" 
   )
   chain.sign(each(Step.review("ravi"), :review("dan")), signer, Moment.epoch())
   if not chain.is_signed(:review("dan")) { chain.sign_as("vera", :review("dan")) }
-  expect chain.revise_to(900, "tools").is_empty()
+  expect chain.edit_to(900, "tools").is_empty()
 }
 
 fn reviewed_by_two_managers() -> Chain {
@@ -143,12 +142,12 @@ test "a stand-in whose signature is cancelled gets their own review back too" {
   var chain = reviewed_by_two_managers()
   chain.sign_as("cleo", :review("vera"))
   chain.sign_as("vera", :review("dan"))
-  expect chain.revise_to(900, "travel") == [("cleo", :reviewer_free), ("vera", :reviewer_free)]
+  expect chain.edit_to(900, "travel") == [("cleo", :reviewer_free), ("vera", :reviewer_free)]
 }
 
 test "two reviewers who signed each other's reviews both keep their signatures" {
   var chain = reviewed_by_two_managers()
   chain.sign(:review("vera"), Signer { person: "dan", on_behalf_of: "cleo" }, Moment.epoch())
   chain.sign_as("vera", :review("dan"))
-  expect chain.revise_to(900, "travel").is_empty()
+  expect chain.edit_to(900, "travel").is_empty()
 }

@@ -6,10 +6,9 @@ import json { Json }
 import ./absences { Absence, Absences, delegates_to }
 import ./chain { Chain, Signer }
 import ./company { Company, PersonId }
-import ./edits { Clash, heir_of }
 import ./owners { are_valid_owners, is_valid_owner, owns_a_step, owns_another_step }
 import ./schedule { deadline_is_first, last_moment }
-import ./steps { Step, is_in_line, stays_in_line }
+import ./steps { Step, is_always_needed, is_in_line, stays_in_line }
 
 part desks/clock, desks/passing, desks/clashes, desks/signers, desks/rows, desks/terms
 
@@ -31,7 +30,7 @@ pub type Desks {
   owners: Map<Step, PersonId> = Map(),
   trails: Map<Step, Trail> = Map(),
   last_holders: Map<Step, Holder> = Map(),  // Who `pass_up` last left each open step with.
-  pub readonly clashes: List<Clash> = [],   // Each lasts until its step is dropped or opened anew.
+  pub readonly clashes: List<Clash> = [],
   pub readonly absences: Absences,
 }
   claim every method except [set_absence] { identical(@absences, old @absences) }
@@ -58,10 +57,7 @@ pub fn Desks.close_step(edit self, chain: Chain, step: Step) {
   proved require @keeps_owners_without(chain, step)
   claim @fits(chain) and @is_settled(chain)
 
-  for edit clash in @clashes {
-    if clash.step == step { clash.step = heir_of(chain, step) }
-  }
-
+  @hand_clashes_to_review(chain, step)
   _ = @owners.swap_remove(step)
   @refresh(chain)
 }
@@ -83,7 +79,8 @@ pub fn Desks.set_absence(edit self, chain: read Chain?, person: PersonId, absenc
   if chain is some(active) { @pass_up(active, after_return: is_back) }
 }
 
-pub fn Desks.clear(edit self) {
+// Keeps only the time and the absences, so that any step that opens next starts afresh.
+pub fn Desks.forget_steps(edit self) {
   @owners.clear()
   @trails.clear()
   @last_holders.clear()
@@ -114,11 +111,7 @@ fn Desks.refresh(edit self, chain: Chain) {
     }
   }
 
-  @clashes.retain(clash => {
-    chain.is_signed(clash.step)
-      or (trails.get(clash.step) is some(trail) and @trails.get(clash.step) == trail)
-  })
-
+  @drop_stale_clashes(chain, trails)
   @trails = trails
   @pass_up(chain)
 }

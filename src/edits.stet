@@ -1,25 +1,21 @@
-// Works out what an edit does. Who's free or needed depends on the signatures that it cancels, and
-// the other way round, so it's tried on copies of the chain.
+// Works out what an edit does. `Request.amend` carries one out in this order:
+//
+// 1. If the category changes, the desks forget every step.
+// 2. `Chain.set_purchase` cancels the signatures that no longer fit, and `assign_owners` gives out
+//    the unsigned steps.
+// 3. If that leaves a clash's delegate with no step, it's done again with the clash's step freed.
+// 4. If the request would then be needlessly blocked, it's all done again with the signers needed.
+// 5. `Desks.reassign` opens the steps. The freed ones start afresh.
+//
+// This module has 2 to 4. Who's free or needed depends on the signatures that are cancelled, and
+// the other way round, so each try is made on a copy of the chain.
 import ./chain { Cancellation, Chain, Grounds }
 import ./company { PersonId }
+import ./desks { Clash }
 import ./owners { are_valid_owners, assign_owners, is_blocked, owns_a_step }
-import ./steps { Purchase, Step, is_always_needed }
+import ./steps { Purchase, Step }
 
-// A step that was left unattended at its own person's desk, only because their delegate had been
-// given another.
-pub data Clash { step: Step, delegate: PersonId }
-
-// Returns the step that keeps this one's clashes, now that it's signed. A manager's step stays
-// signed, and a lower amount could drop it. So if it was signed without them, their review is the
-// only step left that would ask their delegate.
-pub fn heir_of(chain: Chain, signed: Step) -> Step {
-  :manager(manager) = signed else return signed
-  is_bypassed = chain.is_uninvolved(manager)
-    and not is_always_needed(chain.company.value, chain.requester, manager)
-  if is_bypassed { :review(manager) } else { signed }
-}
-
-pub data Revision {
+pub data Outcome {
   chain: Chain,
   cancellations: List<Cancellation>,
   owners: Map<Step, PersonId>,
@@ -27,9 +23,9 @@ pub data Revision {
 }
 
 // A step is freed only if it had a clash, and always if that delegate is left with no step.
-pub spec fn Revision.is_sound(self, before: Chain, purchase: Purchase, clashes: [Clash]) -> Bool {
+pub spec fn Outcome.is_sound(self, before: Chain, purchase: Purchase, clashes: [Clash]) -> Bool {
   @chain.purchase == purchase
-    and @chain.revises(before, @grounds, @cancellations)
+    and @chain.is_edit_of(before, @grounds, @cancellations)
     and are_valid_owners(@chain, @owners)
     and (every step in @grounds.freed { clashes.any(clash => clash.step == step) })
     and every clash in clashes {
@@ -38,7 +34,12 @@ pub spec fn Revision.is_sound(self, before: Chain, purchase: Purchase, clashes: 
 }
 
 // `clashes` are those whose delegates have an unsigned step before the edit.
-pub fn revise(chain: Chain, purchase: Purchase, at: Moment, clashes: List<Clash>) -> Revision {
+pub fn work_out_edit(
+  chain: Chain,
+  purchase: Purchase,
+  at: Moment,
+  clashes: List<Clash>,
+) -> Outcome {
   require chain.company.has_category(purchase.category)
   claim result.is_sound(chain, purchase, clashes)
 
@@ -55,17 +56,16 @@ pub fn revise(chain: Chain, purchase: Purchase, at: Moment, clashes: List<Clash>
   // Asking for less leaves a complete chain complete.
   claim if chain.is_complete()
       and clashes.is_empty()
-      and purchase.category == chain.purchase.category
-      and purchase.amount <= chain.purchase.amount {
+      and purchase.asks_no_more_than(chain.purchase) {
     result.chain.is_complete()
   }
 
-  revision = free_delegates(chain, purchase, at, clashes, Grounds {})
-  if not is_blocked(revision.chain, revision.owners) { return revision }
+  outcome = free_delegates(chain, purchase, at, clashes, Grounds {})
+  if not is_blocked(outcome.chain, outcome.owners) { return outcome }
 
   fresh = Chain(chain.company, chain.requester, purchase)
   needed = assign_owners(fresh)
-  if is_blocked(fresh, needed) { return revision }
+  if is_blocked(fresh, needed) { return outcome }
 
   free_delegates(chain, purchase, at, clashes, Grounds { needed })
 }
@@ -77,7 +77,7 @@ fn free_delegates(
   at: Moment,
   take clashes: List<Clash>,
   take grounds: Grounds,
-) -> Revision {
+) -> Outcome {
   require chain.company.has_category(purchase.category)
   proved require grounds.freed.is_empty()
   claim result.is_sound(chain, purchase, old clashes)
@@ -85,8 +85,7 @@ fn free_delegates(
   claim if chain.is_complete()
       and (old clashes).is_empty()
       and (old grounds.needed).is_empty()
-      and purchase.category == chain.purchase.category
-      and purchase.amount <= chain.purchase.amount {
+      and purchase.asks_no_more_than(chain.purchase) {
     result.chain.is_complete()
   }
 
@@ -96,12 +95,12 @@ fn free_delegates(
     invariant every step in grounds.freed { (old clashes).any(clash => clash.step == step) }
     decreases clashes.size
 
-    var revised = chain
-    cancellations = revised.revise(purchase, at, grounds)
-    owners = assign_owners(revised)
+    var edited = chain
+    cancellations = edited.set_purchase(purchase, at, grounds)
+    owners = assign_owners(edited)
     ended = clashes.filter(clash => not owns_a_step(owners, clash.delegate))
     if ended.is_empty() {
-      return Revision { chain: revised, cancellations, owners, grounds }
+      return Outcome { chain: edited, cancellations, owners, grounds }
     }
 
     grounds.freed.append(ended.map(clash => clash.step))

@@ -89,8 +89,10 @@ pub spec fn gives(
     and (signature.signer.on_behalf_of is none or delegates_to(absence, by, at))
 }
 
-// Whether the action cancels the signature. It also lapses if its step is no longer required, if
-// its signer's limit is no longer enough, or if it stands in for a reviewer who's now free.
+// Whether the action cancels the signature, whatever else is true of the request. An edit also
+// cancels one if its signer's limit is no longer enough, its step is no longer required, it stands
+// in for a reviewer who's now free or whose delegate is, or its signer is needed for another step.
+// `Request.is_fair_to` has those.
 pub spec fn cancels(action: Action, asked: Purchase?, signature: Signature) -> Bool {
   match action {
     :submit(_) | :reject(_) | :withdraw => true

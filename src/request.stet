@@ -2,11 +2,12 @@
 import json { Json }
 import ./absences { Absence }
 import ./chain {
-  CancelReason, Cancellation, Chain, Signature, Signer, are_in_turn, stays_in_turn, was_vacated,
+  CancelReason, Cancellation, Chain, Signature, Signer, are_in_turn, stays_in_turn,
+  lists_signer_needed,
 }
 import ./company { Category, Company, PersonId }
 import ./desks { Desks, Progress, Turn, Waiting, are_distinct, is_timed_fairly }
-import ./edits { revise }
+import ./edits { work_out_edit }
 import ./effects {
   absence_after, cancels, gives, has_low_ceiling, is_active_after, is_allowed, needs_turn,
   purchase_after,
@@ -117,8 +118,8 @@ pub spec fn Request.frees_reviewer(self, was: Request, signature: Signature) -> 
     and before.frees_reviewer(signature, chain.steps, chain.signatures)
 }
 
-// Whether the step had to do without a delegate, who has an unsigned one of their own.
-pub spec fn Request.is_held_up(self, step: Step) -> Bool {
+// Whether the step has a clash that an edit could end, as its delegate has an unsigned step.
+pub spec fn Request.has_live_clash(self, step: Step) -> Bool {
   @desks.clashes.any(clash => clash.step == step and @desks.has_step(clash.delegate))
 }
 
@@ -128,7 +129,7 @@ pub spec fn Request.is_part_of_signature(self, person: PersonId) -> Bool {
 
 // A signature stays only if the action doesn't cancel it, its signer's limit is still enough, its
 // step is still required, and it doesn't stand in for a reviewer who's now free. It then does stay,
-// unless an edit needs its signer, or it's a review that had to do without a delegate.
+// unless an edit needs its signer, or it's a review with a live clash.
 pub spec fn Request.is_fair_to(self, was: Request, action: Action, signature: Signature) -> Bool {
   still_fits = not cancels(action, was.purchase(), signature)
     and @purchase() is some(asked)
@@ -137,15 +138,15 @@ pub spec fn Request.is_fair_to(self, was: Request, action: Action, signature: Si
     and not @frees_reviewer(was, signature)
   may_go = action is :amend(_)
     and ((was.cancellations.size <= @cancellations.size
-        and was_vacated(@cancellations[was.cancellations.size..], signature.step))
+        and lists_signer_needed(@cancellations[was.cancellations.size..], signature.step))
       or (signature.step is :review(reviewer)
         and not @is_part_of_signature(reviewer)
-        and was.is_held_up(signature.step)))
+        and was.has_live_clash(signature.step)))
   if @signatures().has(signature) { still_fits } else { not still_fits or may_go }
 }
 
-// If a review had to do without a delegate who has gone from having an unsigned step to having
-// none, it's still signed only if the reviewer is part of a signature.
+// If a review has a clash whose delegate has gone from having an unsigned step to having none,
+// it's still signed only if the reviewer is part of a signature.
 pub spec fn Request.heeds_delegates(self, was: Request) -> Bool {
   every clash in was.desks.clashes {
     if clash.step is :review(reviewer)
@@ -256,8 +257,7 @@ pub fn Request.apply(edit self, by: PersonId, action: Action, at: Moment) fails 
       and action is :amend(_)
       and was.purchase() is some(before)
       and @purchase() is some(after)
-      and after.category == before.category
-      and after.amount <= before.amount {
+      and after.asks_no_more_than(before) {
     @status() == :approved
   }
 
@@ -328,8 +328,7 @@ fn Request.amend(edit self, by: PersonId, amendment: Amendment) {
   claim if was.status() == :approved
       and was.purchase() is some(before)
       and @purchase() is some(after)
-      and after.category == before.category
-      and after.amount <= before.amount {
+      and after.asks_no_more_than(before) {
     @status() == :approved
   }
 
@@ -342,22 +341,22 @@ fn Request.amend(edit self, by: PersonId, amendment: Amendment) {
 
   if not chain.company.has_category(purchase.category) { fail Refusal.unknown_category }
 
-  if purchase.category != chain.purchase.category { @desks.clear() }
+  // Another category makes it another purchase, so every step starts afresh, as at a submission.
+  if purchase.category != chain.purchase.category { @desks.forget_steps() }
+
   clashes = @desks.live_clashes()
-  prove every clash in clashes { was.is_held_up(clash.step) }
+  prove every clash in clashes { was.has_live_clash(clash.step) }
   prove if chain.is_complete() { clashes.is_empty() }
-  revision = revise(chain, purchase, @desks.now, clashes)
-  prove every step in revision.grounds.freed { was.is_held_up(step) }
-  spec revised = revision
-  proof stays_in_turn(
-    chain, revision.chain, revision.grounds, @cancellations, revision.cancellations,
-  )
-  @cancellations.append(take revision.cancellations)
-  @desks.reassign(revision.chain, take revision.owners, revision.grounds.freed)
-  @stage = :active(take revision.chain)
-  prove @cancellations[was.cancellations.size..] == revised.cancellations
+  outcome = work_out_edit(chain, purchase, @desks.now, clashes)
+  prove every step in outcome.grounds.freed { was.has_live_clash(step) }
+  spec whole = outcome  // Its fields are moved out below.
+  proof stays_in_turn(chain, outcome.chain, outcome.grounds, @cancellations, outcome.cancellations)
+  @cancellations.append(take outcome.cancellations)
+  @desks.reassign(outcome.chain, take outcome.owners, outcome.grounds.freed)
+  @stage = :active(take outcome.chain)
+  prove @cancellations[was.cancellations.size..] == whole.cancellations
   prove every clash in clashes {
-    revised.grounds.freed.has(clash.step) or @desks.has_step(clash.delegate)
+    whole.grounds.freed.has(clash.step) or @desks.has_step(clash.delegate)
   }
 
   prove every clash in was.desks.clashes {
@@ -434,7 +433,7 @@ fn Request.close(edit self, take stage: Stage, reason: CancelReason) {
     @cancellations.push(Cancellation { signature, reason, at: @desks.now })
   }
 
-  @desks.clear()
+  @desks.forget_steps()
   @stage = stage
 }
 

@@ -6,6 +6,10 @@ pub type Amount = Money where it > 0, "must be more than 0"
 pub data Purchase { amount: Amount, category: Category }
 pub Purchase is Json
 
+pub spec fn Purchase.asks_no_more_than(self, other: Purchase) -> Bool {
+  @category == other.category and @amount <= other.amount
+}
+
 // A step is named after the person that the policy calls for, even if someone else fills it.
 pub type Step =
   | manager(PersonId)
@@ -111,7 +115,7 @@ pub proof fn less_needs_no_more(
   less: Purchase,
 ) {
   require company.has_category(more.category)
-  require less.category == more.category and less.amount <= more.amount
+  require less.asks_no_more_than(more)
   claim every step in required_steps(company, requester, less) {
     required_steps(company, requester, more).has(step)
   }

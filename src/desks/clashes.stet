@@ -1,7 +1,12 @@
 // Remembers which steps had to do without a busy delegate, in case an edit frees them.
 part of desks
 
-// Returns the clash that leaves the step unattended, if there's one that isn't known yet.
+// A busy delegate, and the step that starts afresh if an edit frees them. That's the step that had
+// to do without them, unless `hand_clashes_to_review` has put a review in its place.
+pub data Clash { step: Step, delegate: PersonId }
+
+// Returns a clash that isn't known yet, if the step is unattended at its own person's desk only
+// because their delegate has been given another.
 fn Desks.new_clash(self, step: Step, trail: Trail) -> Clash? {
   claim if result is some(clash) { clash.step == step }
 
@@ -21,4 +26,26 @@ pub fn Desks.live_clashes(self) -> List<Clash> {
   claim every clash in @clashes { result.has(clash) or not @has_step(clash.delegate) }
 
   @clashes.filter(clash => owns_a_step(@owners, clash.delegate))
+}
+
+// Call this when the step has been signed. A manager's step stays signed, and a lower amount could
+// drop it. So if it was signed without them, their review is the only step left that would ask
+// their delegate, and it takes over the clashes.
+fn Desks.hand_clashes_to_review(edit self, chain: Chain, signed: Step) {
+  :manager(manager) = signed else return
+  for edit clash in @clashes {
+    if clash.step == signed
+        and chain.is_uninvolved(manager)
+        and not is_always_needed(chain.company.value, chain.requester, manager) {
+      clash.step = :review(manager)
+    }
+  }
+}
+
+// A clash lasts until its step is dropped or opened anew. `trails` are the steps' new trails.
+fn Desks.drop_stale_clashes(edit self, chain: Chain, trails: Map<Step, Trail>) {
+  @clashes.retain(clash => {
+    chain.is_signed(clash.step)
+      or (trails.get(clash.step) is some(trail) and @trails.get(clash.step) == trail)
+  })
 }
