@@ -83,7 +83,7 @@ pub type Chain {
 
 // A manager's step is signed only while those below it are, and for no more than they are, unless
 // its signature has a ceiling above its amount. That one can outlast theirs. So can any, if a
-// lower step's signer was needed for another.
+// lower step's signer has been needed for another since it was signed.
 pub spec fn are_in_turn(
   company: Company,
   requester: PersonId,
@@ -95,7 +95,7 @@ pub spec fn are_in_turn(
     every lower in company.line_above(requester) {
       if signs_before(company, requester, lower, later.step)
           and later.signed_for() == later.amount
-          and not lists_signer_needed(cancellations, :manager(lower)) {
+          and not lists_signer_needed(cancellations, :manager(lower), since: later.at) {
         any earlier in signatures {
           earlier.step == :manager(lower)
             and earlier.signed_for() >= later.amount
@@ -106,8 +106,10 @@ pub spec fn are_in_turn(
   }
 }
 
-pub spec fn lists_signer_needed(cancellations: [Cancellation], step: Step) -> Bool {
-  cancellations.any(each => each.signature.step == step and each.reason == :signer_needed)
+pub spec fn lists_signer_needed(cancellations: [Cancellation], step: Step, since: Moment) -> Bool {
+  cancellations.any(each => {
+    each.signature.step == step and each.reason == :signer_needed and each.at >= since
+  })
 }
 
 // No two of these signatures share a step or a person.
@@ -248,7 +250,7 @@ pub fn Chain.set_purchase(
   grounds: Grounds = Grounds {},
 ) -> List<Cancellation> {
   require @company.has_category(purchase.category)
-  claim @purchase == purchase and @is_edit_of(old self, grounds, result)
+  claim @purchase == purchase and @is_edit_of(old self, at, grounds, result)
 
   // Asking for less leaves a complete chain complete.
   claim if (old self).is_complete()
@@ -303,6 +305,7 @@ pub fn Chain.set_purchase(
 pub spec fn Chain.is_edit_of(
   self,
   before: Chain,
+  at: Moment,
   grounds: Grounds,
   cancellations: [Cancellation],
 ) -> Bool {
@@ -321,7 +324,7 @@ pub spec fn Chain.is_edit_of(
       if @still_fits(before, signature)
           and not grounds.frees_review(signature, @signatures)
           and grounds.needs_signer(signature) {
-        lists_signer_needed(cancellations, signature.step)
+        lists_signer_needed(cancellations, signature.step, since: at)
       }
     }
 }
@@ -329,17 +332,21 @@ pub spec fn Chain.is_edit_of(
 pub proof fn stays_in_turn(
   before: Chain,
   after: Chain,
+  at: Moment,
   grounds: Grounds,
   earlier: [Cancellation],
   added: [Cancellation],
 ) {
-  require after.is_edit_of(before, grounds, added)
+  require after.is_edit_of(before, at, grounds, added)
+  require every signature in before.signatures { signature.at <= at }
   require are_in_turn(before.company.value, before.requester, before.signatures, earlier)
   claim are_in_turn(after.company.value, after.requester, after.signatures, earlier + added)
 
   prove every step: Step {
-    lists_signer_needed(earlier + added, step)
-      == (lists_signer_needed(earlier, step) or lists_signer_needed(added, step))
+    every since: Moment {
+      lists_signer_needed(earlier + added, step, since)
+        == (lists_signer_needed(earlier, step, since) or lists_signer_needed(added, step, since))
+    }
   }
 
   prove every later in after.signatures { after.has_steps_below(later.step) }

@@ -23,9 +23,15 @@ pub data Outcome {
 }
 
 // A step is freed only if it had a clash, and always if that delegate is left with no step.
-pub spec fn Outcome.is_sound(self, before: Chain, purchase: Purchase, clashes: [Clash]) -> Bool {
+pub spec fn Outcome.is_sound(
+  self,
+  before: Chain,
+  purchase: Purchase,
+  at: Moment,
+  clashes: [Clash],
+) -> Bool {
   @chain.purchase == purchase
-    and @chain.is_edit_of(before, @grounds, @cancellations)
+    and @chain.is_edit_of(before, at, @grounds, @cancellations)
     and are_valid_owners(@chain, @owners)
     and (every step in @grounds.freed { clashes.any(clash => clash.step == step) })
     and every clash in clashes {
@@ -41,7 +47,7 @@ pub fn work_out_edit(
   clashes: List<Clash>,
 ) -> Outcome {
   require chain.company.has_category(purchase.category)
-  claim result.is_sound(chain, purchase, clashes)
+  claim result.is_sound(chain, purchase, at, clashes)
 
   // Signers are needed only if the request would be blocked and a fresh one wouldn't, and then for
   // the steps that it would give them.
@@ -80,7 +86,7 @@ fn free_delegates(
 ) -> Outcome {
   require chain.company.has_category(purchase.category)
   proved require grounds.freed.is_empty()
-  claim result.is_sound(chain, purchase, old clashes)
+  claim result.is_sound(chain, purchase, at, old clashes)
     and identical(result.grounds.needed, old grounds.needed)
   claim if chain.is_complete()
       and (old clashes).is_empty()

@@ -100,7 +100,7 @@ pub fn replay(company: Frozen<Company>, history: History, as_of: Moment) -> Repo
   }
 
   // Managers sign in turn, from the lowest. One outlasts those below only by a ceiling, or because
-  // their signers were needed for other steps.
+  // their signers have been needed for other steps since it was signed.
   claim if succeeds {
     are_in_turn(company.value, history.requester, result.signatures, result.cancellations)
   }

@@ -85,6 +85,8 @@ pub type Request {
 
   claim @stage is not :active(chain)
     or are_in_turn(@company.value, @requester, chain.signatures, @cancellations)
+  claim @stage is not :active(chain)
+    or chain.signatures.all(signature => signature.at <= @desks.now)
   claim @desks.fits(@stage.chain())
   claim @desks.is_settled(@stage.chain())
   claim every method {
@@ -138,7 +140,7 @@ pub spec fn Request.is_fair_to(self, was: Request, action: Action, signature: Si
     and not @frees_reviewer(was, signature)
   may_go = action is :amend(_)
     and ((was.cancellations.size <= @cancellations.size
-        and lists_signer_needed(@cancellations[was.cancellations.size..], signature.step))
+        and lists_signer_needed(@cancellations[was.cancellations.size..], signature.step, @now()))
       or (signature.step is :review(reviewer)
         and not @is_part_of_signature(reviewer)
         and was.has_live_clash(signature.step)))
@@ -346,11 +348,14 @@ fn Request.amend(edit self, by: PersonId, amendment: Amendment) {
 
   clashes = @desks.live_clashes()
   prove every clash in clashes { was.has_live_clash(clash.step) }
+  prove every clash in clashes { not chain.is_complete() }
   prove if chain.is_complete() { clashes.is_empty() }
   outcome = work_out_edit(chain, purchase, @desks.now, clashes)
   prove every step in outcome.grounds.freed { was.has_live_clash(step) }
   spec whole = outcome  // Its fields are moved out below.
-  proof stays_in_turn(chain, outcome.chain, outcome.grounds, @cancellations, outcome.cancellations)
+  proof stays_in_turn(
+    chain, outcome.chain, @desks.now, outcome.grounds, @cancellations, outcome.cancellations,
+  )
   @cancellations.append(take outcome.cancellations)
   @desks.reassign(outcome.chain, take outcome.owners, outcome.grounds.freed)
   @stage = :active(take outcome.chain)
