@@ -230,18 +230,6 @@ pub data Grounds {
   needed: Map<Step, PersonId> = Map(),  // People who may keep a signature only on that step.
 }
 
-pub spec fn Grounds.needs_signer(self, signature: Signature) -> Bool {
-  any step, person in @needed { step != signature.step and signature.signer.involves(person) }
-}
-
-// Whether the signature is on a freed review, and the reviewer is left with no part in any.
-pub spec fn Grounds.frees_review(self, signature: Signature, kept: [Signature]) -> Bool {
-  signature.step is :review(reviewer)
-    and @freed.has(signature.step)
-    and not signature.signer.involves(reviewer)
-    and every other in kept { not other.signer.involves(reviewer) }
-}
-
 // Changes the purchase, and returns the signatures which that cancels.
 pub fn Chain.set_purchase(
   edit self,
@@ -251,6 +239,11 @@ pub fn Chain.set_purchase(
 ) -> List<Cancellation> {
   require @company.has_category(purchase.category)
   claim @purchase == purchase and @is_edit_of(old self, at, grounds, result)
+
+  // It cancels no signature that could have stayed.
+  claim every other: Chain {
+    if other.may_follow(old self, purchase, grounds) { other.is_within(self) }
+  }
 
   // Asking for less leaves a complete chain complete.
   claim if (old self).is_complete()
@@ -284,6 +277,12 @@ pub fn Chain.set_purchase(
         or grounds.needs_signer(signature)
     }
 
+    invariant every other: Chain {
+      if other.may_follow(old self, purchase, grounds) {
+        every signature in other.signatures { kept.has(signature) }
+      }
+    }
+
     decreases kept.size
 
     kept =
@@ -299,89 +298,6 @@ pub fn Chain.set_purchase(
   @purchase = purchase
   @steps = steps
   cancellations
-}
-
-// Whether this chain is what an edit makes of the one before.
-pub spec fn Chain.is_edit_of(
-  self,
-  before: Chain,
-  at: Moment,
-  grounds: Grounds,
-  cancellations: [Cancellation],
-) -> Bool {
-  @requester == before.requester
-    and identical(@company, before.company)
-    // No signature is added or altered, so one that was cancelled can't come back.
-    and (every signature in @signatures { before.signatures.has(signature) })
-    // One stays exactly if it still fits, and none of the grounds is against it.
-    and (every signature in before.signatures {
-      @signatures.has(signature)
-        == (@still_fits(before, signature)
-          and not grounds.frees_review(signature, @signatures)
-          and not grounds.needs_signer(signature))
-    })
-    and every signature in before.signatures {
-      if @still_fits(before, signature)
-          and not grounds.frees_review(signature, @signatures)
-          and grounds.needs_signer(signature) {
-        lists_signer_needed(cancellations, signature.step, since: at)
-      }
-    }
-}
-
-pub proof fn stays_in_turn(
-  before: Chain,
-  after: Chain,
-  at: Moment,
-  grounds: Grounds,
-  earlier: [Cancellation],
-  added: [Cancellation],
-) {
-  require after.is_edit_of(before, at, grounds, added)
-  require every signature in before.signatures { signature.at <= at }
-  require are_in_turn(before.company.value, before.requester, before.signatures, earlier)
-  claim are_in_turn(after.company.value, after.requester, after.signatures, earlier + added)
-
-  prove every step: Step {
-    every since: Moment {
-      lists_signer_needed(earlier + added, step, since)
-        == (lists_signer_needed(earlier, step, since) or lists_signer_needed(added, step, since))
-    }
-  }
-
-  prove every later in after.signatures { after.has_steps_below(later.step) }
-}
-
-spec fn Chain.has_steps_below(self, step: Step) -> Bool {
-  every lower in @company.line_above(@requester) {
-    if signs_before(@company.value, @requester, lower, step) { @steps.has(:manager(lower)) }
-  }
-}
-
-// Whether the signature covers the new purchase, its signer's limit is still enough, its step is
-// still required, and it doesn't stand in for a reviewer who's no longer needed as a manager.
-pub spec fn Chain.still_fits(self, before: Chain, signature: Signature) -> Bool {
-  @purchase.category == before.purchase.category
-    and @purchase.amount <= signature.signed_for()
-    and signature.has_authority_at(@company.value, @purchase.amount)
-    and @steps.has(signature.step)
-    and not before.frees_reviewer(signature, @steps, @signatures)
-}
-
-// Whether the signature stands in for a reviewer who has an unsigned step as a manager, and whom an
-// edit leaves with neither that step nor a part in any signature.
-pub spec fn Chain.frees_reviewer(
-  self,
-  signature: Signature,
-  steps: [Step],
-  kept: [Signature],
-) -> Bool {
-  signature.step is :review(reviewer)
-    and not signature.signer.involves(reviewer)
-    and @steps.has(:manager(reviewer))
-    and not @is_signed(:manager(reviewer))
-    and not steps.has(:manager(reviewer))
-    and every other in kept { not other.signer.involves(reviewer) }
 }
 
 // `steps` are the new purchase's, and `kept` are the signatures that haven't been cancelled.
@@ -414,4 +330,120 @@ fn Chain.cancel_reason(
   })
 
   if is_needed { :signer_needed } else { none }
+}
+
+// The rest are the words that claims use about an edit.
+
+// Whether this chain is what an edit makes of the one before.
+pub spec fn Chain.is_edit_of(
+  self,
+  before: Chain,
+  at: Moment,
+  grounds: Grounds,
+  cancellations: [Cancellation],
+) -> Bool {
+  @requester == before.requester
+    and identical(@company, before.company)
+    // No signature is added or altered, so one that was cancelled can't come back.
+    and (every signature in @signatures { before.signatures.has(signature) })
+    // One stays exactly if it still fits, and none of the grounds is against it.
+    and (every signature in before.signatures {
+      @signatures.has(signature)
+        == (@still_fits(before, signature)
+          and not grounds.frees_review(signature, @signatures)
+          and not grounds.needs_signer(signature))
+    })
+    and every signature in before.signatures {
+      if @still_fits(before, signature)
+          and not grounds.frees_review(signature, @signatures)
+          and grounds.needs_signer(signature) {
+        lists_signer_needed(cancellations, signature.step, since: at)
+      }
+    }
+}
+
+// Whether the other chain has all of this one's signatures.
+pub spec fn Chain.is_within(self, other: Chain) -> Bool {
+  every signature in @signatures { other.signatures.has(signature) }
+}
+
+// Whether an edit to this purchase could leave all of this chain's signatures standing.
+pub spec fn Chain.may_follow(self, before: Chain, purchase: Purchase, grounds: Grounds) -> Bool {
+  @is_for(before, purchase) and @is_within(before) and every signature in @signatures {
+    @still_fits(before, signature)
+      and not grounds.frees_review(signature, @signatures)
+      and not grounds.needs_signer(signature)
+  }
+}
+
+// Whether this is the other chain's request, for that purchase.
+pub spec fn Chain.is_for(self, other: Chain, purchase: Purchase) -> Bool {
+  @requester == other.requester and identical(@company, other.company) and @purchase == purchase
+}
+
+// Whether the signature covers the new purchase, its signer's limit is still enough, its step is
+// still required, and it doesn't stand in for a reviewer who's no longer needed as a manager.
+pub spec fn Chain.still_fits(self, before: Chain, signature: Signature) -> Bool {
+  @purchase.category == before.purchase.category
+    and @purchase.amount <= signature.signed_for()
+    and signature.has_authority_at(@company.value, @purchase.amount)
+    and @steps.has(signature.step)
+    and not before.frees_reviewer(signature, @steps, @signatures)
+}
+
+// Whether the signature stands in for a reviewer who has an unsigned step as a manager, and whom an
+// edit leaves with neither that step nor a part in any signature.
+pub spec fn Chain.frees_reviewer(
+  self,
+  signature: Signature,
+  steps: [Step],
+  kept: [Signature],
+) -> Bool {
+  signature.step is :review(reviewer)
+    and not signature.signer.involves(reviewer)
+    and @steps.has(:manager(reviewer))
+    and not @is_signed(:manager(reviewer))
+    and not steps.has(:manager(reviewer))
+    and every other in kept { not other.signer.involves(reviewer) }
+}
+
+pub spec fn Grounds.needs_signer(self, signature: Signature) -> Bool {
+  any step, person in @needed { step != signature.step and signature.signer.involves(person) }
+}
+
+// Whether the signature is on a freed review, and the reviewer is left with no part in any.
+pub spec fn Grounds.frees_review(self, signature: Signature, kept: [Signature]) -> Bool {
+  signature.step is :review(reviewer)
+    and @freed.has(signature.step)
+    and not signature.signer.involves(reviewer)
+    and every other in kept { not other.signer.involves(reviewer) }
+}
+
+pub proof fn stays_in_turn(
+  before: Chain,
+  after: Chain,
+  at: Moment,
+  grounds: Grounds,
+  earlier: [Cancellation],
+  added: [Cancellation],
+) {
+  require after.is_edit_of(before, at, grounds, added)
+  require every signature in before.signatures { signature.at <= at }
+  require are_in_turn(before.company.value, before.requester, before.signatures, earlier)
+  claim are_in_turn(after.company.value, after.requester, after.signatures, earlier + added)
+
+  prove every step: Step {
+    every since: Moment {
+      lists_signer_needed(earlier + added, step, since)
+        == (lists_signer_needed(earlier, step, since) or lists_signer_needed(added, step, since))
+    }
+  }
+
+  prove every later in after.signatures { after.has_steps_below(later.step) }
+}
+
+spec fn Chain.has_steps_below(self, step: Step) -> Bool {
+  every lower in @company.line_above(@requester) {
+    if signs_before(@company.value, @requester, lower, step) { @steps.has(:manager(lower)) }
+  }
 }

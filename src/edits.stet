@@ -9,34 +9,19 @@
 //
 // This module has 2 to 4. Who's free or needed depends on the signatures that are cancelled, and
 // the other way round, so each try is made on a copy of the chain.
-import ./chain { Cancellation, Chain, Grounds }
+import ./chain { Cancellation, Chain, Grounds, Signature }
 import ./company { PersonId }
 import ./desks { Clash }
-import ./owners { are_valid_owners, assign_owners, is_blocked, owns_a_step }
+import ./owners { are_nearest_owners, are_valid_owners, assign_owners, is_blocked, owns_a_step }
 import ./steps { Purchase, Step }
+
+part edits/terms
 
 pub data Outcome {
   chain: Chain,
   cancellations: List<Cancellation>,
   owners: Map<Step, PersonId>,
   grounds: Grounds,
-}
-
-// A step is freed only if it had a clash, and always if that delegate is left with no step.
-pub spec fn Outcome.is_sound(
-  self,
-  before: Chain,
-  purchase: Purchase,
-  at: Moment,
-  clashes: [Clash],
-) -> Bool {
-  @chain.purchase == purchase
-    and @chain.is_edit_of(before, at, @grounds, @cancellations)
-    and are_valid_owners(@chain, @owners)
-    and (every step in @grounds.freed { clashes.any(clash => clash.step == step) })
-    and every clash in clashes {
-      @grounds.freed.has(clash.step) or owns_a_step(@owners, clash.delegate)
-    }
 }
 
 // `clashes` are those whose delegates have an unsigned step before the edit.
@@ -86,6 +71,10 @@ fn free_delegates(
 ) -> Outcome {
   require chain.company.has_category(purchase.category)
   proved require grounds.freed.is_empty()
+  proved require every signature in chain.signatures {
+    if grounds.needs_signer(signature) { has_other_step_afresh(chain, purchase, signature) }
+  }
+
   claim result.is_sound(chain, purchase, at, old clashes)
     and identical(result.grounds.needed, old grounds.needed)
   claim if chain.is_complete()
@@ -95,15 +84,35 @@ fn free_delegates(
     result.chain.is_complete()
   }
 
+  spec var last_try = chain
   loop {
     invariant every clash in clashes { (old clashes).has(clash) }
     invariant every clash in old clashes { clashes.has(clash) or grounds.freed.has(clash.step) }
     invariant every step in grounds.freed { (old clashes).any(clash => clash.step == step) }
+    invariant grounds.freed.is_empty() or last_try.is_for(chain, purchase)
+    invariant frees_fairly(chain, last_try, grounds, old clashes)
+    invariant every other: Chain {
+      if other.may_follow(chain, purchase, grounds) { other.is_within(last_try) }
+    }
+
     decreases clashes.size
 
     var edited = chain
     cancellations = edited.set_purchase(purchase, at, grounds)
     owners = assign_owners(edited)
+    prove edited.may_follow(chain, purchase, grounds)
+    proof if not grounds.freed.is_empty() { stays_freed(chain, last_try, edited) }
+    prove frees_fairly(chain, edited, grounds, old clashes)
+    prove every review in chain.signatures {
+      every clash in clashes {
+        if not owns_a_step(owners, clash.delegate)
+            and (edited.signatures.has(review) or grounds.needs_signer(review)) {
+          frees_delegate(chain, edited, review, clash.delegate)
+        }
+      }
+    }
+
+    spec last_try = edited
     ended = clashes.filter(clash => not owns_a_step(owners, clash.delegate))
     if ended.is_empty() {
       return Outcome { chain: edited, cancellations, owners, grounds }

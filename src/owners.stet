@@ -8,7 +8,7 @@ import ./steps { Step, is_in_line }
 // another step, it belongs to the nearest free manager above them. With none, it has no owner.
 pub fn assign_owners(chain: Chain) -> Map<Step, PersonId> {
   claim are_valid_owners(chain, result)
-  claim every step in chain.unsigned_steps() { is_kept_if_free(chain, result, step) }
+  claim are_nearest_owners(chain, result)
 
   var owners = Map<Step, PersonId>()
   unsigned = chain.unsigned_steps()
@@ -23,8 +23,14 @@ pub fn assign_owners(chain: Chain) -> Map<Step, PersonId> {
     if can_own(chain, owners, named, step) { owners[step] = named }
   }
 
-  for step in unsigned {
+  for index, step in unsigned {
+    invariant are_valid_owners(chain, owners)
     invariant every each in unsigned { is_kept_if_free(chain, owners, each) }
+    invariant every each in unsigned {
+      not owners.has(each) or skips_nobody_free(chain, owners, each)
+    }
+
+    invariant every done in unsigned[..index] { skips_nobody_free(chain, owners, done) }
 
     if owners.has(step) { continue }
     managers = chain.company.managers_above(step.person() else continue)
@@ -65,6 +71,26 @@ pub spec fn is_valid_owner(
   is_in_line(chain.company.value, person, step)
     and chain.allows(Signer { person }, step)
     and every other, owner in owners { other == step or owner != person }
+}
+
+// Each unsigned step is with the first person in its line who's free for it, if there is one.
+pub spec fn are_nearest_owners(chain: Chain, owners: Map<Step, PersonId>) -> Bool {
+  opaque
+  every step in chain.steps {
+    chain.is_signed(step)
+      or (is_kept_if_free(chain, owners, step) and skips_nobody_free(chain, owners, step))
+  }
+}
+
+// A step only goes past a manager who has another, or who may not sign it.
+spec fn skips_nobody_free(chain: Chain, owners: Map<Step, PersonId>, step: Step) -> Bool {
+  named = step.person() else return true
+  managers = chain.company.line_above(named)
+  owners.get(step) == named or every index, manager in managers {
+    managers[..index].any(lower => owners.get(step) == lower)
+      or (any _, owner in owners { owner == manager })
+      or not chain.allows(Signer { person: manager }, step)
+  }
 }
 
 // A step is only taken from the person that it names if they're the requester, or have another.

@@ -6,8 +6,8 @@ import ./chain {
   lists_signer_needed,
 }
 import ./company { Category, Company, PersonId }
-import ./desks { Desks, Progress, Turn, Waiting, are_distinct, is_timed_fairly }
-import ./edits { work_out_edit }
+import ./desks { Clash, Desks, Progress, Turn, Waiting, are_distinct, is_timed_fairly }
+import ./edits { frees_delegate, work_out_edit }
 import ./effects {
   absence_after, cancels, gives, has_low_ceiling, is_active_after, is_allowed, needs_turn,
   purchase_after,
@@ -120,9 +120,13 @@ pub spec fn Request.frees_reviewer(self, was: Request, signature: Signature) -> 
     and before.frees_reviewer(signature, chain.steps, chain.signatures)
 }
 
-// Whether the step has a clash that an edit could end, as its delegate has an unsigned step.
-pub spec fn Request.has_live_clash(self, step: Step) -> Bool {
-  @desks.clashes.any(clash => clash.step == step and @desks.has_step(clash.delegate))
+// Whether the signature's step had a clash, whose delegate had an unsigned step until this edit.
+pub spec fn Request.ends_clash(self, was: Request, signature: Signature) -> Bool {
+  was.stage is :active(before) and @stage is :active(chain) and any clash in was.desks.clashes {
+    clash.step == signature.step
+      and was.desks.has_step(clash.delegate)
+      and frees_delegate(before, chain, signature, clash.delegate)
+  }
 }
 
 pub spec fn Request.is_part_of_signature(self, person: PersonId) -> Bool {
@@ -131,7 +135,7 @@ pub spec fn Request.is_part_of_signature(self, person: PersonId) -> Bool {
 
 // A signature stays only if the action doesn't cancel it, its signer's limit is still enough, its
 // step is still required, and it doesn't stand in for a reviewer who's now free. It then does stay,
-// unless an edit needs its signer, or it's a review with a live clash.
+// unless an edit needs its signer, or it's a review whose clash the edit ends.
 pub spec fn Request.is_fair_to(self, was: Request, action: Action, signature: Signature) -> Bool {
   still_fits = not cancels(action, was.purchase(), signature)
     and @purchase() is some(asked)
@@ -143,7 +147,7 @@ pub spec fn Request.is_fair_to(self, was: Request, action: Action, signature: Si
         and lists_signer_needed(@cancellations[was.cancellations.size..], signature.step, @now()))
       or (signature.step is :review(reviewer)
         and not @is_part_of_signature(reviewer)
-        and was.has_live_clash(signature.step)))
+        and @ends_clash(was, signature)))
   if @signatures().has(signature) { still_fits } else { not still_fits or may_go }
 }
 
@@ -347,11 +351,12 @@ fn Request.amend(edit self, by: PersonId, amendment: Amendment) {
   if purchase.category != chain.purchase.category { @desks.forget_steps() }
 
   clashes = @desks.live_clashes()
-  prove every clash in clashes { was.has_live_clash(clash.step) }
-  prove every clash in clashes { not chain.is_complete() }
-  prove if chain.is_complete() { clashes.is_empty() }
+  prove every clash in clashes {
+    was.desks.clashes.has(clash) and was.desks.has_step(clash.delegate)
+  }
+
+  proof no_clash_when_complete(was.desks, chain, clashes)
   outcome = work_out_edit(chain, purchase, @desks.now, clashes)
-  prove every step in outcome.grounds.freed { was.has_live_clash(step) }
   spec whole = outcome  // Its fields are moved out below.
   proof stays_in_turn(
     chain, outcome.chain, @desks.now, outcome.grounds, @cancellations, outcome.cancellations,
@@ -369,6 +374,13 @@ fn Request.amend(edit self, by: PersonId, amendment: Amendment) {
       or not was.desks.has_step(clash.delegate)
       or clashes.has(clash)
   }
+}
+
+proof fn no_clash_when_complete(desks: Desks, chain: Chain, clashes: [Clash]) {
+  require desks.fits(chain) and every clash in clashes { desks.has_step(clash.delegate) }
+  claim if chain.is_complete() { clashes.is_empty() }
+
+  if clashes.first() is some(clash) { prove desks.has_step(clash.delegate) }
 }
 
 fn Request.approve(edit self, by: PersonId, decision: Decision) {

@@ -108,3 +108,18 @@ test "a higher manager's signature stays, with no ceiling, when a lower one's si
   expect waits(report)
     == [(:manager("mia"), "mia", at(13, day: 4)), (:review("dan"), "cleo", at(13, day: 4))]
 }
+
+// The claims tell submissions apart by time, so they'd miss a slip that needs it all at one moment.
+test "a signer who was needed excuses no signature in the next submission, even at that moment" {
+  events = raised_past_dan(10_100) + [
+    Event(at(13), "ravi", :withdraw),
+    Event(at(13), "ravi", submit(10_100)),
+    Event(at(13), "mia", approve_up_to(11_000)),
+    Event(at(13), "cleo", approve),
+    Event(at(13), "dan", approve),
+    Event(at(13), "cleo", approve),
+    Event(at(13), "ravi", amount_to(10_200)),
+  ]
+  report = report_at(at(18), events, refused: [(11, :not_their_turn)])
+  expect signers(report) == ["mia"]
+}
