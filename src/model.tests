@@ -5,15 +5,13 @@ import tzdata
 import zone { Zone }
 import ./absences { Absence }
 import ./chain { CancelReason, Cancellation, Signature, Signer }
-import ./company { Company, PersonId, Policy }
+import ./company { PersonId, Policy }
 import ./desks { Desk, Progress, Waiting }
 import ./fixtures { hour }
-import ./history { Event, History, RefusedEvent, Report, replay }
-import ./random_cases {
-  everyone, random_delegation, random_event, random_haggle, random_handover, random_policy,
-  random_requester, random_start, random_trip, random_wait, weekdays, with_random_calendars,
-}
-import ./request { Amendment, Decision, OpenAction, Refusal, Rejection, Request, Status, Verb }
+import ./history { Event, RefusedEvent, Report, replay }
+import ./random_cases { everyone, weekdays }
+import ./random_runs { Run, Theme }
+import ./request { Amendment, Decision, OpenAction, Refusal, Rejection, Status, Verb }
 import ./steps { Purchase, Step }
 
 data Slot {
@@ -493,43 +491,25 @@ fn in_order_of_person(report: Report) -> Report {
   Report { ..report, actions: report.actions.sorted_by(action => action.person) }
 }
 
-// What a history has most of.
-type Theme = anything | trips | haggling | handovers | delegating
-
-fn expect_agreement(seed: u64, theme: Theme, has_calendars: Bool = false) {
-  var rng = random.new(seed), now = 0
-  var policy = random_policy(edit rng)
-  if has_calendars {
-    now = random_start(edit rng)
-    policy = with_random_calendars(edit rng, policy, now)
-  }
-
-  zones = Map.of_pairs(policy.calendars.map((name, calendar) => {
+fn Model.new(run: Run) -> Model {
+  zones = Map.of_pairs(run.policy.calendars.map((name, calendar) => {
     (name, tzdata.load(calendar.zone) else panic("it's a zone"))
   }))
 
-  company = Frozen.of(Company(policy))
-  var history = History { requester: random_requester(edit rng), events: [] }
-  var model = Model { policy, zones, requester: history.requester, now }
-  var request = Request(company, history.requester, hour(0))  // This only guides the generator.
-  var refused = List<RefusedEvent>(), approvals = 0
+  Model { policy: run.policy, zones, requester: run.history.requester, now: run.now }
+}
 
-  for number in 1..=40 {
-    event = match theme {
-      :trips if number % 2 == 0 => random_trip(edit rng, model.now)
-      :haggling if number % 8 != 0 => random_haggle(edit rng, request, model.now)
-      :handovers if number % 2 == 0 => random_handover(edit rng, model.now)
-      :delegating if number % 4 == 1 => random_delegation(edit rng, request, model.now)
-      :delegating => random_haggle(edit rng, request, model.now)
-      else => random_event(edit rng, request, model.now)
-    }
-
-    request.apply(event.by, event.action.value, event.at) catch _ {}
+fn expect_agreement(seed: u64, theme: Theme, has_calendars: Bool = false) {
+  var run = Run(random.new(seed), has_calendars)
+  var model = Model(run), refused = List<RefusedEvent>(), approvals = 0
+  run.play(theme, (played, event) => {
+    number = played.history.events.size
 
     // An event that's still to come changes nothing but the count of those.
-    history.events.push(Event { ..event, at: event.at + 1us })
-    expect in_order_of_person(replay(company, history, event.at)) == model.report(refused, 1)
-    history.events[number - 1] = event
+    var postponed = copy played.history
+    postponed.events[number - 1].at += 1us
+    early = replay(played.request.company, postponed, event.at)
+    expect in_order_of_person(early) == model.report(refused, 1)
 
     model.act(event) catch reason {
       refused.push(RefusedEvent { event: number, at: event.at, by: event.by, reason })
@@ -537,39 +517,41 @@ fn expect_agreement(seed: u64, theme: Theme, has_calendars: Bool = false) {
 
     if refused.last()?.event != number and event.action.value is :approve(_) { approvals += 1 }
 
-    report = replay(company, history, event.at)
+    report = played.report(event.at)
     expect in_order_of_person(report) == model.report(refused, 0)
     expect report.signatures.size + report.cancellations.size == approvals
-    model.wait(random_wait(edit rng))
-  }
+    model.wait(played.now - model.now)
+  })
 
-  expect in_order_of_person(replay(company, history, hour(model.now))) == model.report(refused, 0)
+  expect in_order_of_person(run.report(hour(run.now))) == model.report(refused, 0)
 }
 
 test "a replay agrees with the model, after each event and each wait" (seed: u64) {
   expect_agreement(seed, :anything)
 }
 
-test "it also agrees when many people come and go" (seed: u64) { expect_agreement(seed, :trips) }
+test "a replay agrees with the model when many people come and go" (seed: u64) {
+  expect_agreement(seed, :trips)
+}
 
-test "it also agrees when the amount keeps changing" (seed: u64) {
+test "a replay agrees with the model when the amount keeps changing" (seed: u64) {
   expect_agreement(seed, :haggling)
 }
 
 // A reviewer's signature outlasts a raise that adds their step as a manager. The next manager's
 // limit covers only the old amount.
-test "it also agrees that an added step is given out by the new amount" {
+test "a replay agrees with the model that an added step is given out by the new amount" {
   expect_agreement(7_258_963_676_193_288_545, :haggling)
 }
 
-test "it also agrees when many people share a delegate" (seed: u64) {
+test "a replay agrees with the model when many people share a delegate" (seed: u64) {
   expect_agreement(seed, :handovers)
 }
 
-test "it also agrees when delegates are needed for other steps" (seed: u64) {
+test "a replay agrees with the model when delegates are needed for other steps" (seed: u64) {
   expect_agreement(seed, :delegating)
 }
 
-test "it also agrees when people have calendars" (seed: u64) {
+test "a replay agrees with the model when people have calendars" (seed: u64) {
   expect_agreement(seed, each(Theme.all), has_calendars: true)
 }

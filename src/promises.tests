@@ -1,33 +1,20 @@
 // Checks, after each event of a random history, what the library promises beyond its claims.
-import random { Rng }
+import random
 import ./absences { Absence }
 import ./calendar { Calendar }
 import ./company { Company, PersonId, Policy }
 import ./desks { Waiting }
-import ./fixtures { hour }
-import ./history { Event, History, Report, replay }
-import ./random_cases {
-  amounts, categories, everyone, random_event, random_haggle, random_handover, random_policy,
-  random_requester, random_trip, random_wait, weekdays, with_random_calendars,
-}
+import ./fixtures { away, hour, submit }
+import ./history { Event, Report, replay }
+import ./random_cases { amounts, categories, everyone, random_haggle, random_handover, weekdays }
+import ./random_runs { Run, hours_worked }
 import ./request { Action, Amendment, Decision, Refusal, Request, Verb }
 import ./steps { Purchase, Step }
 
 // Each history is tried in a company with no calendars, and in one that has some.
 fn after_each_event(seed: u64, inspect: fn(Request, Moment)) {
-  var rng = random.new(seed), now = 0
-  var policy = random_policy(edit rng)
-  if each(false, true) { policy = with_random_calendars(edit rng, policy, now) }
-  company = Frozen.of(Company(policy))
-  var request = Request(company, random_requester(edit rng), hour(0)) catch _ { panic("listed") }
-  for _ in 0..40 {
-    now += random_wait(edit rng)
-    event = random_event(edit rng, request, now)
-
-    // Many are meant to be refused.
-    request.apply(event.by, event.action.value, event.at) catch _ {}
-    inspect(request, hour(now))
-  }
+  var run = Run(random.new(seed), has_calendars: each(false, true))
+  run.play(:anything, (played, event) => inspect(played.request, event.at))
 }
 
 test "a pending request can always be finished, by asking whoever it waits on" (seed: u64) {
@@ -112,25 +99,21 @@ test "asking for less never blocks a request, or undoes its approval" (seed: u64
 
 // Nobody is away here, so whoever had a step on their desk either signed it or let it run out.
 test "nothing is approved until each reviewer has signed something, or let it go" (seed: u64) {
-  var rng = random.new(seed), now = 0, had_a_say = Set<PersonId>()
-  company = Frozen.of(Company(random_policy(edit rng)))
-  var request = Request(company, random_requester(edit rng), hour(0))
-  for _ in 0..40 {
-    now += random_wait(edit rng)
-    request.advance_to(hour(now))
-    event = random_haggle(edit rng, request, now)
-    for waiting in request.waiting() {
+  var run = Run(random.new(seed)), had_a_say = Set<PersonId>(), open_steps = List<Waiting>()
+  run.play(:only_haggling, (played, event) => {
+    for waiting in open_steps {
       if event.action.value is :approve(decision) and decision.step == waiting.step {
         had_a_say.extend(waiting.trail.map(desk => desk.person))
       }
     }
 
-    request.apply(event.by, event.action.value, event.at)
-    if request.status() != :approved { continue }
-    for reviewer in company.reviewers_of("audited") {
+    open_steps = played.report(hour(played.now)).waiting
+    request = played.request
+    if request.status() != :approved { return }
+    for reviewer in request.company.reviewers_of("audited") {
       expect reviewer == request.requester or had_a_say.has(reviewer)
     }
-  }
+  })
 }
 
 // Returns the same request as it would be if it were withdrawn, and this were submitted.
@@ -157,42 +140,31 @@ test "a change of category leaves a request just as a fresh submission would" (s
 
 // Many are away, so that stand-ins sign. Every amount is tried after each event.
 test "a request is blocked only if a fresh submission of that purchase would be" (seed: u64) {
-  var rng = random.new(seed), now = 0
-  company = Frozen.of(Company(random_policy(edit rng)))
-  var request = Request(company, random_requester(edit rng), hour(0))
-  for count in 0..40 {
-    now += random_wait(edit rng)
-    request.advance_to(hour(now))
-    event = if count % 3 == 0 {
-      random_trip(edit rng, now)
-    } else {
-      random_haggle(edit rng, request, now)
-    }
-
-    request.apply(event.by, event.action.value, event.at)
-    asked = request.purchase() else continue
+  var run = Run(random.new(seed))
+  run.play(:haggling_and_trips, (played, event) => {
+    request = played.request
+    asked = request.purchase() else return
     for amount in amounts {
       var edited = copy request
       edited.apply(request.requester, :amend(Amendment { amount }), event.at)
       fresh = resubmitted(request, Purchase { ..asked, amount }, event.at)
       expect (edited.status() == :blocked) == (fresh.status() == :blocked)
     }
-  }
+  })
 }
 
 // The reviewers are away, and each has a delegate. No time passes, so nobody lets a step run out.
-fn expect_no_delegate_bypassed(edit rng: Rng) {
-  company = Frozen.of(Company(random_policy(edit rng)))
-  now = hour(0)
-  var request = Request(company, random_requester(edit rng), now)
-  for reviewer in company.reviewers_of("audited") {
-    delegate = rng.choice(everyone.filter(each => each != reviewer))
-    request.apply(reviewer, :away(Absence { delegate }), now)
+fn expect_no_delegate_bypassed(edit run: Run) {
+  now = hour(run.now)
+  for reviewer in run.request.company.reviewers_of("audited") {
+    delegate = run.rng.choice(everyone.filter(each => each != reviewer))
+    run.add(Event(now, reviewer, away(delegate)))
   }
 
   for _ in 0..12 {
-    event = random_haggle(edit rng, request, 0)
-    request.apply(event.by, event.action.value, now)
+    event = random_haggle(edit run.rng, run.request, run.now)
+    run.add(event)
+    request = run.request
     if request.status() != :approved { continue }
 
     signed = request.signatures() + request.cancellations.map(each => each.signature)
@@ -207,14 +179,21 @@ fn expect_no_delegate_bypassed(edit rng: Rng) {
   }
 }
 
-test "haggling never gets around a reviewer or delegate whom a submission would ask" (seed: u64) {
-  var rng = random.new(seed)
-  for _ in 0..50 { expect_no_delegate_bypassed(edit rng) }
+// Few histories get far enough, so each seed makes many.
+fn expect_haggling_is_safe(seed: u64) {
+  var run = Run(random.new(seed))
+  for _ in 0..50 {
+    expect_no_delegate_bypassed(edit run)
+    run = Run(run.rng)
+  }
 }
 
-test "nor does it when stand-ins have signed both of a reviewer's steps" {
-  var rng = random.new(3_490_761_175_531_618_183)
-  for _ in 0..50 { expect_no_delegate_bypassed(edit rng) }
+test "haggling never gets around a reviewer or delegate whom a submission would ask" (seed: u64) {
+  expect_haggling_is_safe(seed)
+}
+
+test "haggling doesn't get around a delegate when stand-ins sign both of a reviewer's steps" {
+  expect_haggling_is_safe(3_490_761_175_531_618_183)
 }
 
 // Whether the report shows that the person has no other part in the request, and the limit for
@@ -228,40 +207,36 @@ fn is_free(company: Company, report: Report, person: PersonId, step: Step) -> Bo
       or (report.purchase is some(asked) and company.limit_of(person) >= asked.amount))
 }
 
-fn expect_none_neglected(company: Company, report: Report, absences: Map<PersonId, Absence>) {
-  away = absences.filter((_, absence) => absence.until is not some(end) or report.as_of < end)
+// The managers above the person whose desk it is, who are there and free to take the step.
+fn free_managers(run: Run, report: Report, waiting: Waiting) -> List<PersonId> {
+  company = run.request.company.value
+  company.managers_above(waiting.approver.principal()).filter(manager => {
+    not run.is_away(manager, report.as_of) and is_free(company, report, manager, waiting.step)
+  })
+}
+
+fn expect_none_neglected(run: Run, now: Moment) {
+  report = run.report(now)
   for waiting in report.waiting {
-    if report.as_of < waiting.due and not away.has(waiting.approver.person) { continue }
-    for manager in company.managers_above(waiting.approver.principal()) {
-      if manager == waiting.approver.person { continue }
-      expect away.has(manager) or not is_free(company, report, manager, waiting.step)
-    }
+    if now < waiting.due and not run.is_away(waiting.approver.person, now) { continue }
+    expect free_managers(run, report, waiting).all(manager => manager == waiting.approver.person)
   }
 }
 
 // Steps only go past people when many are away, so every other event here is a coming or a going.
 test "no step waits on someone who's late or away, if a manager above is free" (seed: u64) {
-  var rng = random.new(seed), now = 0, absences = Map<PersonId, Absence>()
-  company = Frozen.of(Company(random_policy(edit rng)))
-  var history = History { requester: random_requester(edit rng), events: [] }
-  var request = Request(company, history.requester, hour(0))
-  for count in 0..60 {
-    event = if count % 2 == 0 {
-      random_event(edit rng, request, now)
-    } else {
-      random_trip(edit rng, now)
-    }
+  var run = Run(random.new(seed))
+  run.play(:trips, event_count: 60, inspect: (played, event) => {
+    expect_none_neglected(played, event.at)
+    expect_none_neglected(played, hour(played.now))
+  })
+}
 
-    request.apply(event.by, event.action.value, event.at) catch _ { continue }
-    history.events.push(event)
-    if event.action.value is :away(absence) { absences[event.by] = absence }
-    if event.action.value is :back { _ = absences.swap_remove(event.by) }
-
-    now += random_wait(edit rng)
-    for as_of in [event.at, hour(now)] {
-      expect_none_neglected(company.value, replay(company, history, as_of), absences)
-    }
-  }
+// Returns a run in which a small purchase with one review has just been submitted.
+fn submitted_run(seed: u64, has_calendars: Bool = false) -> Run {
+  var run = Run(random.new(seed), has_calendars)
+  run.add(Event(hour(run.now), run.history.requester, submit(5, "checked")))
+  run
 }
 
 fn expect_same_deadlines(before: [Waiting], after: [Waiting]) {
@@ -273,76 +248,45 @@ fn expect_same_deadlines(before: [Waiting], after: [Waiting]) {
 }
 
 test "nobody gets more time for a step by sitting on it, or by standing in higher up" (seed: u64) {
-  var rng = random.new(seed)
-  company = Frozen.of(Company(random_policy(edit rng)))
-  var request = Request(company, random_requester(edit rng), hour(0))
-  purchase = Purchase { amount: 5, category: "checked" }
-  request.apply(request.requester, :submit(purchase), hour(0))
+  var run = submitted_run(seed)
   for now in 1..=30 {
-    before = request.waiting()
-    request.advance_to(hour(now))
-    expect_same_deadlines(before, request.waiting())
+    before = run.request.waiting()
+    run.request.advance_to(hour(now))
+    expect_same_deadlines(before, run.request.waiting())
 
     // A change at a desk that has had the step can bring that desk's own deadline into force.
-    event = random_handover(edit rng, now)
-    others = request.waiting().filter(each => each.trail.all(desk => desk.person != event.by))
-    request.apply(event.by, event.action.value, event.at) catch Refusal.own_delegate {}
-    expect_same_deadlines(others, request.waiting())
-  }
-}
-
-// Working time starts and stops on the hour here.
-fn hours_worked(company: Company, person: PersonId, from: Moment, to: Moment) -> Int {
-  List
-    .filled_by((to - from) / 1h, count => from + 1h * count)
-    .count(at => company.schedule_of(person).off_until(at) is none)
-}
-
-// Whoever a step waits on may go away until its deadline, and leave it with a manager above them.
-test "whoever lets a step run out gets it again only if no other manager could" (seed: u64) {
-  var rng = random.new(seed), absences = Map<PersonId, Absence>()
-  var policy = random_policy(edit rng)
-  if each(false, true) { policy = with_random_calendars(edit rng, policy, 0) }
-  company = Frozen.of(Company(policy))
-  submission =
-    Event(hour(0), random_requester(edit rng), :submit(Purchase { amount: 5, category: "checked" }))
-  var history = History { requester: submission.by, events: [submission] }
-  for now in 0..30 {
-    before = replay(company, history, hour(now)).waiting
-    if rng.choice(before) is some(waiting) and hour(now) < waiting.due {
-      person = waiting.approver.principal()
-      absences[person] = Absence {
-        delegate: rng.choice(company.managers_above(person)),
-        until: waiting.due,
-      }
-
-      history.events.push(Event(hour(now), person, :away(absences[person])))
-    }
-
-    expect_none_handed_back(company, history, absences, hour(now + 1))
+    event = random_handover(edit run.rng, now)
+    others = run.request.waiting().filter(each => each.trail.all(desk => desk.person != event.by))
+    run.add(event) catch Refusal.own_delegate {}
+    expect_same_deadlines(others, run.request.waiting())
   }
 }
 
 // Compares the report at this time with the one just before.
-fn expect_none_handed_back(
-  company: Frozen<Company>,
-  history: History,
-  absences: Map<PersonId, Absence>,
-  now: Moment,
-) {
-  report = replay(company, history, now)
-  for before in replay(company, history, now - 1us).waiting {
+fn expect_none_handed_back(run: Run, now: Moment) {
+  report = run.report(now)
+  for before in run.report(now - 1us).waiting {
     after = report.waiting.first_where(each => each.step == before.step) else panic("it's unsigned")
     if now < before.due or after.trail == before.trail { continue }
     if after.approver.person != before.approver.person { continue }
 
-    for manager in company.managers_above(after.approver.principal()) {
-      is_away = absences.get(manager)?.until is some(end)
-        and now < end
-        and hours_worked(company.value, manager, now, end) > 0
-      is_standing_in = before.trail.any(desk => absences.get(desk.person)?.delegate == manager)
-      expect is_away or is_standing_in or not is_free(company.value, report, manager, after.step)
+    delegates = before.trail.filter_map(desk => run.absences.get(desk.person)?.delegate)
+    expect free_managers(run, report, after).all(manager => delegates.has(manager))
+  }
+}
+
+// Whoever a step waits on may go away until its deadline, and leave it with a manager above them.
+test "whoever lets a step run out gets it again only if no other manager could" (seed: u64) {
+  var run = submitted_run(seed, has_calendars: each(false, true))
+  for now in run.now..run.now + 30 {
+    open_steps = run.report(hour(now)).waiting
+    if run.rng.choice(open_steps) is some(waiting) and hour(now) < waiting.due {
+      person = waiting.approver.principal()
+      delegate = run.rng.choice(run.request.company.managers_above(person))
+      run.add(Event(hour(now), person, away(delegate, until: waiting.due)))
     }
+
+    expect_none_handed_back(run, hour(now + 1))
   }
 }
 
@@ -380,19 +324,12 @@ test "an absence that ends by someone's next working moment moves no step" (seed
 }
 
 test "working every hour of the week is the same as having no calendar" (seed: u64) {
-  var rng = random.new(seed), now = 0
-  policy = random_policy(edit rng)
+  var run = Run(random.new(seed))
   hours = Map<Text, List<Text>>.of(weekdays, weekday => (weekday, ["00:00-24:00"]))
   calendars = Map<Text, Calendar>.of_pairs([("all", Calendar { zone: "Asia/Kathmandu", hours })])
-  plain = Frozen.of(Company(policy))
-  tireless = Frozen.of(Company(Policy { ..policy, calendars, calendar: "all" }))
-  var history = History { requester: random_requester(edit rng), events: [] }
-  var request = Request(plain, history.requester, hour(0))
-  for _ in 0..40 {
-    event = random_event(edit rng, request, now)
-    request.apply(event.by, event.action.value, event.at) catch _ {}
-    history.events.push(event)
-    now += random_wait(edit rng)
-    expect replay(tireless, history, hour(now)) == replay(plain, history, hour(now))
-  }
+  tireless = Frozen.of(Company(Policy { ..run.policy, calendars, calendar: "all" }))
+  run.play(:anything, (played, _) => {
+    now = hour(played.now)
+    expect replay(tireless, played.history, now) == played.report(now)
+  })
 }

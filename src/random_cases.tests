@@ -1,15 +1,13 @@
-// Makes small companies and busy histories, in which people's roles often collide. Everything
+// Makes small companies and busy events, in which people's roles often collide. Everything
 // happens on the hour.
 import random { Rng }
 import time
 import ./absences { Absence }
 import ./calendar { Calendar }
-import ./chain { CancelReason }
-import ./company { Category, Company, Person, PersonId, Policy }
-import ./desks { Arrival, StepState }
+import ./company { Category, Person, PersonId, Policy }
 import ./fixtures { hour }
-import ./history { Event, History, Report, replay }
-import ./request { Action, Amendment, Decision, Refusal, Request, Status }
+import ./history { Event }
+import ./request { Action, Amendment, Decision, Request }
 import ./steps { Amount, Purchase, Step }
 
 pub const everyone: List<PersonId> = ["a", "b", "c", "d", "e", "f", "g", "h"]
@@ -169,58 +167,6 @@ pub fn random_haggle(edit rng: Rng, request: Request, now: Int) -> Event {
 
 // How many hours pass before the next event.
 pub fn random_wait(edit rng: Rng) -> Int { pick(edit rng, [0, 0, 0, 0, 1, 1, 2, 9]) }
-
-// Returns the report after each event of a random history.
-fn random_reports(seed: u64) -> List<Report> {
-  var rng = random.new(seed), now = 0, reports = List<Report>()
-  company = Frozen.of(Company(random_policy(edit rng)))
-  var history = History { requester: random_requester(edit rng), events: [] }
-  var request = Request(company, history.requester, hour(0))
-  for _ in 0..40 {
-    now += random_wait(edit rng)
-    event = random_event(edit rng, request, now)
-    request.apply(event.by, event.action.value, event.at) catch _ {}
-    history.events.push(event)
-    reports.push(replay(company, history, event.at))
-  }
-
-  reports
-}
-
-// The tests that use these histories would still pass if they never got anywhere.
-test "random histories reach every outcome that a report can show" {
-  reports = List.filled_by(210, seed => random_reports(u64(seed))).join([])
-  waiting = reports.flat_map(report => report.waiting)
-
-  for status in Status.all { expect reports.any(report => report.status == status) }
-  for state in StepState.all {
-    expect reports.any(report => report.steps.any(each => each.state == state))
-  }
-
-  for reason in CancelReason.all {
-    expect reports.any(report => report.cancellations.any(each => each.reason == reason))
-  }
-
-  // An event that's out of order fails the whole replay.
-  for reason in Refusal.all.filter(each => each != :out_of_order) {
-    expect reports.any(report => report.refused.any(each => each.reason == reason))
-  }
-
-  for reason in Arrival.all {
-    expect waiting.any(each => each.trail.any(desk => desk.reason == reason))
-  }
-
-  expect reports.any(report => {
-    report.purchase is some(asked) and report.signatures.any(each => each.amount < asked.amount)
-  })
-
-  expect waiting.any(each => each.is_overdue) and waiting.any(each => each.is_away)
-  expect reports.any(report => report.rejection?.signer.on_behalf_of is not none)
-  expect reports.any(report => {
-    report.status == :approved
-      and report.signatures.any(each => each.signer.on_behalf_of is not none)
-  })
-}
 
 test "some random companies have several heads" {
   heads = List.filled_by(20, seed => {
