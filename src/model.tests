@@ -19,7 +19,7 @@ data Slot {
   named: PersonId?,
   owner: PersonId? = none,
   desks: List<Desk> = [],
-  shown: Waiting? = none,
+  shown: Waiting? = none,               // What a report showed when the steps were last settled.
   busy_delegates: List<PersonId> = [],  // It was unattended only because they had another step.
 }
 
@@ -136,53 +136,81 @@ fn Model.busy_delegate(self, id: PersonId, slot: Slot) -> PersonId? {
   idle.present_at(id, slot)?.person
 }
 
+// A review can open at once, and a manager's step when those before it are signed.
+fn Model.has_turn(self, index: Int) -> Bool {
+  @slots[index].step is :review(_) or @slots[..index].all(each => @is_filled(each))
+}
+
+fn latest_person(slot: Slot) -> PersonId { slot.desks[slot.desks.size - 1].person }
+
+fn Model.is_attended(self, slot: Slot) -> Bool {
+  @present_at(latest_person(slot), slot) is not none
+}
+
+// A step does without a delegate if it has never left the person it's named after, and is
+// unattended only because the delegate has another.
+fn Model.missed_delegate(self, slot: Slot) -> PersonId? {
+  if @is_attended(slot) or slot.desks.size > 1 or latest_person(slot) != slot.named { return none }
+  @busy_delegate(latest_person(slot), slot)
+}
+
+// An unattended step goes up from its latest desk, but not to someone whom it was overdue with and
+// still is.
+fn Model.above_latest_desk(self, slot: Slot, waiting: Waiting) -> List<Signer> {
+  if @is_attended(slot) { return [] }
+  late = waiting.approver.person
+  is_still_late = waiting.is_overdue
+    and slot.shown is some(shown)
+    and shown.is_overdue
+    and not shown.is_away
+    and shown.approver.person == late
+  @present_above(latest_person(slot), slot)
+    .filter(signer => not is_still_late or signer.person != late)
+}
+
+// A step that waits on someone who's late or away goes up from that desk, to someone else.
+fn Model.above_waiting_desk(self, slot: Slot, waiting: Waiting) -> List<Signer> {
+  if not waiting.is_overdue and not waiting.is_away { return [] }
+  Signer { person, on_behalf_of } = waiting.approver
+  @present_above(on_behalf_of else person, slot).filter(signer => signer.person != person)
+}
+
+// A step that waits on someone who's away may go to anyone in its line.
+fn Model.anyone_in_line(self, slot: Slot, waiting: Waiting) -> List<Signer> {
+  if not waiting.is_away { return [] }
+  named = slot.named else return []
+  ([named] + @above(named)).filter_map(id => @present_at(id, slot))
+}
+
+// A step goes to the first of those choices. If it's overdue as someone returns, the person that it
+// waited on until then is the last.
+fn Model.next_desk(self, slot: Slot, has_return: Bool) -> Desk? {
+  waiting = try @waiting(slot)
+  choices = @above_latest_desk(slot, waiting)
+    + @above_waiting_desk(slot, waiting)
+    + @anyone_in_line(slot, waiting)
+  passed_over = if has_return and waiting.is_overdue { slot.shown?.approver.person } else { none }
+  signer = try (choices.first_where(each => each.person != passed_over) else choices.first())
+  Desk {
+    person: signer.on_behalf_of else signer.person,
+    since: hour(@now),
+    reason: if @is_attended(slot) { :overdue } else { :unattended },
+  }
+}
+
 // Opens the steps whose turn has come, and passes up those that have to move.
 fn Model.settle(edit self) {
-  since = hour(@now)
   has_return = @were_away.any(id => not @is_away(id))
   @were_away = everyone.filter(id => @is_away(id))
   for index in 0..@slots.size {
     var slot = @slots[index]
-    has_turn = slot.step is :review(_) or @slots[..index].all(each => @is_filled(each))
-    if has_turn and slot.owner is some(owner) {
+    if @has_turn(index) and slot.owner is some(owner) {
       if slot.desks.is_empty() {
-        slot.desks.push(Desk { person: owner, since, reason: :opened })
+        slot.desks.push(Desk { person: owner, since: hour(@now), reason: :opened })
       }
 
-      last = slot.desks[slot.desks.size - 1]
-      var choices = List<Signer>()
-      is_attended = @present_at(last.person, slot) is not none
-      if not is_attended { choices.append(@present_above(last.person, slot)) }
-      if not is_attended and slot.desks.size == 1 and last.person == slot.named {
-        if @busy_delegate(last.person, slot) is some(id) { slot.busy_delegates.push(id) }
-      }
-
-      if @waiting(slot) is some(waiting) and (waiting.is_overdue or waiting.is_away) {
-        late = waiting.approver.person
-        if slot.shown is some(shown)
-            and shown.is_overdue
-            and not shown.is_away
-            and shown.approver.person == late {
-          choices.retain(signer => signer.person != late)
-        }
-
-        above = @present_above(waiting.approver.on_behalf_of else late, slot)
-        choices.append(above.filter(signer => signer.person != late))
-        if waiting.is_away and slot.named is some(named) {
-          choices.append(([named] + @above(named)).filter_map(id => @present_at(id, slot)))
-        }
-
-        others = choices.filter(signer => signer.person != slot.shown?.approver.person)
-        if has_return and waiting.is_overdue and not others.is_empty() { choices = others }
-      }
-
-      if choices.first() is some(signer) {
-        slot.desks.push(Desk {
-          person: signer.on_behalf_of else signer.person,
-          since,
-          reason: if is_attended { :overdue } else { :unattended },
-        })
-      }
+      if @missed_delegate(slot) is some(id) { slot.busy_delegates.push(id) }
+      if @next_desk(slot, has_return) is some(desk) { slot.desks.push(desk) }
     } else {
       slot.desks.clear()
       if not @is_filled(slot) { slot.busy_delegates.clear() }
