@@ -123,6 +123,7 @@ pub fn Timetable.new(take spans: List<Span>, dates: [DayNumber]) -> Timetable {
 
   var lost: List<Int> = [0]
   for index, date in holidays {
+    // Each entry adds one holiday's working time to the one before.
     invariant lost.size == index + 1
     invariant lost[index] <= if index == 0 { 0 } else { (holidays[index - 1] + 10_000_001) * day }
     invariant every done, earlier in holidays[..index] {
