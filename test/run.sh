@@ -18,6 +18,7 @@ expect_exit() {
 
 expect_exit 0 "$examples/company.json" "$examples/licenses.json" --at 2026-03-05T09:00:00Z > out
 diff "$examples/licenses.txt" out
+sed -n '/^```text$/,/^```$/p' "$examples/../README.md" | grep -v '^```' | diff - out
 
 expect_exit 0 "$examples/company.json" "$examples/shipping.json" --at 2026-03-02T18:00:00Z > out
 diff "$examples/shipping.txt" out
