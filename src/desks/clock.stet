@@ -19,8 +19,10 @@ pub fn Desks.advance_to(edit self, chain: read Chain?, time: Moment) {
     invariant chain is not some(kept) or @keeps_clashes(kept, old self)
     decreases time.micros() - @now.micros()
 
-    // A stop that's only a deadline can count as a return too, as it gives no step a new holder.
     @now = next
+
+    // Every stop may count as a return. One that's only a deadline gives no step a new holder, so
+    // the same person is passed over either way.
     @pass_up(active, after_return: true)
   }
 

@@ -145,8 +145,8 @@ fn Desks.taker(
     next = @attendant(chain, step, trail, person) else continue
     if @passes_over(chain, step, trail, holder, next) { continue }
 
-    // If a return has only just given an overdue step its holder, it was the last one who let it
-    // run out. They get it again only if nobody else can take it.
+    // A return may have only just taken an overdue step from the holder who really let it run out.
+    // They get it again only if nobody else can take it.
     had_it = @last_holders.get(step)?.signer.person == next.person
     if not (after_return and holder.state == :late and had_it) { return person }
     if last_choice is none { last_choice = person }
