@@ -130,6 +130,14 @@ fn Desks.taker(
     none => not @is_stalled(chain, step, trail)
   }
 
+  // After a return, an overdue step goes back to its last holder only if nobody else would take it.
+  claim if after_return
+      and holder.state == :late
+      and result is some(person)
+      and @attendant(chain, step, trail, person)?.person == @last_holders.get(step)?.signer.person {
+    @has_only_holders(chain, step, trail, holder, route(chain, step, trail, holder))
+  }
+
   var last_choice: PersonId? = none
   people = route(chain, step, trail, holder)
   for index, person in people {
@@ -141,6 +149,8 @@ fn Desks.taker(
         @attendant(chain, step, trail, done) is not some(next) or holder.is_late(next.person)
       }
     }
+
+    invariant @has_only_holders(chain, step, trail, holder, people[..index])
 
     next = @attendant(chain, step, trail, person) else continue
     if @passes_over(chain, step, trail, holder, next) { continue }

@@ -153,6 +153,22 @@ spec fn Desks.is_handed_back(self, chain: Chain, step: Step, from: Trail, to: Tr
     and after.due != before.due
 }
 
+// Whether nobody would attend the step at these people's desks but its late holder or its last one.
+spec fn Desks.has_only_holders(
+  self,
+  chain: Chain,
+  step: Step,
+  trail: Trail,
+  holder: Holder,
+  people: [PersonId],
+) -> Bool {
+  every person in people {
+    @attendant(chain, step, trail, person) is not some(next)
+      or (holder.state == :late and next.person == holder.signer.person)
+      or next.person == @last_holders.get(step)?.signer.person
+  }
+}
+
 // Clashes.
 
 pub spec fn Desks.has_step(self, person: PersonId) -> Bool { owns_a_step(@owners, person) }
