@@ -123,9 +123,11 @@ pub fn Timetable.new(take spans: List<Span>, dates: [DayNumber]) -> Timetable {
 
   var lost: List<Int> = [0]
   for index, date in holidays {
-    // Each entry adds one holiday's working time to the one before.
+    // There's an entry for each holiday so far.
     invariant lost.size == index + 1
     invariant lost[index] <= if index == 0 { 0 } else { (holidays[index - 1] + 10_000_001) * day }
+
+    // Each entry adds one holiday's working time to the one before.
     invariant every done, earlier in holidays[..index] {
       lost[done + 1] == lost[done] + weekly.total((earlier + 1) * day) - weekly.total(earlier * day)
     }

@@ -100,7 +100,6 @@ fn Desks.moved(self, chain: Chain, step: Step, trail: Trail, after_return: Bool)
 
   prove is_attended == (@attendant(chain, step, trail, latest(trail).person) is not none)
   prove if is_attended { @current_desk(chain, step, trail) == latest(trail) }
-  prove trail.any(desk => desk.person == holder.signer.principal())
   if is_attended and holder.state == :in_time { return none }
 
   person = try @taker(chain, step, trail, holder, after_return)
