@@ -5,7 +5,7 @@ import ./fixtures { company_json, offices_json }
 const history_json: Str = embed "../examples/licenses.json"
 const expected_text: Str = embed "../examples/licenses.txt"
 
-const at = "--at 2026-03-05T09:00:00Z"
+const at_option = "--at 2026-03-05T09:00:00Z"
 
 fn with_tool(scene: fn()) {
   files = [("company", company_json), ("history", history_json)]
@@ -18,8 +18,8 @@ fn bad_input(message: Str) -> CommandResult {
 
 test "the example, from a file or from standard input" with scenarios {
   with_tool(() => {
-    expect run_command("company history {at}") == CommandResult { stdout: expected_text }
-    expect run_command("company - {at}", input: history_json)
+    expect run_command("company history {at_option}") == CommandResult { stdout: expected_text }
+    expect run_command("company - {at_option}", input: history_json)
       == CommandResult { stdout: expected_text }
   })
 }
@@ -55,7 +55,7 @@ test "without --at, the report is as of now" with scenarios {
 test "a refused event gives a report, and exit code 1" with scenarios {
   with_tool(() => {
     history = history_json.replace(`"by": "tess"`, `"by": "ravi"`)
-    result = run_command("company - {at}", input: history)
+    result = run_command("company - {at_option}", input: history)
     expect result.exit_code == 1 and result.stderr == ""
     expect result.stdout.ends_with("  event 5  ravi  nobody decides their own request\n")
   })
@@ -129,7 +129,7 @@ test "finer times than a microsecond, a null ceiling and an empty edit are read"
     + `{"at":"2026-03-02T09:00:00.0000011Z","by":"mia","type":"approve","up_to":null},`
     + `{"at":"2026-03-02T11:00:00Z","by":"ravi","type":"edit"}]}`
   with_tool(() => {
-    result = run_command("company - --json {at}", input: history)
+    result = run_command("company - --json {at_option}", input: history)
     report = json.decode<Report>(result.stdout)
     expect result.exit_code == 0 and report.status == :approved and report.cancellations.is_empty()
     expect result.stdout.contains(`"at": "2026-03-02T09:00:00.000001Z"`)
@@ -185,7 +185,7 @@ test "in JSON, a deadline after the year 9999 is the end of that year" with scen
   hours = each(100_000_000, Int.max_value())
   with_tool(() => {
     scenarios.write_file("company", company_json.replace("48", "{hours}"))
-    result = run_command("company history --json {at}")
+    result = run_command("company history --json {at_option}")
     expect result.stdout.count(`"due": "9999-12-31T23:59:59.999999Z"`) == 2
   })
 }
