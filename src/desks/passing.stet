@@ -156,8 +156,10 @@ fn Desks.taker(
 
     // A return may have only just taken an overdue step from the holder who really let it run out.
     // They get it again only if nobody else can take it.
-    had_it = @last_holders.get(step)?.signer.person == next.person
-    if not (after_return and holder.state == :late and had_it) { return person }
+    is_last_choice = after_return
+      and holder.state == :late
+      and @last_holders.get(step)?.signer.person == next.person
+    if not is_last_choice { return person }
     if last_choice is none { last_choice = person }
   }
 
